@@ -5,7 +5,7 @@ import ./keys { Key }
 pub fn press(control: Control, state: State, key: Key) -> State {
   claim if control.is_sound(state) { control.is_sound(result) }
 
-  now = State { ..state, done: none }
+  now = State { ..copy state, done: none }
   match (state.focus, key) {
     (:before, :tab) | (:after, :shift_tab) => arrive(control, now, :control)
     (:before | :after, :enter | :space) => control.start()
@@ -16,12 +16,6 @@ pub fn press(control: Control, state: State, key: Key) -> State {
     (:control, _) => press_on_control(control, now, key)
     (:item(item), _) => press_on_item(control, now, item, key)
   }
-}
-
-// The state that pressing each key in turn leads to.
-pub spec fn play(control: Control, state: State, keys: [Key]) -> State {
-  first = keys.first() else return state
-  play(control, press(control, state, first), keys[1..])
 }
 
 // The focus has come to `spot`, whether by a key, a pointer or a screen reader.
@@ -50,7 +44,7 @@ pub fn activate(control: Control, state: State, item: Size) -> State {
 // A combobox's text has changed. Its list is open just when something that was typed has a match.
 pub fn type_in(control: Control, state: State, text: Str) -> State {
   has_matches = not text.is_empty() and control.first_match(text) is not none
-  State { ..state, focus: :control, text, is_open: has_matches, done: none }
+  State { ..copy state, focus: :control, text, is_open: has_matches, done: none }
 }
 
 fn press_on_control(control: Control, state: State, key: Key) -> State {
@@ -184,8 +178,8 @@ fn toggled(chosen: [Size], item: Size) -> List<Size> {
   if chosen.has(item) { chosen.filter(other => other != item) } else { chosen + [item] }
 }
 
-fn move(state: State, item: Size) -> State { State { ..state, focus: :item(item) } }
+fn move(state: State, item: Size) -> State { State { ..copy state, focus: :item(item) } }
 
 fn open(state: State, item: Size) -> State { State { ..move(state, item), is_open: true } }
 
-fn close(state: State, focus: Spot) -> State { State { ..state, focus, is_open: false } }
+fn close(state: State, focus: Spot) -> State { State { ..copy state, focus, is_open: false } }

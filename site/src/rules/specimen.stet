@@ -1,0 +1,55 @@
+// A working control. Everything that a person can do to one is a method here.
+import ./behavior
+import ./control { Control, Spot, State }
+import ./keys { Key }
+
+pub type Specimen { pub readonly control: Control, pub readonly state: State }
+  claim @control.is_sound(@state)
+
+pub fn Specimen.new(control: Control) -> Specimen {
+  claim result.control == control and result.state == control.start()
+
+  Specimen { control, state: control.start() }
+}
+
+pub fn Specimen.press(edit self, key: Key) {
+  claim @control == old @control and @state == behavior.press(old @control, old @state, key)
+
+  @state = behavior.press(@control, @state, key)
+}
+
+// The element that has the browser's focus. In a select, a listbox or a combobox that's the control
+// itself, which points to its current item with aria-activedescendant.
+pub fn Specimen.focused_element(self) -> Spot {
+  has_focusable_items = @control.pattern.family is :menu | :disclosure
+  if @state.focus is :item(_) and not has_focusable_items { :control } else { @state.focus }
+}
+
+// The browser's focus is on this element, however it got there.
+pub fn Specimen.focus(edit self, element: Spot) {
+  if element != @focused_element() { @state = behavior.arrive(@control, @state, element) }
+}
+
+pub fn Specimen.type_in(edit self, text: Str) {
+  if @control.pattern.family == :combobox { @state = behavior.type_in(@control, @state, text) }
+}
+
+pub fn Specimen.click_control(edit self) {
+  was_open = @state.is_open
+  @state = behavior.arrive(@control, @state, :control)
+  if not was_open {
+    @press(if @control.pattern.family == :combobox { :down } else { :enter })
+  }
+}
+
+pub fn Specimen.click_item(edit self, item: Size) {
+  if not @control.shows(@state, item) { return }
+  @state = behavior.arrive(@control, @state, :item(item))
+  is_checkbox = @control.pattern.family == :disclosure and @control.pattern.effect == :toggles
+  @press(if is_checkbox or @control.pattern.family == :listbox { :space } else { :enter })
+}
+
+// Closes the list, as a click somewhere else on the page does.
+pub fn Specimen.dismiss(edit self) {
+  if @state.is_open { @state = behavior.arrive(@control, @state, :control) }
+}
