@@ -34,7 +34,7 @@ pub fn Control.last(self) -> Size { @items.size - 1 }
 pub fn Control.matches(self, item: Size, prefix: Str) -> Bool {
   require item < @items.size
 
-  prefix.is_empty() or unicode.lower(@items[item]).starts_with(unicode.lower(prefix))
+  prefix.is_empty() or unicode.equals_no_case(@items[item].first_bytes(prefix.size), prefix)
 }
 
 // The first item that matches, at `from` or after it.

@@ -1,0 +1,41 @@
+import ./behavior { fruit }
+import ./pattern { Pattern }
+
+fn titles(pattern: Pattern, items: List<Text>) -> List<Text> {
+  checks_for(Control { pattern, name: "Any", items }).map(check => check.title())
+}
+
+test "a set of links has these checks" {
+  expect titles(:links, ["Pricing", "About", "Jobs"]) == [
+    "Tab moves to the control",
+    "Tab moves on past the control",
+    "Shift+Tab comes back to the control",
+    "Shift+Tab moves back out of the control",
+    "Enter opens the list",
+    "Space opens the list",
+    "Enter closes the list",
+    "Tab moves into the list",
+    "Tab moves to the next item",
+    "Shift+Tab moves to the previous item",
+    "Tab goes on through to the last item",
+    "Enter goes to the item's page",
+    "Escape closes the list",
+    "Tab leaves the open list",
+  ]
+}
+
+test "no two checks of a control have the same id" {
+  checks = checks_for(fruit(each(Pattern.all)))
+  expect Set.of(checks.map(check => check.id())).size == checks.size
+}
+
+test "the letter to type is one that only typing would get to" {
+  jumps = "jumps to a matching item"
+  expect titles(:listbox, ["Ash", "Birch", "Beech", "Elm"]).has("Typing “e” {jumps}")
+  expect titles(:listbox, ["Ash", "Birch", "Alder"]).has("Typing “b” {jumps}")
+  expect not titles(:listbox, ["Ash", "Alder"]).any(title => title.contains(jumps))
+}
+
+test "a field is still typed in when all its items begin alike" {
+  expect titles(:autocomplete, ["Ash", "Alder"]).has("Typing “a” suggests the matching items")
+}
