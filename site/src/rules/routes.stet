@@ -1,0 +1,99 @@
+// Finding a way from one state to another, using only certain checks as its steps.
+import ./check { Check, is_true_of, pressed }
+import ./control { Control, State }
+
+// Whether the steps go from `start` to `end`, each beginning where the one before it ended.
+pub spec fn leads(steps: [Check], start: State, end: State) -> Bool {
+  last = steps.last() else return start == end
+  last.to == end and leads(steps[..steps.size - 1], start, last.from)
+}
+
+pub spec fn is_route(steps: [Check], moves: [Check], start: State, end: State) -> Bool {
+  leads(steps, start, end) and every step in steps { moves.has(step) }
+}
+
+pub spec fn can_reach(moves: [Check], start: State, end: State) -> Bool {
+  any steps: List<Check> { is_route(steps, moves, start, end) }
+}
+
+// Where the specimen ends up when each step's keys are pressed in turn. This looks only at the
+// keys.
+pub spec fn replayed(control: Control, steps: [Check]) -> State {
+  last = steps.last() else return control.start()
+  pressed(control, replayed(control, steps[..steps.size - 1]), last.key, last.times)
+}
+
+pub proof fn replays_to_its_end(control: Control, steps: [Check], end: State) {
+  require leads(steps, control.start(), end) and every step in steps { is_true_of(control, step) }
+  claim replayed(control, steps) == end
+
+  if steps.last() is some(last) {
+    replays_to_its_end(control, steps[..steps.size - 1], last.from)
+  }
+}
+
+data Trail { steps: List<Check>, end: State }
+
+// The search is breadth first, so the route has as few steps as it can.
+pub fn find_route(moves: [Check], start: State, end: State) -> List<Check>? {
+  claim if result is some(steps) { is_route(steps, moves, start, end) }
+  claim (result is not none) == can_reach(moves, start, end)
+
+  var trails: List<Trail> = [Trail { steps: [], end: start }]
+  var explored: Size = 0
+  while explored < trails.size {
+    invariant explored <= trails.size and has_found(trails, start)
+    invariant every trail in trails { is_route(trail.steps, moves, start, trail.end) }
+    invariant every i in 0..explored {
+      trails[i].end != end and is_explored(trails, moves, trails[i].end)
+    }
+
+    trail = copy trails[explored]
+    if trail.end == end { return trail.steps }
+    branch_out(edit trails, trail, moves, start)
+    explored += 1
+  }
+
+  prove every steps: List<Check> { not is_route(steps, moves, start, end) } by {
+    stays_within(trails, moves, steps, start, end)
+  }
+
+  none
+}
+
+// Adds a trail for each new state that's one move on from `trail`.
+fn branch_out(edit trails: List<Trail>, trail: Trail, moves: [Check], start: State) {
+  proved require is_route(trail.steps, moves, start, trail.end)
+  proved require every other in trails { is_route(other.steps, moves, start, other.end) }
+  claim every other in trails { is_route(other.steps, moves, start, other.end) }
+  claim trails.size >= old trails.size
+    and every i in 0..old trails.size { trails[i] == (old trails)[i] }
+  claim is_explored(trails, moves, trail.end)
+
+  for at, move in moves {
+    invariant is_explored(trails, moves[..at], trail.end)
+
+    if move.from == trail.end and not has_found(trails, move.to) {
+      trails.push(Trail { steps: trail.steps + [move], end: move.to })
+    }
+  }
+}
+
+fn has_found(trails: [Trail], state: State) -> Bool { trails.any(trail => trail.end == state) }
+
+spec fn is_explored(trails: [Trail], moves: [Check], state: State) -> Bool {
+  every move in moves {
+    if move.from == state { has_found(trails, move.to) }
+  }
+}
+
+// Once every state that's been found is explored, no route can get anywhere else.
+proof fn stays_within(trails: [Trail], moves: [Check], steps: [Check], start: State, end: State) {
+  require has_found(trails, start)
+    and every trail in trails { is_explored(trails, moves, trail.end) }
+  claim if is_route(steps, moves, start, end) { has_found(trails, end) }
+
+  if steps.last() is some(last) {
+    stays_within(trails, moves, steps[..steps.size - 1], start, last.from)
+  }
+}

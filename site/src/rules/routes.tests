@@ -1,0 +1,23 @@
+import ./behavior { fruit }
+import ./catalog { checks_for }
+import ./pattern { Pattern }
+
+test "every check can be reached, using only the checks that are asked before it" {
+  control = fruit(each(Pattern.all))
+  checks = checks_for(control)
+  for i, check in checks {
+    expect find_route(checks[..i], control.start(), check.from) is not none
+  }
+}
+
+test "a route takes as few steps as it can, and goes round a move that's missing" {
+  control = fruit(:action_menu)
+  checks = checks_for(control)
+  last_item = State { focus: :item(3), is_open: true }
+  expect (try find_route(checks, control.start(), last_item)).map(step => step.key) == [:tab, :up]
+
+  without_up = checks.filter(check => check.key != :up)
+  route = try find_route(without_up, control.start(), last_item)
+  expect route.map(step => step.key) == [:tab, :enter, :end]
+  expect find_route(checks[1..], control.start(), last_item) is none
+}
