@@ -1,4 +1,5 @@
 // One keyboard check: from a known state, a key should lead to another.
+import json { Json }
 import ./behavior { press }
 import ./control { Control, State }
 import ./keys { Key }
@@ -51,7 +52,11 @@ pub fn Check.title(self) -> Text {
 }
 
 // No two checks of one control have the same id.
-pub fn Check.id(self) -> Text { "{@goal.name}/{@key.label()}" }
+pub data CheckId { goal: Goal, key: Key }
+
+pub CheckId is Json
+
+pub fn Check.id(self) -> CheckId { CheckId { goal: @goal, key: @key } }
 
 // The state that pressing a key so many times leads to.
 pub spec fn pressed(control: Control, state: State, key: Key, times: Int) -> State {

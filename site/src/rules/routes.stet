@@ -16,6 +16,15 @@ pub spec fn can_reach(moves: [Check], start: State, end: State) -> Bool {
   any steps: List<Check> { is_route(steps, moves, start, end) }
 }
 
+pub proof fn more_moves_reach_as_far(few: [Check], many: [Check], start: State, end: State) {
+  require every move in few { many.has(move) }
+  claim if can_reach(few, start, end) { can_reach(many, start, end) }
+
+  prove every steps: List<Check> {
+    if is_route(steps, few, start, end) { is_route(steps, many, start, end) }
+  }
+}
+
 // Where the specimen ends up when each step's keys are pressed in turn. This looks only at the
 // keys.
 pub spec fn replayed(control: Control, steps: [Check]) -> State {

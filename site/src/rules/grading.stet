@@ -1,0 +1,137 @@
+// Where each check stands, given what the auditor has seen the client's version do.
+import json { Json }
+import ./catalog { checks_for }
+import ./check { Check, CheckId, is_true_of }
+import ./control { Control, State }
+import ./routes { can_reach, find_route, more_moves_reach_as_far, replayed, replays_to_its_end }
+
+// What the client's version did when a check's key was pressed.
+pub type Outcome =
+  | same
+  | nothing
+  | wrong_list
+  | wrong_focus
+  | lost_focus
+  | wrong_result
+  | also_scrolls
+  | other
+
+pub data Observation { outcome: Outcome, note: Text = "" }
+
+pub Observation is Json
+
+pub type Seen = Map<CheckId, Observation>
+
+pub type Standing =
+  | answered(Observation)
+  | ready     // It can be reached, and hasn't been answered.
+  | waiting   // Whether it can be reached depends on checks that haven't been answered.
+  | untested  // Every way to it goes through a failure.
+
+// `steps` end with the check's own, and are empty unless it can be reached.
+pub data Graded { check: Check, standing: Standing, steps: List<Check> }
+
+// A page that scrolls when it shouldn't is a fault, but the control still gets where it was going.
+fn Outcome.arrives(self) -> Bool { self is :same | :also_scrolls }
+
+fn has_worked(seen: Seen, check: Check) -> Bool {
+  seen.get(check.id()) is some(observation) and observation.outcome.arrives()
+}
+
+fn has_failed(seen: Seen, check: Check) -> Bool {
+  seen.get(check.id()) is some(observation) and not observation.outcome.arrives()
+}
+
+// An answer only counts while its check can be reached. If an earlier answer is changed to a
+// failure, the later ones are set aside and not erased, so changing it back restores them.
+pub fn grade(control: Control, seen: Seen) -> List<Graded> {
+  spec start = control.start()
+  spec working = checks_for(control).filter(check => has_worked(seen, check))
+  claim result.size == checks_for(control).size
+  claim every i, row in result { row.check == checks_for(control)[i] }
+  claim every row in result { is_reproducible(control, seen, row) }
+  claim every row in result {
+    (row.standing is :answered(_) | :ready) == can_reach(working, start, row.check.from)
+  }
+
+  claim every row in result {
+    (row.standing == :untested)
+      == not can_reach(not_ruled_out(checks_for(control), start, seen), start, row.check.from)
+  }
+
+  checks = checks_for(control)
+  worked = checks.filter(check => has_worked(seen, check))
+  hopeful = not_ruled_out(checks, control.start(), seen)
+  prove every check in checks {
+    if can_reach(worked, start, check.from) { can_reach(hopeful, start, check.from) }
+  } by {
+    more_moves_reach_as_far(worked, hopeful, start, check.from)
+  }
+
+  checks.map(check => grade_one(control, seen, check, worked, hopeful))
+}
+
+// The steps of a check that was reached give its expected result in the specimen, they get to it
+// only by keys that worked in the client's version, and its answer is the auditor's own.
+spec fn is_reproducible(control: Control, seen: Seen, row: Graded) -> Bool {
+  has_sound_steps = row.steps.last() == row.check
+    and replayed(control, row.steps) == row.check.to
+    and every i in 0..row.steps.size - 1 { has_worked(seen, row.steps[i]) }
+
+  match row.standing {
+    :answered(observation) => has_sound_steps and seen.get(row.check.id()) == observation
+    :ready => has_sound_steps and not seen.has(row.check.id())
+    :waiting | :untested => row.steps.is_empty()
+  }
+}
+
+fn grade_one(
+  control: Control,
+  seen: Seen,
+  check: Check,
+  worked: [Check],
+  hopeful: [Check],
+) -> Graded {
+  proved require is_true_of(control, check)
+  proved require every step in worked { is_true_of(control, step) and has_worked(seen, step) }
+  claim result.check == check and is_reproducible(control, seen, result)
+  claim (result.standing is :answered(_) | :ready) == can_reach(worked, control.start(), check.from)
+  claim (result.standing == :untested)
+    == not (can_reach(worked, control.start(), check.from)
+      or can_reach(hopeful, control.start(), check.from))
+
+  route = find_route(worked, control.start(), check.from) else {
+    is_blocked = find_route(hopeful, control.start(), check.from) is none
+    return Graded { check, standing: if is_blocked { :untested } else { :waiting }, steps: [] }
+  }
+
+  steps = route + [check]
+  proof replays_to_its_end(control, steps, check.to)
+  standing: Standing = if seen.get(check.id()) is some(answer) { :answered(answer) } else { :ready }
+  Graded { check, standing, steps }
+}
+
+// All the checks except those that were reached and failed.
+fn not_ruled_out(checks: [Check], start: State, seen: Seen) -> List<Check> {
+  claim result == checks.filter(check => not is_real_failure(checks, start, seen, check))
+
+  worked = checks.filter(check => has_worked(seen, check))
+  checks.filter(
+    check => not (has_failed(seen, check) and find_route(worked, start, check.from) is not none)
+  )
+}
+
+spec fn is_real_failure(checks: [Check], start: State, seen: Seen, check: Check) -> Bool {
+  has_failed(seen, check)
+    and can_reach(checks.filter(step => has_worked(seen, step)), start, check.from)
+}
+
+// The failures that stand between the start and an untested check. Each would have led to it, by
+// way of checks that are untested too.
+pub fn causes_of(rows: [Graded], check: Check) -> List<Check> {
+  cut_off = rows.filter(row => row.standing == :untested).map(row => row.check)
+  rows
+    .filter(row => row.standing is :answered(observation) and not observation.outcome.arrives())
+    .map(row => row.check)
+    .filter(failure => find_route(cut_off, failure.to, check.from) is not none)
+}
