@@ -69,6 +69,15 @@ pub fn Control.shows(self, state: State, item: Size) -> Bool {
   item < @items.size and (state.is_open or not @pattern.has_popup()) and @matches(item, state.text)
 }
 
+pub fn Control.shown_items(self, state: State) -> List<Size> {
+  var shown = List<Size>()
+  for item in 0..@items.size {
+    if @shows(state, item) { shown.push(item) }
+  }
+
+  shown
+}
+
 // A sound state has its focus on something that's drawn, and leaves no list open behind it.
 pub fn Control.is_sound(self, state: State) -> Bool {
   has_sound_focus = match state.focus {
