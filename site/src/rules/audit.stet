@@ -1,0 +1,84 @@
+// All that the auditor has said about one control. This is what the browser saves.
+import json { Json }
+import unicode
+import ./check { CheckId }
+import ./control { Control, min_items }
+import ./grading { Observation, Seen }
+import ./interview { Answers }
+import ./pattern { Pattern }
+
+pub data Audit {
+  // The client's own word for the control.
+  nickname: Text = "",
+  // Where the control can be found, such as a page's address.
+  place: Text = "",
+  answers: Answers = Answers {},
+  name: Text = "",
+  // The control's items as they were typed, one to a line.
+  item_lines: Text = "",
+  // Each pattern has its own observations, since "the same as the specimen" only holds for one.
+  observations: Map<Pattern, Seen> = Map(),
+}
+
+pub Audit is Json
+
+pub fn Audit.clients_word(self) -> Text { or_default(@nickname, "dropdown") }
+
+// The items that were typed, without blank lines. A repeat is left out too, since a step that named
+// it could mean either one.
+pub fn Audit.items(self) -> List<Text> {
+  var items = List<Text>()
+  for line in @item_lines.lines() {
+    item = single_line(line)
+    if not item.is_empty() and not items.has(item) { items.push(item) }
+  }
+
+  items
+}
+
+// The control that was identified, with sample labels wherever the client's haven't been given.
+pub fn Audit.control(self) -> Control? {
+  usual = sample(try @answers.pattern())
+  items = @items()
+  Control {
+    pattern: usual.pattern,
+    name: or_default(@name, usual.name),
+    items: if items.size >= min_items { items } else { usual.items },
+  }
+}
+
+pub fn Audit.seen(self, pattern: Pattern) -> Seen { @observations.get(pattern) else Map() }
+
+// Records what the client's version did, or with none, forgets it.
+pub fn Audit.observe(edit self, pattern: Pattern, id: CheckId, observation: Observation?) {
+  edit seen = @observations.get_or_insert(pattern, Map())
+  if observation is some(given) { seen[id] = given } else { _ = seen.swap_remove(id) }
+}
+
+// The text with each run of white space made one space, as a browser would show it.
+pub fn single_line(text: Str) -> Text { unicode.trim(text).words().list().join(" ") }
+
+fn or_default(text: Str, default: Str) -> Text {
+  line = single_line(text)
+  if line.is_empty() { default } else { line }
+}
+
+pub fn sample(pattern: Pattern) -> Control {
+  (name, items) = sample_labels(pattern)
+  Control { pattern, name, items }
+}
+
+table sample_labels(pattern: Pattern) -> (Text, List<Text>) {
+  :action_menu    => ("Actions", ["Rename", "Duplicate", "Move to folder", "Archive"])
+  :radio_menu     => ("Sort by", ["Newest", "Oldest", "Price", "Rating"])
+  :checkbox_menu  => ("View", ["Ruler", "Grid lines", "Comments", "Word count"])
+  :links          => ("Products", ["Overview", "Pricing", "Customers", "Documentation"])
+  :select         => ("Delivery", ["Standard", "Express", "Next day", "Collect in store"])
+  :checkboxes     => ("Dietary needs", ["Vegetarian", "Gluten free", "Halal", "Nut free"])
+  :listbox        => ("Typeface", ["Baskerville", "Futura", "Garamond", "Optima"])
+  :multi_listbox  => ("Toppings", ["Olives", "Peppers", "Mushrooms", "Artichokes"])
+  :autocomplete   => ("City", ["Accra", "Berlin", "Lagos", "Lima", "Oslo"])
+  :multi_combobox => ("Labels", ["Bug", "Design", "Performance", "Privacy", "Research"])
+  :command_search => ("Find a command", ["New file", "Open recent", "Save", "Share", "Zoom in"])
+  :page_search    => ("Search the help", ["Billing", "Delivery", "Refunds", "Returns", "Warranty"])
+}

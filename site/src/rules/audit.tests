@@ -1,0 +1,28 @@
+const menu_audit = Audit { answers: Answers.typical_of(:action_menu) }
+
+test "there's no control until the interview has settled on one" {
+  expect Audit { name: "Actions", item_lines: "Cut\nCopy" }.control() is none
+}
+
+test "the client's labels are tidied, and blank or repeated items are left out" {
+  audit = Audit { ..menu_audit, name: " Edit ", item_lines: "Cut\r\n\n  Paste \t here \nCut\n" }
+  expect audit.control()
+    == Control { pattern: :action_menu, name: "Edit", items: ["Cut", "Paste here"] }
+}
+
+test "sample labels stand in until there are two items" {
+  expect Audit { ..menu_audit, name: " ", item_lines: "Cut\nCut" }.control() == sample(:action_menu)
+}
+
+test "what was seen of one pattern says nothing about another" {
+  var audit = copy menu_audit
+  id = CheckId { goal: :enters, key: :tab }
+  audit.observe(:action_menu, id, Observation { outcome: :nothing })
+  expect audit.seen(:action_menu).has(id) and audit.seen(:select).is_empty()
+  audit.observe(:action_menu, id, none)
+  expect audit.seen(:action_menu).is_empty()
+}
+
+test "any audit reads back as it was saved" (audit: Audit) {
+  expect json.try_decode<Audit>(json.encode(audit)) == audit
+}
