@@ -1,0 +1,14 @@
+// The audit in progress, which the browser keeps. Other files change it only through these
+// functions.
+import storage
+import ./rules/audit { Audit }
+import ./rules/interview { Answers }
+
+live slot = storage.slot("audit", Audit {})
+
+pub live audit = @slot.value
+pub live control = @audit.control()
+
+pub fn set_nickname(nickname: Str) { @slot.change(it => it.nickname = nickname) }
+
+pub fn set_answers(answers: Answers) { @slot.change(it => it.answers = answers) }
