@@ -1,14 +1,36 @@
 // The frame round every screen.
 import calls { CallError }
 import icons { Icon }
+import router
 import ./interview_screen
+import ./specimen_screen
 
 pub view Layout(children: view()) {
   <div class="shell">
     <header>
       <a class="brand" href="/"><Icon name={icons.scan_search}/>"What Control Is This Really"</a>
+      <nav aria-label="Steps">
+        <StepLink to="/" segment="" icon={icons.message_circle_question_mark}>"Interview"</StepLink>
+        <StepLink to="/specimen" segment="specimen" icon={icons.flask_conical}>"Specimen"</StepLink>
+      </nav>
     </header>
     <main class="screen">children()</main>
+  </div>
+}
+
+view StepLink(to: Href, segment: Str, icon: icons.Drawing, children: view()) {
+  <a href={to} aria-current={if (router.segments().first() else "") == segment { "page" }}>
+    <Icon name={icon}/>
+    children()
+  </a>
+}
+
+// The later screens show this until the interview has settled on a pattern.
+pub view NotIdentified() {
+  <div class="empty">
+    <h1>"First, which control is it?"</h1>
+    <p>"Everything here is built from the interview, which takes three or four questions."</p>
+    <a class="button primary" href="/">"Go to the interview"</a>
   </div>
 }
 

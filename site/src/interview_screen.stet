@@ -173,5 +173,8 @@ view Verdict(pattern: Pattern) {
     if @answers.caveat() is some(caveat) {
       <p class="caveat"><Icon name={icons.triangle_alert}/>{caveat}</p>
     }
+    <a class="button primary" href="/specimen">
+      "Try the specimen"<Icon name={icons.arrow_right}/>
+    </a>
   </section>
 }

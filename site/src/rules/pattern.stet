@@ -27,6 +27,9 @@ pub Pattern is Json
 // Only a listbox shows its items all the time.
 pub fn Pattern.has_popup(self) -> Bool { @family != :listbox }
 
+// Whether an item stays marked once it's been chosen.
+pub fn Pattern.keeps_choice(self) -> Bool { @effect is :picks | :toggles }
+
 // Why the behavior points to this pattern, and not to its look-alikes.
 pub table reason_for(pattern: Pattern) -> Str {
   :action_menu    => "Its items do things and none stays chosen, so it's a button that opens a menu. The arrow keys move through it, and Tab leaves it."

@@ -30,6 +30,21 @@ pub fn Specimen.focus(edit self, element: Spot) {
   if element != @focused_element() { @state = behavior.arrive(@control, @state, element) }
 }
 
+// Whether the specimen keeps this key from the browser. A text field does its own editing, and Tab
+// goes on to the rest of the page from the buttons at each side.
+pub fn Specimen.takes(self, key: Key) -> Bool {
+  claim if @state.focus == :before and key == :shift_tab { not result }
+  claim if @state.focus == :after and key == :tab { not result }
+
+  match (@state.focus, @control.pattern.family) {
+    (:before, _) => key is :tab | :enter | :space
+    (:after, _) => key is :shift_tab | :enter | :space
+    (_, :combobox) => key is not :letter(_) | :space | :home | :end
+    (_, :disclosure) => key is :tab | :shift_tab | :enter | :space | :escape
+    else => true
+  }
+}
+
 pub fn Specimen.type_in(edit self, text: Str) {
   if @control.pattern.family == :combobox { @state = behavior.type_in(@control, @state, text) }
 }

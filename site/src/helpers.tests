@@ -1,0 +1,63 @@
+// Steps that the page tests share. They read the specimen as a screen reader would, from the
+// browser's focus and from ARIA, and never from the page's own state.
+import json
+import test_tabs { BrowserTab, css, open_blank_tab }
+import ./rules/audit { Audit }
+import ./rules/interview { Answers }
+import ./rules/pattern { Pattern }
+
+pub fn open_audit(audit: Audit, address: Str) -> BrowserTab {
+  tab = open_blank_tab()
+  tab.store(:local, "audit", json.encode(audit))
+  tab.visit(address)
+  tab
+}
+
+pub fn open_pattern(pattern: Pattern, address: Str) -> BrowserTab {
+  open_audit(Audit { answers: Answers.typical_of(pattern) }, address)
+}
+
+// Going from pattern to pattern in one tab saves starting Chromium for each.
+pub fn switch_to(tab: BrowserTab, pattern: Pattern) {
+  tab.store(:local, "audit", json.encode(Audit { answers: Answers.typical_of(pattern) }))
+  tab.reload()
+}
+
+// Asking for a measurement moves the whole test from the simulated browser to Chromium.
+pub fn use_chromium(tab: BrowserTab) { _ = tab.bounding_box(css("main")) }
+
+pub const the_control = "#specimen-control"
+
+// The label of the item that has the focus, or else "before", "control", "after" or "elsewhere".
+pub fn focus_of(tab: BrowserTab) -> Text {
+  if tab.is_focused("Start here") { return "before" }
+  if tab.is_focused("Back to start") { return "after" }
+  if tab.is_focused(css(the_control)) {
+    active = tab.attribute(css(the_control), "aria-activedescendant") else return "control"
+    return tab.texts(css("#{active}")).first() else "elsewhere"
+  }
+
+  tab.texts(css("#specimen .item:focus, #specimen .item:has(:focus)")).first() else "elsewhere"
+}
+
+pub fn is_open(tab: BrowserTab) -> Bool {
+  is_expanded = tab.attribute(css(the_control), "aria-expanded") == "true"
+  expect is_expanded == tab.is_visible(css("#specimen-list"))
+  is_expanded
+}
+
+pub fn shown_items(tab: BrowserTab) -> List<Text> { tab.texts(css("#specimen .item")) }
+
+// The items that are checked or selected, even if their list is closed.
+pub fn chosen_items(tab: BrowserTab, items: [Text]) -> List<Text> {
+  if tab.count(css("div[role=combobox]")) == 1 { return tab.texts(css(the_control)) }
+  if tab.count(css("input[role=combobox]")) == 1 { return tab.texts(css("#specimen-chosen span")) }
+
+  var chosen = List<Text>()
+  for item, label in items {
+    marked = "#specimen-item-{item}:is([aria-checked=true], [aria-selected=true], :checked)"
+    if tab.count(css("#specimen:has({marked})")) == 1 { chosen.push(label) }
+  }
+
+  chosen
+}

@@ -1,0 +1,62 @@
+// The specimen on a scrap of page, with a readout of what it has been doing.
+import ./bench { id_of }
+import ./controls { LiveControl }
+import ./rules/control { Spot }
+import ./rules/keys { Key }
+
+live control = bench.specimen.control
+live state = bench.specimen.state
+
+pub view Stage() {
+  task close_on_outside_click {
+    run while @state.is_open
+
+    await Window.wait_for_press_outside("#specimen .control")
+    bench.clicked_outside()
+  }
+
+  <section id="specimen" class="specimen" aria-labelledby="specimen-title">
+    <header>
+      <h2 id="specimen-title" class="eyebrow">"Live specimen"</h2>
+      <p class="result" role="status">
+        if @state.done is some(item) {
+          if @control.pattern.effect == :goes { "Went to " } else { "Ran " }
+          "“{@control.items[item]}”"
+        }
+      </p>
+    </header>
+    // Some browsers click a button when Space comes up, even though its keydown was taken.
+    <div class="stage" on.keyup.space={if not event.in_text_field { event.prevent_default() }}>
+      <Neighbor spot={:before}>"Start here"</Neighbor>
+      <LiveControl/>
+      <Neighbor spot={:after}>"Back to start"</Neighbor>
+    </div>
+    <dl class="readout">
+      <dt>"Keys"</dt>
+      <dd class="trail">
+        if bench.trail.is_empty() {
+          <span class="muted">"Choose “Start here”, then press Tab."</span>
+        }
+        for i, key in bench.trail key i { <Keycap pressed={key}/> }
+      </dd>
+    </dl>
+  </section>
+}
+
+// These stand for the rest of the client's page. Pressing either puts the specimen back as it
+// began.
+view Neighbor(spot: Spot, children: view()) {
+  <button
+    id={id_of(spot)}
+    class="neighbor small"
+    class.has-focus={@state.focus == spot}
+    type="button"
+    on.focus={bench.focused(spot)}
+    on.keydown={bench.key_pressed(spot, event)}
+    on.click={bench.start_over()}
+  >
+    children()
+  </button>
+}
+
+pub view Keycap(pressed: Key) { <kbd class="keycap">{pressed.label()}</kbd> }

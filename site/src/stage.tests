@@ -1,0 +1,126 @@
+import test_tabs { BrowserTab, css, open_tab }
+import ./helpers {
+  chosen_items, focus_of, is_open, open_pattern, shown_items, switch_to, the_control, use_chromium,
+}
+import ./rules/audit { sample }
+import ./rules/pattern { Pattern }
+
+with test_tabs
+
+fn press_all(tab: BrowserTab, keys: [Str]) {
+  for key in keys { tab.press(key) }
+}
+
+fn is_inside(tab: BrowserTab) -> Bool { focus_of(tab) is not "before" | "after" | "elsewhere" }
+
+// Presses a key until the focus is out of the control, and says where it went.
+fn leave_by(tab: BrowserTab, key: Str) -> Text {
+  for _ in 0..6 {
+    if is_inside(tab) { tab.press(key) }
+  }
+
+  focus_of(tab)
+}
+
+test "in Chromium, every specimen is entered and left in both directions, even from an open list" {
+  set_time_limit(300s)
+  tab = open_tab("/specimen")
+  use_chromium(tab)
+  for pattern in Pattern.all {
+    switch_to(tab, pattern)
+    enter_and_leave(tab)
+  }
+}
+
+fn enter_and_leave(tab: BrowserTab) {
+  tab.press_in("Start here", "tab")
+  expect is_inside(tab)
+  press_all(tab, ["enter", "down"])
+  expect leave_by(tab, "tab") == "after" and not is_open(tab)
+  tab.press("shift+tab")
+  expect is_inside(tab)
+  press_all(tab, ["enter", "down"])
+  expect leave_by(tab, "shift+tab") == "before" and not is_open(tab)
+  tab.press("shift+tab")
+  expect focus_of(tab) == "elsewhere"
+  tab.press("tab")
+  expect focus_of(tab) == "before"
+  tab.press_in("Back to start", "tab")
+  expect focus_of(tab) == "elsewhere"
+}
+
+const any_key: List<Text> = [
+  "tab", "shift+tab", "enter", "space", "escape", "up", "down", "home", "end", "l", "z",
+  "backspace", "left",
+]
+
+type KeyChoice = Int where 0 <= it < 13
+
+// A choice of none is a click on the control.
+test "no keys or clicks can trap the focus" (pattern: Pattern, steps: List<KeyChoice?>) {
+  tab = open_pattern(pattern, "/specimen")
+  tab.press_in("Start here", "tab")
+  for step in steps[..min(steps.size, 12)] {
+    if not is_inside(tab) { break }
+    if step is some(key) {
+      tab.press(any_key[key])
+    } else {
+      tab.fire_event(css(the_control), "click")
+    }
+  }
+
+  expect leave_by(tab, "tab") != "elsewhere" and not is_inside(tab)
+}
+
+test "a menu works by pointer, and the keys carry on from there" {
+  tab = open_pattern(:action_menu, "/specimen")
+  tab.click("Actions")
+  expect is_open(tab) and focus_of(tab) == "Rename"
+  tab.press("up")
+  expect focus_of(tab) == "Archive" and tab.texts(css(".trail kbd")) == ["Up Arrow"]
+  tab.click("Duplicate")
+  expect tab.is_visible("Ran “Duplicate”") and not is_open(tab) and focus_of(tab) == "control"
+}
+
+test "a click elsewhere closes the list" {
+  tab = open_pattern(:select, "/specimen")
+  tab.click(css(the_control))
+  expect is_open(tab)
+  tab.click(css("h1"))
+  expect not is_open(tab) and chosen_items(tab, sample(:select).items) == ["Standard"]
+}
+
+test "checkboxes are ticked once for each click, and the start button clears them" {
+  tab = open_pattern(:checkboxes, "/specimen")
+  items = sample(:checkboxes).items
+  tab.click("Dietary needs")
+  tab.click("Halal")
+  tab.click("Vegetarian")
+  expect chosen_items(tab, items) == ["Vegetarian", "Halal"] and focus_of(tab) == "Vegetarian"
+  tab.click("Back to start")
+  expect chosen_items(tab, items).is_empty() and focus_of(tab) == "before"
+}
+
+test "a text field can be edited and pasted in" {
+  tab = open_pattern(:autocomplete, "/specimen")
+  tab.type(css(the_control), "Li")
+  expect shown_items(tab) == ["Lima"]
+  tab.press("backspace")
+  expect shown_items(tab) == ["Lagos", "Lima"]
+  tab.paste(css(the_control), "ondon")
+  expect not is_open(tab) and tab.value(css(the_control)) == "London"
+}
+
+test "a shortcut is left to the browser" {
+  tab = open_pattern(:action_menu, "/specimen")
+  tab.click("Actions")
+  tab.press("ctrl+d")
+  expect focus_of(tab) == "Rename"
+}
+
+test "there's no specimen before the interview" {
+  tab = open_tab("/specimen")
+  expect tab.count(css("#specimen")) == 0
+  tab.click("Go to the interview")
+  expect tab.address() == "/"
+}
