@@ -41,6 +41,8 @@ h3 { font-family: var(--font-sans) }
   color: var(--muted-foreground);
 }
 
+.badge { font-size: 0.75rem; white-space: nowrap }
+
 .panel {
   display: grid;
   grid-template-columns: minmax(0, 1fr);

@@ -1,14 +1,22 @@
 // The specimen that's on the page, and the browser's events that drive it.
 import ./rules/audit { sample }
-import ./rules/control { Spot }
+import ./rules/check { Check }
+import ./rules/control { Spot, State }
 import ./rules/keys { Key }
 import ./rules/specimen { Specimen }
 import ./saved
 
 const trail_length = 8
+const replay_pace = 600ms
 
-// `trail` has the latest keys.
-data Session { specimen: Specimen, trail: List<Key> = [] }
+data Session {
+  specimen: Specimen,
+  // The latest keys, and the state that the last of them was pressed in.
+  trail: List<Key> = [],
+  previous: State? = none,
+  // Whether the page has been pressing the keys, and not a person.
+  is_replay: Bool = false,
+}
 
 var latest: Session? = none
 
@@ -24,6 +32,14 @@ live session = if @latest is some(latest) and latest.specimen.control == @contro
 
 pub live specimen = @session.specimen
 pub live trail = @session.trail
+pub live is_replay = @session.is_replay
+
+// Whether the last key did just what this check is about.
+pub fn has_just_shown(check: Check) -> Bool {
+  previous = @session.previous else return false
+  has_begun_there = if check.times == 1 { previous == check.from } else { previous != check.to }
+  has_begun_there and @trail.last() == check.key and @specimen.state == check.to
+}
 
 pub fn id_of(spot: Spot) -> HtmlName {
   match spot {
@@ -34,13 +50,15 @@ pub fn id_of(spot: Spot) -> HtmlName {
   }
 }
 
+// Makes a person's change, which takes the specimen over from any replay.
 fn change(make_change: fn(edit Session)) {
-  var changed = copy @session
+  var changed = Session { ..@session, is_replay: false }
   make_change(edit changed)
   @latest = changed
 }
 
 fn Session.press(edit self, key: Key) {
+  @previous = State { ..@specimen.state, done: none }
   @specimen.press(key)
   @trail.push(key)
   if @trail.size > trail_length { _ = @trail.remove(0) }
@@ -48,14 +66,32 @@ fn Session.press(edit self, key: Key) {
 
 fn move_focus() { Window.focus(id_of(@specimen.focused_element())) }
 
-pub fn reset() { @latest = none }
+// Presses the steps' keys from the start. The browser's focus stays where it is.
+pub action replay(steps: List<Check>) {
+  restart if running
+
+  var played = Session { specimen: Specimen(@control), is_replay: true }
+  @latest = played
+  for step in steps {
+    for _ in 0..step.times {
+      await sleep(replay_pace / step.times)
+      if not @is_replay { return }
+      played.press(step.key)
+      @latest = played
+    }
+  }
+}
 
 pub fn start_over() {
-  reset()
+  @latest = none
   move_focus()
 }
 
-pub fn focused(element: Spot) { change(it => it.specimen.focus(element)) }
+// Someone who comes in after a replay gets a fresh specimen, so the same keys work for them.
+pub fn focused(element: Spot) {
+  if @is_replay and element is not :item(_) { @latest = none }
+  change(it => it.specimen.focus(element))
+}
 
 pub fn key_pressed(element: Spot, event: KeyEvent) {
   // Alt+Down Arrow opens a native select, so people try it here too.

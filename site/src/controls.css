@@ -50,6 +50,9 @@ div.field { cursor: pointer }
   cursor: pointer;
 }
 
+/* The look gives a checked item a tick of its own, and `Mark` has already drawn one. */
+.item::after { display: none }
+
 .item:hover { background: var(--secondary) }
 .item.has-focus { background: var(--marker); color: var(--on-marker) }
 .item input { outline: none }

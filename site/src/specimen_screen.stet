@@ -1,8 +1,11 @@
 // The second screen, where the auditor gets to know how the control should behave.
 import ./app { Layout, NotIdentified }
+import ./bench
 import ./rules/control { Control }
+import ./rules/grading { Graded, faultless }
+import ./rules/wording
 import ./saved
-import ./stage { Stage }
+import ./stage { Keycap, ReplayButton, Stage }
 
 pub view SpecimenScreen() at "/specimen" in Layout {
   <title>"Specimen"</title>
@@ -10,8 +13,52 @@ pub view SpecimenScreen() at "/specimen" in Layout {
 }
 
 view Workshop(control: Control) {
-  <h1>{control.pattern.title}</h1>
-  <div class="two-up">
-    <Stage/>
+  <div>
+    <p class="eyebrow">"How it should behave"</p>
+    <h1>{control.pattern.title}</h1>
+    <p class="lede">
+      "Try the specimen with your keyboard. From a fresh start, each check lights up as you do it."
+    </p>
   </div>
+  <div class="two-up">
+    <div class="follows stack"><Stage/></div>
+    <CheckList control={control}/>
+  </div>
+}
+
+view CheckList(control: Control) {
+  live rows = faultless(control)
+  live situations = Set.of(@rows.map(row => row.check.from))
+
+  <section class="checks" aria-labelledby="checks-title">
+    <h2 id="checks-title">"{@rows.size} keyboard checks"</h2>
+    for situation in @situations key situation {
+      <div>
+        <h3>{wording.situation(control, situation)}</h3>
+        <ul>
+          for row in @rows if row.check.from == situation key row.check.id() {
+            <CheckRow control={control} row={row}/>
+          }
+        </ul>
+      </div>
+    }
+  </section>
+}
+
+view CheckRow(control: Control, row: Graded) {
+  <li class.lit={bench.has_just_shown(row.check)}>
+    <span class="key">
+      <Keycap pressed={row.check.key}/>
+      if row.check.times > 1 { " ×{row.check.times}" }
+    </span>
+    <span>
+      {wording.expected(control, row.check).join(" ")}
+      if row.check.need == :optional { " " <span class="badge">"Optional"</span> }
+    </span>
+    <ReplayButton
+      steps={row.steps}
+      class="ghost icon small"
+      aria-label="Replay: {row.check.title()}"
+    ></ReplayButton>
+  </li>
 }

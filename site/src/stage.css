@@ -24,6 +24,7 @@ header h2 { flex: none }
   background: radial-gradient(var(--border) 1px, transparent 1.5px) 0 0 / 14px 14px, var(--muted);
 }
 
+.neighbor { border: 1px solid var(--input); background: var(--card) }
 .neighbor:first-child { justify-self: start }
 .neighbor:last-child { place-self: end }
 

@@ -1,6 +1,8 @@
 // The specimen on a scrap of page, with a readout of what it has been doing.
+import icons { Icon }
 import ./bench { id_of }
 import ./controls { LiveControl }
+import ./rules/check { Check }
 import ./rules/control { Spot }
 import ./rules/keys { Key }
 
@@ -9,7 +11,7 @@ live state = bench.specimen.state
 
 pub view Stage() {
   task close_on_outside_click {
-    run while @state.is_open
+    run while @state.is_open and not bench.is_replay
 
     await Window.wait_for_press_outside("#specimen .control")
     bench.clicked_outside()
@@ -32,9 +34,11 @@ pub view Stage() {
       <Neighbor spot={:after}>"Back to start"</Neighbor>
     </div>
     <dl class="readout">
-      <dt>"Keys"</dt>
+      <dt>
+        if bench.is_replay { "Replay" } else { "Keys" }
+      </dt>
       <dd class="trail">
-        if bench.trail.is_empty() {
+        if bench.trail.is_empty() and not bench.is_replay {
           <span class="muted">"Choose “Start here”, then press Tab."</span>
         }
         for i, key in bench.trail key i { <Keycap pressed={key}/> }
@@ -60,3 +64,17 @@ view Neighbor(spot: Spot, children: view()) {
 }
 
 pub view Keycap(pressed: Key) { <kbd class="keycap">{pressed.label()}</kbd> }
+
+pub view ReplayButton(steps: [Check], children: view(), ...button) {
+  <button
+    type="button"
+    on.click={
+      bench.replay(steps)
+      Window.scroll_into_view("specimen")
+    }
+    ...
+  >
+    <Icon name={icons.play}/>
+    children()
+  </button>
+}

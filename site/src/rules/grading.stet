@@ -135,3 +135,8 @@ pub fn causes_of(rows: [Graded], check: Check) -> List<Check> {
     .map(row => row.check)
     .filter(failure => find_route(cut_off, failure.to, check.from) is not none)
 }
+
+// The checks as they'd be graded for a faultless control, so that each has its shortest steps.
+pub fn faultless(control: Control) -> List<Graded> {
+  grade(control, Map.of(checks_for(control), check => (check.id(), Observation { outcome: :same })))
+}

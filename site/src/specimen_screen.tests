@@ -1,0 +1,64 @@
+import test_tabs { css, wait }
+import ./helpers { chosen_items, focus_of, is_open, open_pattern }
+import ./rules/audit { sample }
+
+with test_tabs
+
+test "the checks are listed under the state that they begin in" {
+  tab = open_pattern(:links, "/specimen")
+  expect tab.is_visible("14 keyboard checks") and tab.count(css(".checks li")) == 14
+  expect tab.texts(css(".checks h3")) == [
+    "Just before the control",
+    "On the button",
+    "Just after the control",
+    "On the button, with the list open",
+    "On “Overview”",
+    "On “Pricing”",
+    "On “Documentation”",
+  ]
+
+  expect tab.texts(css(".checks > :last-child .keycap")) == ["Tab"]
+}
+
+test "a check lights up when it's done by hand" {
+  tab = open_pattern(:action_menu, "/specimen")
+  tab.press_in("Start here", "tab")
+  tab.press("space")
+  expect tab.texts(css(".lit .keycap")) == ["Space"]
+  expect tab.has_text(css(".lit"), "The menu opens. Focus moves to “Rename”.")
+  tab.press("z")
+  expect tab.count(css(".lit")) == 0
+  for _ in 0..3 { tab.press("down") }
+  expect tab.texts(css(".lit .key")) == ["Down Arrow ×2"]
+}
+
+test "a replay presses the keys one at a time, and leaves the focus on its button" {
+  tab = open_pattern(:select, "/specimen")
+  tab.press_in("Replay: Enter chooses the item", "enter")
+  wait(1300ms)
+  expect tab.texts(css(".trail kbd")) == ["Tab", "Enter"] and is_open(tab)
+  wait(2s)
+  expect tab.texts(css(".trail kbd")) == ["Tab", "Enter", "Down Arrow", "Enter"]
+  expect chosen_items(tab, sample(:select).items) == ["Express"] and not is_open(tab)
+  expect tab.is_focused("Replay: Enter chooses the item")
+}
+
+test "a second replay replaces the first" {
+  tab = open_pattern(:select, "/specimen")
+  tab.press_in("Replay: Enter chooses the item", "enter")
+  wait(2s)
+  tab.press_in("Replay: Space opens the list", "enter")
+  wait(5s)
+  expect tab.texts(css(".trail kbd")) == ["Tab", "Space"]
+}
+
+test "coming into the specimen stops a replay, and undoes what it chose" {
+  tab = open_pattern(:select, "/specimen")
+  tab.press_in("Replay: Down Arrow reopens the list at the chosen item", "enter")
+  wait(2500ms)
+  expect chosen_items(tab, sample(:select).items) == ["Express"]
+  tab.press_in("Start here", "tab")
+  wait(5s)
+  expect chosen_items(tab, sample(:select).items) == ["Standard"]
+  expect focus_of(tab) == "control" and not is_open(tab)
+}
