@@ -12,3 +12,9 @@ pub live control = @audit.control()
 pub fn set_nickname(nickname: Str) { @slot.change(it => it.nickname = nickname) }
 
 pub fn set_answers(answers: Answers) { @slot.change(it => it.answers = answers) }
+
+pub fn set_place(place: Str) { @slot.change(it => it.place = place) }
+
+pub fn set_name(name: Str) { @slot.change(it => it.name = name) }
+
+pub fn set_item_lines(lines: Str) { @slot.change(it => it.item_lines = lines) }

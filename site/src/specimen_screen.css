@@ -22,3 +22,5 @@ li:last-child { border-end-start-radius: var(--radius); border-end-end-radius: v
 
 .key { white-space: nowrap }
 .lit { background: color-mix(in srgb, var(--marker) 28%, var(--card)); box-shadow: inset 4px 0 var(--marker) }
+
+.details { padding-top: 1.1rem }

@@ -1,18 +1,29 @@
 // The second screen, where the auditor gets to know how the control should behave.
+import widgets/tabs
 import ./app { Layout, NotIdentified }
 import ./bench
+import ./labels_form { LabelsForm }
 import ./rules/control { Control }
 import ./rules/grading { Graded, faultless }
 import ./rules/wording
 import ./saved
 import ./stage { Keycap, ReplayButton, Stage }
 
-pub view SpecimenScreen() at "/specimen" in Layout {
-  <title>"Specimen"</title>
-  if saved.control is some(control) { <Workshop control={control}/> } else { <NotIdentified/> }
+pub table Tab | label: Str {
+  checks      | "Keyboard checks"
+  labels      | "The client's labels"
 }
 
-view Workshop(control: Control) {
+pub view SpecimenScreen(edit tab: Tab = :checks) at "/specimen" in Layout {
+  <title>"Specimen"</title>
+  if saved.control is some(control) {
+    <Workshop control={control} tab={edit @tab}/>
+  } else {
+    <NotIdentified/>
+  }
+}
+
+view Workshop(control: Control, edit tab: Tab) {
   <div>
     <p class="eyebrow">"How it should behave"</p>
     <h1>{control.pattern.title}</h1>
@@ -22,7 +33,23 @@ view Workshop(control: Control) {
   </div>
   <div class="two-up">
     <div class="follows stack"><Stage/></div>
-    <CheckList control={control}/>
+    <div>
+      <tabs.Tabs
+        id="details"
+        aria-label="About the specimen"
+        items={Tab.all}
+        selected={@tab}
+        on.select={@tab = value}
+      >
+        view label(item) { {item.label} }
+      </tabs.Tabs>
+      <tabs.Panel id="details" class="details">
+        match @tab {
+          :checks => <CheckList control={control}/>
+          :labels => <LabelsForm control={control}/>
+        }
+      </tabs.Panel>
+    </div>
   </div>
 }
 

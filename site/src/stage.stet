@@ -1,10 +1,15 @@
 // The specimen on a scrap of page, with a readout of what it has been doing.
+import browser
 import icons { Icon }
 import ./bench { id_of }
 import ./controls { LiveControl }
 import ./rules/check { Check }
 import ./rules/control { Spot }
 import ./rules/keys { Key }
+
+// The list's height in controls.css has room for this many.
+const visible_items = 5
+const margin = 6.0
 
 live control = bench.specimen.control
 live state = bench.specimen.state
@@ -15,6 +20,14 @@ pub view Stage() {
 
     await Window.wait_for_press_outside("#specimen .control")
     bench.clicked_outside()
+  }
+
+  task follow_focus {
+    run while @control.items.size > visible_items
+    restart on @state.focus
+
+    await next_draw()
+    scroll_to_focus()
   }
 
   <section id="specimen" class="specimen" aria-labelledby="specimen-title">
@@ -45,6 +58,15 @@ pub view Stage() {
       </dd>
     </dl>
   </section>
+}
+
+// This scrolls only the list. During a replay, the person may be reading another part of the page.
+fn scroll_to_focus() {
+  list = document.query_selector("#specimen .items") else return
+  item = list.query_selector(".has-focus")?.as<HTMLElement>() else return
+  (top, bottom) = (F64(item.offset_top), F64(item.offset_top + item.offset_height))
+  list.scroll_top =
+    min(top - margin, max(list.scroll_top, bottom + margin - F64(list.client_height)))
 }
 
 // These stand for the rest of the client's page. Pressing either puts the specimen back as it

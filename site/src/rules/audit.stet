@@ -36,6 +36,8 @@ pub fn Audit.items(self) -> List<Text> {
   items
 }
 
+pub fn Audit.has_own_items(self) -> Bool { @items().size >= min_items }
+
 // The control that was identified, with sample labels wherever the client's haven't been given.
 pub fn Audit.control(self) -> Control? {
   usual = sample(try @answers.pattern())
