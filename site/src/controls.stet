@@ -133,7 +133,7 @@ view Select() {
     on.mousedown.prevent={}
     on.click={bench.control_clicked()}
   >
-    for item in @state.chosen { {@control.items[item]} }
+    {@control.value(@state)}
     <Icon name={icons.chevrons_up_down}/>
   </div>
   <Options id="specimen-list" tabindex="-1" hidden={not @state.is_open}/>

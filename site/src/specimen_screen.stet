@@ -1,10 +1,12 @@
 // The second screen, where the auditor gets to know how the control should behave.
+import extra/code_view
 import widgets/tabs
 import ./app { Layout, NotIdentified }
 import ./bench
 import ./labels_form { LabelsForm }
 import ./rules/control { Control }
 import ./rules/grading { Graded, faultless }
+import ./rules/html { html_of }
 import ./rules/wording
 import ./saved
 import ./stage { Keycap, ReplayButton, Stage }
@@ -12,6 +14,7 @@ import ./stage { Keycap, ReplayButton, Stage }
 pub table Tab | label: Str {
   checks      | "Keyboard checks"
   labels      | "The client's labels"
+  html        | "HTML"
 }
 
 pub view SpecimenScreen(edit tab: Tab = :checks) at "/specimen" in Layout {
@@ -47,6 +50,7 @@ view Workshop(control: Control, edit tab: Tab) {
         match @tab {
           :checks => <CheckList control={control}/>
           :labels => <LabelsForm control={control}/>
+          :html => <LiveHtml/>
         }
       </tabs.Panel>
     </div>
@@ -88,4 +92,18 @@ view CheckRow(control: Control, row: Graded) {
       aria-label="Replay: {row.check.title()}"
     ></ReplayButton>
   </li>
+}
+
+view LiveHtml() {
+  <div class="html stack">
+    <p>
+      "The roles and states to build. They change here as you use the specimen, and a script has to keep them in step."
+    </p>
+    <code_view.Code
+      text={html_of(bench.specimen.control, bench.specimen.state)}
+      language="html"
+      line_numbers={false}
+      wrap={true}
+    />
+  </div>
 }

@@ -1,6 +1,7 @@
 import test_tabs { css, wait }
-import ./helpers { chosen_items, focus_of, is_open, open_pattern }
+import ./helpers { chosen_items, focus_of, is_open, open_pattern, switch_to, the_control }
 import ./rules/audit { sample }
+import ./rules/pattern { Pattern }
 
 with test_tabs
 
@@ -61,4 +62,35 @@ test "coming into the specimen stops a replay, and undoes what it chose" {
   wait(5s)
   expect chosen_items(tab, sample(:select).items) == ["Standard"]
   expect focus_of(tab) == "control" and not is_open(tab)
+}
+
+test "the HTML that's shown has the live specimen's own roles and states" {
+  tab = open_pattern(each(Pattern.all), "/specimen?tab=html")
+  tab.press_in("Start here", "tab")
+  for key in ["enter", "down", "down"] { tab.press(key) }
+  shown = tab.texts(css(".details .html")).join(" ")
+  expect shown.contains("item-3")
+
+  // Each tag begins with its id, which the specimen has with a prefix, as it does each reference.
+  for tag in shown.split_text(" id=\"").list()[1..] {
+    (id, some(rest)) = tag.cut('"') else panic("an id has a closing quote")
+    for attribute in rest.cut('>').0.words() {
+      (name, some(quoted)) = attribute.cut('=') else continue
+      live_value = try tab.attribute(css("#specimen-{id}"), name)
+      if name != "href" { expect "\"{live_value.replace("specimen-", "")}\"" == quoted }
+    }
+  }
+}
+
+test "the readout says what has the focus, and its state" {
+  tab = open_pattern(:checkbox_menu, "/specimen")
+  tab.press_in("Start here", "tab")
+  expect tab.texts(css(".speech")) == ["View, menu button, collapsed"]
+  for key in ["enter", "down", "space"] { tab.press(key) }
+  expect tab.texts(css(".speech")) == ["Grid lines, checkbox menu item, checked, 2 of 4"]
+
+  switch_to(tab, :autocomplete)
+  tab.type(css(the_control), "l")
+  tab.press("up")
+  expect tab.texts(css(".speech")) == ["Lima, 2 of 2"]
 }

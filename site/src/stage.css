@@ -51,6 +51,7 @@ dt { font-size: 0.8rem; color: var(--muted-foreground) }
 
 .trail { display: flex; flex-wrap: wrap; align-items: center; gap: 0.3rem; min-height: 1.7rem }
 .trail :global(kbd:last-child) { background: var(--marker); color: var(--on-marker) }
+.speech { font-style: italic }
 
 .keycap {
   display: inline-block;

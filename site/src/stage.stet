@@ -6,6 +6,7 @@ import ./controls { LiveControl }
 import ./rules/check { Check }
 import ./rules/control { Spot }
 import ./rules/keys { Key }
+import ./rules/speech { announcement }
 
 // The list's height in controls.css has room for this many.
 const visible_items = 5
@@ -56,6 +57,8 @@ pub view Stage() {
         }
         for i, key in bench.trail key i { <Keycap pressed={key}/> }
       </dd>
+      <dt>"Spoken, roughly"</dt>
+      <dd class="speech">{announcement(@control, @state)}</dd>
     </dl>
   </section>
 }
