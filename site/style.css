@@ -32,6 +32,8 @@ h3 { font-family: var(--font-sans) }
 .screen > *, .two-up > * { min-width: 0 }
 .screen { overflow-wrap: anywhere }
 
+.screen-header { display: flex; flex-wrap: wrap; justify-content: space-between; align-items: end; gap: 1rem }
+
 .lede { max-width: 46rem; margin-top: 0.6rem; font-size: 1.08rem; color: var(--muted-foreground) }
 
 .eyebrow {

@@ -2,6 +2,7 @@
 import calls { CallError }
 import icons { Icon }
 import router
+import ./compare_screen
 import ./interview_screen
 import ./specimen_screen
 
@@ -12,6 +13,7 @@ pub view Layout(children: view()) {
       <nav aria-label="Steps">
         <StepLink to="/" segment="" icon={icons.message_circle_question_mark}>"Interview"</StepLink>
         <StepLink to="/specimen" segment="specimen" icon={icons.flask_conical}>"Specimen"</StepLink>
+        <StepLink to="/compare" segment="compare" icon={icons.keyboard}>"Compare"</StepLink>
       </nav>
     </header>
     <main class="screen">children()</main>

@@ -146,7 +146,6 @@ view Listbox() {
     tabindex="0"
     aria-activedescendant={@active_id}
     on.focus={bench.focused(:control)}
-    on.keydown={bench.key_pressed(:control, event)}
   />
 }
 
@@ -181,6 +180,7 @@ view Options(...div) {
     role="listbox"
     aria-labelledby="specimen-name"
     aria-multiselectable={if @control.pattern.effect == :toggles { true }}
+    on.keydown={bench.key_pressed(:control, event)}
     on.mousedown.prevent={}
     ...
   >

@@ -61,3 +61,14 @@ pub fn chosen_items(tab: BrowserTab, items: [Text]) -> List<Text> {
 
   chosen
 }
+
+// Answers the check that's being asked, and moves on to the next.
+pub fn answer_same(tab: BrowserTab) { tab.press_in("The client's does the same", "enter") }
+
+pub fn answer_different(tab: BrowserTab, difference: Str, note: Str = "") {
+  tab.click(difference)
+  if not note.is_empty() { tab.type("A note for the report, if you like", note) }
+  tab.press_in("Next check", "enter")
+}
+
+pub fn asked(tab: BrowserTab) -> Text { tab.texts(css("#question-title"))[0] }

@@ -2,12 +2,17 @@
 // functions.
 import storage
 import ./rules/audit { Audit }
+import ./rules/check { CheckId }
+import ./rules/grading { Graded, Observation, grade }
 import ./rules/interview { Answers }
 
 live slot = storage.slot("audit", Audit {})
 
 pub live audit = @slot.value
 pub live control = @audit.control()
+
+pub live rows: List<Graded> =
+  @control.map(control => grade(control, @audit.seen(control.pattern))) else []
 
 pub fn set_nickname(nickname: Str) { @slot.change(it => it.nickname = nickname) }
 
@@ -18,3 +23,8 @@ pub fn set_place(place: Str) { @slot.change(it => it.place = place) }
 pub fn set_name(name: Str) { @slot.change(it => it.name = name) }
 
 pub fn set_item_lines(lines: Str) { @slot.change(it => it.item_lines = lines) }
+
+pub fn observe(id: CheckId, observation: Observation?) {
+  pattern = @control?.pattern else return
+  @slot.change(it => it.observe(pattern, id, observation))
+}

@@ -1,4 +1,5 @@
 // The second screen, where the auditor gets to know how the control should behave.
+import icons { Icon }
 import extra/code_view
 import widgets/tabs
 import ./app { Layout, NotIdentified }
@@ -27,13 +28,18 @@ pub view SpecimenScreen(edit tab: Tab = :checks) at "/specimen" in Layout {
 }
 
 view Workshop(control: Control, edit tab: Tab) {
-  <div>
-    <p class="eyebrow">"How it should behave"</p>
-    <h1>{control.pattern.title}</h1>
-    <p class="lede">
-      "Try the specimen with your keyboard. From a fresh start, each check lights up as you do it."
-    </p>
-  </div>
+  <header class="screen-header">
+    <div>
+      <p class="eyebrow">"How it should behave"</p>
+      <h1>{control.pattern.title}</h1>
+      <p class="lede">
+        "Try the specimen with your keyboard. From a fresh start, each check lights up as you do it."
+      </p>
+    </div>
+    <a class="button primary" href="/compare">
+      "Compare the client's version"<Icon name={icons.arrow_right}/>
+    </a>
+  </header>
   <div class="two-up">
     <div class="follows stack"><Stage/></div>
     <div>

@@ -261,7 +261,7 @@ fn match_from(control: Control, from: Size) -> (Size, Text)? {
   none
 }
 
-fn row(from: State, key: Key, goal: Goal, to: State, need: Need = :expected) -> Check {
+fn row(from: State, key: Key, goal: Goal, to: State, need: Need = :important) -> Check {
   Check { from, key, goal, to, need }
 }
 

@@ -7,7 +7,7 @@ import ./keys { Key }
 // How much a difference matters, from most to least.
 pub table Need | label: Str {
   essential    | "Essential"
-  expected     | "Expected"
+  important    | "Important"
   optional     | "Optional"
 }
 

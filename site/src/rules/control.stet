@@ -79,7 +79,9 @@ pub fn Control.shown_items(self, state: State) -> List<Size> {
 }
 
 // The labels of the items that are chosen.
-pub fn Control.value(self, state: State) -> Text { state.chosen.map(item => @items[item]).join(", ") }
+pub fn Control.value(self, state: State) -> Text {
+  state.chosen.map(item => @items[item]).join(", ")
+}
 
 // A sound state has its focus on something that's drawn, and leaves no list open behind it.
 pub fn Control.is_sound(self, state: State) -> Bool {

@@ -31,6 +31,31 @@ pub type Standing =
 // `steps` end with the check's own, and are empty unless it can be reached.
 pub data Graded { check: Check, standing: Standing, steps: List<Check> }
 
+// How a check is listed in the report.
+pub table Status | label: Str {
+  same           | "Same"
+  different      | "Different"
+  untested       | "Untested"
+  unanswered     | "Not answered"
+}
+
+pub fn Graded.status(self) -> Status {
+  claim (result == :untested) == (@standing == :untested)
+  claim (result is :same | :different) == (@standing is :answered(_))
+
+  match @standing {
+    :answered(observation) => if observation.outcome == :same { :same } else { :different }
+    :ready | :waiting => :unanswered
+    :untested => :untested
+  }
+}
+
+pub fn Graded.is_reached(self) -> Bool { @standing is :answered(_) | :ready }
+
+pub fn Graded.observation(self) -> Observation? {
+  if @standing is :answered(observation) { observation } else { none }
+}
+
 // A page that scrolls when it shouldn't is a fault, but the control still gets where it was going.
 fn Outcome.arrives(self) -> Bool { self is :same | :also_scrolls }
 
@@ -139,4 +164,9 @@ pub fn causes_of(rows: [Graded], check: Check) -> List<Check> {
 // The checks as they'd be graded for a faultless control, so that each has its shortest steps.
 pub fn faultless(control: Control) -> List<Graded> {
   grade(control, Map.of(checks_for(control), check => (check.id(), Observation { outcome: :same })))
+}
+
+// The untested checks that this failure is a cause of.
+pub fn blocked_by(rows: [Graded], failure: Check) -> List<Graded> {
+  rows.filter(row => row.standing == :untested and causes_of(rows, row.check).has(failure))
 }

@@ -1,0 +1,108 @@
+import test_tabs { BrowserTab, css, open_tab, wait }
+import ./helpers { answer_different, answer_same, asked, is_open, open_pattern }
+
+with test_tabs
+
+const finished = "That's every check that can be reached."
+
+fn standings(tab: BrowserTab) -> List<Text> { tab.texts(css(".all-checks small")) }
+
+fn go_back_to(tab: BrowserTab, title: Str) {
+  tab.press_in(css(".all-checks button", showing: title), "enter")
+}
+
+// A set of links, where the four checks of the way in and out have passed.
+fn open_links_at_fifth_check() -> BrowserTab {
+  tab = open_pattern(:links, "/compare")
+  for _ in 0..4 { answer_same(tab) }
+  tab
+}
+
+test "a check gives its steps and its result, and the specimen acts them out" {
+  tab = open_links_at_fifth_check()
+  expect asked(tab) == "Enter opens the list" and tab.is_focused(css("#question-title"))
+  expect tab.has_text(css(".panel"), "Check 5 of 14") and tab.is_visible("10 of 14 left to answer")
+  expect tab.texts(css(".steps li"))
+    == ["Start afresh and put the focus just before “Products”.", "Press Tab", "Press Enter"]
+
+  expect tab.texts(css(".expected")) == ["The list opens. Focus stays on the button."]
+  wait(2s)
+  expect is_open(tab) and tab.texts(css(".trail kbd")) == ["Tab", "Enter"]
+}
+
+test "later steps avoid a key that didn't work" {
+  tab = open_links_at_fifth_check()
+  answer_different(tab, "Nothing happens.")
+  answer_same(tab)
+  expect asked(tab) == "Enter closes the list"
+  expect tab.texts(css(".steps kbd")) == ["Tab", "Space", "Enter"]
+}
+
+test "once no key opens the list, what's inside is untested and isn't asked about" {
+  tab = open_links_at_fifth_check()
+  answer_different(tab, "Nothing happens.")
+  expect standings(tab)[4..] == ["Different", "Ready"] + List<Text>.filled(8, "Later")
+  tab.click("The list doesn't open.")
+  expect tab.is_visible("This leaves 8 checks out of reach, to be listed as untested.")
+  tab.click("Next check")
+  expect asked(tab) == finished and tab.is_focused(css("#question-title"))
+  expect tab.has_text(css(".finished"), "You found 2 differences, which left 8 checks untested.")
+  expect standings(tab)[6..] == List<Text>.filled(8, "Untested")
+  expect tab.count(css(".cell-untested")) == 8 and tab.count(css(".cell-same")) == 4
+}
+
+test "changing an early answer sets the later ones aside, and changing it back restores them" {
+  tab = open_links_at_fifth_check()
+  go_back_to(tab, "Tab moves to the control")
+  tab.click("Focus ends up somewhere else.")
+  expect standings(tab) == ["Different"] + List<Text>.filled(13, "Untested")
+  answer_same(tab)
+  expect standings(tab)[..5] == ["Same", "Same", "Same", "Same", "Ready"]
+}
+
+test "an answer can be cleared" {
+  tab = open_links_at_fifth_check()
+  go_back_to(tab, "Tab moves on past the control")
+  tab.click("Clear this answer")
+  expect standings(tab)[..4] == ["Same", "Ready", "Later", "Same"]
+  expect asked(tab) == "Tab moves on past the control" and tab.is_focused(css("#question-title"))
+}
+
+test "a half-written note outlasts a reload and a change of mind" {
+  tab = open_links_at_fifth_check()
+  tab.click("Something else happens.")
+  tab.type("A note for the report, if you like", "It submits the")
+  tab.reload()
+  go_back_to(tab, "Enter opens the list")
+  tab.click("Nothing happens.")
+  expect tab.value("A note for the report, if you like") == "It submits the"
+}
+
+test "a double click or a second Enter answers only one check" {
+  tab = open_pattern(:links, "/compare")
+  tab.double_click("The client's does the same")
+  answer_same(tab)
+  tab.press("enter")
+  expect tab.is_visible("12 of 14 left to answer")
+}
+
+test "answers about one pattern aren't taken for another" {
+  tab = open_links_at_fifth_check()
+  tab.click("Interview")
+  tab.click(css(".tile span", text: "It has a text field"))
+  tab.click("Compare")
+  expect tab.is_visible("18 of 18 left to answer")
+  tab.back()
+  tab.click(css(".tile span", text: "No text field"))
+  tab.click("Compare")
+  expect tab.is_visible("10 of 14 left to answer")
+}
+
+test "two tabs can answer in turn, and each keeps the other's answers" {
+  first = open_links_at_fifth_check()
+  second = open_tab("/compare")
+  first.click("Nothing happens.")
+  answer_same(second)
+  first.type("A note for the report, if you like", "Dead key")
+  for tab in [first, second] { expect standings(tab)[4..6] == ["Different", "Same"] }
+}

@@ -1,0 +1,11 @@
+.steps { display: grid; gap: 0.2rem; padding-left: 1.4rem }
+.steps li { margin: 0; padding-left: 0.2rem }
+.steps li::marker { font-size: 0.85rem; color: var(--muted-foreground) }
+.steps li:last-child { font-weight: 600 }
+
+.status-icon { display: inline-flex; flex: none; color: var(--muted-foreground) }
+.is-same { color: var(--success) }
+.is-different { color: var(--destructive) }
+.is-untested { color: var(--warning) }
+
+.sample-notice { margin-top: 0.4rem; font-size: 0.9rem }

@@ -1,0 +1,58 @@
+// The pieces that the comparison and the report both draw.
+import icons { Icon }
+import ./rules/check { Check, Need }
+import ./rules/control { Control }
+import ./rules/grading { Status }
+import ./rules/wording
+import ./saved
+import ./stage { Keycap }
+
+pub view Steps(control: Control, steps: [Check]) {
+  <ol class="steps">
+    <li>{wording.setup(control)}</li>
+    for i, step in steps key i {
+      <li>
+        if step.key is :letter(_) {
+          {wording.instruction(step)}
+        } else {
+          "Press "
+          <Keycap pressed={step.key}/>
+          if step.times > 1 { " {step.times} times" }
+        }
+      </li>
+    }
+  </ol>
+}
+
+pub view Expected(control: Control, check: Check) {
+  <p class="expected">
+    for i, sentence in wording.expected(control, check) key i { <span>"{sentence} "</span> }
+  </p>
+}
+
+pub view NeedBadge(need: Need) {
+  <span class="badge" class.primary={need == :essential}>{need.label}</span>
+}
+
+// Each status has its own shape as well as its own color.
+pub view StatusIcon(status: Status) {
+  <span class="status-icon is-{status.name}">
+    <Icon
+      name={match status {
+        :same => icons.circle_check
+        :different => icons.circle_x
+        :untested => icons.ban
+        :unanswered => icons.circle_dashed
+      }}
+    />
+  </span>
+}
+
+pub view SampleNotice() {
+  if not saved.audit.has_own_items() {
+    <p class="sample-notice muted">
+      "These steps name sample items. "
+      <a href="/specimen?tab=labels">"Use the client's labels"</a>
+    </p>
+  }
+}

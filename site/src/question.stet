@@ -1,0 +1,105 @@
+// One check, and the auditor's answer to it. An answer is saved as soon as it's given.
+import icons { Icon }
+import ./parts { Expected, NeedBadge, Steps }
+import ./rules/control { Control }
+import ./rules/grading { Graded, Observation, Outcome, blocked_by }
+import ./rules/wording
+import ./saved
+import ./stage { ReplayButton }
+
+// `on.hold` asks to stay on this check though it's been answered, and `on.next` to move on.
+pub view Question(control: Control, row: Graded, number: Int, on.hold, on.next) {
+  live outcome = row.observation()?.outcome
+
+  fn answer(given: Outcome) {
+    saved.observe(row.check.id(), Observation {
+      outcome: given,
+      note: row.observation()?.note else "",
+    })
+  }
+
+  <section class="panel" aria-labelledby="question-title">
+    <div>
+      <p class="eyebrow">
+        "Check {number} of {saved.rows.size} "<NeedBadge need={row.check.need}/>
+      </p>
+      <h2 id="question-title" tabindex="-1">{row.check.title()}</h2>
+    </div>
+    <Steps control={control} steps={row.steps}/>
+    <div class="should">
+      <div>
+        <h3 class="eyebrow">"The specimen does this"</h3>
+        <Expected control={control} check={row.check}/>
+      </div>
+      <ReplayButton steps={row.steps} class="small">"Replay"</ReplayButton>
+    </div>
+    <button
+      class="same"
+      class.primary={@outcome is none | some(:same)}
+      type="button"
+      on.click={
+        answer(:same)
+        on.next()
+      }
+    >
+      <Icon name={icons.check}/>
+      "The client's does the same"
+    </button>
+    <fieldset>
+      <legend>"Or what does it do instead?"</legend>
+      for difference in wording.differences(control, row.check) {
+        <label class="tile">
+          <input
+            type="radio"
+            name="difference"
+            checked={@outcome == difference}
+            on.change={
+              on.hold()
+              answer(difference)
+            }
+          />
+          <span>{wording.actual(control, row.check, difference)}</span>
+        </label>
+      }
+    </fieldset>
+    if row.observation() is some(observation) {
+      <Details row={row} observation={observation} on.next={on.next()}/>
+    }
+  </section>
+}
+
+view Details(row: Graded, observation: Observation, on.next) {
+  live blocked = blocked_by(saved.rows, row.check).size
+
+  <form on.submit={on.next()}>
+    if observation.outcome != :same {
+      <label>
+        "A note for the report, if you like"
+        <input
+          value={observation.note}
+          on.input={saved.observe(row.check.id(), Observation { ..observation, note: value })}
+        />
+      </label>
+    }
+    <p class="warning" role="status">
+      if @blocked > 0 {
+        "This leaves {@blocked.with_noun("check", "checks")} out of reach, to be listed as untested."
+      }
+    </p>
+    <div class="row">
+      <button class.primary={observation.outcome != :same}>
+        "Next check"<Icon name={icons.arrow_right}/>
+      </button>
+      <button
+        class="ghost"
+        type="button"
+        on.click={
+          saved.observe(row.check.id(), none)
+          Window.focus("question-title")
+        }
+      >
+        "Clear this answer"
+      </button>
+    </div>
+  </form>
+}
