@@ -1,0 +1,76 @@
+// The report as Markdown, to paste into a ticket or a document.
+import ./audit { Audit, single_line }
+import ./control { Control }
+import ./grading { Status }
+import ./pattern { reason_for }
+import ./report { Finding, Report }
+import ./wording
+
+pub fn markdown_of(audit: Audit, report: Report) -> Text {
+  var blocks = introduction(audit, report)
+  if not report.findings.is_empty() { blocks.push("## Differences") }
+  for finding in report.findings { blocks.append(finding_blocks(report.control, finding)) }
+
+  untested = report.untested.map(entry => "{entry.check.title()}. {entry.reason}")
+  blocks.append(list_blocks("Untested", untested))
+  for status in [Status.unanswered, Status.same] {
+    blocks.append(
+      list_blocks(status.label, report.checks_that_are(status).map(check => check.title()))
+    )
+  }
+
+  blocks.join("\n\n") + "\n"
+}
+
+fn introduction(audit: Audit, report: Report) -> List<Text> {
+  pattern = report.control.pattern
+  var facts: List<Text> = [
+    "- **The client calls it:** {escaped(audit.clients_word())}",
+    "- **What it is:** {pattern.title}. {reason_for(pattern)}",
+  ]
+
+  place = single_line(audit.place)
+  if not place.is_empty() { facts.push("- **Where:** {escaped(place)}") }
+  if not audit.has_own_items() {
+    facts.push("- **Labels:** The steps name sample items, and not the client's.")
+  }
+
+  counts = Status.all.map(status => "{report.count(status)} {status.label.lower_ascii()}")
+  facts.push("- **{report.rows.size} checks:** {counts.join(", ")}")
+  ["# Keyboard report: {escaped(report.control.name)}", facts.join("\n")]
+}
+
+fn finding_blocks(control: Control, finding: Finding) -> List<Text> {
+  var steps = "1. {escaped(wording.setup(control))}"
+  for i, step in finding.steps { steps += "\n{i + 2}. {wording.instruction(step)}" }
+
+  var blocks: List<Text> = [
+    "### {finding.number}. Fails: {finding.check.title()} ({finding.check.need.label})",
+    steps,
+    "**Expected:** {escaped(wording.expected(control, finding.check).join(" "))}",
+    "**Actual:** {finding.actual}",
+  ]
+
+  if not finding.note.is_empty() { blocks.push("**Note:** {escaped(finding.note)}") }
+  if not finding.consequences.is_empty() { blocks.push(finding.consequences.join(" ")) }
+  blocks
+}
+
+fn list_blocks(heading: Str, entries: [Text]) -> List<Text> {
+  if entries.is_empty() { return [] }
+  ["## {heading}", entries.map(entry => "- {entry}").join("\n")]
+}
+
+// An auditor's note is likely to mention a <div>, which a Markdown reader would otherwise swallow.
+fn escaped(text: Str) -> Text {
+  var safe = ""
+  for character in text.chars {
+    if character is '\\' | '`' | '*' | '_' | '[' | ']' | '<' | '>' | '&' | '#' | '~' {
+      safe.push('\\')
+    }
+
+    safe.push_char(character)
+  }
+
+  safe
+}

@@ -1,0 +1,96 @@
+// The report, as plain data that the page draws and that can be written as Markdown.
+import ./audit { single_line }
+import ./check { Check }
+import ./control { Control }
+import ./grading { Graded, Status, blocked_by, causes_of }
+import ./wording
+
+pub data Finding {
+  number: Int,
+  check: Check,
+  steps: List<Check>,
+  actual: Text,
+  note: Text,
+  // What the difference means for the rest of the audit, in sentences.
+  consequences: List<Text>,
+}
+
+pub data Untested { check: Check, reason: Text }
+
+pub data Report {
+  control: Control,
+  rows: List<Graded>,
+  findings: List<Finding>,
+  untested: List<Untested>,
+}
+
+pub fn Report.new(control: Control, rows: [Graded]) -> Report {
+  claim result.untested.map(entry => entry.check)
+    == with_status(rows, :untested).map(row => row.check)
+  claim result.findings.map(finding => (finding.check, finding.steps))
+    == differences(rows).map(row => (row.check, row.steps))
+
+  different = differences(rows)
+  var findings = List<Finding>()
+  for i, row in different { findings.push(finding(control, rows, row, i + 1)) }
+
+  untested = with_status(rows, :untested)
+    .map(row => Untested { check: row.check, reason: reason(causes_of(rows, row.check), findings) })
+
+  Report { control, rows, findings, untested }
+}
+
+pub fn Report.count(self, status: Status) -> Int { @rows.count(row => row.status() == status) }
+
+pub fn Report.checks_that_are(self, status: Status) -> List<Check> {
+  with_status(@rows, status).map(row => row.check)
+}
+
+fn with_status(rows: [Graded], status: Status) -> List<Graded> {
+  rows.filter(row => row.status() == status)
+}
+
+// Every difference, with the most serious first.
+fn differences(rows: [Graded]) -> List<Graded> {
+  claim is_permutation(result, with_status(rows, :different))
+  claim every i in 1..result.size { Int(result[i - 1].check.need) <= Int(result[i].check.need) }
+
+  with_status(rows, :different).sorted_by(row => Int(row.check.need))
+}
+
+fn finding(control: Control, rows: [Graded], row: Graded, number: Int) -> Finding {
+  observation = row.observation() else panic("a difference has been observed")
+  Finding {
+    number,
+    check: row.check,
+    steps: row.steps,
+    actual: wording.actual(control, row.check, observation.outcome),
+    note: single_line(observation.note),
+    consequences: consequences(rows, row.check),
+  }
+}
+
+fn consequences(rows: [Graded], check: Check) -> List<Text> {
+  var sentences = List<Text>()
+  other_keys = with_status(rows, :same)
+    .filter(row => row.check.from == check.from and row.check.goal == check.goal)
+    .map(row => row.check.key.label())
+
+  if not other_keys.is_empty() {
+    verb = if other_keys.size == 1 { "does" } else { "do" }
+    sentences.push("{wording.listed(other_keys)} {verb} work here.")
+  }
+
+  blocked = blocked_by(rows, check).size
+  if blocked > 0 {
+    sentences.push("It left {blocked.with_noun("check", "checks")} untested.")
+  }
+
+  sentences
+}
+
+fn reason(causes: [Check], findings: [Finding]) -> Text {
+  numbers = findings.filter(finding => causes.has(finding.check)).map(finding => "{finding.number}")
+  noun = if numbers.size == 1 { "difference" } else { "differences" }
+  "Couldn't be reached, because of {noun} {wording.listed(numbers)}."
+}

@@ -1,0 +1,31 @@
+import ./behavior { fruit }
+import ./grading { all_same_but, grade }
+import ./pattern { Pattern }
+
+fn report_on(pattern: Pattern, failures: [Str]) -> Report {
+  Report(fruit(pattern), grade(fruit(pattern), all_same_but(fruit(pattern), failures)))
+}
+
+test "the most serious difference comes first, and an untested check points to its number" {
+  report = report_on(:action_menu, [
+    "Space opens the list at its first item",
+    "Down Arrow moves to the next item",
+  ])
+  expect report.findings.map(finding => (finding.number, finding.check.key))
+    == [(1, :down), (2, :space)]
+  expect report.findings[0].consequences == ["It left 4 checks untested."]
+  expect report.findings[1].consequences == ["Enter and Down Arrow do work here."]
+  expect report.untested.all(
+    entry => entry.reason == "Couldn't be reached, because of difference 1."
+  )
+  expect Status.all.map(status => report.count(status)) == [14, 2, 4, 0]
+}
+
+test "a failure that's behind another is untested, and isn't a finding" {
+  report = report_on(:listbox, [
+    "Down Arrow moves to the next item",
+    "Up Arrow moves to the previous item",
+  ])
+  expect report.findings.size == 1
+  expect report.untested.map(entry => entry.check.goal) == [:previous, :visits_all]
+}
