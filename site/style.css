@@ -85,3 +85,9 @@ h3 { font-family: var(--font-sans) }
   &:hover { border-color: var(--input) }
   &:has(:checked) { border-color: var(--ring); background: var(--selected) }
 }
+
+@media print {
+  body, .shell { background: none }
+  .screen { padding: 0 }
+  .on-screen { display: none }
+}

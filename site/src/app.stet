@@ -2,8 +2,10 @@
 import calls { CallError }
 import icons { Icon }
 import router
+import widgets/toasts
 import ./compare_screen
 import ./interview_screen
+import ./report_screen
 import ./specimen_screen
 
 pub view Layout(children: view()) {
@@ -14,9 +16,11 @@ pub view Layout(children: view()) {
         <StepLink to="/" segment="" icon={icons.message_circle_question_mark}>"Interview"</StepLink>
         <StepLink to="/specimen" segment="specimen" icon={icons.flask_conical}>"Specimen"</StepLink>
         <StepLink to="/compare" segment="compare" icon={icons.keyboard}>"Compare"</StepLink>
+        <StepLink to="/report" segment="report" icon={icons.file_text}>"Report"</StepLink>
       </nav>
     </header>
     <main class="screen">children()</main>
+    <toasts.ToastList/>
   </div>
 }
 

@@ -82,14 +82,16 @@ pub action replay(steps: List<Check>) {
   }
 }
 
+pub fn reset() { @latest = none }
+
 pub fn start_over() {
-  @latest = none
+  reset()
   move_focus()
 }
 
 // Someone who comes in after a replay gets a fresh specimen, so the same keys work for them.
 pub fn focused(element: Spot) {
-  if @is_replay and element is not :item(_) { @latest = none }
+  if @is_replay and element is not :item(_) { reset() }
   change(it => it.specimen.focus(element))
 }
 

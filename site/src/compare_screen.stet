@@ -1,4 +1,5 @@
 // The third screen, which asks what the client's version does for each key.
+import icons { Icon }
 import ./app { Layout, NotIdentified }
 import ./bench
 import ./parts { SampleNotice, StatusIcon }
@@ -118,5 +119,6 @@ view Finished() {
       }
       ". To change an answer, choose it from the list below."
     </p>
+    <a class="button primary" href="/report">"Read the report"<Icon name={icons.arrow_right}/></a>
   </section>
 }

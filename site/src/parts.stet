@@ -52,7 +52,7 @@ pub view SampleNotice() {
   if not saved.audit.has_own_items() {
     <p class="sample-notice muted">
       "These steps name sample items. "
-      <a href="/specimen?tab=labels">"Use the client's labels"</a>
+      <a class="on-screen" href="/specimen?tab=labels">"Use the client's labels"</a>
     </p>
   }
 }

@@ -28,6 +28,8 @@ pub view SpecimenScreen(edit tab: Tab = :checks) at "/specimen" in Layout {
 }
 
 view Workshop(control: Control, edit tab: Tab) {
+  task start_fresh { bench.reset() }
+
   <header class="screen-header">
     <div>
       <p class="eyebrow">"How it should behave"</p>

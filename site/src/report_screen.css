@@ -1,0 +1,45 @@
+.sections { display: grid; grid-template-columns: minmax(0, 1fr); gap: 2rem }
+.identity { display: grid; gap: 0.4rem }
+.results { --background: var(--card) }
+
+.totals { display: grid; grid-template-columns: repeat(auto-fit, minmax(7.9rem, 1fr)); gap: 0.5rem }
+.totals > div { padding: 0.6rem 0.7rem; border: 1px solid var(--border); border-radius: var(--radius); background: var(--card) }
+.totals dt { display: flex; align-items: center; gap: 0.3rem; font-size: 0.82rem; white-space: nowrap }
+.totals dd { font: 600 2rem/1.2 var(--font-heading) }
+
+.finding { gap: 0.8rem; break-inside: avoid }
+.finding header, .finding footer { display: flex; justify-content: space-between; align-items: baseline; gap: 0.75rem }
+.finding footer :global(button) { flex: none }
+
+h3 { display: flex; align-items: baseline; gap: 0.55rem; font-size: 1.05rem; line-height: 1.3 }
+
+.count {
+  flex: none;
+  min-width: 1.6rem;
+  border-radius: 1rem;
+  background: var(--destructive-fill);
+  color: var(--destructive-foreground);
+  font-size: 0.85rem;
+  line-height: 1.6rem;
+  text-align: center;
+  print-color-adjust: exact;
+}
+
+.contrast {
+  display: grid;
+  grid-template-columns: auto minmax(0, 1fr);
+  align-items: baseline;
+  gap: 0.4rem 1rem;
+  padding: 0.75rem 0.9rem;
+  border-radius: var(--radius);
+  background: var(--muted);
+}
+
+.contrast dt { font-size: 0.85rem; color: var(--muted-foreground) }
+.actual { font-weight: 600; color: var(--destructive) }
+.consequences { font-size: 0.9rem }
+
+.untested { display: grid; gap: 0.6rem; padding: 0 }
+.untested li { display: flex; align-items: baseline; gap: 0.6rem; margin: 0 }
+.untested :global(.status-icon) { translate: 0 0.15rem }
+.untested small { display: block }

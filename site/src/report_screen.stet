@@ -1,0 +1,166 @@
+// The last screen, which sets out the differences for the client.
+import browser
+import icons { Icon }
+import widgets/toasts
+import ./app { Layout, NotIdentified }
+import ./bench
+import ./parts { Expected, NeedBadge, SampleNotice, StatusIcon, Steps }
+import ./results_table { ResultsTable }
+import ./rules/audit { single_line }
+import ./rules/control { Control }
+import ./rules/grading { Status }
+import ./rules/markdown { markdown_of }
+import ./rules/pattern { reason_for }
+import ./rules/report { Finding, Report }
+import ./saved
+import ./stage { ReplayButton, Stage }
+
+pub view ReportScreen() at "/report" in Layout {
+  <title>"Report"</title>
+  if saved.control is some(control) {
+    <WholeReport report={Report(control, saved.rows)}/>
+  } else {
+    <NotIdentified/>
+  }
+}
+
+view WholeReport(report: Report) {
+  task start_fresh { bench.reset() }
+
+  <header class="screen-header">
+    <div>
+      <p class="eyebrow">"Keyboard report"</p>
+      <h1>{report.control.name}</h1>
+    </div>
+    <Exports markdown={markdown_of(saved.audit, report)}/>
+  </header>
+  <Summary report={report}/>
+  <div class="two-up">
+    <div class="sections">
+      <Differences report={report}/>
+      if not report.untested.is_empty() { <UntestedChecks report={report}/> }
+    </div>
+    <div class="follows on-screen"><Stage/></div>
+  </div>
+  <section class="panel results" aria-labelledby="results-title">
+    <h2 id="results-title">"All the checks"</h2>
+    <ResultsTable rows={report.rows}/>
+  </section>
+}
+
+view Exports(markdown: Str) {
+  action copy_report() {
+    skip if running
+
+    if await Clipboard.write(markdown) {
+      toasts.show("The report is on your clipboard, as Markdown.", kind: :success)
+    } else {
+      toasts.show("This browser wouldn't copy it. Download it instead.", kind: :error)
+    }
+  }
+
+  <div class="row on-screen">
+    <button class="primary" on.click={copy_report()}>
+      <Icon name={icons.copy_icon}/>"Copy as Markdown"
+    </button>
+    <button on.click={Files.download(File([markdown], "keyboard-report.md"))}>
+      <Icon name={icons.download}/>"Download"
+    </button>
+    <button on.click={Window.print()}><Icon name={icons.printer}/>"Print"</button>
+  </div>
+}
+
+view Summary(report: Report) {
+  live pattern = report.control.pattern
+  live place = single_line(saved.audit.place)
+
+  <div class="two-up summary">
+    <div class="identity">
+      <p>
+        "This “{saved.audit.clients_word()}” is really: "
+        <strong>{@pattern.title}</strong>
+        ". {reason_for(@pattern)}"
+      </p>
+      if not @place.is_empty() { <p class="muted">"Where: {@place}"</p> }
+      <SampleNotice/>
+    </div>
+    <dl class="totals">
+      for status in Status.all {
+        <div>
+          <dt><StatusIcon status={status}/>"{status.label} "</dt>
+          <dd>"{report.count(status)}"</dd>
+        </div>
+      }
+    </dl>
+  </div>
+}
+
+view Differences(report: Report) {
+  live unanswered = report.count(:unanswered)
+
+  <section class="stack" aria-labelledby="differences-title">
+    <h2 id="differences-title">"Differences"</h2>
+    if @unanswered > 0 {
+      <p class="alert warning unfinished">
+        <span>
+          "This report isn't finished, with {@unanswered.with_noun("check", "checks")} still to answer. "
+          <a class="on-screen" href="/compare">"Go on comparing"</a>
+        </span>
+      </p>
+    } else if report.findings.is_empty() {
+      <p class="alert success">
+        "There are none. The client's version did the same as the specimen on all {report.rows.size} checks."
+      </p>
+    }
+    for finding in report.findings key finding.check.id() {
+      <FindingCard control={report.control} finding={finding}/>
+    }
+  </section>
+}
+
+view FindingCard(control: Control, finding: Finding) {
+  <article id="difference-{finding.number}" class="panel finding">
+    <header>
+      <h3><span class="count">"{finding.number}"</span>" Fails: {finding.check.title()}"</h3>
+      <NeedBadge need={finding.check.need}/>
+    </header>
+    <Steps control={control} steps={finding.steps}/>
+    <dl class="contrast">
+      <dt>"Expected"</dt>
+      <dd><Expected control={control} check={finding.check}/></dd>
+      <dt>"Actual"</dt>
+      <dd class="actual">{finding.actual}</dd>
+      if not finding.note.is_empty() {
+        <dt>"Note"</dt>
+        <dd class="note">{finding.note}</dd>
+      }
+    </dl>
+    <footer>
+      <p class="consequences muted">{finding.consequences.join(" ")}</p>
+      <ReplayButton
+        steps={finding.steps}
+        class="small on-screen"
+        aria-label="Replay difference {finding.number} in the specimen"
+      >
+        "Replay"
+      </ReplayButton>
+    </footer>
+  </article>
+}
+
+view UntestedChecks(report: Report) {
+  <section class="stack" aria-labelledby="untested-title">
+    <h2 id="untested-title">"Untested"</h2>
+    <p class="muted">
+      "These neither passed nor failed. Test them once the differences are mended."
+    </p>
+    <ul class="untested">
+      for entry in report.untested key entry.check.id() {
+        <li>
+          <StatusIcon status={:untested}/>
+          <span>"{entry.check.title()}. "<small class="muted">{entry.reason}</small></span>
+        </li>
+      }
+    </ul>
+  </section>
+}
