@@ -2,10 +2,13 @@
 import calls { CallError }
 import icons { Icon }
 import router
+import widgets/dialog
 import widgets/toasts
 import ./compare_screen
 import ./interview_screen
 import ./report_screen
+import ./rules/audit { Audit }
+import ./saved
 import ./specimen_screen
 
 pub view Layout(children: view()) {
@@ -18,8 +21,12 @@ pub view Layout(children: view()) {
         <StepLink to="/compare" segment="compare" icon={icons.keyboard}>"Compare"</StepLink>
         <StepLink to="/report" segment="report" icon={icons.file_text}>"Report"</StepLink>
       </nav>
+      <button class="ghost" on.click={if await saved.replace_with(Audit {}) { router.push("/") }}>
+        <Icon name={icons.plus}/>"New audit"
+      </button>
     </header>
     <main class="screen">children()</main>
+    <dialog.ConfirmDialog/>
     <toasts.ToastList/>
   </div>
 }

@@ -67,3 +67,13 @@ legend::before {
 
 .caveat { display: grid; grid-template-columns: auto 1fr; gap: 0.5rem; color: var(--warning) }
 .caveat :global(svg) { margin-top: 0.2rem }
+
+.example {
+  display: grid;
+  justify-items: center;
+  gap: 0.75rem;
+  padding: 2rem 1.25rem;
+  border: 1px dashed var(--input);
+  border-radius: 14px;
+  text-align: center;
+}

@@ -1,7 +1,9 @@
 // The first screen, which asks how the control behaves.
 import icons { Icon }
+import router
 import ./app { Layout }
 import ./lineup { Lineup }
+import ./rules/example { example_audit }
 import ./rules/interview { Amount, Answers, Purpose, Showing, Typing }
 import ./rules/pattern { Pattern, reason_for }
 import ./saved
@@ -20,6 +22,7 @@ pub view InterviewScreen() at "/" in Layout {
       <div role="status">
         if @answers.pattern() is some(pattern) { <Verdict pattern={pattern}/> }
       </div>
+      if @answers.pattern() is none { <ExampleOffer/> }
     </div>
   </div>
 }
@@ -177,4 +180,13 @@ view Verdict(pattern: Pattern) {
       "Try the specimen"<Icon name={icons.arrow_right}/>
     </a>
   </section>
+}
+
+view ExampleOffer() {
+  <div class="example">
+    <p>"No control to hand? See what came of one shop's “dropdown”."</p>
+    <button on.click={if await saved.replace_with(example_audit()) { router.push("/report") }}>
+      "Open an example report"
+    </button>
+  </div>
 }

@@ -1,8 +1,10 @@
 // The audit in progress, which the browser keeps. Other files change it only through these
 // functions.
 import storage
+import widgets/dialog
 import ./rules/audit { Audit }
 import ./rules/check { CheckId }
+import ./rules/example { example_audit }
 import ./rules/grading { Graded, Observation, grade }
 import ./rules/interview { Answers }
 
@@ -27,4 +29,22 @@ pub fn set_item_lines(lines: Str) { @slot.change(it => it.item_lines = lines) }
 pub fn observe(id: CheckId, observation: Observation?) {
   pattern = @control?.pattern else return
   @slot.change(it => it.observe(pattern, id, observation))
+}
+
+// Puts another audit in this one's place, unless the auditor would rather keep their work.
+pub fn replace_with(next: Audit) -> Bool {
+  has_work = @audit != Audit { answers: @audit.answers } and @audit != example_audit()
+  if has_work and not await agrees_to_lose_work() { return false }
+  @slot.set(next)
+  true
+}
+
+fn agrees_to_lose_work() -> Bool {
+  await dialog.confirm(
+    "Replace the audit of this “{@audit.clients_word()}”?",
+    detail: "The page keeps one audit at a time. Copy or download its report first if you need it.",
+    accept: "Replace it",
+    decline: "Keep it",
+    is_destructive: true,
+  )
 }

@@ -1,0 +1,45 @@
+import test_tabs { css, open_blank_tab, open_tab, role }
+import ./helpers { answer_same, open_pattern }
+
+with test_tabs
+
+test "the example is a finished report, and leaving it needs no question" {
+  tab = open_tab("/")
+  tab.click("Open an example report")
+  expect tab.address() == "/report"
+  expect tab.texts(css(".totals > div"))
+    == ["Same 15", "Different 5", "Untested 1", "Not answered 0"]
+  expect tab.texts(css(".untested small"))
+    == ["Couldn't be reached, because of differences 1 and 4."]
+  tab.click("New audit")
+  expect tab.address() == "/" and tab.is_visible("12 of 12 still possible")
+}
+
+test "a new audit asks before it throws answers away" {
+  tab = open_pattern(:links, "/compare")
+  answer_same(tab)
+  tab.click("New audit")
+  tab.click("Keep it")
+  expect tab.is_visible("13 of 14 left to answer")
+  tab.click("New audit")
+  tab.click("Replace it")
+  expect tab.is_visible("12 of 12 still possible")
+  tab.back()
+  expect tab.is_visible("First, which control is it?")
+}
+
+test "the example asks before it replaces anything that was typed" {
+  tab = open_tab("/")
+  tab.type("The client calls it a", "picker")
+  tab.click("Open an example report")
+  expect tab.has_text(role(:dialog), "Replace the audit of this “picker”?")
+  tab.press("escape")
+  expect tab.address() == "/" and tab.value("The client calls it a") == "picker"
+}
+
+test "a damaged save doesn't stop the page from opening" {
+  tab = open_blank_tab()
+  tab.store(:local, "audit", `{"answers":{"purpose":"teleports"}}`)
+  tab.visit("/")
+  expect tab.is_visible("12 of 12 still possible")
+}
