@@ -19,6 +19,10 @@ h1 { font-size: clamp(1.9rem, 4vw, 2.6rem); line-height: 1.15 }
 h2 { font-size: 1.45rem; line-height: 1.2 }
 h3 { font-family: var(--font-sans) }
 
+@media (max-width: 30rem) {
+  .brand { font-size: 0.95rem; line-height: 1.1 }
+}
+
 .screen {
   display: grid;
   align-content: start;
@@ -89,5 +93,5 @@ h3 { font-family: var(--font-sans) }
 @media print {
   body, .shell { background: none }
   .screen { padding: 0 }
-  .on-screen { display: none }
+  .shell > header, .on-screen { display: none }
 }

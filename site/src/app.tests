@@ -1,5 +1,6 @@
 import test_tabs { css, open_blank_tab, open_tab, role }
-import ./helpers { answer_same, open_pattern }
+import ./helpers { answer_same, open_audit, open_pattern }
+import ./rules/example { example_audit }
 
 with test_tabs
 
@@ -42,4 +43,30 @@ test "a damaged save doesn't stop the page from opening" {
   tab.store(:local, "audit", `{"answers":{"purpose":"teleports"}}`)
   tab.visit("/")
   expect tab.is_visible("12 of 12 still possible")
+}
+
+test "every screen fits a small phone, even with a very long label" {
+  set_time_limit(120s)
+  audit = Audit { ..example_audit(), item_lines: "Standard\n{"Express".repeat(12)}\nNext day" }
+  tab = open_audit(audit, "/")
+  tab.resize(320, 640)
+  for address in [
+    "/", "/specimen", "/specimen?tab=labels", "/specimen?tab=html", "/compare", "/report",
+  ] {
+    tab.visit(address)
+    expect not tab.overflows_horizontally(css("html"))
+  }
+}
+
+test "a printed report has its differences, and no specimen or buttons" {
+  tab = open_audit(example_audit(), "/report")
+  for target in [css("#specimen"), "Download", "New audit"] { expect tab.is_visible(target) }
+  tab.set_printing(true)
+  expect tab.texts(css(".finding h3")).size == 5
+  for target in [css("#specimen"), "Download", "New audit"] { expect not tab.is_visible(target) }
+}
+
+test "random clicks and keys don't break any screen" {
+  set_time_limit(120s)
+  open_audit(example_audit(), each("/", "/specimen", "/compare", "/report")).run_random_steps(40)
 }

@@ -52,6 +52,10 @@ legend::before {
 
 .choices { display: grid; grid-template-columns: repeat(auto-fit, minmax(10rem, 1fr)); gap: 0.5rem }
 
+@media (max-width: 36rem) {
+  .choices { grid-template-columns: 1fr }
+}
+
 .verdict {
   display: grid;
   justify-items: start;

@@ -184,7 +184,7 @@ view Verdict(pattern: Pattern) {
 
 view ExampleOffer() {
   <div class="example">
-    <p>"No control to hand? See what came of one shop's “dropdown”."</p>
+    <p>"No control to hand? See how an imaginary shop's “dropdown” did."</p>
     <button on.click={if await saved.replace_with(example_audit()) { router.push("/report") }}>
       "Open an example report"
     </button>

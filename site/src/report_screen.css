@@ -1,6 +1,6 @@
 .sections { display: grid; grid-template-columns: minmax(0, 1fr); gap: 2rem }
 .identity { display: grid; gap: 0.4rem }
-.results { --background: var(--card) }
+.results :global(tr) { --row-background: var(--card) }
 
 .totals { display: grid; grid-template-columns: repeat(auto-fit, minmax(7.9rem, 1fr)); gap: 0.5rem }
 .totals > div { padding: 0.6rem 0.7rem; border: 1px solid var(--border); border-radius: var(--radius); background: var(--card) }

@@ -23,4 +23,9 @@ li:last-child { border-end-start-radius: var(--radius); border-end-end-radius: v
 .key { white-space: nowrap }
 .lit { background: color-mix(in srgb, var(--marker) 28%, var(--card)); box-shadow: inset 4px 0 var(--marker) }
 
-.details { padding-top: 1.1rem }
+.details { container-type: inline-size; padding-top: 1.1rem }
+
+@container (max-width: 28rem) {
+  li { grid-template-columns: minmax(0, 1fr) auto; row-gap: 0.1rem }
+  li > span:not(.key) { grid-area: 2 / 1 / auto / -1 }
+}

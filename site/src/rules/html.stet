@@ -99,7 +99,9 @@ fn only_if(condition: Bool, value: Str) -> Text? {
 }
 
 fn element(name: Str, attributes: [Attribute], content: Str) -> Text {
-  "{tag(name, attributes)}{escaped(content)}</{name}>"
+  (opening, text) = (tag(name, attributes), escaped(content))
+  if opening.size + text.size <= line_width { return "{opening}{text}</{name}>" }
+  "{opening}\n  {text}\n</{name}>"
 }
 
 // An opening tag, which goes on to a new line when one is full.

@@ -2,7 +2,9 @@ test "a label can't turn into markup" {
   control = Control { pattern: :links, name: "R&D", items: ["<b>", "Labs"] }
   expect html_of(control, control.start()) == """
     <button id="control" aria-expanded="false"
-        aria-controls="list">R&amp;D</button>
+        aria-controls="list">
+      R&amp;D
+    </button>
     <div id="list" role="group" aria-labelledby="control"
         hidden>
       <a id="item-0" href="…">&lt;b&gt;</a>
