@@ -48,7 +48,7 @@ fn finding_blocks(control: Control, finding: Finding) -> List<Text> {
     "### {finding.number}. Fails: {finding.check.title()} ({finding.check.need.label})",
     steps,
     "**Expected:** {escaped(wording.expected(control, finding.check).join(" "))}",
-    "**Actual:** {finding.actual}",
+    "**Actual:** {escaped(finding.actual)}",
   ]
 
   if not finding.note.is_empty() { blocks.push("**Note:** {escaped(finding.note)}") }

@@ -60,12 +60,20 @@ fn differences(rows: [Graded]) -> List<Graded> {
 
 fn finding(control: Control, rows: [Graded], row: Graded, number: Int) -> Finding {
   observation = row.observation() else panic("a difference has been observed")
+  note = single_line(observation.note)
+
+  // "Something else happens" tells a developer nothing, if there's a note that says what.
+  is_told_by_note = observation.outcome == :other and not note.is_empty()
   Finding {
     number,
     check: row.check,
     steps: row.steps,
-    actual: wording.actual(control, row.check, observation.outcome),
-    note: single_line(observation.note),
+    actual: if is_told_by_note {
+      note
+    } else {
+      wording.actual(control, row.check, observation.outcome)
+    },
+    note: if is_told_by_note { "" } else { note },
     consequences: consequences(rows, row.check),
   }
 }

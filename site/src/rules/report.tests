@@ -1,5 +1,6 @@
 import ./behavior { fruit }
-import ./grading { all_same_but, grade }
+import ./check { CheckId }
+import ./grading { Observation, all_same_but, grade }
 import ./pattern { Pattern }
 
 fn report_on(pattern: Pattern, failures: [Str]) -> Report {
@@ -28,4 +29,12 @@ test "a failure that's behind another is untested, and isn't a finding" {
   ])
   expect report.findings.size == 1
   expect report.untested.map(entry => entry.check.goal) == [:previous, :visits_all]
+}
+
+test "a note takes the place of “Something else happens”, unless it's blank" {
+  (note, actual) = each((" It  reloads. ", "It reloads."), (" ", "Something else happens."))
+  var seen = all_same_but(fruit(:links), [])
+  seen[CheckId { goal: :closes, key: :escape }] = Observation { outcome: :other, note }
+  report = Report(fruit(:links), grade(fruit(:links), seen))
+  expect report.findings[0].actual == actual and report.findings[0].note == ""
 }
