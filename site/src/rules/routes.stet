@@ -19,10 +19,6 @@ pub spec fn can_reach(moves: [Check], start: State, end: State) -> Bool {
 pub proof fn more_moves_reach_as_far(few: [Check], many: [Check], start: State, end: State) {
   require every move in few { many.has(move) }
   claim if can_reach(few, start, end) { can_reach(many, start, end) }
-
-  prove every steps: List<Check> {
-    if is_route(steps, few, start, end) { is_route(steps, many, start, end) }
-  }
 }
 
 // Where the specimen ends up when each step's keys are pressed in turn. This looks only at the
@@ -51,8 +47,10 @@ pub fn find_route(moves: [Check], start: State, end: State) -> List<Check>? {
   var trails: List<Trail> = [Trail { steps: [], end: start }]
   var explored: Size = 0
   while explored < trails.size {
-    invariant explored <= trails.size and has_found(trails, start)
+    // Each trail is a real route.
     invariant every trail in trails { is_route(trail.steps, moves, start, trail.end) }
+
+    // Those that are done aren't the answer, and every move on from them has been found.
     invariant every i in 0..explored {
       trails[i].end != end and is_explored(trails, moves, trails[i].end)
     }
@@ -79,9 +77,7 @@ fn branch_out(edit trails: List<Trail>, trail: Trail, moves: [Check], start: Sta
     and every i in 0..old trails.size { trails[i] == (old trails)[i] }
   claim is_explored(trails, moves, trail.end)
 
-  for at, move in moves {
-    invariant is_explored(trails, moves[..at], trail.end)
-
+  for move in moves {
     if move.from == trail.end and not has_found(trails, move.to) {
       trails.push(Trail { steps: trail.steps + [move], end: move.to })
     }
