@@ -42,6 +42,7 @@ pub table Status | label: Str {
 pub fn Graded.status(self) -> Status {
   claim (result == :untested) == (@standing == :untested)
   claim (result is :same | :different) == (@standing is :answered(_))
+  claim (result == :same) == (@observation()?.outcome == :same)
 
   match @standing {
     :answered(observation) => if observation.outcome == :same { :same } else { :different }
@@ -101,7 +102,9 @@ pub fn grade(control: Control, seen: Seen) -> List<Graded> {
 spec fn is_reproducible(control: Control, seen: Seen, row: Graded) -> Bool {
   has_sound_steps = row.steps.last() == row.check
     and replayed(control, row.steps) == row.check.to
-    and every i in 0..row.steps.size - 1 { has_worked(seen, row.steps[i]) }
+    and every i in 0..row.steps.size - 1 {
+      seen.get(row.steps[i].id())?.outcome is some(:same | :also_scrolls)
+    }
 
   match row.standing {
     :answered(observation) => has_sound_steps and seen.get(row.check.id()) == observation
