@@ -101,3 +101,12 @@ test "the table has every check of every pattern" {
   expect tab.texts(css("tbody tr > :first-child"))
     == checks_for(sample(pattern)).map(check => check.title())
 }
+
+test "the report says what the control is, and where to find it" {
+  tab = open_pattern(:links, "/specimen?tab=labels")
+  tab.type("The control's name", "Shop")
+  tab.type("Where to find it", "The top bar")
+  tab.click("Report")
+  expect tab.texts(css("h1")) == ["Shop"] and tab.is_visible("Where: The top bar")
+  expect tab.has_text(css(".identity"), "This “dropdown” is really: Set of links. Its items go to")
+}
