@@ -39,7 +39,7 @@ The interview's table is proved to give a text field just when the control takes
 - The expected keys follow the ARIA Authoring Practices from memory, and weren't checked against that guide's text. It has no pattern for a multi-select combobox, so that one is a judgment. So are the labels Essential, Important and Optional. A difference isn't by itself a failure of WCAG.
 - A check begins in one exact state, such as on the second item. If that can't be reached, the check is untested, even though its key might be tried elsewhere in the list. A key that does its job but also scrolls the page is a difference, and blocks nothing.
 - Changing an early answer sets aside the answers that depended on it, and changing it back restores them. Each pattern has its own answers.
-- Jumping to an item takes one letter at a time. There's no check of typing unless some item begins with a digit or a cased letter that would tell it apart, and a new letter makes it a new check.
+- Jumping to an item takes one letter at a time. A check of typing needs an item that begins with a digit or a cased letter, and a jump needs one that begins differently from the first item. If new labels change the letter, it's a new check.
 
 ## The code
 
