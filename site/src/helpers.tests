@@ -4,6 +4,7 @@ import json
 import test_tabs { BrowserTab, css, open_blank_tab }
 import ./rules/audit { Audit }
 import ./rules/interview { Answers }
+import ./rules/keys { Key }
 import ./rules/pattern { Pattern }
 
 pub fn open_audit(audit: Audit, address: Str) -> BrowserTab {
@@ -25,6 +26,22 @@ pub fn switch_to(tab: BrowserTab, pattern: Pattern) {
 
 // Asking for a measurement moves the whole test from the simulated browser to Chromium.
 pub fn use_chromium(tab: BrowserTab) { _ = tab.bounding_box(css("main")) }
+
+// The name that `tab.press` has for a key.
+pub fn name_in_tests(key: Key) -> Text {
+  match key {
+    :tab => "tab"
+    :shift_tab => "shift+tab"
+    :enter => "enter"
+    :space => "space"
+    :escape => "escape"
+    :up => "up"
+    :down => "down"
+    :home => "home"
+    :end => "end"
+    :letter(letter) => letter
+  }
+}
 
 pub const the_control = "#specimen-control"
 

@@ -1,31 +1,21 @@
 // These follow the page's own words, as a person would. They read each check's steps off the
-// screen, press those keys in the live specimen, and hold it to every sentence of the expected
-// result.
+// screen or out of the Markdown, press those keys in the live specimen, and hold it to every
+// sentence of the expected result.
 import test_tabs { BrowserTab, css, open_tab }
 import ./helpers {
-  answer_different, answer_same, chosen_items, focus_of, is_open, open_audit, shown_items,
-  switch_to, the_control, use_chromium,
+  answer_different, answer_same, chosen_items, focus_of, is_open, name_in_tests, open_audit,
+  shown_items, switch_to, the_control, use_chromium,
 }
 import ./rules/audit { Audit, sample }
 import ./rules/interview { Answers }
+import ./rules/markdown { differing_everywhere }
 import ./rules/pattern { Pattern }
+import ./rules/reader { between, differences_in, keys_in, sentences_in }
 
 with test_tabs
 
-fn between(text: Str, before: Str, after: Str) -> Str? {
-  (try text.strip_prefix(before)).strip_suffix(after)
-}
-
 fn take_step(tab: BrowserTab, step: Str) {
-  if between(step, "Type “", "”.") is some(letter) { return tab.press(letter) }
-  words = step.words().list()
-  times = if step.ends_with(" times") {
-    words[words.size - 2].to_int() else panic("no count")
-  } else {
-    1
-  }
-
-  for _ in 0..times { tab.press(words[1].lower_ascii()) }
+  for key in keys_in(step) { tab.press(name_in_tests(key)) }
 }
 
 fn place_named(name: Str) -> Text {
@@ -71,14 +61,20 @@ fn is_true(tab: BrowserTab, sentence: Str, items: [Text]) -> Bool {
   }
 }
 
+fn perform(tab: BrowserTab, setup: Str, steps: [Text], sentences: [Text], items: [Text]) {
+  expect setup.starts_with("Start afresh") and not sentences.is_empty()
+  tab.press_in("Start here", "enter")
+  for step in steps { take_step(tab, step) }
+  for sentence in sentences { expect is_true(tab, sentence, items) }
+}
+
 // `within` selects the part of the page that has one sequence and its expected result.
 pub fn expect_reproducible(tab: BrowserTab, within: Str, items: [Text]) {
-  steps = tab.texts(css("{within} .steps li"))
-  sentences = tab.texts(css("{within} .expected span"))
-  expect steps[0].starts_with("Start afresh") and not sentences.is_empty()
-  tab.press_in("Start here", "enter")
-  for step in steps[1..] { take_step(tab, step) }
-  for sentence in sentences { expect is_true(tab, sentence, items) }
+  lines = tab.texts(css("{within} .steps li"))
+
+  // On the screen, a step that ends in a key's picture has no full stop.
+  steps = lines[1..].map(line => "{line.strip_suffix(".") else line}.")
+  perform(tab, lines[0], steps, tab.texts(css("{within} .expected span")), items)
 }
 
 // Goes through the whole comparison, and says that the checks at `failing` went wrong.
@@ -114,4 +110,16 @@ test "so do steps that go round failures, with awkward labels" {
   audit = Audit { answers: Answers.typical_of(each(Pattern.all)), item_lines: items.join("\n") }
   tab = open_audit(audit, "/compare")
   go_through_checks(tab, items, failing: [3, 4, 9])
+}
+
+test "the steps in the Markdown that's copied give their expected results in the live specimen" {
+  set_time_limit(120s)
+  items: List<Text> = ["*New*", "[Old]", "a_b_c", "<Other> & more", "Zoë #1"]
+  tab = open_audit(differing_everywhere(each(Pattern.all), items), "/report")
+  tab.click("Copy as Markdown")
+  differences = differences_in(try tab.copied())
+  expect differences.size == tab.count(css("tbody tr"))
+  for written in differences {
+    perform(tab, written.setup, written.steps, sentences_in(written.expected), items)
+  }
 }

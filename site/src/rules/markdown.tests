@@ -1,6 +1,68 @@
+import ./catalog { checks_for }
 import ./check { CheckId }
-import ./grading { Observation, grade }
+import ./grading { Observation, Outcome, grade }
 import ./interview { Answers }
+import ./pattern { Pattern }
+import ./reader { differences_in, keys_in, rendered }
+import ./specimen { Specimen }
+
+// A page that also scrolls is a difference that blocks nothing, so the report has every check.
+pub fn differing_everywhere(pattern: Pattern, items: [Text]) -> Audit {
+  var audit = Audit { answers: Answers.typical_of(pattern), item_lines: items.join("\n") }
+  for check in checks_for(audit.control() else panic("typical answers identify a pattern")) {
+    audit.observe(pattern, check.id(), Observation { outcome: :also_scrolls })
+  }
+
+  audit
+}
+
+// Presses the keys that each difference's words ask for, and returns how many there were.
+fn perform_differences(audit: Audit) -> Int {
+  control = audit.control() else panic("the audit has a pattern")
+  markdown = markdown_of(audit, Report(control, grade(control, audit.seen(control.pattern))))
+  differences = differences_in(markdown)
+  for written in differences {
+    [check] = checks_for(control)
+        .filter(check => written.heading == "{check.title()} ({check.need.label})")
+      else panic("a heading names one check: {written.heading}")
+
+    var specimen = Specimen(control)
+    for key in written.steps.flat_map(step => keys_in(step)) { specimen.press(key) }
+    expect specimen.state == check.to
+    expect written.setup == wording.setup(control)
+    expect written.expected == wording.expected(control, check).join(" ")
+  }
+
+  differences.size
+}
+
+test "the written steps of every check give its result, in a list of any length" {
+  size = each(2, 3, 4, 13)
+  audit = differing_everywhere(each(Pattern.all), List.filled_by(size, i => "{i} days"))
+  expect perform_differences(audit) == checks_for(try audit.control()).size
+}
+
+test "so do the steps that go round any failures, with any labels and notes" (
+  pattern: Pattern,
+  name: Text,
+  items: List<Text>,
+  failures: List<(u8, Outcome, Text)>,
+) {
+  var audit = Audit { ..differing_everywhere(pattern, items), name }
+  checks = checks_for(try audit.control())
+  for (position, outcome, note) in failures[..min(failures.size, 4)] {
+    // The way in is left alone, or most runs would have nothing else to report.
+    check = checks[1 + Int(position) % (checks.size - 1)]
+    audit.observe(pattern, check.id(), Observation { outcome, note })
+  }
+
+  expect perform_differences(audit) > 0
+}
+
+test "a label reads as it was typed, whatever markup is in it" (text: Text) {
+  label = single_line(text + each("", "\\*_`[a](b)<i>&amp;~~#"))
+  expect rendered(escaped(label)) == label
+}
 
 test "a report with every kind of check is written out in full" {
   var audit = Audit {

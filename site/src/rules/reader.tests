@@ -1,0 +1,90 @@
+// Reads a report's Markdown as the client would. It shares no code with what writes it.
+import ./keys { Key }
+
+// One difference, as it shows once the Markdown has been rendered.
+pub data Written { heading: Text, setup: Text, steps: List<Text>, expected: Text }
+
+pub fn differences_in(markdown: Str) -> List<Written> {
+  blocks = markdown.split_text("\n\n").list()
+  var found = List<Written>()
+  for i, block in blocks {
+    heading = block.strip_prefix("### {found.size + 1}. Fails: ") else continue
+    lines = numbered_items(blocks[i + 1])
+    expected = blocks[i + 2].strip_prefix("**Expected:** ") else panic("no expected result")
+    found.push(Written {
+      heading: rendered(heading),
+      setup: lines[0],
+      steps: lines[1..],
+      expected: rendered(expected),
+    })
+  }
+
+  found
+}
+
+fn numbered_items(block: Str) -> List<Text> {
+  var items = List<Text>()
+  for i, line in block.lines() {
+    items.push(rendered(line.strip_prefix("{i + 1}. ") else panic("a misnumbered step: {line}")))
+  }
+
+  items
+}
+
+// What a Markdown reader shows for a line. Markup that isn't escaped would change or hide its
+// words.
+pub fn rendered(line: Str) -> Text {
+  var shown = "", is_escaped = false
+  for character in line.chars {
+    if not is_escaped and character == '\\' {
+      is_escaped = true
+      continue
+    }
+
+    expect is_escaped or not "`*_[]<>&#~\n\r".contains("{character}")
+    shown.push_char(character)
+    is_escaped = false
+  }
+
+  expect not is_escaped
+  shown
+}
+
+pub fn between(text: Str, before: Str, after: Str) -> Str? {
+  (try text.strip_prefix(before)).strip_suffix(after)
+}
+
+// The keys that someone would press for a step, such as "Press Tab 2 times." or "Type “b”."
+pub fn keys_in(step: Str) -> List<Key> {
+  if between(step, "Type “", "”.") is some(text) {
+    var letters = List<Key>()
+    for letter in text.chars { letters.push(:letter("{letter}")) }
+    return letters
+  }
+
+  if between(step, "Press ", " times.")?.cut_last(' ') is some((name, some(count))) {
+    return List.filled(count.to_int() else panic("no count: {step}"), key_named(name))
+  }
+
+  [key_named(between(step, "Press ", ".") else panic("an unknown step: {step}"))]
+}
+
+fn key_named(name: Str) -> Key {
+  match name {
+    "Tab" => :tab
+    "Shift+Tab" => :shift_tab
+    "Enter" => :enter
+    "Space" => :space
+    "Escape" => :escape
+    "Up Arrow" => :up
+    "Down Arrow" => :down
+    "Home" => :home
+    "End" => :end
+    else => panic("an unknown key: {name}")
+  }
+}
+
+// The sentences of an expected result, if no label has a full stop and a space in it.
+pub fn sentences_in(expected: Str) -> List<Text> {
+  expected.replace(". ", ".\n").lines().map(line => copy line)
+}
