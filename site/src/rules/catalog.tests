@@ -1,8 +1,26 @@
 import ./behavior { fruit }
 import ./pattern { Pattern }
+import ./wording
+
+const written_checks: Str = embed "golden/checks.txt"
 
 fn titles(pattern: Pattern, items: List<Text>) -> List<Text> {
   checks_for(Control { pattern, name: "Any", items }).map(check => check.title())
+}
+
+fn described(control: Control, check: Check) -> Text {
+  situation = wording.situation(control, check.from)
+  expected = wording.expected(control, check).join(" ")
+  "{check.need.label} | {check.title()} | {situation} | {expected}"
+}
+
+test "every pattern has just the checks that are written out for it, as important as they say" {
+  control = fruit(each(Pattern.all))
+  (_, some(section)) = written_checks.cut_text("# {control.pattern.title}\n")
+    else panic("golden/checks.txt has every pattern")
+
+  expect checks_for(control).map(check => described(control, check)).join("\n")
+    == section.cut_text("\n\n").0.trim()
 }
 
 test "a set of links has these checks" {
