@@ -57,3 +57,16 @@ test "the letter to type is one that only typing would get to" {
 test "a field is still typed in when all its items begin alike" {
   expect titles(:autocomplete, ["Ash", "Alder"]).has("Typing “a” suggests the matching items")
 }
+
+test "a field is typed in even if its items' capital has no small letter of its own" {
+  expect titles(:autocomplete, ["İzmir", "İstanbul"]).has("Typing “İ” suggests the matching items")
+  expect titles(:listbox, ["Ankara", "İzmir"]).has("Typing “İ” jumps to a matching item")
+}
+
+test "the key for an item's initial finds that item, in every alphabet" {
+  for code in 0..0x1f000 {
+    label = "{Char.of(code) else continue}x"
+    letter = initial_of(label) else continue
+    expect Control { pattern: :listbox, name: "Any", items: ["", label] }.matches(1, letter)
+  }
+}

@@ -39,7 +39,11 @@ pub fn Key.from_browser(name: Str, has_shift: Bool) -> Key? {
 pub fn initial_of(label: Str) -> Text? {
   for first in label.chars {
     is_typable = first.is_digit() or unicode.upper_char(first) != unicode.lower_char(first)
-    return if is_typable { "{unicode.lower_char(first)}" } else { none }
+    if not is_typable { return none }
+
+    // A few capitals, such as the Turkish İ, wouldn't be found by their lowercase.
+    (capital, small) = ("{first}", "{unicode.lower_char(first)}")
+    return if small.size == capital.size { small } else { capital }
   }
 
   none
