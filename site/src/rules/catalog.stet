@@ -1,12 +1,24 @@
 // The checks that each pattern should pass. Their results are written out here, and aren't worked
 // out by running the specimen, so the claim that the two agree says something.
 import ./check { Check, Goal, Need, is_true_of, pressed }
+import ./checklist { can_type_to, has_check, listed_need }
 import ./control { Control, State }
 import ./keys { Key, initial_of }
 
 // They're in the order that they should be asked.
 pub fn checks_for(control: Control) -> List<Check> {
   claim every check in result { is_true_of(control, check) }
+
+  // They're just those on the checklist, and as important as it says.
+  claim every check in result { listed_need(control, check.goal, check.key) == check.need }
+  claim every goal: Goal {
+    every key: Key {
+      if listed_need(control, goal, key) is not none { has_check(result, goal, key) }
+    }
+  }
+
+  // An answer is saved under its check's id, so none can count for two checks.
+  claim result.all_distinct(check => check.id())
 
   entry_checks(control) + match control.pattern.family {
     :menu => menu_checks(control)
@@ -252,6 +264,8 @@ fn match_from(control: Control, from: Size) -> (Size, Text)? {
   claim if result is some((item, letter)) {
     item >= from and not letter.is_empty() and control.first_match(letter) == item
   }
+
+  claim (result is not none) == can_type_to(control, from)
 
   for item in from..control.items.size {
     letter = initial_of(control.items[item]) else continue

@@ -47,6 +47,11 @@ test "no two checks of a control have the same id" {
   expect Set.of(checks.map(check => check.id())).size == checks.size
 }
 
+test "nor do they with any other labels" (pattern: Pattern, items: List<Text>) {
+  checks = checks_for(Control { pattern, name: "Any", items: items + each(["a", "b"], ["+", "-"]) })
+  expect Set.of(checks.map(check => check.id())).size == checks.size
+}
+
 test "the letter to type is one that only typing would get to" {
   jumps = "jumps to a matching item"
   expect titles(:listbox, ["Ash", "Birch", "Beech", "Elm"]).has("Typing “e” {jumps}")
