@@ -1,6 +1,6 @@
 // The checks that each pattern should pass. Their results are written out here, and aren't worked
 // out by running the specimen, so the claim that the two agree says something.
-import ./check { Check, Goal, Need, is_true_of, pressed }
+import ./check { Check, Goal, Need, follow_on, is_true_of, pressed }
 import ./checklist { can_type_to, has_check, listed_need }
 import ./control { Control, State }
 import ./keys { Key, initial_of }
@@ -19,6 +19,7 @@ pub fn checks_for(control: Control) -> List<Check> {
 
   // An answer is saved under its check's id, so none can count for two checks.
   claim result.all_distinct(check => check.id())
+  claim follow_on(result, control.start())
 
   entry_checks(control) + match control.pattern.family {
     :menu => menu_checks(control)

@@ -69,3 +69,10 @@ pub spec fn pressed(control: Control, state: State, key: Key, times: Int) -> Sta
 pub spec fn is_true_of(control: Control, check: Check) -> Bool {
   pressed(control, check.from, check.key, check.times) == check.to
 }
+
+// Whether each check begins at the start, or where an earlier one ends.
+pub spec fn follow_on(checks: [Check], start: State) -> Bool {
+  every i, check in checks {
+    check.from == start or any earlier in 0..i { checks[earlier].to == check.from }
+  }
+}

@@ -5,6 +5,8 @@ import ./check { Check, CheckId, is_true_of }
 import ./control { Control, State }
 import ./routes { can_reach, find_route, more_moves_reach_as_far, replayed, replays_to_its_end }
 
+part grading_proofs
+
 // What the client's version did when a check's key was pressed.
 pub type Outcome =
   | same
@@ -61,10 +63,14 @@ pub fn Graded.observation(self) -> Observation? {
 fn Outcome.arrives(self) -> Bool { self is :same | :also_scrolls }
 
 fn has_worked(seen: Seen, check: Check) -> Bool {
+  claim result == (seen.get(check.id())?.outcome is some(:same | :also_scrolls))
+
   seen.get(check.id()) is some(observation) and observation.outcome.arrives()
 }
 
 fn has_failed(seen: Seen, check: Check) -> Bool {
+  claim result == (seen.has(check.id()) and not has_worked(seen, check))
+
   seen.get(check.id()) is some(observation) and not observation.outcome.arrives()
 }
 
@@ -85,6 +91,10 @@ pub fn grade(control: Control, seen: Seen) -> List<Graded> {
       == not can_reach(not_ruled_out(checks_for(control), start, seen), start, row.check.from)
   }
 
+  // Nothing is written off without a failure, or left waiting when there's nothing more to ask.
+  claim is_explained(result)
+  claim if result.any(row => row.standing == :waiting) { result.any(row => row.standing == :ready) }
+
   checks = checks_for(control)
   worked = checks.filter(check => has_worked(seen, check))
   hopeful = not_ruled_out(checks, control.start(), seen)
@@ -94,7 +104,27 @@ pub fn grade(control: Control, seen: Seen) -> List<Graded> {
     more_moves_reach_as_far(worked, hopeful, start, check.from)
   }
 
-  checks.map(check => grade_one(control, seen, check, worked, hopeful))
+  rows = checks.map(check => grade_one(control, seen, check, worked, hopeful))
+  proof untested_follows_failure(checks, start, seen, rows)
+  proof waiting_follows_ready(checks, start, seen, rows)
+  rows
+}
+
+// The check was reached, and its key didn't get where it should have.
+pub spec fn is_failure(row: Graded) -> Bool {
+  row.standing is :answered(observation) and observation.outcome is not :same | :also_scrolls
+}
+
+// Each untested check begins where an earlier one ends, which failed or is untested itself.
+pub spec fn is_explained(rows: [Graded]) -> Bool {
+  every i, row in rows {
+    if row.standing == :untested {
+      any earlier in 0..i {
+        rows[earlier].check.to == row.check.from
+          and (is_failure(rows[earlier]) or rows[earlier].standing == :untested)
+      }
+    }
+  }
 }
 
 // The steps of a check that was reached give its expected result in the specimen, they get to it
@@ -157,11 +187,27 @@ spec fn is_real_failure(checks: [Check], start: State, seen: Seen, check: Check)
 // The failures that stand between the start and an untested check. Each would have led to it, by
 // way of checks that are untested too.
 pub fn causes_of(rows: [Graded], check: Check) -> List<Check> {
+  claim every cause in result {
+    any row in rows { row.check == cause and is_cause(rows, row, check) }
+  }
+
+  claim every row in rows {
+    if is_cause(rows, row, check) { result.has(row.check) }
+  }
+
   cut_off = rows.filter(row => row.standing == :untested).map(row => row.check)
   rows
     .filter(row => row.standing is :answered(observation) and not observation.outcome.arrives())
     .map(row => row.check)
     .filter(failure => find_route(cut_off, failure.to, check.from) is not none)
+}
+
+pub spec fn is_cause(rows: [Graded], row: Graded, check: Check) -> Bool {
+  is_failure(row) and can_reach(untested_checks(rows), row.check.to, check.from)
+}
+
+spec fn untested_checks(rows: [Graded]) -> [Check] {
+  rows.filter(row => row.standing == :untested).map(row => row.check)
 }
 
 // The checks as they'd be graded for a faultless control, so that each has its shortest steps.

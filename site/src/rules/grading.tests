@@ -108,3 +108,20 @@ test "any answers are graded as a plain model grades them" (
     if row.standing == :waiting { expect rows.any(other => other.standing == :ready) }
   }
 }
+
+test "after any two failures, a cause is named just when mending it would let a check be tried" {
+  control = Control { pattern: each(Pattern.all), name: "Any", items: ["Ash", "Birch", "Elm"] }
+  checks = checks_for(control)
+  for i, first in checks {
+    for second in checks[i..] {
+      rows = grade(control, all_same_but(control, [first.title(), second.title()]))
+      others = checks.filter(check => check != first and check != second)
+      cut_off = rows.filter(row => row.standing == :untested).map(row => row.check)
+      for failure in rows.filter(row => row.status() == :different).map(row => row.check) {
+        opened = states_reached(control, others + cut_off + [failure])
+        expect blocked_by(rows, failure).map(row => row.check)
+          == cut_off.filter(check => opened.has(check.from))
+      }
+    }
+  }
+}

@@ -12,13 +12,71 @@ pub spec fn is_route(steps: [Check], moves: [Check], start: State, end: State) -
   leads(steps, start, end) and every step in steps { moves.has(step) }
 }
 
+// Unlike a plain List, this has no limit on its length, so a route can always take one more step.
+spec data Route { steps: [Check] }
+
 pub spec fn can_reach(moves: [Check], start: State, end: State) -> Bool {
-  any steps: List<Check> { is_route(steps, moves, start, end) }
+  any route: Route { is_route(route.steps, moves, start, end) }
 }
 
 pub proof fn more_moves_reach_as_far(few: [Check], many: [Check], start: State, end: State) {
   require every move in few { many.has(move) }
   claim if can_reach(few, start, end) { can_reach(many, start, end) }
+}
+
+proof fn reaches_by(route: Route, moves: [Check], start: State, end: State) {
+  require is_route(route.steps, moves, start, end)
+  claim can_reach(moves, start, end)
+}
+
+pub proof fn reaches_its_start(moves: [Check], start: State) {
+  claim can_reach(moves, start, start)
+
+  reaches_by(Route { steps: [] }, moves, start, start)
+}
+
+pub proof fn reaches_one_further(moves: [Check], start: State, move: Check) {
+  claim if moves.has(move) and can_reach(moves, start, move.from) {
+    can_reach(moves, start, move.to)
+  }
+
+  prove every route: Route {
+    if moves.has(move) and is_route(route.steps, moves, start, move.from) {
+      can_reach(moves, start, move.to)
+    }
+  } by {
+    reaches_by(Route { steps: route.steps + [move] }, moves, start, move.to)
+  }
+}
+
+// More moves get no further, unless one of them begins within reach.
+pub proof fn distant_moves_add_nothing(few: [Check], many: [Check], start: State, end: State) {
+  require every move in many {
+    if can_reach(few, start, move.from) { few.has(move) }
+  }
+
+  claim if can_reach(many, start, end) { can_reach(few, start, end) }
+
+  prove every route: Route {
+    if is_route(route.steps, many, start, end) { can_reach(few, start, end) }
+  } by {
+    follows_route(few, many, route.steps, start, end)
+  }
+}
+
+proof fn follows_route(few: [Check], many: [Check], steps: [Check], start: State, end: State) {
+  require every move in many {
+    if can_reach(few, start, move.from) { few.has(move) }
+  }
+
+  require is_route(steps, many, start, end)
+  claim can_reach(few, start, end)
+
+  reaches_its_start(few, start)
+  if steps.last() is some(last) {
+    follows_route(few, many, steps[..steps.size - 1], start, last.from)
+    reaches_one_further(few, start, last)
+  }
 }
 
 // Where the specimen ends up when each step's keys are pressed in turn. This looks only at the
@@ -56,13 +114,17 @@ pub fn find_route(moves: [Check], start: State, end: State) -> List<Check>? {
     }
 
     trail = copy trails[explored]
-    if trail.end == end { return trail.steps }
+    if trail.end == end {
+      proof reaches_by(Route { steps: trail.steps }, moves, start, end)
+      return trail.steps
+    }
+
     branch_out(edit trails, trail, moves, start)
     explored += 1
   }
 
-  prove every steps: List<Check> { not is_route(steps, moves, start, end) } by {
-    stays_within(trails, moves, steps, start, end)
+  prove every route: Route { not is_route(route.steps, moves, start, end) } by {
+    stays_within(trails, moves, route.steps, start, end)
   }
 
   none

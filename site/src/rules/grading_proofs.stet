@@ -1,0 +1,87 @@
+// The proofs that an untested check always has a failure to blame, and that an audit can be
+// finished.
+part of grading
+
+import ./check { follow_on }
+import ./routes { distant_moves_add_nothing, reaches_its_start, reaches_one_further }
+
+// The report never says that a check couldn't be reached without having a cause to name.
+pub proof fn has_an_earlier_cause(rows: [Graded], at: Size) {
+  require is_explained(rows) and at < rows.size and rows[at].standing == :untested
+  claim any earlier in 0..at { is_cause(rows, rows[earlier], rows[at].check) }
+  decreases at
+
+  spec cut_off = untested_checks(rows)
+  prove every before in 0..at {
+    if rows[before].check.to == rows[at].check.from
+        and (is_failure(rows[before]) or rows[before].standing == :untested) {
+      any earlier in 0..at { is_cause(rows, rows[earlier], rows[at].check) }
+    }
+  } by {
+    if is_failure(rows[before]) {
+      reaches_its_start(cut_off, rows[before].check.to)
+    } else {
+      has_an_earlier_cause(rows, before)
+      prove cut_off.has(rows[before].check)
+      prove every earlier in 0..before {
+        if is_cause(rows, rows[earlier], rows[before].check) {
+          is_cause(rows, rows[earlier], rows[at].check)
+        }
+      } by {
+        reaches_one_further(cut_off, rows[earlier].check.to, rows[before].check)
+      }
+    }
+  }
+}
+
+spec fn working_checks(checks: [Check], seen: Seen) -> [Check] {
+  checks.filter(check => has_worked(seen, check))
+}
+
+spec fn hopeful_checks(checks: [Check], start: State, seen: Seen) -> [Check] {
+  checks.filter(check => not is_real_failure(checks, start, seen, check))
+}
+
+// What `grade` has found out about each check by itself.
+spec fn are_graded(checks: [Check], start: State, seen: Seen, rows: [Graded]) -> Bool {
+  rows.size == checks.size and every i, row in rows {
+    is_reached = can_reach(working_checks(checks, seen), start, row.check.from)
+    row.check == checks[i]
+      and (row.standing == :untested)
+        == not can_reach(hopeful_checks(checks, start, seen), start, row.check.from)
+      and match row.standing {
+        :answered(observation) => is_reached and seen.get(row.check.id()) == observation
+        :ready => is_reached and not seen.has(row.check.id())
+        :waiting | :untested => not is_reached
+      }
+  }
+}
+
+proof fn untested_follows_failure(checks: [Check], start: State, seen: Seen, rows: [Graded]) {
+  require are_graded(checks, start, seen, rows) and follow_on(checks, start)
+  claim is_explained(rows)
+
+  spec hopeful = hopeful_checks(checks, start, seen)
+  reaches_its_start(hopeful, start)
+  prove every row in rows {
+    is_failure(row) or row.standing == :untested or can_reach(hopeful, start, row.check.to)
+  } by {
+    reaches_one_further(hopeful, start, row.check)
+  }
+}
+
+proof fn waiting_follows_ready(checks: [Check], start: State, seen: Seen, rows: [Graded]) {
+  require are_graded(checks, start, seen, rows)
+  claim if rows.any(row => row.standing == :waiting) { rows.any(row => row.standing == :ready) }
+
+  if not rows.any(row => row.standing == :ready) {
+    prove every row in rows { row.standing != :waiting } by {
+      distant_moves_add_nothing(
+        working_checks(checks, seen),
+        hopeful_checks(checks, start, seen),
+        start,
+        row.check.from,
+      )
+    }
+  }
+}
