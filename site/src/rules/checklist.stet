@@ -7,56 +7,56 @@ import ./pattern { Effect, Family }
 
 // It's none where a pattern has no such check.
 table need_of(family: Family, effect: Effect, goal: Goal, key: Key) -> Need? {
-  _ | _ | :enters or :passes     | :tab       => :essential
-  _ | _ | :returns or :backs_out | :shift_tab => :essential
+  _                             | _                            | :enters or :passes               | :tab                      => :essential
+  _                             | _                            | :returns or :backs_out           | :shift_tab                => :essential
 
-  :disclosure | _        | :opens                                          | :enter            => :essential
-  :disclosure | _        | :opens                                          | :space            => :important
-  :disclosure | _        | :closes                                         | :enter or :escape => :important
-  :disclosure | _        | :enters_list or :next or :visits_all or :leaves | :tab              => :essential
-  :disclosure | _        | :previous                                       | :shift_tab        => :important
-  :disclosure | :goes    | :follows                                        | :enter            => :essential
-  :disclosure | :toggles | :chooses or :unchooses                          | :space            => :essential
-  :disclosure | _        | _                                               | _                 => none
+  :disclosure                   | _                            | :opens                           | :enter                    => :essential
+  :disclosure                   | _                            | :opens                           | :space                    => :important
+  :disclosure                   | _                            | :closes                          | :enter or :escape         => :important
+  :disclosure                   | _                            | :enters_list or :next or :visits_all or :leaves | :tab       => :essential
+  :disclosure                   | _                            | :previous                        | :shift_tab                => :important
+  :disclosure                   | :goes                        | :follows                         | :enter                    => :essential
+  :disclosure                   | :toggles                     | :chooses or :unchooses           | :space                    => :essential
+  :disclosure                   | _                            | _                                | _                         => none
 
-  _                            | _ | :next or :visits_all             | :down      => :essential
-  _                            | _ | :previous                        | :up        => :important
-  :menu or :select or :listbox | _ | :to_first                        | :home      => :optional
-  :menu or :select or :listbox | _ | :to_last                         | :end       => :optional
-  :menu or :select or :listbox | _ | :jumps                           | :letter(_) => :optional
-  :select or :listbox          | _ | :stops_at_end                    | :down      => :optional
-  :menu or :combobox           | _ | :wraps_to_first                  | :down      => :optional
-  :menu or :combobox           | _ | :wraps_to_last or :opens_at_last | :up        => :optional
-  :menu or :combobox           | _ | :closes                          | :escape    => :important
-  :menu or :combobox           | _ | :leaves                          | :tab       => :essential
-  :select or :combobox         | _ | :cancels                         | :escape    => :important
+  _                             | _                            | :next or :visits_all             | :down                     => :essential
+  _                             | _                            | :previous                        | :up                       => :important
+  :menu or :select or :listbox  | _                            | :to_first                        | :home                     => :optional
+  :menu or :select or :listbox  | _                            | :to_last                         | :end                      => :optional
+  :menu or :select or :listbox  | _                            | :jumps                           | :letter(_)                => :optional
+  :select or :listbox           | _                            | :stops_at_end                    | :down                     => :optional
+  :menu or :combobox            | _                            | :wraps_to_first                  | :down                     => :optional
+  :menu or :combobox            | _                            | :wraps_to_last or :opens_at_last | :up                       => :optional
+  :menu or :combobox            | _                            | :closes                          | :escape                   => :important
+  :menu or :combobox            | _                            | :leaves                          | :tab                      => :essential
+  :select or :combobox          | _                            | :cancels                         | :escape                   => :important
 
-  :menu or :combobox            | :runs                        | :runs    | :enter => :essential
-  :combobox                     | :goes                        | :follows | :enter => :essential
-  :menu or :select or :combobox | :picks or :toggles or :fills | :chooses | :enter => :essential
+  :menu or :combobox            | :runs                        | :runs                            | :enter                    => :essential
+  :combobox                     | :goes                        | :follows                         | :enter                    => :essential
+  :menu or :select or :combobox | :picks or :toggles or :fills | :chooses                         | :enter                    => :essential
 
-  :menu | _                  | :opens_at_first | :enter => :essential
-  :menu | _                  | :opens_at_first | :space => :important
-  :menu | _                  | :opens_at_first | :down  => :optional
-  :menu | :runs              | :runs           | :space => :optional
-  :menu | :picks or :toggles | :chooses        | :space => :optional
+  :menu                         | _                            | :opens_at_first                  | :enter                    => :essential
+  :menu                         | _                            | :opens_at_first                  | :space                    => :important
+  :menu                         | _                            | :opens_at_first                  | :down                     => :optional
+  :menu                         | :runs                        | :runs                            | :space                    => :optional
+  :menu                         | :picks or :toggles           | :chooses                         | :space                    => :optional
 
-  :select | _ | :opens          | :enter or :space or :down => :important
-  :select | _ | :opens_at_last  | :end                      => :optional
-  :select | _ | :opens_at_match | :letter(_)                => :optional
-  :select | _ | :chooses        | :space                    => :important
-  :select | _ | :reopens        | :down                     => :important
-  :select | _ | :keeps_choice   | :tab                      => :important
+  :select                       | _                            | :opens                           | :enter or :space or :down => :important
+  :select                       | _                            | :opens_at_last                   | :end                      => :optional
+  :select                       | _                            | :opens_at_match                  | :letter(_)                => :optional
+  :select                       | _                            | :chooses                         | :space                    => :important
+  :select                       | _                            | :reopens                         | :down                     => :important
+  :select                       | _                            | :keeps_choice                    | :tab                      => :important
 
-  :listbox | :toggles | :chooses or :unchooses | :space => :essential
+  :listbox                      | :toggles                     | :chooses or :unchooses           | :space                    => :essential
 
-  :combobox | _        | :filters        | :letter(_) => :essential
-  :combobox | _        | :enters_list    | :down      => :essential
-  :combobox | _        | :clears         | :escape    => :optional
-  :combobox | _        | :opens_at_first | :down      => :important
-  :combobox | :toggles | :unchooses      | :enter     => :important
+  :combobox                     | _                            | :filters                         | :letter(_)                => :essential
+  :combobox                     | _                            | :enters_list                     | :down                     => :essential
+  :combobox                     | _                            | :clears                          | :escape                   => :optional
+  :combobox                     | _                            | :opens_at_first                  | :down                     => :important
+  :combobox                     | :toggles                     | :unchooses                       | :enter                    => :important
 
-  _ | _ | _ | _ => none
+  _                             | _                            | _                                | _                         => none
 }
 
 // Whether typing some item's initial finds that item first, at `from` or after it.
