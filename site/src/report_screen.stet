@@ -158,7 +158,7 @@ view UntestedChecks(report: Report) {
       for entry in report.untested key entry.check.id() {
         <li>
           <StatusIcon status={:untested}/>
-          <span>"{entry.check.title()}. "<small class="muted">{entry.reason}</small></span>
+          <span>"{entry.check.title()}. "<small class="muted">{entry.reason()}</small></span>
         </li>
       }
     </ul>

@@ -11,7 +11,7 @@ pub fn markdown_of(audit: Audit, report: Report) -> Text {
   if not report.findings.is_empty() { blocks.push("## Differences") }
   for finding in report.findings { blocks.append(finding_blocks(report.control, finding)) }
 
-  untested = report.untested.map(entry => "{entry.check.title()}. {entry.reason}")
+  untested = report.untested.map(entry => "{entry.check.title()}. {entry.reason()}")
   blocks.append(list_blocks("Untested", untested))
   for status in [Status.unanswered, Status.same] {
     blocks.append(

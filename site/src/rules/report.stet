@@ -2,7 +2,7 @@
 import ./audit { single_line }
 import ./check { Check }
 import ./control { Control }
-import ./grading { Graded, Status, blocked_by, causes_of }
+import ./grading { Graded, Status, blocked_by, causes_of, is_cause }
 import ./wording
 
 pub data Finding {
@@ -15,7 +15,13 @@ pub data Finding {
   consequences: List<Text>,
 }
 
-pub data Untested { check: Check, reason: Text }
+// `causes` are the numbers of the findings that kept the check out of reach.
+pub data Untested { check: Check, causes: List<Int> }
+
+pub fn Untested.reason(self) -> Text {
+  noun = if @causes.size == 1 { "difference" } else { "differences" }
+  "Couldn't be reached, because of {noun} {wording.listed(@causes.map(number => "{number}"))}."
+}
 
 pub data Report {
   control: Control,
@@ -29,13 +35,27 @@ pub fn Report.new(control: Control, rows: [Graded]) -> Report {
     == with_status(rows, :untested).map(row => row.check)
   claim result.findings.map(finding => (finding.check, finding.steps))
     == differences(rows).map(row => (row.check, row.steps))
+  claim every finding in result.findings {
+    any row in rows {
+      row.status() == :different and finding.check == row.check and finding.steps == row.steps
+    }
+  }
+
+  claim every row in rows {
+    if row.status() == :different {
+      any finding in result.findings { finding.check == row.check }
+    }
+  }
+
+  claim result.control == control and result.rows == rows
+  claim every i, finding in result.findings { finding.number == i + 1 }
+  claim every entry in result.untested { names_its_causes(rows, result.findings, entry) }
 
   different = differences(rows)
   var findings = List<Finding>()
   for i, row in different { findings.push(finding(control, rows, row, i + 1)) }
 
-  untested = with_status(rows, :untested)
-    .map(row => Untested { check: row.check, reason: reason(causes_of(rows, row.check), findings) })
+  untested = with_status(rows, :untested).map(row => untested_entry(rows, findings, row.check))
 
   Report { control, rows, findings, untested }
 }
@@ -97,8 +117,20 @@ fn consequences(rows: [Graded], check: Check) -> List<Text> {
   sentences
 }
 
-fn reason(causes: [Check], findings: [Finding]) -> Text {
-  numbers = findings.filter(finding => causes.has(finding.check)).map(finding => "{finding.number}")
-  noun = if numbers.size == 1 { "difference" } else { "differences" }
-  "Couldn't be reached, because of {noun} {wording.listed(numbers)}."
+// The entry has the number of each finding that's a cause of it, and no others.
+pub spec fn names_its_causes(rows: [Graded], findings: [Finding], entry: Untested) -> Bool {
+  entry.causes
+    == findings
+      .filter(
+        finding => rows.any(row => row.check == finding.check and is_cause(rows, row, entry.check))
+      )
+      .map(finding => finding.number)
+}
+
+fn untested_entry(rows: [Graded], findings: [Finding], check: Check) -> Untested {
+  claim result.check == check and names_its_causes(rows, findings, result)
+
+  causes = causes_of(rows, check)
+  blamed = findings.filter(finding => causes.has(finding.check))
+  Untested { check, causes: blamed.map(finding => finding.number) }
 }

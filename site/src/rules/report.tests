@@ -17,7 +17,7 @@ test "the most serious difference comes first, and an untested check points to i
   expect report.findings[0].consequences == ["It left 4 checks untested."]
   expect report.findings[1].consequences == ["Enter and Down Arrow do work here."]
   expect report.untested.all(
-    entry => entry.reason == "Couldn't be reached, because of difference 1."
+    entry => entry.reason() == "Couldn't be reached, because of difference 1."
   )
   expect Status.all.map(status => report.count(status)) == [14, 2, 4, 0]
 }

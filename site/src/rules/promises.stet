@@ -1,0 +1,36 @@
+// The spec's two rules about a report, proved of the whole way from the auditor's answers to it.
+import ./control { Control }
+import ./grading { Seen, grade, has_an_earlier_cause, is_cause }
+import ./report { Report }
+import ./routes { replayed }
+
+pub proof fn findings_are_reproducible(control: Control, seen: Seen) {
+  spec report = Report(control, grade(control, seen))
+  claim every finding in report.findings {
+    finding.steps.last() == finding.check and replayed(control, finding.steps) == finding.check.to
+  }
+
+  // The client is never told of a fault that the auditor didn't see.
+  claim every finding in report.findings {
+    seen.get(finding.check.id()) is some(observation) and observation.outcome != :same
+  }
+}
+
+pub proof fn untested_checks_name_a_finding(control: Control, seen: Seen) {
+  spec rows = grade(control, seen)
+  spec report = Report(control, rows)
+  claim every entry in report.untested { not entry.causes.is_empty() }
+
+  prove every entry in report.untested { not entry.causes.is_empty() } by {
+    prove any row in rows { row.standing == :untested and row.check == entry.check }
+    if rows.find_where(row => row.standing == :untested and row.check == entry.check) is some(at) {
+      has_an_earlier_cause(rows, at)
+      prove every row in rows {
+        if is_cause(rows, row, entry.check) { not entry.causes.is_empty() }
+      } by {
+        prove row.status() == :different
+        prove report.findings.any(finding => finding.check == row.check)
+      }
+    }
+  }
+}
