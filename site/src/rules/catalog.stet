@@ -7,6 +7,7 @@ import ./keys { Key, initial_of }
 
 // They're in the order that they should be asked.
 pub fn checks_for(control: Control) -> List<Check> {
+  claim never panics
   claim every check in result { is_true_of(control, check) }
 
   // They're just those on the checklist, and as important as it says.
@@ -46,6 +47,7 @@ fn entry_checks(control: Control) -> List<Check> {
 fn menu_checks(control: Control) -> List<Check> {
   require control.pattern.family == :menu
   claim every check in result { is_true_of(control, check) }
+  claim follow_on(result, closed(control))
 
   (button, first, second) = (closed(control), on_item(control, 0), on_item(control, 1))
   last = on_item(control, control.last())
@@ -79,6 +81,7 @@ fn menu_checks(control: Control) -> List<Check> {
 fn disclosure_checks(control: Control) -> List<Check> {
   require control.pattern.family == :disclosure
   claim every check in result { is_true_of(control, check) }
+  claim follow_on(result, closed(control))
 
   (button, second) = (closed(control), on_item(control, 1))
   open = State { ..button, is_open: true }
@@ -109,6 +112,7 @@ fn disclosure_checks(control: Control) -> List<Check> {
 fn select_checks(control: Control) -> List<Check> {
   require control.pattern.family == :select
   claim every check in result { is_true_of(control, check) }
+  claim follow_on(result, closed(control))
 
   (box, first, second) = (closed(control), on_item(control, 0), on_item(control, 1))
   last = on_item(control, control.last())
@@ -139,6 +143,7 @@ fn select_checks(control: Control) -> List<Check> {
 fn listbox_checks(control: Control) -> List<Check> {
   require control.pattern.family == :listbox
   claim every check in result { is_true_of(control, check) }
+  claim follow_on(result, on_item(control, 0))
 
   (second, last) = (on_item(control, 1), on_item(control, control.last()))
   ticked = State { ..second, chosen: [1] }
@@ -154,6 +159,7 @@ fn listbox_checks(control: Control) -> List<Check> {
 fn combobox_checks(control: Control) -> List<Check> {
   require control.pattern.family == :combobox
   claim every check in result { is_true_of(control, check) }
+  claim follow_on(result, closed(control))
 
   (field, second) = (closed(control), on_item(control, 1))
   ticked = State { ..second, chosen: [1] }

@@ -44,7 +44,9 @@ pub table Goal   | phrase: Str {
   keeps_choice   | "chooses the item and moves on"
 }
 
+// A step can say how often to press a key, but not how often to type a letter.
 pub data Check { from: State, key: Key, times: Size = 1, goal: Goal, to: State, need: Need }
+  where times == 1 or (times > 1 and key is not :letter(_))
 
 pub fn Check.title(self) -> Text {
   subject = if @key is :letter(letter) { "Typing “{letter}”" } else { @key.label() }

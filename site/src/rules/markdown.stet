@@ -1,5 +1,6 @@
 // The report as Markdown, to paste into a ticket or a document.
 import ./audit { Audit, single_line }
+import ./check { Check }
 import ./control { Control }
 import ./grading { Status }
 import ./pattern { reason_for }
@@ -7,9 +8,20 @@ import ./report { Finding, Report }
 import ./wording
 
 pub fn markdown_of(audit: Audit, report: Report) -> Text {
+  blocks_of(audit, report).join("\n\n") + "\n"
+}
+
+// The headings, paragraphs and lists, in order.
+fn blocks_of(audit: Audit, report: Report) -> List<Text> {
+  claim every finding in report.findings { has_sequence(result, report.control, finding) }
+
   var blocks = introduction(audit, report)
   if not report.findings.is_empty() { blocks.push("## Differences") }
-  for finding in report.findings { blocks.append(finding_blocks(report.control, finding)) }
+  for i, finding in report.findings {
+    invariant every done in report.findings[..i] { has_sequence(blocks, report.control, done) }
+
+    blocks.append(finding_blocks(report.control, finding))
+  }
 
   untested = report.untested.map(entry => "{entry.check.title()}. {entry.reason()}")
   blocks.append(list_blocks("Untested", untested))
@@ -19,7 +31,15 @@ pub fn markdown_of(audit: Audit, report: Report) -> Text {
     )
   }
 
-  blocks.join("\n\n") + "\n"
+  blocks
+}
+
+// Whether one block has all of the finding's steps, and the next has what they should lead to.
+spec fn has_sequence(blocks: [Text], control: Control, finding: Finding) -> Bool {
+  any at in 1..blocks.size {
+    blocks[at - 1].bytes == written_steps(control, finding.steps)
+      and blocks[at] == expected_block(control, finding.check)
+  }
 }
 
 fn introduction(audit: Audit, report: Report) -> List<Text> {
@@ -40,20 +60,36 @@ fn introduction(audit: Audit, report: Report) -> List<Text> {
   ["# Keyboard report: {escaped(report.control.name)}", facts.join("\n")]
 }
 
+spec fn written_steps(control: Control, steps: [Check]) -> [u8] {
+  last = steps.last() else return "1. {escaped(wording.setup(control))}".bytes
+  written_steps(control, steps[..steps.size - 1])
+    + "\n{steps.size + 1}. {wording.instruction(last)}".bytes
+}
+
 fn finding_blocks(control: Control, finding: Finding) -> List<Text> {
+  claim has_sequence(result, control, finding)
+
   var steps = "1. {escaped(wording.setup(control))}"
-  for i, step in finding.steps { steps += "\n{i + 2}. {wording.instruction(step)}" }
+  for i, step in finding.steps {
+    invariant steps.bytes == written_steps(control, finding.steps[..i])
+
+    steps += "\n{i + 2}. {wording.instruction(step)}"
+  }
 
   var blocks: List<Text> = [
     "### {finding.number}. Fails: {finding.check.title()} ({finding.check.need.label})",
     steps,
-    "**Expected:** {escaped(wording.expected(control, finding.check).join(" "))}",
+    expected_block(control, finding.check),
     "**Actual:** {escaped(finding.actual)}",
   ]
 
   if not finding.note.is_empty() { blocks.push("**Note:** {escaped(finding.note)}") }
   if not finding.consequences.is_empty() { blocks.push(finding.consequences.join(" ")) }
   blocks
+}
+
+fn expected_block(control: Control, check: Check) -> Text {
+  "**Expected:** {escaped(wording.expected(control, check).join(" "))}"
 }
 
 fn list_blocks(heading: Str, entries: [Text]) -> List<Text> {

@@ -24,6 +24,11 @@ pub fn instruction(step: Check) -> Text {
   }
 }
 
+// A step's words lose nothing: two that read alike press the same key, as many times.
+pub proof fn instructions_are_exact(a: Check, b: Check) {
+  claim if instruction(a) == instruction(b) { a.key == b.key and a.times == b.times }
+}
+
 // What should be seen after a check's key, a sentence for each thing to look at.
 pub fn expected(control: Control, check: Check) -> List<Text> {
   // A real link leaves the page, so there's nothing else to look at.
