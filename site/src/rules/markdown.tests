@@ -1,9 +1,9 @@
 import ./catalog { checks_for }
 import ./check { CheckId }
-import ./grading { Observation, Outcome, grade }
+import ./grading { Graded, Observation, Outcome, all_same_but, causes_of, grade }
 import ./interview { Answers }
 import ./pattern { Pattern }
-import ./reader { differences_in, keys_in, rendered }
+import ./reader { differences_in, keys_in, listed_under, rendered }
 import ./specimen { Specimen }
 
 // A page that also scrolls is a difference that blocks nothing, so the report has every check.
@@ -57,6 +57,46 @@ test "so do the steps that go round any failures, with any labels and notes" (
   }
 
   expect perform_differences(audit) > 0
+}
+
+test "every check is in the Markdown once, and an untested one points to its causes" (
+  pattern: Pattern,
+  answers: List<(u8, Outcome?)>,
+) {
+  audit = Audit { answers: Answers.typical_of(pattern) }
+  control = try audit.control()
+  checks = checks_for(control)
+  var seen = all_same_but(control, [])
+  for (position, answer) in answers[..min(answers.size, 8)] {
+    id = checks[Int(position) % checks.size].id()
+    if answer is some(outcome) {
+      seen[id] = Observation { outcome }
+    } else {
+      _ = seen.swap_remove(id)
+    }
+  }
+
+  rows = grade(control, seen)
+  markdown = markdown_of(audit, Report(control, rows))
+  failing = differences_in(markdown).map(written => copy written.heading.cut_text(" (").0)
+  expect failing.sorted() == titles_with(rows, :different).sorted()
+  expect listed_under(markdown, "Same") == titles_with(rows, :same)
+  expect listed_under(markdown, "Not answered") == titles_with(rows, :unanswered)
+
+  untested = listed_under(markdown, "Untested")
+    .map(line => line.cut_text(". Couldn't be reached, because of "))
+  expect untested.map(((title, _)) => copy title) == titles_with(rows, :untested)
+  for i, row in rows.filter(row => row.standing == :untested) {
+    numbers = (try untested[i].1).words()
+      .list()
+      .filter_map(word => word.replace(",", "").replace(".", "").to_int())
+    expect numbers.map(number => failing[number - 1]).sorted()
+      == causes_of(rows, row.check).map(check => check.title()).sorted()
+  }
+}
+
+fn titles_with(rows: [Graded], status: Status) -> List<Text> {
+  rows.filter(row => row.status() == status).map(row => row.check.title())
 }
 
 test "a label reads as it was typed, whatever markup is in it" (text: Text) {
