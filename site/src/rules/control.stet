@@ -70,6 +70,8 @@ pub fn Control.shows(self, state: State, item: Size) -> Bool {
 }
 
 pub fn Control.shown_items(self, state: State) -> List<Size> {
+  claim every item: Size { result.has(item) == @shows(state, item) }
+
   var shown = List<Size>()
   for item in 0..@items.size {
     if @shows(state, item) { shown.push(item) }

@@ -25,7 +25,9 @@ pub fn differences_in(markdown: Str) -> List<Written> {
 // The entries of the list under a heading. There are none if the report has no such heading.
 pub fn listed_under(markdown: Str, heading: Str) -> List<Text> {
   (_, some(rest)) = markdown.cut_text("\n\n## {heading}\n\n") else return []
-  rest.cut_text("\n\n").0.lines().map(line => rendered(line.strip_prefix("- ") else panic("not a list: {line}")))
+  rest.cut_text("\n\n").0
+    .lines()
+    .map(line => rendered(line.strip_prefix("- ") else panic("not a list: {line}")))
 }
 
 fn numbered_items(block: Str) -> List<Text> {

@@ -5,6 +5,12 @@ import ./keys { Key }
 
 pub type Specimen { pub readonly control: Control, pub readonly state: State }
   claim @control.is_sound(@state)
+  // This doesn't lean on `is_sound` or `shows`, so a slip in one of those can't hide the focus.
+  claim if @state.focus is :item(item) {
+    item < @control.items.size
+      and (@state.is_open or @control.pattern.family == :listbox)
+      and @control.matches(item, @state.text)
+  }
 
 pub fn Specimen.new(control: Control) -> Specimen {
   claim result.control == control and result.state == control.start()
@@ -14,6 +20,10 @@ pub fn Specimen.new(control: Control) -> Specimen {
 
 pub fn Specimen.press(edit self, key: Key) {
   claim @control == old @control and @state == behavior.press(old @control, old @state, key)
+
+  // The page has already kept the key from the browser, so a panic here would trap the focus.
+  claim never panics
+  claim terminates
 
   @state = behavior.press(@control, @state, key)
 }
@@ -27,6 +37,10 @@ pub fn Specimen.focused_element(self) -> Spot {
 
 // The browser's focus is on this element, however it got there.
 pub fn Specimen.focus(edit self, element: Spot) {
+  claim if element == old @focused_element() { @state == old @state }
+  claim if element is not :item(_) { @focused_element() == element }
+  claim never panics
+
   if element != @focused_element() { @state = behavior.arrive(@control, @state, element) }
 }
 
@@ -35,6 +49,10 @@ pub fn Specimen.focus(edit self, element: Spot) {
 pub fn Specimen.takes(self, key: Key) -> Bool {
   claim if @state.focus == :before and key == :shift_tab { not result }
   claim if @state.focus == :after and key == :tab { not result }
+
+  // Every other Tab goes to `press`, which is what the proofs in access.stet are about.
+  claim if key == :tab and @state.focus != :after { result }
+  claim if key == :shift_tab and @state.focus != :before { result }
 
   match (@state.focus, @control.pattern.family) {
     (:before, _) => key is :tab | :enter | :space
