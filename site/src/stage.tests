@@ -1,8 +1,10 @@
-import test_tabs { BrowserTab, css, open_tab }
+import test_tabs { BrowserTab, css, open_tab, wait }
 import ./helpers {
-  chosen_items, focus_of, is_open, open_pattern, shown_items, switch_to, the_control, use_chromium,
+  chosen_items, focus_of, is_open, open_audit, open_pattern, shown_items, switch_to, the_control,
+  use_chromium,
 }
 import ./rules/audit { sample }
+import ./rules/example { example_audit }
 import ./rules/pattern { Pattern }
 
 with test_tabs
@@ -56,20 +58,77 @@ const any_key: List<Text> = [
 
 type KeyChoice = Int where 0 <= it < 13
 
-// A choice of none is a click on the control.
-test "no keys or clicks can trap the focus" (pattern: Pattern, steps: List<KeyChoice?>) {
-  tab = open_pattern(pattern, "/specimen")
-  tab.press_in("Start here", "tab")
-  for step in steps[..min(steps.size, 12)] {
-    if not is_inside(tab) { break }
-    if step is some(key) {
-      tab.press(any_key[key])
-    } else {
-      tab.fire_event(css(the_control), "click")
+type Move = key(KeyChoice) | click_control | click_item(u8) | replay(u8)
+
+fn make(tab: BrowserTab, move: Move) {
+  match move {
+    :key(key) => tab.press(any_key[key])
+    :click_control => tab.fire_event(css(the_control), "click")
+    :click_item(choice) => if shown_items(tab).get(Int(choice) % 4) is some(label) {
+      tab.fire_event(css("#specimen .item", text: label), "click")
+    }
+    // The person comes back in while the page is still pressing keys, or after it has finished.
+    :replay(choice) => {
+      tab.press_in(css(".checks > :last-child li:last-child button"), "enter")
+      wait(500ms * (Int(choice) % 8))
+      if choice % 2 == 0 {
+        tab.press_in("Start here", "tab")
+      } else {
+        tab.press_in("Back to start", "shift+tab")
+      }
+
+      expect is_inside(tab)
     }
   }
+}
 
-  expect leave_by(tab, "tab") != "elsewhere" and not is_inside(tab)
+// Where the specimen draws its focus, in the words of `focus_of`.
+fn drawn_focus(tab: BrowserTab) -> List<Text> {
+  if tab.count(css("#specimen-before.has-focus")) == 1 { return ["before"] }
+  if tab.count(css("#specimen-after.has-focus")) == 1 { return ["after"] }
+  if tab.count(css("{the_control}.has-focus")) == 1 { return ["control"] }
+  tab.texts(css("#specimen .item.has-focus"))
+}
+
+test "no keys, clicks or replays can trap the focus, or part it from the specimen's" (
+  pattern: Pattern,
+  moves: List<Move>,
+  goes_forward: Bool,
+) {
+  set_time_limit(120s)
+  tab = open_pattern(pattern, "/specimen")
+  tab.press_in("Start here", "tab")
+  for move in moves[..min(moves.size, 12)] {
+    make(tab, move)
+    expect drawn_focus(tab) == [focus_of(tab)]
+    if not is_inside(tab) {
+      tab.press(if focus_of(tab) == "before" { "tab" } else { "shift+tab" })
+    }
+
+    expect is_inside(tab)
+  }
+
+  (key, side) = if goes_forward { ("tab", "after") } else { ("shift+tab", "before") }
+  expect leave_by(tab, key) == side and not is_open(tab)
+}
+
+test "Tab alone gets to the specimen and past it, on every screen that has one" {
+  set_time_limit(120s)
+  tab = open_audit(example_audit(), each("/specimen", "/compare", "/report"))
+  for (key, way) in [("tab", "before control after"), ("shift+tab", "after control before")] {
+    tab.reload()
+    var visited = List<Text>()
+    for _ in 0..60 {
+      tab.press(key)
+      if focus_of(tab) != "elsewhere" {
+        visited.push(focus_of(tab))
+      } else if not visited.is_empty() {
+        break
+      }
+    }
+
+    expect visited.join(" ") == way and focus_of(tab) == "elsewhere"
+  }
 }
 
 test "a menu works by pointer, and the keys carry on from there" {
