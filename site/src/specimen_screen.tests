@@ -1,6 +1,7 @@
 import test_tabs { css, wait }
 import ./helpers { chosen_items, focus_of, is_open, open_pattern, switch_to, the_control }
 import ./rules/audit { sample }
+import ./rules/catalog { checks_for }
 import ./rules/pattern { Pattern }
 
 with test_tabs
@@ -42,6 +43,18 @@ test "a replay presses the keys one at a time, and leaves the focus on its butto
   expect tab.texts(css(".trail kbd")) == ["Tab", "Enter", "Down Arrow", "Enter"]
   expect chosen_items(tab, sample(:select).items) == ["Express"] and not is_open(tab)
   expect tab.is_focused("Replay: Enter chooses the item")
+}
+
+test "the replay of every check ends in that check's result" {
+  set_time_limit(120s)
+  pattern = each(Pattern.all)
+  tab = open_pattern(pattern, "/specimen")
+  for check in checks_for(sample(pattern)) {
+    replay = "Replay: {check.title()}"
+    tab.press_in(replay, "enter")
+    wait(10s)
+    expect tab.count(css(".lit [aria-label=\"{replay}\"]")) == 1
+  }
 }
 
 test "a second replay replaces the first" {

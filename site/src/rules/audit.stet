@@ -53,6 +53,17 @@ pub fn Audit.seen(self, pattern: Pattern) -> Seen { @observations.get(pattern) e
 
 // Records what the client's version did, or with none, forgets it.
 pub fn Audit.observe(edit self, pattern: Pattern, id: CheckId, observation: Observation?) {
+  claim @seen(pattern).get(id) == observation
+  claim every other: CheckId {
+    if other != id {
+      @seen(pattern).get(other) == (old self).seen(pattern).get(other)
+    }
+  }
+
+  claim every other: Pattern {
+    if other != pattern { @seen(other) == (old self).seen(other) }
+  }
+
   edit seen = @observations.get_or_insert(pattern, Map())
   if observation is some(given) { seen[id] = given } else { _ = seen.swap_remove(id) }
 }

@@ -1,3 +1,6 @@
+import ./catalog { checks_for }
+import ./grading { grade }
+
 const menu_audit = Audit { answers: Answers.typical_of(:action_menu) }
 
 test "there's no control until the interview has settled on one" {
@@ -21,6 +24,18 @@ test "what was seen of one pattern says nothing about another" {
   expect audit.seen(:action_menu).has(id) and audit.seen(:select).is_empty()
   audit.observe(:action_menu, id, none)
   expect audit.seen(:action_menu).is_empty()
+}
+
+test "new labels keep the answers, except where they change the letter to type" {
+  var audit = Audit { ..menu_audit, item_lines: "Cut\nPaste" }
+  for check in checks_for(try audit.control()) {
+    audit.observe(:action_menu, check.id(), Observation { outcome: :same })
+  }
+
+  audit.item_lines = "Undo\nRedo"
+  rows = grade(try audit.control(), audit.seen(:action_menu))
+  expect rows.filter(row => row.status() != :same).map(row => (row.check.title(), row.standing))
+    == [("Typing “r” jumps to a matching item", :ready)]
 }
 
 test "any audit reads back as it was saved" (audit: Audit) {

@@ -43,6 +43,11 @@ pub proof fn fits_what_was_seen(
   spec pattern = identify(purpose, typing, amount, showing)
   claim (pattern.family == :combobox) == (typing == :takes_typing)
   claim (pattern.effect == :goes) == (purpose == :navigates)
+
+  // Unless the auditor is warned, several items can be chosen in it just when they can in the
+  // control.
+  spec answers = Answers { purpose, typing, amount, showing }
+  claim if answers.caveat() is none { (pattern.effect == :toggles) == (amount == :several) }
 }
 
 // The answer if there is one, and otherwise all that it could be.

@@ -33,6 +33,18 @@ test "answering every question that's asked settles it" {
   expect Answers { ..answers, showing: each(Showing.all) }.pattern() is not none
 }
 
+test "a verdict is the table's, whatever the questions that were skipped would have said" {
+  (purpose, typing) = (each(Purpose.all), each(Typing.all))
+  (amount, showing) = (each(Amount.all), each(Showing.all))
+  var answers = Answers { purpose, typing, amount, showing }
+  expect answers.pattern() == identify(purpose, typing, amount, showing)
+  if each(true, false) { answers.purpose = none }
+  if each(true, false) { answers.typing = none }
+  if each(true, false) { answers.amount = none }
+  if each(true, false) { answers.showing = none }
+  expect answers.candidates().has(identify(purpose, typing, amount, showing))
+}
+
 test "answers that contradict each other get a caveat" {
   expect Answers { purpose: :navigates, amount: :several }.caveat() is not none
   expect Answers { purpose: :sets_value, amount: :nothing }.caveat() is not none
