@@ -1,7 +1,9 @@
 // The checks that each pattern should pass. Their results are written out here, and aren't worked
 // out by running the specimen, so the claim that the two agree says something.
-import ./check { Check, Goal, Need, follow_on, is_true_of, pressed }
-import ./checklist { can_type_to, has_check, listed_need }
+import ./check { Check, CheckId, Goal, Need, follow_on, is_true_of, lists_follow_on, pressed }
+import ./checklist {
+  are_complete, are_listed, can_type_to, halves_join, ids_differ, keeps_to_checklist,
+}
 import ./control { Control, State }
 import ./keys { Key, initial_of }
 
@@ -9,33 +11,34 @@ import ./keys { Key, initial_of }
 pub fn checks_for(control: Control) -> List<Check> {
   claim never panics
   claim every check in result { is_true_of(control, check) }
-
-  // They're just those on the checklist, and as important as it says.
-  claim every check in result { listed_need(control, check.goal, check.key) == check.need }
-  claim every goal: Goal {
-    every key: Key {
-      if listed_need(control, goal, key) is not none { has_check(result, goal, key) }
-    }
-  }
-
-  // An answer is saved under its check's id, so none can count for two checks.
-  claim result.all_distinct(check => check.id())
+  claim keeps_to_checklist(control, result)
   claim follow_on(result, control.start())
 
-  entry_checks(control) + match control.pattern.family {
+  // An answer is saved under its check's id, so none can count for two checks.
+  claim ids_differ(result)
+
+  entry = entry_checks(control)
+  family = match control.pattern.family {
     :menu => menu_checks(control)
     :disclosure => disclosure_checks(control)
     :select => select_checks(control)
     :listbox => listbox_checks(control)
     :combobox => combobox_checks(control)
   }
+
+  proof halves_join(control, entry, family)
+  proof lists_follow_on(entry, family, control.start())
+  entry + family
 }
 
 fn entry_checks(control: Control) -> List<Check> {
   claim every check in result { is_true_of(control, check) }
+  claim follow_on(result, control.start()) and result.first()?.to == entered(control)
+  claim are_listed(control, result, :entry)
+  claim are_complete(control, result, :entry)
+  claim ids_differ(result)
 
-  start = control.start()
-  inside = if control.pattern.has_popup() { closed(control) } else { on_item(control, 0) }
+  (start, inside) = (control.start(), entered(control))
   [
     row(start, :tab, :enters, inside, :essential),
     row(inside, :tab, :passes, left(control), :essential),
@@ -47,7 +50,10 @@ fn entry_checks(control: Control) -> List<Check> {
 fn menu_checks(control: Control) -> List<Check> {
   require control.pattern.family == :menu
   claim every check in result { is_true_of(control, check) }
-  claim follow_on(result, closed(control))
+  claim follow_on(result, entered(control))
+  claim are_listed(control, result, :family)
+  claim are_complete(control, result, :family)
+  claim ids_differ(result)
 
   (button, first, second) = (closed(control), on_item(control, 0), on_item(control, 1))
   last = on_item(control, control.last())
@@ -81,7 +87,10 @@ fn menu_checks(control: Control) -> List<Check> {
 fn disclosure_checks(control: Control) -> List<Check> {
   require control.pattern.family == :disclosure
   claim every check in result { is_true_of(control, check) }
-  claim follow_on(result, closed(control))
+  claim follow_on(result, entered(control))
+  claim are_listed(control, result, :family)
+  claim are_complete(control, result, :family)
+  claim ids_differ(result)
 
   (button, second) = (closed(control), on_item(control, 1))
   open = State { ..button, is_open: true }
@@ -112,7 +121,10 @@ fn disclosure_checks(control: Control) -> List<Check> {
 fn select_checks(control: Control) -> List<Check> {
   require control.pattern.family == :select
   claim every check in result { is_true_of(control, check) }
-  claim follow_on(result, closed(control))
+  claim follow_on(result, entered(control))
+  claim are_listed(control, result, :family)
+  claim are_complete(control, result, :family)
+  claim ids_differ(result)
 
   (box, first, second) = (closed(control), on_item(control, 0), on_item(control, 1))
   last = on_item(control, control.last())
@@ -143,7 +155,10 @@ fn select_checks(control: Control) -> List<Check> {
 fn listbox_checks(control: Control) -> List<Check> {
   require control.pattern.family == :listbox
   claim every check in result { is_true_of(control, check) }
-  claim follow_on(result, on_item(control, 0))
+  claim follow_on(result, entered(control))
+  claim are_listed(control, result, :family)
+  claim are_complete(control, result, :family)
+  claim ids_differ(result)
 
   (second, last) = (on_item(control, 1), on_item(control, control.last()))
   ticked = State { ..second, chosen: [1] }
@@ -159,7 +174,10 @@ fn listbox_checks(control: Control) -> List<Check> {
 fn combobox_checks(control: Control) -> List<Check> {
   require control.pattern.family == :combobox
   claim every check in result { is_true_of(control, check) }
-  claim follow_on(result, closed(control))
+  claim follow_on(result, entered(control))
+  claim are_listed(control, result, :family)
+  claim are_complete(control, result, :family)
+  claim ids_differ(result)
 
   (field, second) = (closed(control), on_item(control, 1))
   ticked = State { ..second, chosen: [1] }
@@ -208,6 +226,12 @@ fn are_stepping_keys(control: Control, forward: Key, back: Key) -> Bool {
 fn stepping(control: Control, forward: Key, back: Key) -> List<Check> {
   proved require are_stepping_keys(control, forward, back)
   claim every check in result { is_true_of(control, check) }
+  claim result.size == min(control.items.size, 3)
+  claim result[0].id() == CheckId { goal: :next, key: forward }
+  claim result[1].id() == CheckId { goal: :previous, key: back }
+  claim if result.size > 2 {
+    result[2].id() == CheckId { goal: :visits_all, key: forward }
+  }
 
   (first, second) = (on_item(control, 0), on_item(control, 1))
   var checks: List<Check> = [
@@ -263,6 +287,8 @@ fn jumping(control: Control) -> List<Check> {
 // An item to find by typing, and its letter. The second item is the last resort, since a control
 // that takes every key for Down Arrow would find that one too.
 fn typing_target(control: Control) -> (Size, Text)? {
+  claim (result is not none) == can_type_to(control, 1)
+
   match_from(control, 2) else match_from(control, 1)
 }
 
@@ -284,6 +310,10 @@ fn match_from(control: Control, from: Size) -> (Size, Text)? {
 
 fn row(from: State, key: Key, goal: Goal, to: State, need: Need = :important) -> Check {
   Check { from, key, goal, to, need }
+}
+
+fn entered(control: Control) -> State {
+  if control.pattern.has_popup() { closed(control) } else { on_item(control, 0) }
 }
 
 fn closed(control: Control) -> State { State { ..control.start(), focus: :control } }

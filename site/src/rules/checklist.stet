@@ -76,14 +76,57 @@ spec fn labels_allow(control: Control, goal: Goal) -> Bool {
   }
 }
 
-pub spec fn listed_need(control: Control, goal: Goal, key: Key) -> Need? {
+spec fn listed_need(control: Control, goal: Goal, key: Key) -> Need? {
   if not labels_allow(control, goal) { return none }
   need_of(control.pattern.family, control.pattern.effect, goal, key)
 }
 
 // The list doesn't say which letter is typed.
-pub spec fn has_check(checks: [Check], goal: Goal, key: Key) -> Bool {
+spec fn has_check(checks: [Check], goal: Goal, key: Key) -> Bool {
   any check in checks {
     check.goal == goal and (check.key == key or (check.key is :letter(_) and key is :letter(_)))
   }
+}
+
+// The checks are just those on the list, and as important as it says.
+pub spec fn keeps_to_checklist(control: Control, checks: [Check]) -> Bool {
+  (every check in checks { listed_need(control, check.goal, check.key) == check.need })
+    and every goal: Goal {
+      every key: Key {
+        if listed_need(control, goal, key) is not none { has_check(checks, goal, key) }
+      }
+    }
+}
+
+// The catalog is proved in two halves, since the search for a proof of it all at once is too long.
+pub type Half = entry | family
+
+spec fn half_of(goal: Goal) -> Half {
+  if goal is :enters | :passes | :returns | :backs_out { :entry } else { :family }
+}
+
+pub spec fn are_listed(control: Control, checks: [Check], half: Half) -> Bool {
+  every check in checks {
+    half_of(check.goal) == half and listed_need(control, check.goal, check.key) == check.need
+  }
+}
+
+pub spec fn are_complete(control: Control, checks: [Check], half: Half) -> Bool {
+  every goal: Goal {
+    every key: Key {
+      if half_of(goal) == half and listed_need(control, goal, key) is not none {
+        has_check(checks, goal, key)
+      }
+    }
+  }
+}
+
+pub spec fn ids_differ(checks: [Check]) -> Bool { checks.all_distinct(check => check.id()) }
+
+pub proof fn halves_join(control: Control, entry: [Check], family: [Check]) {
+  require are_listed(control, entry, :entry) and are_listed(control, family, :family)
+  require are_complete(control, entry, :entry) and are_complete(control, family, :family)
+  require ids_differ(entry) and ids_differ(family)
+  claim keeps_to_checklist(control, entry + family)
+  claim ids_differ(entry + family)
 }
