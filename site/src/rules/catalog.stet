@@ -1,9 +1,7 @@
 // The checks that each pattern should pass. Their results are written out here, and aren't worked
 // out by running the specimen, so the claim that the two agree says something.
-import ./check { Check, CheckId, Goal, Need, follow_on, is_true_of, lists_follow_on, pressed }
-import ./checklist {
-  are_complete, are_listed, can_type_to, halves_join, ids_differ, keeps_to_checklist,
-}
+import ./check { Check, CheckId, Goal, Need, follow_on, is_true_of, pressed }
+import ./checklist { are_complete, are_listed, can_type_to, ids_differ, keeps_to_checklist }
 import ./control { Control, State }
 import ./keys { Key, initial_of }
 
@@ -17,18 +15,13 @@ pub fn checks_for(control: Control) -> List<Check> {
   // An answer is saved under its check's id, so none can count for two checks.
   claim ids_differ(result)
 
-  entry = entry_checks(control)
-  family = match control.pattern.family {
+  entry_checks(control) + match control.pattern.family {
     :menu => menu_checks(control)
     :disclosure => disclosure_checks(control)
     :select => select_checks(control)
     :listbox => listbox_checks(control)
     :combobox => combobox_checks(control)
   }
-
-  proof halves_join(control, entry, family)
-  proof lists_follow_on(entry, family, control.start())
-  entry + family
 }
 
 fn entry_checks(control: Control) -> List<Check> {
@@ -270,6 +263,10 @@ fn wrapping(control: Control) -> List<Check> {
 fn jumping(control: Control) -> List<Check> {
   require control.pattern.family is :menu | :select | :listbox
   claim every check in result { is_true_of(control, check) }
+  claim result.size == if can_type_to(control, 1) { 3 } else { 2 }
+  claim result[0].id() == CheckId { goal: :to_last, key: :end }
+  claim result[1].id() == CheckId { goal: :to_first, key: :home }
+  claim if result.size > 2 { result[2].goal == :jumps and result[2].key is :letter(_) }
 
   (first, last) = (on_item(control, 0), on_item(control, control.last()))
   var checks: List<Check> = [

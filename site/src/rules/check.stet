@@ -78,8 +78,3 @@ pub spec fn follow_on(checks: [Check], start: State) -> Bool {
     check.from == start or any earlier in 0..i { checks[earlier].to == check.from }
   }
 }
-
-pub proof fn lists_follow_on(first: [Check], second: [Check], start: State) {
-  require first.size > 0 and follow_on(first, start) and follow_on(second, first[0].to)
-  claim follow_on(first + second, start)
-}

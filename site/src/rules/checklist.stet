@@ -122,11 +122,3 @@ pub spec fn are_complete(control: Control, checks: [Check], half: Half) -> Bool 
 }
 
 pub spec fn ids_differ(checks: [Check]) -> Bool { checks.all_distinct(check => check.id()) }
-
-pub proof fn halves_join(control: Control, entry: [Check], family: [Check]) {
-  require are_listed(control, entry, :entry) and are_listed(control, family, :family)
-  require are_complete(control, entry, :entry) and are_complete(control, family, :family)
-  require ids_differ(entry) and ids_differ(family)
-  claim keeps_to_checklist(control, entry + family)
-  claim ids_differ(entry + family)
-}

@@ -22,7 +22,6 @@ pub proof fn has_an_earlier_cause(rows: [Graded], at: Size) {
       reaches_its_start(cut_off, rows[before].check.to)
     } else {
       has_an_earlier_cause(rows, before)
-      prove cut_off.has(rows[before].check)
       prove every earlier in 0..before {
         if is_cause(rows, rows[earlier], rows[before].check) {
           is_cause(rows, rows[earlier], rows[at].check)

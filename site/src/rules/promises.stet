@@ -22,13 +22,11 @@ pub proof fn untested_checks_name_a_finding(control: Control, seen: Seen) {
   claim every entry in report.untested { not entry.causes.is_empty() }
 
   prove every entry in report.untested { not entry.causes.is_empty() } by {
-    prove any row in rows { row.standing == :untested and row.check == entry.check }
     if rows.find_where(row => row.standing == :untested and row.check == entry.check) is some(at) {
       has_an_earlier_cause(rows, at)
       prove every row in rows {
         if is_cause(rows, row, entry.check) { not entry.causes.is_empty() }
       } by {
-        prove row.status() == :different
         prove report.findings.any(finding => finding.check == row.check)
       }
     }

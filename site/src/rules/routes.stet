@@ -72,6 +72,7 @@ proof fn follows_route(few: [Check], many: [Check], steps: [Check], start: State
   require is_route(steps, many, start, end)
   claim can_reach(few, start, end)
 
+  // The start is within reach, and each step that begins within reach ends there too.
   reaches_its_start(few, start)
   if steps.last() is some(last) {
     follows_route(few, many, steps[..steps.size - 1], start, last.from)
@@ -114,10 +115,7 @@ pub fn find_route(moves: [Check], start: State, end: State) -> List<Check>? {
     }
 
     trail = copy trails[explored]
-    if trail.end == end {
-      proof reaches_by(Route { steps: trail.steps }, moves, start, end)
-      return trail.steps
-    }
+    if trail.end == end { return trail.steps }
 
     branch_out(edit trails, trail, moves, start)
     explored += 1
