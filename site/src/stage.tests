@@ -92,12 +92,15 @@ fn drawn_focus(tab: BrowserTab) -> List<Text> {
 
 test "no keys, clicks or replays can trap the focus, or part it from the specimen's" (
   pattern: Pattern,
-  moves: List<Move>,
+  steps: List<(KeyChoice, Move)>,
   goes_forward: Bool,
 ) {
   set_time_limit(120s)
   tab = open_pattern(pattern, "/specimen")
   tab.press_in("Start here", "tab")
+
+  // At least every other move is a key.
+  moves = steps.flat_map(((key, move)) => [Move.key(key), move])
   for move in moves[..min(moves.size, 12)] {
     make(tab, move)
     expect drawn_focus(tab) == [focus_of(tab)]
@@ -110,6 +113,24 @@ test "no keys, clicks or replays can trap the focus, or part it from the specime
 
   (key, side) = if goes_forward { ("tab", "after") } else { ("shift+tab", "before") }
   expect leave_by(tab, key) == side and not is_open(tab)
+}
+
+test "after each key, on the control or in its list, the focus is where it's drawn and can leave" {
+  set_time_limit(120s)
+  tab = open_pattern(each(Pattern.all), "/specimen?tab=labels")
+  for is_in_list in [false, true] {
+    for i, key in any_key {
+      tab.press_in("Start here", "enter")
+      tab.press("tab")
+      if is_in_list { press_all(tab, ["enter", "down"]) }
+      if is_in_list and focus_of(tab) == "control" { tab.press("tab") }
+      expect not is_in_list or shown_items(tab).has(focus_of(tab))
+      tab.press(key)
+      expect drawn_focus(tab) == [focus_of(tab)]
+      (way_out, side) = if i % 2 == 0 { ("tab", "after") } else { ("shift+tab", "before") }
+      if is_inside(tab) { expect leave_by(tab, way_out) == side }
+    }
+  }
 }
 
 test "Tab alone gets to the specimen and past it, on every screen that has one" {
