@@ -18,31 +18,38 @@ It's written in Stet, whose pages are experimental. It has been tried only in Ch
 
 ## The rules that it keeps
 
-The specimen is a pure function from a state and a key to the next state, and the page only draws that state. The proofs are about that function, for all twelve patterns and any two or more labels. They say nothing about a call that panics or never ends.
+The specimen is a pure function from a state and a key to the next state, and the page only draws that state. The proofs are about that function and the report's data, for all twelve patterns, any two or more labels and any answers. No proof covers a view or a handler, so it's only tested that the page passes these functions the right values and draws what they return. Pressing a key and listing the checks are proved never to panic. The other proofs say nothing about a call that panics or never ends.
 
 **Every reported key sequence produces the stated expected result in the specimen.**
-- Proved: each check's key leads to the state that's written down for it. A reached check's steps, pressed from the start, end in that state, and get there only by keys that the auditor saw work. The report has every difference, with those steps.
-- Only tested: the sentences that describe a state, and the live specimen's markup and focus. A test in Chromium reads every check of every pattern off the screen, presses its keys, and holds the specimen to each sentence.
+- Proved: each check's key leads to the state that's written down for it. A reached check's steps, pressed from the start, end in that state, and get there only by keys that the auditor saw work. The report has every difference that was reached, with those steps, and no difference that the auditor didn't give.
+- Proved: the Markdown's paragraphs have each difference's steps, all of them and in order. Two steps that read alike press the same key as many times, so their words can't lose a count or a letter.
+- Only tested: that a step names the right key, the sentences that describe a state, joining and escaping the Markdown, the Replay buttons, and the live specimen's markup and focus. One test reads every check of every pattern off the screen in Chromium, and another out of the copied Markdown in a simulated browser. Each presses the keys, and holds the specimen to every sentence. The Markdown's steps are also performed on the function, with generated labels and failures. It's read by the tests' own small reader, and not by a real Markdown renderer.
 
 **A check that couldn't be reached because of an earlier failure is listed as untested.**
 - Proved: a check is untested exactly when every route of checks to it goes through one that was reached and failed. It counts as the same or different only if it can be reached by keys that worked, and then by the auditor's own answer. Grading drops no check, and the report has every untested one.
-- Only tested: which failures are named as the cause, that a faultless control leaves nothing untested, and the report as it's drawn and as Markdown.
+- Proved: each untested check has a failure earlier in the list to blame, so a faultless control leaves nothing untested. The report numbers just those failures that would have led to it, and always at least one. Once there's nothing left to ask, every check is either answered or untested.
+- Only tested: the untested list as it's drawn and as Markdown, and the counts.
 
 **The specimen can always be entered and left by keyboard alone.**
-- Proved: Tab from before it, or Shift+Tab from after it, goes in. Whatever keys, clicks or typing came first, repeating either key gets out on its own side, in at most one press more than there are items. The specimen's focus is never on an item that's closed away or filtered out, and the buttons on each side leave the outward key to the browser.
-- Only tested: that the browser's focus follows the specimen's. That's tried in Chromium for every pattern, and with random keys and clicks in a simulated browser.
+- Proved: Tab from before it, or Shift+Tab from after it, goes in. Whatever keys, clicks or typing came first, repeating either key gets out on its own side, in at most one press more than there are items. The specimen's focus is never on an item that's closed away or filtered out. The buttons on each side leave the outward key to the browser, and the specimen takes every other Tab and Shift+Tab.
+- Only tested: that the browser's focus follows the specimen's. Going in and out is tried in Chromium for every pattern. A simulated browser tries each key on the control and in its list, random keys, clicks and replays, and tabbing through each whole screen.
 
-The interview's table is proved to give a text field just when the control takes typing, and links just when it goes to other pages. The rest of the interview, saving, and the layout are only tested.
+**Each pattern has its own fixed checks, and an answer counts for just one.**
+- Proved: a control has just the checks in site/src/rules/checklist.stet, each as important as it says there. Going on to the last item is left out only if there are two items, and the checks of typing only if no item can be found by its initial (for a jump, no item after the first). No two checks of a control share an id, and recording an answer changes no other, in that pattern or another.
+- Only tested: which initials can be typed and which items they match, and that a check's title fits where it begins and ends. site/src/rules/golden/checks.txt has every check in words, for one set of labels. To change a check, change the catalog, the checklist and that file.
+
+The interview's table is proved to give a text field just when the control takes typing, and links just when it goes to other pages. Unless the page warns that the answers conflict, it also lets several items be chosen just when the control does. The rest of the interview, saving, and the layout are only tested.
 
 ## What to know before you rely on a report
 
 - The expected keys follow the ARIA Authoring Practices from memory, and weren't checked against that guide's text. It has no pattern for a multi-select combobox, so that one is a judgment. So are the labels Essential, Important and Optional. A difference isn't by itself a failure of WCAG.
+- An open question: none of the keys that open a selection list is Essential, since any one of them will do. So a list that no key opens gets only Important and Optional differences, with its Essential checks untested.
 - A check begins in one exact state, such as on the second item. If that can't be reached, the check is untested, even though its key might be tried elsewhere in the list. A key that does its job but also scrolls the page is a difference, and blocks nothing.
 - Changing an early answer sets aside the answers that depended on it, and changing it back restores them. Each pattern has its own answers.
 - Jumping to an item takes one letter at a time. A check of typing needs an item that begins with a digit or a cased letter, and a jump needs one that begins differently from the first item. If new labels change the letter, it's a new check.
 
 ## The code
 
-site/src/rules/ has the rules, with no vars or views. Begin with behavior.stet (what each key does), catalog.stet (the checks), grading.stet (what was reached) and access.stet (the way in and out). In site/src/, saved.stet and bench.stet have the state, and the other files are views.
+site/src/rules/ has the rules, with no vars or views. Begin with behavior.stet (what each key does), catalog.stet (the checks), grading.stet (what was reached), access.stet (the way in and out) and promises.stet (the report's rules, from end to end). In site/src/, saved.stet and bench.stet have the state, and the other files are views.
 
 The page uses Stet's look, icons, tabs, dialog, toasts, data table and code view. The specimen doesn't use widgets/menus or widgets/combobox, which keep their own state and so couldn't be replayed or proved against the checks. Nor does it use widgets/list_keys, whose typeahead depends on the time between keys, and whose arrows would be only a few lines of the function that's proved. extra/diff_view compares two versions of a text, which an expected and an actual result aren't.
