@@ -49,3 +49,13 @@ test "a long list scrolls to keep the focused item in sight" {
     expect list.y <= item.y and item.y + item.height <= list.y + list.height
   }
 }
+
+test "a label that's pasted with an invisible mark or a no-break space is found by typing" {
+  tab = open_pattern(:autocomplete, "/specimen?tab=labels")
+  tab.paste(items_field, "\u{200e}Paris\nNew\u{a0}York\nNew York\n\u{200b}")
+  expect tab.is_visible("The specimen has these 2 items. A repeat only counts once.")
+  for (typed, found) in [("p", "Paris"), ("new y", "New York")] {
+    tab.type(css(the_control), typed)
+    expect shown_items(tab) == [found]
+  }
+}
