@@ -13,6 +13,33 @@ test "the client's labels are tidied, and blank or repeated items are left out" 
     == Control { pattern: :action_menu, name: "Edit", items: ["Cut", "Paste here"] }
 }
 
+fn can_be_seen(character: Char) -> Bool {
+  unicode.is_printable(character)
+    and not character.is_space()
+    and not unicode.is_default_ignorable(character)
+}
+
+test "whatever is pasted, an item begins with something to see, and has only plain spaces" (
+  text: Text,
+) {
+  for item in Audit { item_lines: text }.items() {
+    var is_first = true
+    for character in item.chars {
+      expect can_be_seen(character) or not is_first
+      expect character == ' ' or not character.is_space()
+      is_first = false
+    }
+  }
+}
+
+test "a character in front of a label is kept just if it can be seen" {
+  for code in 0..0x10000 {
+    character = Char.of(code) else continue
+    expect Audit { item_lines: "{character}Cut" }.items()
+      == [if can_be_seen(character) { "{character}Cut" } else { "Cut" }]
+  }
+}
+
 test "sample labels stand in until there are two items" {
   expect Audit { ..menu_audit, name: " ", item_lines: "Cut\nCut" }.control() == sample(:action_menu)
 }
