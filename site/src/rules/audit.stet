@@ -29,11 +29,17 @@ pub fn Audit.clients_word(self) -> Text { or_default(@nickname, "dropdown") }
 pub fn Audit.items(self) -> List<Text> {
   var items = List<Text>()
   for line in @item_lines.lines() {
-    item = single_line(line)
+    // A label that's copied from a page may begin with an icon's glyph or a direction mark, which
+    // nobody would type to find it.
+    item = single_line(unicode.split_prefix_where(line, is_unseen).1)
     if not item.is_empty() and not items.has(item) { items.push(item) }
   }
 
   items
+}
+
+fn is_unseen(character: Char) -> Bool {
+  character == ' ' or not unicode.is_printable(character) or unicode.is_default_ignorable(character)
 }
 
 pub fn Audit.has_own_items(self) -> Bool { @items().size >= min_items }
@@ -69,7 +75,7 @@ pub fn Audit.observe(edit self, pattern: Pattern, id: CheckId, observation: Obse
 }
 
 // The text with each run of white space made one space, as a browser would show it.
-pub fn single_line(text: Str) -> Text { unicode.trim(text).words().list().join(" ") }
+pub fn single_line(text: Str) -> Text { unicode.words(text).join(" ") }
 
 fn or_default(text: Str, default: Str) -> Text {
   line = single_line(text)
