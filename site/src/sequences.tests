@@ -112,6 +112,21 @@ test "so do steps that go round failures, with awkward labels" {
   go_through_checks(tab, items, failing: [3, 4, 9])
 }
 
+test "a text field is typed in, though its items have no capitals or begin with a sign" {
+  set_time_limit(120s)
+  (items, typed): (List<Text>, Text) = each(
+    (["חיפה", "אילת"], "ח"),
+    (["東京", "大阪"], "東"),
+    (["$5", "$10"], "$"),
+    (["किला", "नदी"], "कि"),
+  )
+
+  audit = Audit { answers: Answers.typical_of(:autocomplete), item_lines: items.join("\n") }
+  tab = open_audit(audit, "/compare")
+  expect tab.texts(css(".all-checks .title")).has("Typing “{typed}” suggests the matching items")
+  go_through_checks(tab, items)
+}
+
 test "the steps in the Markdown that's copied give their expected results in the live specimen" {
   set_time_limit(120s)
   items: List<Text> = ["*New*", "[Old]", "a_b_c", "<Other> & more", "Zoë #1"]
