@@ -71,7 +71,8 @@ spec fn labels_allow(control: Control, goal: Goal) -> Bool {
   match (goal, control.pattern.family) {
     (:visits_all, _) => control.items.size > 2
     (:jumps | :opens_at_match, _) => can_type_to(control, 1)
-    (:filters | :enters_list | :closes | :clears | :leaves, :combobox) => can_type_to(control, 0)
+    (:filters | :enters_list | :closes | :clears | :leaves, :combobox) =>
+      control.items.any(label => not label.is_empty())
     else => true
   }
 }
