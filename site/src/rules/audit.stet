@@ -27,6 +27,8 @@ pub fn Audit.clients_word(self) -> Text { or_default(@nickname, "dropdown") }
 // The items that were typed, without blank lines. A repeat is left out too, since a step that named
 // it could mean either one.
 pub fn Audit.items(self) -> List<Text> {
+  claim every item in result { not item.is_empty() }
+
   var items = List<Text>()
   for line in @item_lines.lines() {
     // A label that's copied from a page may begin with an icon's glyph or a direction mark, which

@@ -1,5 +1,6 @@
 // The checks that each pattern should pass. Their results are written out here, and aren't worked
 // out by running the specimen, so the claim that the two agree says something.
+import unicode
 import ./check { Check, CheckId, Goal, Need, follow_on, is_true_of, pressed }
 import ./checklist { are_complete, are_listed, can_type_to, ids_differ, keeps_to_checklist }
 import ./control { Control, State }
@@ -197,7 +198,7 @@ fn filtering(control: Control) -> List<Check> {
   require control.pattern.family == :combobox
   claim every check in result { is_true_of(control, check) }
 
-  (item, letter) = typing_target(control) else match_from(control, 0) else return []
+  (item, letter) = search_target(control) else return []
   field = closed(control)
   typed = State { ..field, text: letter }
   suggesting = State { ..typed, is_open: true }
@@ -287,6 +288,21 @@ fn typing_target(control: Control) -> (Size, Text)? {
   claim (result is not none) == can_type_to(control, 1)
 
   match_from(control, 2) else match_from(control, 1)
+}
+
+// What to type in a text field, and the first item that it suggests. A field takes any character,
+// even one that needs an input method, so there's always something to type.
+fn search_target(control: Control) -> (Size, Text)? {
+  claim if result is some((item, letter)) {
+    not letter.is_empty() and control.first_match(letter) == item
+  }
+
+  claim (result is not none) == control.items.any(label => not label.is_empty())
+
+  if (typing_target(control) else match_from(control, 0)) is some(target) { return target }
+  label = try control.items.first_where(label => not label.is_empty())
+  letter = unicode.first_graphemes(label, 1)
+  (control.first_match(letter) else panic("a label matches its own beginning"), letter)
 }
 
 // The first item, at `from` or after it, that no earlier item shares its initial with.

@@ -35,7 +35,7 @@ pub fn Key.from_browser(name: Str, has_shift: Bool) -> Key? {
 }
 
 // The key that types a label's first character, if that's a digit or a letter of an alphabet.
-// Anything else may need an input method, so no check asks for it.
+// Anything else may need an input method, which only a text field has.
 pub fn initial_of(label: Str) -> Text? {
   for first in label.chars {
     is_typable = first.is_digit() or unicode.upper_char(first) != unicode.lower_char(first)

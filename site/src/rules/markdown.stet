@@ -63,7 +63,7 @@ fn introduction(audit: Audit, report: Report) -> List<Text> {
 spec fn written_steps(control: Control, steps: [Check]) -> [u8] {
   last = steps.last() else return "1. {escaped(wording.setup(control))}".bytes
   written_steps(control, steps[..steps.size - 1])
-    + "\n{steps.size + 1}. {wording.instruction(last)}".bytes
+    + "\n{steps.size + 1}. {escaped(wording.instruction(last))}".bytes
 }
 
 fn finding_blocks(control: Control, finding: Finding) -> List<Text> {
@@ -73,11 +73,11 @@ fn finding_blocks(control: Control, finding: Finding) -> List<Text> {
   for i, step in finding.steps {
     invariant steps.bytes == written_steps(control, finding.steps[..i])
 
-    steps += "\n{i + 2}. {wording.instruction(step)}"
+    steps += "\n{i + 2}. {escaped(wording.instruction(step))}"
   }
 
   var blocks: List<Text> = [
-    "### {finding.number}. Fails: {finding.check.title()} ({finding.check.need.label})",
+    "### {finding.number}. Fails: {escaped(finding.check.title())} ({finding.check.need.label})",
     steps,
     expected_block(control, finding.check),
     "**Actual:** {escaped(finding.actual)}",
@@ -94,7 +94,7 @@ fn expected_block(control: Control, check: Check) -> Text {
 
 fn list_blocks(heading: Str, entries: [Text]) -> List<Text> {
   if entries.is_empty() { return [] }
-  ["## {heading}", entries.map(entry => "- {entry}").join("\n")]
+  ["## {heading}", entries.map(entry => "- {escaped(entry)}").join("\n")]
 }
 
 // An auditor's note is likely to mention a <div>, which a Markdown reader would otherwise swallow.

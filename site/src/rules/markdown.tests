@@ -42,6 +42,24 @@ test "the written steps of every check give its result, in a list of any length"
   expect perform_differences(audit) == checks_for(try audit.control()).size
 }
 
+test "so do steps that type one of Markdown's own signs" {
+  sign = each("*", "_", "`", "[", "<", "\\", "#")
+  audit = differing_everywhere(:autocomplete, ["{sign}a", "{sign}b"])
+  expect perform_differences(audit) == 17
+
+  // The check's title has the sign too, in whichever list it is.
+  control = try audit.control()
+  title = "Typing “{sign}” suggests the matching items"
+  for (heading, seen) in [
+    ("Same", all_same_but(control, [])),
+    ("Not answered", Map()),
+    ("Untested", all_same_but(control, ["Tab moves to the control"])),
+  ] {
+    markdown = markdown_of(audit, Report(control, grade(control, seen)))
+    expect listed_under(markdown, heading).any(line => line.starts_with(title))
+  }
+}
+
 test "so do the steps that go round any failures, with any labels and notes" (
   pattern: Pattern,
   name: Text,
