@@ -1,5 +1,5 @@
 import ./catalog { checks_for }
-import ./grading { grade }
+import ./grading { Outcome, grade }
 
 const menu_audit = Audit { answers: Answers.typical_of(:action_menu) }
 
@@ -63,6 +63,19 @@ test "new labels keep the answers, except where they change the letter to type" 
   rows = grade(try audit.control(), audit.seen(:action_menu))
   expect rows.filter(row => row.status() != :same).map(row => (row.check.title(), row.standing))
     == [("Typing “r” jumps to a matching item", :ready)]
+}
+
+test "what was seen after two presses of a key isn't reported of five" {
+  var audit = copy menu_audit
+  for check in checks_for(try audit.control()) {
+    outcome: Outcome = if check.times == 2 { :wrong_focus } else { :same }
+    audit.observe(:action_menu, check.id(), Observation { outcome })
+  }
+
+  audit.item_lines = "Cut\nCopy\nMove\nPaste\nUndo\nRedo\nFind"
+  rows = grade(try audit.control(), audit.seen(:action_menu))
+  expect rows.filter(row => row.status() != :same).map(row => (row.check.times, row.standing))
+    == [(5, :ready)]
 }
 
 test "any audit reads back as it was saved" (audit: Audit) {
