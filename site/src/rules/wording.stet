@@ -29,6 +29,12 @@ pub proof fn instructions_are_exact(a: Check, b: Check) {
   claim if instruction(a) == instruction(b) { a.key == b.key and a.times == b.times }
 }
 
+// An answer is saved under its check's id, and outlasts a change of labels. So it mustn't come to
+// stand for a step that the auditor was never given.
+pub proof fn an_id_has_one_instruction(a: Check, b: Check) {
+  claim if a.id() == b.id() { instruction(a) == instruction(b) }
+}
+
 // What should be seen after a check's key, a sentence for each thing to look at.
 pub fn expected(control: Control, check: Check) -> List<Text> {
   // A real link leaves the page, so there's nothing else to look at.
