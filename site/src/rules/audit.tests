@@ -78,6 +78,12 @@ test "what was seen after two presses of a key isn't reported of five" {
     == [(5, :ready)]
 }
 
+test "an answer that was saved with no count is for one press" {
+  saved = `{"observations":[["select",[[{"goal":"enters","key":"tab"},{"outcome":"same"}]]]]}`
+  rows = grade(sample(:select), (try json.try_decode<Audit>(saved)).seen(:select))
+  expect rows[0].status() == :same
+}
+
 test "any audit reads back as it was saved" (audit: Audit) {
   expect json.try_decode<Audit>(json.encode(audit)) == audit
 }

@@ -11,7 +11,7 @@ pub table Need | label: Str {
   optional     | "Optional"
 }
 
-// What a check's key is for. With the key, it names the check in a saved audit.
+// What a check's key is for. With the presses, it names the check in a saved audit.
 pub table Goal   | phrase: Str {
   enters         | "moves to the control"
   passes         | "moves on past the control"
@@ -54,11 +54,11 @@ pub fn Check.title(self) -> Text {
 }
 
 // No two checks of one control have the same id.
-pub data CheckId { goal: Goal, key: Key }
+pub data CheckId { goal: Goal, key: Key, times: Size = 1 }
 
 pub CheckId is Json
 
-pub fn Check.id(self) -> CheckId { CheckId { goal: @goal, key: @key } }
+pub fn Check.id(self) -> CheckId { CheckId { goal: @goal, key: @key, times: @times } }
 
 // The state that pressing a key so many times leads to.
 pub spec fn pressed(control: Control, state: State, key: Key, times: Int) -> State {
