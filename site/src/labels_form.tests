@@ -50,6 +50,15 @@ test "a long list scrolls to keep the focused item in sight" {
   }
 }
 
+test "so does a short list whose labels wrap" {
+  tab = open_pattern(:select, "/specimen?tab=labels")
+  tab.paste(items_field, List.filled_by(5, i => "Delivery in {i + 1} to 9 working days").join("\n"))
+  tab.press_in(css(the_control), "end")
+  wait(100ms)
+  (list, item) = (tab.bounding_box(css("#specimen-list")), tab.bounding_box(css(".item.has-focus")))
+  expect item.y + item.height <= list.y + list.height
+}
+
 test "a label that's pasted with an invisible mark or a no-break space is found by typing" {
   tab = open_pattern(:autocomplete, "/specimen?tab=labels")
   tab.paste(items_field, "\u{200e}Paris\nNew\u{a0}York\nNew York\n\u{200b}")
