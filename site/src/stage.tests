@@ -152,6 +152,61 @@ test "Tab alone gets to the specimen and past it, on every screen that has one" 
   }
 }
 
+// Whether the item that has the focus ring, if one has, is all inside its list.
+fn is_in_sight_in_list(tab: BrowserTab) -> Bool {
+  if tab.count(css(".item.has-focus")) == 0 { return true }
+  (list, item) =
+    (tab.bounding_box(css("#specimen .items")), tab.bounding_box(css(".item.has-focus")))
+  list.y <= item.y + 1.0 and item.y + item.height <= list.y + list.height + 1.0
+}
+
+// The same, between the page's header and the bottom of the window.
+fn is_in_sight_in_window(tab: BrowserTab, height: Int) -> Bool {
+  if tab.count(css(".item.has-focus")) == 0 { return true }
+  (header, item) =
+    (tab.bounding_box(css(".shell > header")), tab.bounding_box(css(".item.has-focus")))
+  max(0.0, header.y + header.height) <= item.y + 1.0 and item.y + item.height <= F64(height) + 1.0
+}
+
+const long_labels = "A long label that has to wrap\nBy now it's taken four lines\nCan this one be seen as well?\nDown here it's out of sight\nEven further down than that"
+const many_labels = "A\nB\nC\nD\nF\nG\nH\nI\nJ\nE"
+
+test "the focused item is in sight after every key, in any list and in a low window" {
+  set_time_limit(300s)
+  (item_lines, height) = each((long_labels, 800), (many_labels, 800), (many_labels, 480))
+  tab = open_tab("/specimen")
+  tab.resize(1280, height)
+  for pattern in Pattern.all {
+    switch_to(tab, pattern, item_lines: item_lines)
+    tab.press_in("Start here", "tab")
+    keys: List<Text> = match pattern.family {
+      :disclosure => ["enter"] + List<Text>.filled(5, "tab") + List<Text>.filled(4, "shift+tab")
+      :combobox => ["up", "down", "e", "down", "enter", "down"]
+      else => ["end", "up", "home", "e", "home", "end"]
+    }
+
+    for key in keys {
+      tab.press(key)
+      wait(50ms)
+      expect is_in_sight_in_list(tab) and is_in_sight_in_window(tab, height)
+    }
+  }
+}
+
+test "a replay keeps the focused item in sight in its list, and doesn't scroll the page" {
+  set_time_limit(300s)
+  item_lines = each(long_labels, many_labels)
+  tab = open_tab("/specimen")
+  for pattern in Pattern.all {
+    switch_to(tab, pattern, item_lines: item_lines)
+    tab.press_in(css("button[aria-label$='goes on through to the last item']"), "enter")
+    heading = tab.bounding_box(css("h1"))
+    wait(4s)
+    expect tab.count(css(".item.has-focus")) == 1 and is_in_sight_in_list(tab)
+    expect tab.bounding_box(css("h1")) == heading
+  }
+}
+
 test "a menu works by pointer, and the keys carry on from there" {
   tab = open_pattern(:action_menu, "/specimen")
   tab.click("Actions")
