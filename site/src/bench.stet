@@ -50,6 +50,11 @@ pub fn id_of(spot: Spot) -> HtmlName {
   }
 }
 
+// An item's whole line in the list, which for a checkbox is the label round it.
+pub fn row_id(item: Size) -> HtmlName {
+  if @control.pattern == :checkboxes { "specimen-row-{item}" } else { id_of(:item(item)) }
+}
+
 // Makes a person's change, which takes the specimen over from any replay.
 fn change(make_change: fn(edit Session)) {
   var changed = Session { ..@session, is_replay: false }
@@ -64,7 +69,12 @@ fn Session.press(edit self, key: Key) {
   if @trail.size > trail_length { _ = @trail.remove(0) }
 }
 
-fn move_focus() { Window.focus(id_of(@specimen.focused_element())) }
+fn move_focus() {
+  Window.focus(id_of(@specimen.focused_element()))
+
+  // The browser doesn't scroll to an item that aria-activedescendant names, or to a box's label.
+  if @specimen.state.focus is :item(item) { Window.scroll_into_view(row_id(item)) }
+}
 
 // Presses the steps' keys from the start. The browser's focus stays where it is.
 pub action replay(steps: List<Check>) {

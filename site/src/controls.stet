@@ -103,7 +103,7 @@ view Link(item: Size) {
 }
 
 view Checkbox(item: Size) {
-  <label class="item" class.has-focus={@state.focus == :item(item)}>
+  <label id={bench.row_id(item)} class="item" class.has-focus={@state.focus == :item(item)}>
     <input
       id={id_of(:item(item))}
       type="checkbox"

@@ -20,7 +20,11 @@ pub fn open_pattern(pattern: Pattern, address: Str) -> BrowserTab {
 
 // Going from pattern to pattern in one tab saves starting Chromium for each.
 pub fn switch_to(tab: BrowserTab, pattern: Pattern, item_lines: Str = "") {
-  tab.store(:local, "audit", json.encode(Audit { answers: Answers.typical_of(pattern), item_lines }))
+  tab.store(:local, "audit", json.encode(Audit {
+    answers: Answers.typical_of(pattern),
+    item_lines,
+  }))
+
   tab.reload()
 }
 

@@ -8,8 +8,6 @@ import ./rules/control { Spot }
 import ./rules/keys { Key }
 import ./rules/speech { announcement }
 
-// The list's height in controls.css has room for this many.
-const visible_items = 5
 const margin = 6.0
 
 live control = bench.specimen.control
@@ -23,9 +21,9 @@ pub view Stage() {
     bench.clicked_outside()
   }
 
-  task follow_focus {
-    run while @control.items.size > visible_items
-    restart on @state.focus
+  task follow_replay {
+    run while bench.is_replay
+    restart on @state
 
     await next_draw()
     scroll_to_focus()

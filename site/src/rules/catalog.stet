@@ -223,9 +223,7 @@ fn stepping(control: Control, forward: Key, back: Key) -> List<Check> {
   claim result.size == min(control.items.size, 3)
   claim result[0].id() == CheckId { goal: :next, key: forward }
   claim result[1].id() == CheckId { goal: :previous, key: back }
-  claim if result.size > 2 {
-    result[2].goal == :visits_all and result[2].key == forward
-  }
+  claim if result.size > 2 { result[2].goal == :visits_all and result[2].key == forward }
 
   (first, second) = (on_item(control, 0), on_item(control, 1))
   var checks: List<Check> = [
