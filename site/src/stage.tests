@@ -253,6 +253,14 @@ test "a shortcut is left to the browser" {
   expect focus_of(tab) == "Rename"
 }
 
+test "a letter that's typed with Option or AltGr jumps to its item" {
+  tab = open_tab("/specimen")
+  switch_to(tab, :listbox, item_lines: "Kraków\nGdańsk\nŁódź")
+  tab.press_in("Start here", "tab")
+  tab.press("alt+ł")
+  expect focus_of(tab) == "Łódź"
+}
+
 test "there's no specimen before the interview" {
   tab = open_tab("/specimen")
   expect tab.count(css("#specimen")) == 0
