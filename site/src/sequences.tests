@@ -127,6 +127,26 @@ test "a text field is typed in, though its items have no capitals or begin with 
   go_through_checks(tab, items)
 }
 
+test "every step that types a letter gives its result, however the keyboard makes that letter" {
+  set_time_limit(120s)
+  pattern = each(Pattern.all.filter(pattern => pattern.family is :menu | :select | :listbox))
+  items: List<Text> = ["One", "Two", each("Łódź", "Århus", "Ґанок")]
+  tab = open_audit(differing_everywhere(pattern, items), "/report")
+  tab.click("Copy as Markdown")
+  typing = differences_in(try tab.copied()).filter(written => written.heading.starts_with("Typing"))
+  expect not typing.is_empty()
+  for written in typing {
+    for held in ["alt+", "ctrl+alt+"] {
+      tab.press_in("Start here", "enter")
+      for key in written.steps.flat_map(step => keys_in(step)) {
+        tab.press(if key is :letter(letter) { held + letter } else { name_in_tests(key) })
+      }
+
+      for sentence in sentences_in(written.expected) { expect is_true(tab, sentence, items) }
+    }
+  }
+}
+
 test "the steps in the Markdown that's copied give their expected results in the live specimen" {
   set_time_limit(120s)
   items: List<Text> = ["*New*", "[Old]", "a_b_c", "<Other> & more", "Zoë #1"]

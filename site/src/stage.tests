@@ -249,7 +249,7 @@ test "a text field can be edited and pasted in" {
 test "a shortcut is left to the browser" {
   tab = open_pattern(:action_menu, "/specimen")
   tab.click("Actions")
-  tab.press("ctrl+d")
+  tab.press(each("ctrl+d", "alt+d", "ctrl+alt+d", "meta+d", "alt+end"))
   expect focus_of(tab) == "Rename"
 }
 
