@@ -106,14 +106,20 @@ pub fn focused(element: Spot) {
 }
 
 pub fn key_pressed(element: Spot, event: KeyEvent) {
-  // Alt+Down Arrow opens a native select, so people try it here too.
-  if event.ctrl or event.meta or (event.alt and event.key != "ArrowDown") { return }
   key = Key.from_browser(event.key, event.shift) else return
+
+  // Option and AltGr type letters such as ł, and may come as Alt or Ctrl+Alt. So does a shortcut on
+  // a Russian keyboard, so such a key goes to both the specimen and the browser.
+  is_shared = event.alt and key is :letter(letter) and not letter.is_ascii()
+
+  // Alt+Down Arrow opens a native select, so people try it here too.
+  is_shortcut = event.ctrl or (event.alt and key != :down)
+  if event.meta or (is_shortcut and not is_shared) { return }
 
   // The key goes to the element that really has the focus, even if its focus event was missed.
   focused(element)
   if @specimen.takes(key) {
-    event.prevent_default()
+    if not is_shared { event.prevent_default() }
     if not element.is_inside() and key is :enter | :space { return start_over() }
     change(it => it.press(key))
     move_focus()
