@@ -16,6 +16,17 @@ It's written in Stet, whose pages are experimental. It has been tried only in Ch
     stet test           # runs the tests, some of them in Chromium
     stet release        # writes the site to site/dist, for a host that sends every path to index.html
 
+## Open questions for the owner
+
+The spec doesn't settle these.
+
+1. **Should a list that no key opens be an Essential fault?** None of the keys that open a selection list is Essential, since any one of them will do. So such a list gets three Important differences and two Optional ones, and twelve checks are untested. A difference could instead be as important as the checks that it leaves untested.
+2. **Should a check be tried from another item, when its own can't be reached?** Each begins in one exact state. An autocomplete that only opens when it's typed in, as many do, has “Enter chooses the item” untested, though it could be tried on a suggestion.
+3. **Should the report keep the very steps that the auditor pressed?** It gives the shortest way by keys that worked, and a later answer can shorten that. So a fault that depends on the way taken may not show by the report's steps. Keeping them would mean saving them with each answer.
+4. **Should a menu or a list in Hebrew, Arabic or Japanese be checked for jumping by letter?** That Optional check needs an item that begins with a digit or a cased letter, and differently from the first item. Otherwise it's left out, and the report doesn't say so.
+5. **Should the report repeat the interview's warning?** If the answers conflict, only the first screen says so.
+6. **Should the page guard more against lost or mixed-up work?** “New audit” doesn't ask first if only the interview has been answered, and “Clear this answer” takes its note too. Someone who edits the example into their own audit keeps its imaginary answers. A save that can't be read opens as a blank audit, with no notice.
+
 ## The rules that it keeps
 
 The specimen is a pure function from a state and a key to the next state, and the page only draws that state. The proofs are about that function and the report's data, for all twelve patterns, any two or more labels and any answers. No proof covers a view or a handler, so it's only tested that the page passes these functions the right values and draws what they return. Pressing a key and listing the checks are proved never to panic. The other proofs say nothing about a call that panics or never ends.
@@ -23,7 +34,7 @@ The specimen is a pure function from a state and a key to the next state, and th
 **Every reported key sequence produces the stated expected result in the specimen.**
 - Proved: each check's key leads to the state that's written down for it. A reached check's steps, pressed from the start, end in that state, and get there only by keys that the auditor saw work. The report has every difference that was reached, with those steps, and no difference that the auditor didn't give.
 - Proved: the Markdown's paragraphs have each difference's steps, all of them and in order. Two steps that read alike press the same key as many times, so their words can't lose a count or a letter.
-- Only tested: that a step names the right key, the sentences that describe a state, joining and escaping the Markdown, the Replay buttons, and the live specimen's markup and focus. One test reads every check of every pattern off the screen in Chromium, and another out of the copied Markdown in a simulated browser. Each presses the keys, and holds the specimen to every sentence. The Markdown's steps are also performed on the function, with generated labels and failures. It's read by the tests' own small reader, and not by a real Markdown renderer.
+- Only tested: that a step names the right key, the sentences that describe a state, that a difference has the auditor's own result and note, joining and escaping the Markdown, the Replay buttons, and the live specimen's markup and focus. One test reads every check of every pattern off the screen in Chromium, and another out of the copied Markdown in a simulated browser. Each presses the keys, and holds the specimen to every sentence. The Markdown's steps are also performed on the function, with generated labels and failures. The tests read it with their own small reader. It has been through one CommonMark renderer by hand, and none of GitHub's kind, which may keep the backslashes in an address that it turns into a link.
 
 **A check that couldn't be reached because of an earlier failure is listed as untested.**
 - Proved: a check is untested exactly when every route of checks to it goes through one that was reached and failed. It counts as the same or different only if it can be reached by keys that worked, and then by the auditor's own answer. Grading drops no check, and the report has every untested one.
@@ -32,21 +43,23 @@ The specimen is a pure function from a state and a key to the next state, and th
 
 **The specimen can always be entered and left by keyboard alone.**
 - Proved: Tab from before it, or Shift+Tab from after it, goes in. Whatever keys, clicks or typing came first, repeating either key gets out on its own side, in at most one press more than there are items. The specimen's focus is never on an item that's closed away or filtered out. The buttons on each side leave the outward key to the browser, and the specimen takes every other Tab and Shift+Tab.
-- Only tested: that the browser's focus follows the specimen's. Going in and out is tried in Chromium for every pattern. A simulated browser tries each key on the control and in its list, random keys, clicks and replays, and tabbing through each whole screen.
+- Only tested: that the browser's focus follows the specimen's, and that the focused item is scrolled into sight. Going in and out, and the scrolling, are tried in Chromium for every pattern. Other tests try each key on the control and in its list, random keys, clicks and replays, and tabbing through each whole screen.
 
 **Each pattern has its own fixed checks, and an answer counts for just one.**
-- Proved: a control has just the checks in site/src/rules/checklist.stet, each as important as it says there. Going on to the last item is left out only if there are two items, and the checks of typing only if no item can be found by its initial (for a jump, no item after the first). No two checks of a control share an id, and recording an answer changes no other, in that pattern or another.
-- Only tested: which initials can be typed and which items they match, and that a check's title fits where it begins and ends. site/src/rules/golden/checks.txt has every check in words, for one set of labels. To change a check, change the catalog, the checklist and that file.
+- Proved: a control has just the checks in site/src/rules/checklist.stet, each as important as it says there. Going on to the last item is left out only if there are two items, and jumping by a letter only if no item after the first can be found by its initial. A text field has its checks of typing unless every label is empty, and an item that the auditor gives is never empty. No two checks of a control share an id. An id stands for the same key, pressed as many times, under any labels. Recording an answer changes no other, in that pattern or another.
+- Only tested: tidying the labels, which initials can be typed and which items they match, and that a check's title fits where it begins and ends. site/src/rules/golden/checks.txt has every check in words, for one set of labels. To change a check, change the catalog, the checklist and that file.
 
 The interview's table is proved to give a text field just when the control takes typing, and links just when it goes to other pages. Unless the page warns that the answers conflict, it also lets several items be chosen just when the control does. The rest of the interview, saving, and the layout are only tested.
 
 ## What to know before you rely on a report
 
 - The expected keys follow the ARIA Authoring Practices from memory, and weren't checked against that guide's text. It has no pattern for a multi-select combobox, so that one is a judgment. So are the labels Essential, Important and Optional. A difference isn't by itself a failure of WCAG.
-- An open question: none of the keys that open a selection list is Essential, since any one of them will do. So a list that no key opens gets only Important and Optional differences, with its Essential checks untested.
-- A check begins in one exact state, such as on the second item. If that can't be reached, the check is untested, even though its key might be tried elsewhere in the list. A key that does its job but also scrolls the page is a difference, and blocks nothing.
+- A key that does its job but also scrolls the page is a difference, and blocks nothing.
 - Changing an early answer sets aside the answers that depended on it, and changing it back restores them. Each pattern has its own answers.
-- Jumping to an item takes one letter at a time. A check of typing needs an item that begins with a digit or a cased letter, and a jump needs one that begins differently from the first item. If new labels change the letter, it's a new check.
+- A text field suggests the items that begin with what's typed. If no item begins with a digit or a cased letter, its checks type the first item's first character, which may need an input method.
+- Jumping to an item takes one letter at a time. A letter that's made with a dead key hasn't been tried.
+- If new labels change the letter that a check types, or how many presses reach the last item, it's a new check. The earlier answer and its note come back with the earlier labels.
+- Anything invisible at the start of an item is left out, and every kind of space is a plain one.
 
 ## The code
 
