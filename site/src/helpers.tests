@@ -93,3 +93,11 @@ pub fn answer_different(tab: BrowserTab, difference: Str, note: Str = "") {
 }
 
 pub fn asked(tab: BrowserTab) -> Text { tab.texts(css("#question-title"))[0] }
+
+// These two read the report, whose screen has to be open.
+pub fn totals(tab: BrowserTab) -> List<Text> { tab.texts(css(".totals > div")) }
+
+pub fn copied_markdown(tab: BrowserTab) -> Text {
+  tab.click("Copy as Markdown")
+  tab.copied() else panic("the report was copied")
+}

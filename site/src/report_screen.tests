@@ -1,5 +1,5 @@
 import test_tabs { BrowserTab, css, wait }
-import ./helpers { answer_different, answer_same, asked, is_open, open_pattern }
+import ./helpers { answer_different, answer_same, asked, is_open, open_pattern, totals }
 import ./rules/audit { sample }
 import ./rules/catalog { checks_for }
 import ./rules/pattern { Pattern }
@@ -24,8 +24,6 @@ fn report_on_faulty_menu() -> BrowserTab {
   tab.click("Read the report")
   tab
 }
-
-fn totals(tab: BrowserTab) -> List<Text> { tab.texts(css(".totals > div")) }
 
 test "the report counts the checks, and lists the differences with the most serious first" {
   tab = report_on_faulty_menu()
