@@ -1,5 +1,6 @@
 import test_tabs { BrowserTab, css, open_tab, role }
-import ./helpers { copied_markdown, totals }
+import ./helpers { answer_same, copied_markdown, totals }
+import ./rules/audit { single_line }
 
 with test_tabs
 
@@ -64,4 +65,85 @@ test "“Clear the answers” asks first, and keeps the interview and the labels
     expect totals(tab) == ["Same 0", "Different 0", "Untested 0", "Not answered 21"]
     tab.reload()
   }
+}
+
+type Purpose = links | menu | list
+
+type Edit =
+  | relabel(Text)
+  | reidentify(Purpose)
+  | answer
+  | clear_an_answer
+  | reload
+  | clear_the_answers(agrees: Bool)
+  | new_audit(agrees: Bool)
+
+type Edits = List<Edit> where it.size <= 6
+
+fn choose(tab: BrowserTab, labels: [Str]) {
+  tab.click("Interview")
+  for label in labels { tab.click(css(".tile span", text: label)) }
+}
+
+fn identify_as(tab: BrowserTab, purpose: Purpose) {
+  tile = match purpose {
+    :links => "Goes to another page"
+    :menu => "Does something at once"
+    :list => "Sets a value"
+  }
+
+  choose(tab, ["Sets a value", "No text field", "One", "Once it's opened", tile])
+}
+
+test "whatever is done to the example, its answers are never reported without the notice" (
+  edits: Edits,
+) {
+  set_time_limit(120s)
+  tab = open_example()
+  var is_example = true
+  for change in edits {
+    expect every_screen_says(tab, imaginary) == is_example
+    match change {
+      :relabel(text) => {
+        tab.visit("/specimen?tab=labels")
+        tab.type("The control's name", single_line(text))
+        tab.type("Its items, one to a line", "France\nSpain\n{single_line(text)}")
+        tab.type("Where to find it", single_line(text))
+      }
+      :reidentify(purpose) => identify_as(tab, purpose)
+      :answer => {
+        tab.click("Compare")
+        if tab.count(css(".finished")) == 0 { answer_same(tab) }
+      }
+      :clear_an_answer => {
+        tab.click("Compare")
+        tab.press_in(css(".all-checks li:first-child button"), "enter")
+        if tab.is_visible("Clear this answer") { tab.press_in("Clear this answer", "enter") }
+      }
+      :reload => tab.reload()
+      :clear_the_answers(agrees) => if is_example {
+        tab.click("Clear the answers")
+        tab.click(if agrees { "Clear them" } else { "Keep them" })
+        is_example = not agrees
+      }
+      :new_audit(agrees) => {
+        tab.click("New audit")
+        is_asked = tab.count(role(:dialog)) == 1
+        if is_asked {
+          tab.click(if agrees { "Replace it" } else { "Keep it" })
+        }
+
+        if agrees or not is_asked { is_example = false }
+        identify_as(tab, :list)
+      }
+    }
+  }
+
+  // This auditor never found a difference, so any that's reported is one of the example's.
+  identify_as(tab, :list)
+  tab.click("Compare")
+  if tab.count(css(".finished")) == 0 { answer_same(tab) }
+  expect every_screen_says(tab, imaginary) == is_example
+  expect copied_markdown(tab).contains(imaginary) == is_example
+  expect (tab.count(css(".finding")) > 0) == is_example
 }
