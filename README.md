@@ -7,7 +7,7 @@ The client calls it a dropdown. It might be a menu, a selection list, a set of l
 3. **Compare.** For each check, press the same keys in the client's version and say what happened. If a key fails, later steps go round it by keys that worked.
 4. **Report.** Each difference has steps to reproduce it, which you can replay in the specimen. Copy the report as Markdown, download it or print it.
 
-"Open an example report", on the first screen, shows a finished one. There's no server: the browser keeps one audit at a time.
+"Open an example report", on the first screen, shows a finished one. An audit that began as the example says so, on every screen and in its report, until "Clear the answers" removes every answer and note. There's no server: the browser keeps one audit at a time.
 
 It's written in Stet, whose pages are experimental. It has been tried only in Chromium, and not with a screen reader.
 
@@ -25,7 +25,7 @@ The spec doesn't settle these.
 3. **Should the report keep the very steps that the auditor pressed?** It gives the shortest way by keys that worked, and a later answer can shorten that. So a fault that depends on the way taken may not show by the report's steps. Keeping them would mean saving them with each answer.
 4. **Should a menu or a list in Hebrew, Arabic or Japanese be checked for jumping by letter?** That Optional check needs an item that begins with a digit or a cased letter, and differently from the first item. Otherwise it's left out, and the report doesn't say so.
 5. **Should the report repeat the interview's warning?** If the answers conflict, only the first screen says so.
-6. **Should the page guard more against lost or mixed-up work?** “New audit” doesn't ask first if only the interview has been answered, and “Clear this answer” takes its note too. Someone who edits the example into their own audit keeps its imaginary answers. A save that can't be read opens as a blank audit, with no notice.
+6. **Should the page guard more against lost or mixed-up work?** “New audit” doesn't ask first if only the interview has been answered, and “Clear this answer” takes its note too. A save that can't be read opens as a blank audit, with no notice.
 
 ## The rules that it keeps
 

@@ -6,6 +6,7 @@ import widgets/dialog
 import widgets/toasts
 import ./compare_screen
 import ./interview_screen
+import ./notices { Notices }
 import ./report_screen
 import ./rules/audit { Audit }
 import ./saved
@@ -25,7 +26,11 @@ pub view Layout(children: view()) {
         <Icon name={icons.plus}/>"New audit"
       </button>
     </header>
-    <main class="screen">children()</main>
+    // The focus comes here when a notice goes and takes its button with it.
+    <main class="screen" tabindex="-1">
+      <Notices/>
+      children()
+    </main>
     <dialog.ConfirmDialog/>
     <toasts.ToastList/>
   </div>

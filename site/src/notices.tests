@@ -1,6 +1,8 @@
-import test_tabs { BrowserTab, css, open_tab, role }
-import ./helpers { answer_same, copied_markdown, totals }
-import ./rules/audit { single_line }
+import json
+import test_tabs { BrowserTab, css, open_blank_tab, open_tab, role }
+import ./helpers { answer_different, answer_same, copied_markdown, totals, use_chromium }
+import ./rules/audit { Audit }
+import ./rules/example { example_audit }
 
 with test_tabs
 
@@ -67,10 +69,51 @@ test "“Clear the answers” asks first, and keeps the interview and the labels
   }
 }
 
+test "it clears every pattern's answers and notes, in every tab" {
+  first = open_example()
+  identify_as(first, :links)
+  first.click("Compare")
+  answer_different(first, "Nothing happens.", note: "It's skipped.")
+  second = open_tab("/report")
+  first.click("Clear the answers")
+  second.click("Interview")
+  second.type("The client calls it a", "picker")
+  first.click("Clear them")
+  expect not every_screen_says(second, imaginary)
+  audit = json.decode<Audit>(try second.stored(:local, "audit"))
+  expect audit.observations.is_empty() and audit.nickname == "picker"
+}
+
+test "the keyboard keeps its place when the button goes" {
+  tab = open_example()
+  use_chromium(tab)
+  tab.press_in("Clear the answers", "enter")
+  tab.press_in("Clear them", "enter")
+  expect tab.is_focused(css("main"))
+  tab.press("tab")
+  expect tab.is_focused("Copy as Markdown")
+}
+
+test "a printed report has the notice, without its button" {
+  tab = open_example()
+  tab.set_printing(true)
+  expect tab.is_visible(imaginary) and not tab.is_visible("Clear the answers")
+}
+
+test "an older save has no notice, and its example is still left with no question" {
+  older = json.encode(example_audit()).replace(`,"began_as_example":true`, "")
+  tab = open_blank_tab()
+  tab.store(:local, "audit", older)
+  tab.visit("/")
+  expect not every_screen_says(tab, imaginary) and tab.count(css(".finding")) == 5
+  tab.click("New audit")
+  expect tab.is_visible("12 of 12 still possible")
+}
+
 type Purpose = links | menu | list
 
 type Edit =
-  | relabel(Text)
+  | relabel(items: u8)
   | reidentify(Purpose)
   | answer
   | clear_an_answer
@@ -102,13 +145,13 @@ test "whatever is done to the example, its answers are never reported without th
   tab = open_example()
   var is_example = true
   for change in edits {
-    expect every_screen_says(tab, imaginary) == is_example
+    expect tab.is_visible(imaginary) == is_example
     match change {
-      :relabel(text) => {
+      :relabel(items) => {
         tab.visit("/specimen?tab=labels")
-        tab.type("The control's name", single_line(text))
-        tab.type("Its items, one to a line", "France\nSpain\n{single_line(text)}")
-        tab.type("Where to find it", single_line(text))
+        tab.type("The control's name", "{items}")
+        tab.type("Its items, one to a line", "a\nb\nc\nd\ne"[..2 * Int(items % 5)])
+        tab.type("Where to find it", "{items}")
       }
       :reidentify(purpose) => identify_as(tab, purpose)
       :answer => {

@@ -31,9 +31,23 @@ pub fn observe(id: CheckId, observation: Observation?) {
   @slot.change(it => it.observe(pattern, id, observation))
 }
 
+pub fn clear_answers() {
+  agrees = await dialog.confirm(
+    "Clear every answer?",
+    detail: "Each check loses its answer and its note, your own too. The interview and the labels stay.",
+    accept: "Clear them",
+    decline: "Keep them",
+    is_destructive: true,
+  )
+
+  if agrees { @slot.change(it => it.clear_observations()) }
+}
+
 // Puts another audit in this one's place, unless the auditor would rather keep their work.
 pub fn replace_with(next: Audit) -> Bool {
-  has_work = @audit != Audit { answers: @audit.answers } and @audit != example_audit()
+  // An older save of the example doesn't say that it began as one.
+  is_example = Audit { ..@audit, began_as_example: true } == example_audit()
+  has_work = @audit != Audit { answers: @audit.answers } and not is_example
   if has_work and not await agrees_to_lose_work() { return false }
   @slot.set(next)
   true

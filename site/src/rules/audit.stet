@@ -18,6 +18,8 @@ pub data Audit {
   item_lines: Text = "",
   // Each pattern has its own observations, since "the same as the specimen" only holds for one.
   observations: Map<Pattern, Seen> = Map(),
+  // Any of the observations may be the example's, which nobody saw.
+  began_as_example: Bool = false,
 }
 
 pub Audit is Json
@@ -61,6 +63,7 @@ pub fn Audit.seen(self, pattern: Pattern) -> Seen { @observations.get(pattern) e
 
 // Records what the client's version did, or with none, forgets it.
 pub fn Audit.observe(edit self, pattern: Pattern, id: CheckId, observation: Observation?) {
+  claim @began_as_example == old @began_as_example
   claim @seen(pattern).get(id) == observation
   claim every other: CheckId {
     if other != id {
@@ -74,6 +77,15 @@ pub fn Audit.observe(edit self, pattern: Pattern, id: CheckId, observation: Obse
 
   edit seen = @observations.get_or_insert(pattern, Map())
   if observation is some(given) { seen[id] = given } else { _ = seen.swap_remove(id) }
+}
+
+// Only this makes the example into an audit of the auditor's own.
+pub fn Audit.clear_observations(edit self) {
+  claim every pattern: Pattern { @seen(pattern).is_empty() }
+  claim identical(self, Audit { ..old self, observations: @observations, began_as_example: false })
+
+  @observations = Map()
+  @began_as_example = false
 }
 
 // The text with each run of white space made one space, as a browser would show it.

@@ -6,11 +6,14 @@ import ./grading { Observation }
 import ./interview { Answers }
 
 pub fn example_audit() -> Audit {
+  claim result.began_as_example
+
   var audit = Audit {
     place: "The checkout page of an imaginary shop",
     answers: Answers.typical_of(:select),
     name: "Delivery",
     item_lines: "Standard\nExpress\nNext day\nCollect in store",
+    began_as_example: true,
   }
 
   control = audit.control() else panic("these answers identify a selection list")

@@ -14,6 +14,7 @@ pub fn markdown_of(audit: Audit, report: Report) -> Text {
 // The headings, paragraphs and lists, in order.
 fn blocks_of(audit: Audit, report: Report) -> List<Text> {
   claim every finding in report.findings { has_sequence(result, report.control, finding) }
+  claim if audit.began_as_example { result.has(wording.example_notice) }
 
   var blocks = introduction(audit, report)
   if not report.findings.is_empty() { blocks.push("## Differences") }
@@ -57,7 +58,10 @@ fn introduction(audit: Audit, report: Report) -> List<Text> {
 
   counts = Status.all.map(status => "{report.count(status)} {status.label.lower_ascii()}")
   facts.push("- **{report.rows.size} checks:** {counts.join(", ")}")
-  ["# Keyboard report: {escaped(report.control.name)}", facts.join("\n")]
+
+  var blocks: List<Text> = ["# Keyboard report: {escaped(report.control.name)}"]
+  if audit.began_as_example { blocks.push(wording.example_notice) }
+  blocks + [facts.join("\n")]
 }
 
 spec fn written_steps(control: Control, steps: [Check]) -> [u8] {

@@ -4,6 +4,8 @@ import ./check { Check }
 import ./control { Control, Spot, State }
 import ./grading { Outcome }
 
+pub const example_notice = "This began as the example, so its answers may be imaginary."
+
 // The first step of every sequence.
 pub fn setup(control: Control) -> Text {
   condition = match control.pattern.effect {
