@@ -101,3 +101,26 @@ pub fn copied_markdown(tab: BrowserTab) -> Text {
   tab.click("Copy as Markdown")
   tab.copied() else panic("the report was copied")
 }
+
+pub const fruit_items = "Apple\nBanana\nCherry\nblueberry"
+
+// Answers each check that's asked as the same, except for those whose titles are in `differences`,
+// with a result and a note. Then it opens the report.
+pub fn report_on(
+  pattern: Pattern,
+  differences: [(Str, Str, Str)] = [],
+  item_lines: Str = fruit_items,
+) -> BrowserTab {
+  tab = open_audit(Audit { answers: Answers.typical_of(pattern), item_lines }, "/compare")
+  while tab.count(css(".finished")) == 0 {
+    title = asked(tab)
+    if differences.first_where(difference => difference.0 == title) is some((_, result, note)) {
+      answer_different(tab, result, note: note)
+    } else {
+      answer_same(tab)
+    }
+  }
+
+  tab.click("Read the report")
+  tab
+}

@@ -1,28 +1,24 @@
 import test_tabs { BrowserTab, css, wait }
-import ./helpers { answer_different, answer_same, asked, is_open, open_pattern, totals }
+import ./helpers { answer_same, copied_markdown, is_open, open_pattern, report_on, totals }
 import ./rules/audit { sample }
 import ./rules/catalog { checks_for }
 import ./rules/pattern { Pattern }
+import ./rules/reader { differences_in }
 import ./sequences { expect_reproducible }
 
 with test_tabs
 
 // A menu where Space and Escape are wrong, and Down Arrow doesn't move off the first item.
 fn report_on_faulty_menu() -> BrowserTab {
-  tab = open_pattern(:action_menu, "/compare")
-  while tab.count(css(".finished")) == 0 {
-    match asked(tab) {
-      "Enter opens the list at its first item" => answer_different(tab, "Nothing happens.")
-      "Space opens the list at its first item" =>
-        answer_different(tab, "It does all that, but the page scrolls too.")
-      "Down Arrow moves to the next item" =>
-        answer_different(tab, "The menu closes.", note: "It's a <div>.")
-      else => answer_same(tab)
-    }
-  }
-
-  tab.click("Read the report")
-  tab
+  report_on(
+    :action_menu,
+    differences: [
+      ("Enter opens the list at its first item", "Nothing happens.", ""),
+      ("Space opens the list at its first item", "It does all that, but the page scrolls too.", ""),
+      ("Down Arrow moves to the next item", "The menu closes.", "It's a <div>."),
+    ],
+    item_lines: "",
+  )
 }
 
 test "the report counts the checks, and lists the differences with the most serious first" {
@@ -107,4 +103,92 @@ test "the report says what the control is, and where to find it" {
   tab.click("Report")
   expect tab.texts(css("h1")) == ["Shop"] and tab.is_visible("Where: The top bar")
   expect tab.has_text(css(".identity"), "This “dropdown” is really: Set of links. Its items go to")
+}
+
+const enter_opens = "Enter opens the list"
+const space_opens = "Space opens the list"
+const down_opens = "Down Arrow opens the list"
+const all_fail = "Enter, Space and Down Arrow all fail here, so this is Essential."
+
+fn report_where_nothing_happens(titles: [Str]) -> BrowserTab {
+  report_on(:select, differences: titles.map(title => (title, "Nothing happens.", "")))
+}
+
+// Each difference has a title, an importance, and whether it says that all three keys fail. That's
+// so in its card, in the table and in the Markdown.
+fn expect_ranked(tab: BrowserTab, differences: [(Str, Str, Bool)]) {
+  markdown = copied_markdown(tab)
+  sections = markdown.split_text("\n### ").list()[1..]
+  expect tab.count(css(".finding")) == differences.size and sections.size == differences.size
+  for i, (title, need, is_raised) in differences {
+    card = "#difference-{i + 1}"
+    expect tab.texts(css("{card} h3")) == ["{i + 1} Fails: {title}"]
+    expect tab.texts(css("{card} .badge")) == [need]
+    expect tab.has_text(css(card), all_fail) == is_raised
+    expect tab.texts(css("tbody tr")).has("{title} {need} Different")
+    expect differences_in(markdown)[i].heading == "{title} ({need})"
+    expect sections[i].contains(all_fail) == is_raised
+  }
+}
+
+test "a selection list that won't open has three Essential differences, in the report alone" {
+  (end_opens, typing_opens) =
+    ("End opens the list at its last item", "Typing “c” opens the list at a matching item")
+  tab = report_where_nothing_happens([
+    enter_opens,
+    space_opens,
+    down_opens,
+    end_opens,
+    typing_opens,
+  ])
+  expect totals(tab) == ["Same 4", "Different 5", "Untested 12", "Not answered 0"]
+  expect_ranked(tab, [
+    (enter_opens, "Essential", true),
+    (space_opens, "Essential", true),
+    (down_opens, "Essential", true),
+    (end_opens, "Optional", false),
+    (typing_opens, "Optional", false),
+  ])
+
+  tab.click("Compare")
+  for title in [enter_opens, space_opens, down_opens] {
+    tab.press_in(css(".all-checks button", showing: title), "enter")
+    expect tab.texts(css(".panel .badge")) == ["Important"]
+  }
+}
+
+test "a key that opens the list but scrolls the page hasn't failed" {
+  tab = report_on(:select, differences: [
+    (enter_opens, "Nothing happens.", ""),
+    (space_opens, "Nothing happens.", ""),
+    (down_opens, "It does all that, but the page scrolls too.", ""),
+  ])
+
+  expect totals(tab) == ["Same 18", "Different 3", "Untested 0", "Not answered 0"]
+  expect_ranked(
+    tab,
+    [enter_opens, space_opens, down_opens].map(title => (title, "Important", false)),
+  )
+}
+
+test "the three keys are Essential though End opens the list, until one's answer is cleared" {
+  enter_chooses = "Enter chooses the item"
+  tab = report_where_nothing_happens([enter_opens, space_opens, down_opens, enter_chooses])
+  expect totals(tab) == ["Same 17", "Different 4", "Untested 0", "Not answered 0"]
+  expect_ranked(tab, [
+    (enter_opens, "Essential", true),
+    (space_opens, "Essential", true),
+    (down_opens, "Essential", true),
+    (enter_chooses, "Essential", false),
+  ])
+
+  tab.click("Compare")
+  tab.press_in(css(".all-checks button", showing: down_opens), "enter")
+  tab.press_in("Clear this answer", "enter")
+  tab.click("Report")
+  expect_ranked(tab, [
+    (enter_chooses, "Essential", false),
+    (enter_opens, "Important", false),
+    (space_opens, "Important", false),
+  ])
 }
