@@ -1,6 +1,6 @@
-// The spec's two rules about a report, proved of the whole way from the auditor's answers to it.
+// The rules about a report, proved of the whole way from the auditor's answers to it.
 import ./control { Control }
-import ./grading { Seen, grade, has_an_earlier_cause, is_cause }
+import ./grading { Graded, Seen, grade, has_an_earlier_cause, is_cause }
 import ./report { Report }
 import ./routes { replayed }
 
@@ -30,5 +30,21 @@ pub proof fn untested_checks_name_a_finding(control: Control, seen: Seen) {
         prove report.findings.any(finding => finding.check == row.check)
       }
     }
+  }
+}
+
+// The check's key was tried in the client's version, and opened its list.
+spec fn has_opened(row: Graded) -> Bool {
+  not row.check.from.is_open
+    and row.check.to.is_open
+    and row.observation()?.outcome is some(:same | :also_scrolls)
+}
+
+// The client is never left to think that a list which no key opens can wait.
+pub proof fn a_shut_list_is_essential(control: Control, seen: Seen) {
+  require control.pattern.has_popup() and control.items.any(label => not label.is_empty())
+  spec rows = grade(control, seen)
+  claim if rows.all(row => row.status() != :unanswered and not has_opened(row)) {
+    any finding in Report(control, rows).findings { finding.check.need == :essential }
   }
 }
