@@ -20,7 +20,6 @@ It's written in Stet, whose pages are experimental. It has been tried only in Ch
 
 The spec doesn't settle these.
 
-1. **Should a list that no key opens be an Essential fault?** None of the keys that open a selection list is Essential, since any one of them will do. So such a list gets three Important differences and two Optional ones, and twelve checks are untested. A difference could instead be as important as the checks that it leaves untested.
 2. **Should a check be tried from another item, when its own can't be reached?** Each begins in one exact state. An autocomplete that only opens when it's typed in, as many do, has “Enter chooses the item” untested, though it could be tried on a suggestion.
 3. **Should the report keep the very steps that the auditor pressed?** It gives the shortest way by keys that worked, and a later answer can shorten that. So a fault that depends on the way taken may not show by the report's steps. Keeping them would mean saving them with each answer.
 4. **Should a menu or a list in Hebrew, Arabic or Japanese be checked for jumping by letter?** That Optional check needs an item that begins with a digit or a cased letter, and differently from the first item. Otherwise it's left out, and the report doesn't say so.
@@ -48,6 +47,10 @@ The specimen is a pure function from a state and a key to the next state, and th
 **Each pattern has its own fixed checks, and an answer counts for just one.**
 - Proved: a control has just the checks in site/src/rules/checklist.stet, each as important as it says there. Going on to the last item is left out only if there are two items, and jumping by a letter only if no item after the first can be found by its initial. A text field has its checks of typing unless every label is empty, and an item that the auditor gives is never empty. No two checks of a control share an id. An id stands for the same key, pressed as many times, under any labels. Recording an answer changes no other, in that pattern or another.
 - Only tested: tidying the labels, which initials can be typed and which items they match, and that a check's title fits where it begins and ends. site/src/rules/golden/checks.txt has every check in words, for one set of labels. To change a check, change the catalog, the checklist and that file.
+
+**A finished report on a list that no key opens always has an Essential difference.** Any one of Enter, Space and Down Arrow will do to open a selection list, so each is Important. Once all three have been reached and failed, the report gives them as Essential and says why. End and typing make no difference to that, and the other screens still call them Important.
+- Proved: if every check is answered or untested, and no key was seen to open the list, a difference is Essential. That's for the ten patterns that have a list to open, unless every label is empty. Just those three differences are raised, and just then, and the differences are in order of the importance that's reported.
+- Only tested: the sentence that says why, that equally important differences keep the order of the checks, and the importance that's shown in a card, the table and the Markdown.
 
 The interview's table is proved to give a text field just when the control takes typing, and links just when it goes to other pages. Unless the page warns that the answers conflict, it also lets several items be chosen just when the control does. The rest of the interview, saving, and the layout are only tested.
 

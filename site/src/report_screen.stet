@@ -122,7 +122,7 @@ view FindingCard(control: Control, finding: Finding) {
   <article id="difference-{finding.number}" class="panel finding">
     <header>
       <h3><span class="count">"{finding.number}"</span>" Fails: {finding.check.title()}"</h3>
-      <NeedBadge need={finding.check.need}/>
+      <NeedBadge need={finding.need}/>
     </header>
     <Steps control={control} steps={finding.steps}/>
     <dl class="contrast">

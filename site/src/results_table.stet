@@ -4,6 +4,7 @@ import extra/data_table
 import ./parts { StatusIcon }
 import ./rules/check { Need }
 import ./rules/grading { Graded, Status }
+import ./rules/report { reported_need }
 
 pub data Line { number: Int, title: Text, need: Need, status: Status }
 
@@ -13,7 +14,7 @@ pub view ResultsTable(rows: [Graded]) {
   live lines = List.filled_by(rows.size, i => Line {
     number: i + 1,
     title: rows[i].check.title(),
-    need: rows[i].check.need,
+    need: reported_need(rows, rows[i].check),
     status: rows[i].status(),
   })
 

@@ -2,7 +2,10 @@
 // out by running the specimen, so the claim that the two agree says something.
 import unicode
 import ./check { Check, CheckId, Goal, Need, follow_on, is_true_of, pressed }
-import ./checklist { are_complete, are_listed, can_type_to, ids_differ, keeps_to_checklist }
+import ./checklist {
+  are_complete, are_listed, can_type_to, has_list_to_open, ids_differ, keeps_to_checklist,
+  try_opening,
+}
 import ./control { Control, State }
 import ./keys { Key, initial_of }
 
@@ -12,6 +15,12 @@ pub fn checks_for(control: Control) -> List<Check> {
   claim every check in result { is_true_of(control, check) }
   claim keeps_to_checklist(control, result)
   claim follow_on(result, control.start())
+
+  // The way in is Essential, and leads straight to the keys that open the list.
+  claim result.size > 0 and result[0].from == control.start() and result[0].need == :essential
+  claim if has_list_to_open(control) {
+    not result[0].to.is_open and try_opening(control, result, result[0].to)
+  }
 
   // An answer is saved under its check's id, so none can count for two checks.
   claim ids_differ(result)
@@ -28,6 +37,7 @@ pub fn checks_for(control: Control) -> List<Check> {
 fn entry_checks(control: Control) -> List<Check> {
   claim every check in result { is_true_of(control, check) }
   claim follow_on(result, control.start()) and result.first()?.to == entered(control)
+  claim result[0].from == control.start() and result[0].need == :essential
   claim are_listed(control, result, :entry)
   claim are_complete(control, result, :entry)
   claim ids_differ(result)
@@ -45,6 +55,7 @@ fn menu_checks(control: Control) -> List<Check> {
   require control.pattern.family == :menu
   claim every check in result { is_true_of(control, check) }
   claim follow_on(result, entered(control))
+  claim try_opening(control, result, entered(control))
   claim are_listed(control, result, :family)
   claim are_complete(control, result, :family)
   claim ids_differ(result)
@@ -82,6 +93,7 @@ fn disclosure_checks(control: Control) -> List<Check> {
   require control.pattern.family == :disclosure
   claim every check in result { is_true_of(control, check) }
   claim follow_on(result, entered(control))
+  claim try_opening(control, result, entered(control))
   claim are_listed(control, result, :family)
   claim are_complete(control, result, :family)
   claim ids_differ(result)
@@ -116,6 +128,7 @@ fn select_checks(control: Control) -> List<Check> {
   require control.pattern.family == :select
   claim every check in result { is_true_of(control, check) }
   claim follow_on(result, entered(control))
+  claim try_opening(control, result, entered(control))
   claim are_listed(control, result, :family)
   claim are_complete(control, result, :family)
   claim ids_differ(result)
@@ -169,6 +182,7 @@ fn combobox_checks(control: Control) -> List<Check> {
   require control.pattern.family == :combobox
   claim every check in result { is_true_of(control, check) }
   claim follow_on(result, entered(control))
+  claim if has_list_to_open(control) { try_opening(control, result, entered(control)) }
   claim are_listed(control, result, :family)
   claim are_complete(control, result, :family)
   claim ids_differ(result)

@@ -1,7 +1,7 @@
 // Which checks each pattern must have, and how much each matters. The catalog is proved to have
 // just these, for any labels. The page never reads this list, so a slip in either one is caught.
 import ./check { Check, Goal, Need }
-import ./control { Control }
+import ./control { Control, State }
 import ./keys { Key, initial_of }
 import ./pattern { Effect, Family }
 
@@ -123,3 +123,27 @@ pub spec fn are_complete(control: Control, checks: [Check], half: Half) -> Bool 
 }
 
 pub spec fn ids_differ(checks: [Check]) -> Bool { checks.all_distinct(check => check.id()) }
+
+// A text field is opened by typing, which takes a label to type.
+pub spec fn has_list_to_open(control: Control) -> Bool {
+  control.pattern.has_popup() and control.items.any(label => not label.is_empty())
+}
+
+// From this state, an Essential check opens the list, or else each of a selection list's keys does.
+pub spec fn try_opening(control: Control, checks: [Check], from: State) -> Bool {
+  if control.pattern.family == :select {
+    opens_by(checks, from, :enter)
+      and opens_by(checks, from, :space)
+      and opens_by(checks, from, :down)
+  } else {
+    any check in checks {
+      check.from == from and check.to.is_open and check.need == :essential
+    }
+  }
+}
+
+spec fn opens_by(checks: [Check], from: State, key: Key) -> Bool {
+  any check in checks {
+    check.from == from and check.to.is_open and check.goal == :opens and check.key == key
+  }
+}

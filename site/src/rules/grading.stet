@@ -55,6 +55,12 @@ pub fn Graded.status(self) -> Status {
 
 pub fn Graded.is_reached(self) -> Bool { @standing is :answered(_) | :ready }
 
+pub fn Graded.has_failed(self) -> Bool {
+  claim result == is_failure(self)
+
+  @standing is :answered(observation) and not observation.outcome.arrives()
+}
+
 pub fn Graded.observation(self) -> Observation? {
   if @standing is :answered(observation) { observation } else { none }
 }
@@ -62,7 +68,7 @@ pub fn Graded.observation(self) -> Observation? {
 // A page that scrolls when it shouldn't is a fault, but the control still gets where it was going.
 fn Outcome.arrives(self) -> Bool { self is :same | :also_scrolls }
 
-fn has_worked(seen: Seen, check: Check) -> Bool {
+pub fn has_worked(seen: Seen, check: Check) -> Bool {
   claim result == (seen.get(check.id())?.outcome is some(:same | :also_scrolls))
 
   seen.get(check.id()) is some(observation) and observation.outcome.arrives()
@@ -197,7 +203,7 @@ pub fn causes_of(rows: [Graded], check: Check) -> List<Check> {
 
   cut_off = rows.filter(row => row.standing == :untested).map(row => row.check)
   rows
-    .filter(row => row.standing is :answered(observation) and not observation.outcome.arrives())
+    .filter(row => row.has_failed())
     .map(row => row.check)
     .filter(failure => find_route(cut_off, failure.to, check.from) is not none)
 }

@@ -81,7 +81,7 @@ fn finding_blocks(control: Control, finding: Finding) -> List<Text> {
   }
 
   var blocks: List<Text> = [
-    "### {finding.number}. Fails: {escaped(finding.check.title())} ({finding.check.need.label})",
+    "### {finding.number}. Fails: {escaped(finding.check.title())} ({finding.need.label})",
     steps,
     expected_block(control, finding.check),
     "**Actual:** {escaped(finding.actual)}",

@@ -4,6 +4,7 @@ import ./grading { Graded, Observation, Outcome, all_same_but, causes_of, grade 
 import ./interview { Answers }
 import ./pattern { Pattern }
 import ./reader { differences_in, keys_in, listed_under, rendered }
+import ./report { reported_need }
 import ./specimen { Specimen }
 
 // A page that also scrolls is a difference that blocks nothing, so the report has every check.
@@ -19,11 +20,11 @@ pub fn differing_everywhere(pattern: Pattern, items: [Text]) -> Audit {
 // Presses the keys that each difference's words ask for, and returns how many there were.
 fn perform_differences(audit: Audit) -> Int {
   control = audit.control() else panic("the audit has a pattern")
-  markdown = markdown_of(audit, Report(control, grade(control, audit.seen(control.pattern))))
-  differences = differences_in(markdown)
+  rows = grade(control, audit.seen(control.pattern))
+  differences = differences_in(markdown_of(audit, Report(control, rows)))
   for written in differences {
     [check] = checks_for(control)
-        .filter(check => written.heading == "{check.title()} ({check.need.label})")
+        .filter(check => written.heading == "{check.title()} ({reported_need(rows, check).label})")
       else panic("a heading names one check: {written.heading}")
 
     var specimen = Specimen(control)

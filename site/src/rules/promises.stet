@@ -1,8 +1,11 @@
 // The rules about a report, proved of the whole way from the auditor's answers to it.
+import ./catalog { checks_for }
+import ./checklist { has_list_to_open }
 import ./control { Control }
-import ./grading { Graded, Seen, grade, has_an_earlier_cause, is_cause }
-import ./report { Report }
-import ./routes { replayed }
+import ./grading { Graded, Seen, grade, has_an_earlier_cause, has_worked, is_cause, is_failure }
+import ./keys { Key }
+import ./report { Report, reported_need }
+import ./routes { can_reach, reaches_its_start, reaches_one_further, replayed }
 
 pub proof fn findings_are_reproducible(control: Control, seen: Seen) {
   spec report = Report(control, grade(control, seen))
@@ -42,9 +45,60 @@ spec fn has_opened(row: Graded) -> Bool {
 
 // The client is never left to think that a list which no key opens can wait.
 pub proof fn a_shut_list_is_essential(control: Control, seen: Seen) {
-  require control.pattern.has_popup() and control.items.any(label => not label.is_empty())
+  require has_list_to_open(control)
+
   spec rows = grade(control, seen)
   claim if rows.all(row => row.status() != :unanswered and not has_opened(row)) {
-    any finding in Report(control, rows).findings { finding.check.need == :essential }
+    any finding in Report(control, rows).findings { finding.need == :essential }
+  }
+
+  spec working = checks_for(control).filter(check => has_worked(seen, check))
+  reaches_its_start(working, control.start())
+  reaches_one_further(working, control.start(), rows[0].check)
+  if rows.all(row => row.status() != :unanswered and not has_opened(row)) {
+    prove rows[0].standing is :answered(_)
+    if rows[0].status() == :same {
+      prove has_worked(seen, rows[0].check)
+      prove can_reach(working, control.start(), rows[0].check.to)
+      prove every row in rows {
+        if row.check.from == rows[0].check.to and row.check.to.is_open { is_failure(row) }
+      }
+
+      prove every check in checks_for(control) {
+        any row in rows { row.check == check }
+      }
+
+      prove any row in rows {
+        row.status() == :different and reported_need(rows, row.check) == :essential
+      }
+    } else {
+      prove rows[0].status() == :different and reported_need(rows, rows[0].check) == :essential
+    }
+  }
+}
+
+spec fn fails_to_open(rows: [Graded], key: Key) -> Bool {
+  any row in rows {
+    row.check.goal == :opens and row.check.key == key and is_failure(row)
+  }
+}
+
+// A difference is as important as its check, except for a selection list's three opening keys, once
+// they've all failed.
+pub proof fn nothing_else_is_raised(control: Control, seen: Seen) {
+  spec rows = grade(control, seen)
+  spec is_shut = control.pattern == :select
+    and fails_to_open(rows, :enter)
+    and fails_to_open(rows, :space)
+    and fails_to_open(rows, :down)
+  claim every finding in Report(control, rows).findings {
+    is_opening_key = finding.check.goal == :opens and finding.check.key is :enter | :space | :down
+    finding.need == if is_shut and is_opening_key { :essential } else { finding.check.need }
+  }
+
+  prove every row in rows {
+    if row.check.goal == :opens {
+      row.check.key is :enter | :space or (row.check.key == :down and control.pattern == :select)
+    }
   }
 }

@@ -1,13 +1,16 @@
 // The report, as plain data that the page draws and that can be written as Markdown.
 import ./audit { single_line }
-import ./check { Check }
+import ./check { Check, Need }
 import ./control { Control }
 import ./grading { Graded, Status, blocked_by, causes_of, is_cause }
+import ./keys { Key }
 import ./wording
 
 pub data Finding {
   number: Int,
   check: Check,
+  // How much it matters, which may be more than its check does by itself.
+  need: Need,
   steps: List<Check>,
   actual: Text,
   note: Text,
@@ -47,6 +50,7 @@ pub fn Report.new(control: Control, rows: [Graded]) -> Report {
     }
   }
 
+  claim every finding in result.findings { finding.need == reported_need(rows, finding.check) }
   claim result.control == control and result.rows == rows
   claim every i, finding in result.findings { finding.number == i + 1 }
   claim every entry in result.untested { names_its_causes(rows, result.findings, entry) }
@@ -70,12 +74,28 @@ fn with_status(rows: [Graded], status: Status) -> List<Graded> {
   rows.filter(row => row.status() == status)
 }
 
+// How much the report says that a check matters, given how the others came out.
+pub fn reported_need(rows: [Graded], check: Check) -> Need {
+  if keeps_list_shut(rows, check) { :essential } else { check.need }
+}
+
+// Any one of these keys will do to open a selection list, so none is Essential until all of them
+// fail. End and typing open it too, but few users would try them.
+fn keeps_list_shut(rows: [Graded], check: Check) -> Bool {
+  check.goal == :opens
+    and [Key.enter, :space, :down].all(
+      key => rows.any(row => row.check.goal == :opens and row.check.key == key and row.has_failed())
+    )
+}
+
 // Every difference, with the most serious first.
 fn differences(rows: [Graded]) -> List<Graded> {
   claim is_permutation(result, with_status(rows, :different))
-  claim every i in 1..result.size { Int(result[i - 1].check.need) <= Int(result[i].check.need) }
+  claim every i in 1..result.size {
+    Int(reported_need(rows, result[i - 1].check)) <= Int(reported_need(rows, result[i].check))
+  }
 
-  with_status(rows, :different).sorted_by(row => Int(row.check.need))
+  with_status(rows, :different).sorted_by(row => Int(reported_need(rows, row.check)))
 }
 
 fn finding(control: Control, rows: [Graded], row: Graded, number: Int) -> Finding {
@@ -87,6 +107,7 @@ fn finding(control: Control, rows: [Graded], row: Graded, number: Int) -> Findin
   Finding {
     number,
     check: row.check,
+    need: reported_need(rows, row.check),
     steps: row.steps,
     actual: if is_told_by_note {
       note
@@ -100,6 +121,10 @@ fn finding(control: Control, rows: [Graded], row: Graded, number: Int) -> Findin
 
 fn consequences(rows: [Graded], check: Check) -> List<Text> {
   var sentences = List<Text>()
+  if keeps_list_shut(rows, check) {
+    sentences.push("Enter, Space and Down Arrow all fail here, so this is Essential.")
+  }
+
   other_keys = with_status(rows, :same)
     .filter(row => row.check.from == check.from and row.check.goal == check.goal)
     .map(row => row.check.key.label())

@@ -1,6 +1,6 @@
 import ./behavior { fruit }
 import ./check { CheckId }
-import ./grading { Observation, all_same_but, grade }
+import ./grading { Observation, Outcome, all_same_but, grade }
 import ./pattern { Pattern }
 
 fn report_on(pattern: Pattern, failures: [Str]) -> Report {
@@ -37,4 +37,25 @@ test "a note takes the place of “Something else happens”, unless it's blank"
   seen[CheckId { goal: :closes, key: :escape }] = Observation { outcome: :other, note }
   report = Report(fruit(:links), grade(fruit(:links), seen))
   expect report.findings[0].actual == actual and report.findings[0].note == ""
+}
+
+test "a selection list's three keys are Essential just when each is answered and doesn't open it" {
+  control = fruit(:select)
+  answers = Outcome.all.map(outcome => some(outcome)) + [none]
+  given = [(Key.enter, each(answers)), (Key.space, each(answers)), (Key.down, each(answers))]
+  var seen = all_same_but(control, [])
+  for (key, answer) in given {
+    id = CheckId { goal: :opens, key }
+    if answer is some(outcome) {
+      seen[id] = Observation { outcome }
+    } else {
+      _ = seen.swap_remove(id)
+    }
+  }
+
+  is_shut = given.all(((_, answer)) => answer is not none | some(:same | :also_scrolls))
+  for finding in Report(control, grade(control, seen)).findings {
+    expect finding.need == if is_shut { :essential } else { :important }
+    expect finding.consequences.any(sentence => sentence.contains("all fail here")) == is_shut
+  }
 }
