@@ -1,8 +1,8 @@
-import test_tabs { BrowserTab, css, wait }
+import test_tabs { BrowserTab, css, open_tab, wait }
 import ./helpers { answer_same, copied_markdown, is_open, open_pattern, report_on, totals }
 import ./rules/audit { sample }
 import ./rules/catalog { checks_for }
-import ./rules/pattern { Pattern }
+import ./rules/pattern { Pattern, reason_for }
 import ./rules/reader { differences_in }
 import ./sequences { expect_reproducible }
 
@@ -191,4 +191,25 @@ test "the three keys are Essential though End opens the list, until one's answer
     (enter_opens, "Important", false),
     (space_opens, "Important", false),
   ])
+}
+
+test "the report repeats the interview's warning, after saying what the control is" {
+  warning = "A field that forgets what was chosen holds no value. This treats it as holding one, but look again at whether its items are really commands."
+  tab = open_tab("/")
+  for label in ["Sets a value", "No text field", "None", "Once it's opened"] {
+    tab.click(css(".tile span", text: label))
+  }
+
+  tab.click("Report")
+  expect tab.texts(css(".identity > p"))[..2]
+    == ["This “dropdown” is really: Selection list. {reason_for(:select)}", warning]
+  expect copied_markdown(tab).contains("{reason_for(:select)}\n- **Warning:** {warning}\n")
+  tab.set_printing(true)
+  expect tab.is_visible(warning)
+  tab.set_printing(false)
+
+  tab.click("Interview")
+  tab.click(css(".tile span", text: "One"))
+  tab.click("Report")
+  expect not tab.is_visible(warning) and not copied_markdown(tab).contains("Warning")
 }
