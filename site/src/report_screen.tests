@@ -1,9 +1,12 @@
 import test_tabs { BrowserTab, css, open_tab, wait }
-import ./helpers { answer_same, copied_markdown, is_open, open_pattern, report_on, totals }
-import ./rules/audit { sample }
+import ./helpers {
+  answer_same, copied_markdown, is_open, open_audit, open_pattern, report_on, totals,
+}
+import ./rules/audit { Audit, sample }
 import ./rules/catalog { checks_for }
+import ./rules/interview { Amount, Answers, Purpose, Showing, Typing }
 import ./rules/pattern { Pattern, reason_for }
-import ./rules/reader { differences_in }
+import ./rules/reader { differences_in, rendered }
 import ./sequences { expect_reproducible }
 
 with test_tabs
@@ -212,4 +215,24 @@ test "the report repeats the interview's warning, after saying what the control 
   tab.click(css(".tile span", text: "One"))
   tab.click("Report")
   expect not tab.is_visible(warning) and not copied_markdown(tab).contains("Warning")
+}
+
+test "for any answers, the report has just the warning that the interview gives" {
+  answers = Answers {
+    purpose: each(Purpose.all),
+    typing: each(Typing.all),
+    amount: each(Amount.all.map(amount => some(amount)) + [none]),
+    showing: each(Showing.all),
+  }
+
+  if answers.pattern() is none { return }
+  tab = open_audit(Audit { answers }, "/")
+  warnings = tab.texts(css(".verdict .caveat"))
+  tab.click("Report")
+  expect tab.texts(css(".identity .caveat")) == warnings
+  expect copied_markdown(tab)
+      .lines()
+      .filter_map(line => line.strip_prefix("- **Warning:** "))
+      .map(line => rendered(line))
+    == warnings
 }
