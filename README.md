@@ -2,7 +2,7 @@
 
 The client calls it a dropdown. It might be a menu, a selection list, a set of links, or one of nine other things, and each should answer the keyboard differently. This page finds out which it is, builds one that works, and reports where the client's version differs.
 
-1. **Interview.** Say what activating an item does, whether it takes typing, and how many things can be chosen. Twelve patterns narrow down to one.
+1. **Interview.** Say what activating an item does, whether it takes typing, and how many things can be chosen. Twelve patterns narrow down to one. If the answers conflict there's a warning, which the report repeats.
 2. **Specimen.** Try a working example by keyboard, beside its checks and its HTML. Give it the client's labels, and every step will use them.
 3. **Compare.** For each check, press the same keys in the client's version and say what happened. If a key fails, later steps go round it by keys that worked.
 4. **Report.** Each difference has steps to reproduce it, which you can replay in the specimen. Copy the report as Markdown, download it or print it.
@@ -23,7 +23,6 @@ The spec doesn't settle these.
 2. **Should a check be tried from another item, when its own can't be reached?** Each begins in one exact state. An autocomplete that only opens when it's typed in, as many do, has “Enter chooses the item” untested, though it could be tried on a suggestion.
 3. **Should the report keep the very steps that the auditor pressed?** It gives the shortest way by keys that worked, and a later answer can shorten that. So a fault that depends on the way taken may not show by the report's steps. Keeping them would mean saving them with each answer.
 4. **Should a menu or a list in Hebrew, Arabic or Japanese be checked for jumping by letter?** That Optional check needs an item that begins with a digit or a cased letter, and differently from the first item. Otherwise it's left out, and the report doesn't say so.
-5. **Should the report repeat the interview's warning?** If the answers conflict, only the first screen says so.
 6. **Should the page guard more against lost or mixed-up work?** “New audit” doesn't ask first if only the interview has been answered, and “Clear this answer” takes its note too. A save that can't be read opens as a blank audit, with no notice.
 
 ## The rules that it keeps

@@ -69,9 +69,6 @@ legend::before {
 
 .verdict h2 { font-size: 1.8rem }
 
-.caveat { display: grid; grid-template-columns: auto 1fr; gap: 0.5rem; color: var(--warning) }
-.caveat :global(svg) { margin-top: 0.2rem }
-
 .example {
   display: grid;
   justify-items: center;

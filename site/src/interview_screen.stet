@@ -3,6 +3,7 @@ import icons { Icon }
 import router
 import ./app { Layout }
 import ./lineup { Lineup }
+import ./parts { Caveat }
 import ./rules/example { example_audit }
 import ./rules/interview { Amount, Answers, Purpose, Showing, Typing }
 import ./rules/pattern { Pattern, reason_for }
@@ -173,9 +174,7 @@ view Verdict(pattern: Pattern) {
       <h2>{pattern.title}</h2>
     </div>
     <p>{reason_for(pattern)}</p>
-    if @answers.caveat() is some(caveat) {
-      <p class="caveat"><Icon name={icons.triangle_alert}/>{caveat}</p>
-    }
+    <Caveat/>
     <a class="button primary" href="/specimen">
       "Try the specimen"<Icon name={icons.arrow_right}/>
     </a>

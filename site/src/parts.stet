@@ -1,4 +1,4 @@
-// The pieces that the comparison and the report both draw.
+// The pieces that several screens draw.
 import icons { Icon }
 import ./rules/check { Check, Need }
 import ./rules/control { Control }
@@ -46,6 +46,12 @@ pub view StatusIcon(status: Status) {
       }}
     />
   </span>
+}
+
+pub view Caveat() {
+  if saved.audit.answers.caveat() is some(caveat) {
+    <p class="caveat"><Icon name={icons.triangle_alert}/>{caveat}</p>
+  }
 }
 
 pub view SampleNotice() {

@@ -4,7 +4,7 @@ import icons { Icon }
 import widgets/toasts
 import ./app { Layout, NotIdentified }
 import ./bench
-import ./parts { Expected, NeedBadge, SampleNotice, StatusIcon, Steps }
+import ./parts { Caveat, Expected, NeedBadge, SampleNotice, StatusIcon, Steps }
 import ./results_table { ResultsTable }
 import ./rules/audit { single_line }
 import ./rules/control { Control }
@@ -81,6 +81,7 @@ view Summary(report: Report) {
         <strong>{@pattern.title}</strong>
         ". {reason_for(@pattern)}"
       </p>
+      <Caveat/>
       if not @place.is_empty() { <p class="muted">"Where: {@place}"</p> }
       <SampleNotice/>
     </div>

@@ -50,6 +50,7 @@ fn introduction(audit: Audit, report: Report) -> List<Text> {
     "- **What it is:** {pattern.title}. {reason_for(pattern)}",
   ]
 
+  if audit.answers.caveat() is some(caveat) { facts.push("- **Warning:** {caveat}") }
   place = single_line(audit.place)
   if not place.is_empty() { facts.push("- **Where:** {escaped(place)}") }
   if not audit.has_own_items() {
