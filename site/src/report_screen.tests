@@ -1,6 +1,6 @@
 import test_tabs { BrowserTab, css, open_tab, wait }
 import ./helpers {
-  answer_same, copied_markdown, is_open, open_audit, open_pattern, report_on, totals,
+  answer_same, copied_markdown, fruit_items, is_open, open_audit, open_pattern, report_on, totals,
 }
 import ./rules/audit { Audit, sample }
 import ./rules/catalog { checks_for }
@@ -235,4 +235,23 @@ test "for any answers, the report has just the warning that the interview gives"
       .filter_map(line => line.strip_prefix("- **Warning:** "))
       .map(line => rendered(line))
     == warnings
+}
+
+const no_jump = "Jumping to an item by typing wasn't checked with these labels."
+
+test "the report says when the labels left out the check of jumping, and counts nothing for it" {
+  cities = "東京\n大阪\n京都"
+  (pattern, item_lines, checks, is_said): (Pattern, Str, Int, Bool) = each(
+    (:select, cities, 19, true),
+    (:listbox, cities, 10, true),
+    (:autocomplete, cities, 18, false),
+    (:links, cities, 14, false),
+    (:select, fruit_items, 21, false),
+  )
+
+  tab = report_on(pattern, item_lines: item_lines)
+  expect totals(tab) == ["Same {checks}", "Different 0", "Untested 0", "Not answered 0"]
+  expect tab.is_visible(no_jump) == is_said and copied_markdown(tab).contains(no_jump) == is_said
+  tab.set_printing(true)
+  expect tab.is_visible(no_jump) == is_said
 }
