@@ -1,3 +1,4 @@
+import ./behavior { fruit }
 import ./catalog { checks_for }
 import ./check { CheckId }
 import ./grading { Graded, Observation, Outcome, all_same_but, causes_of, grade }
@@ -116,6 +117,31 @@ test "every check is in the Markdown once, and an untested one points to its cau
 
 fn titles_with(rows: [Graded], status: Status) -> List<Text> {
   rows.filter(row => row.status() == status).map(row => row.check.title())
+}
+
+test "with any labels, the report has every kind of check that its pattern has, or says what's missing" (
+  endings: List<Text>,
+) {
+  // Items that all begin alike, or with no letter, are the ones that lose a check.
+  (pattern, beginning) = (each(Pattern.all), each("", "A", "東"))
+  audit = Audit {
+    answers: Answers.typical_of(pattern),
+    item_lines: (["1", "2"] + endings).map(ending => "{beginning}{ending}").join("\n"),
+  }
+
+  control = try audit.control()
+  report = Report(control, grade(control, Map()))
+
+  // With two items, moving to the next has already gone on to the last.
+  missing = checks_for(fruit(pattern))
+    .map(check => check.goal)
+    .filter(goal => not report.rows.any(row => row.check.goal == goal))
+    .filter(goal => goal != :visits_all or control.items.size > 2)
+
+  expect missing.all(goal => goal is :jumps | :opens_at_match)
+  expect markdown_of(audit, report)
+      .contains("Jumping to an item by typing wasn't checked with these labels.")
+    == not missing.is_empty()
 }
 
 test "a label reads as it was typed, whatever markup is in it" (text: Text) {
