@@ -22,7 +22,6 @@ The spec doesn't settle these.
 
 2. **Should a check be tried from another item, when its own can't be reached?** Each begins in one exact state. An autocomplete that only opens when it's typed in, as many do, has “Enter chooses the item” untested, though it could be tried on a suggestion.
 3. **Should the report keep the very steps that the auditor pressed?** It gives the shortest way by keys that worked, and a later answer can shorten that. So a fault that depends on the way taken may not show by the report's steps. Keeping them would mean saving them with each answer.
-4. **Should a menu or a list in Hebrew, Arabic or Japanese be checked for jumping by letter?** That Optional check needs an item that begins with a digit or a cased letter, and differently from the first item. Otherwise it's left out, and the report doesn't say so.
 6. **Should the page guard more against lost or mixed-up work?** “New audit” doesn't ask first if only the interview has been answered, and “Clear this answer” takes its note too. A save that can't be read opens as a blank audit, with no notice.
 
 ## The rules that it keeps
@@ -59,6 +58,7 @@ The interview's table is proved to give a text field just when the control takes
 - A key that does its job but also scrolls the page is a difference, and blocks nothing.
 - Changing an early answer sets aside the answers that depended on it, and changing it back restores them. Each pattern has its own answers.
 - A text field suggests the items that begin with what's typed. If no item begins with a digit or a cased letter, its checks type the first item's first character, which may need an input method.
+- A menu or a list is checked for jumping by letter only if an item begins with a digit or a cased letter, and differently from the first item. Otherwise the report says that it wasn't checked, and doesn't count it as untested.
 - Jumping to an item takes one letter at a time. A letter that's made with a dead key hasn't been tried.
 - If new labels change the letter that a check types, or how many presses reach the last item, it's a new check. The earlier answer and its note come back with the earlier labels.
 - Anything invisible at the start of an item is left out, and every kind of space is a plain one.

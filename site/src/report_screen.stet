@@ -12,6 +12,7 @@ import ./rules/grading { Status }
 import ./rules/markdown { markdown_of }
 import ./rules/pattern { reason_for }
 import ./rules/report { Finding, Report }
+import ./rules/wording
 import ./saved
 import ./stage { ReplayButton, Stage }
 
@@ -84,6 +85,7 @@ view Summary(report: Report) {
       <Caveat/>
       if not @place.is_empty() { <p class="muted">"Where: {@place}"</p> }
       <SampleNotice/>
+      if report.leaves_out_jumping() { <p>{wording.no_jump_notice}</p> }
     </div>
     <dl class="totals">
       for status in Status.all {

@@ -59,6 +59,7 @@ fn introduction(audit: Audit, report: Report) -> List<Text> {
 
   counts = Status.all.map(status => "{report.count(status)} {status.label.lower_ascii()}")
   facts.push("- **{report.rows.size} checks:** {counts.join(", ")}")
+  if report.leaves_out_jumping() { facts.push("- **Left out:** {wording.no_jump_notice}") }
 
   var blocks: List<Text> = ["# Keyboard report: {escaped(report.control.name)}"]
   if audit.began_as_example { blocks.push(wording.example_notice) }

@@ -171,6 +171,7 @@ test "a report with every kind of check is written out in full" {
     - **What it is:** Listbox. {reason_for(:listbox)}
     - **Where:** Cart
     - **9 checks:** 1 same, 2 different, 3 untested, 3 not answered
+    - **Left out:** Jumping to an item by typing wasn't checked with these labels.
 
     ## Differences
 

@@ -70,6 +70,12 @@ pub fn Report.checks_that_are(self, status: Status) -> List<Check> {
   with_status(@rows, status).map(row => row.check)
 }
 
+// Whether the pattern has a check of jumping by letter, and the labels ruled it out.
+pub fn Report.leaves_out_jumping(self) -> Bool {
+  @control.pattern.family is :menu | :select | :listbox
+    and not @rows.any(row => row.check.goal == :jumps)
+}
+
 fn with_status(rows: [Graded], status: Status) -> List<Graded> {
   rows.filter(row => row.status() == status)
 }

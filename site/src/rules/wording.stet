@@ -5,6 +5,7 @@ import ./control { Control, Spot, State }
 import ./grading { Outcome }
 
 pub const example_notice = "This began as the example, so its answers may be imaginary."
+pub const no_jump_notice = "Jumping to an item by typing wasn't checked with these labels."
 
 // The first step of every sequence.
 pub fn setup(control: Control) -> Text {
