@@ -101,10 +101,7 @@ test "a printed report has the notice, without its button" {
 }
 
 test "an older save has no notice, and its example is still left with no question" {
-  older = json.encode(example_audit()).replace(`,"began_as_example":true`, "")
-  tab = open_blank_tab()
-  tab.store(:local, "audit", older)
-  tab.visit("/")
+  tab = open_saved(json.encode(example_audit()).replace(`,"began_as_example":true`, ""))
   expect not every_screen_says(tab, imaginary) and tab.count(css(".finding")) == 5
   tab.click("New audit")
   expect tab.is_visible("12 of 12 still possible")
@@ -189,4 +186,29 @@ test "whatever is done to the example, its answers are never reported without th
   expect every_screen_says(tab, imaginary) == is_example
   expect copied_markdown(tab).contains(imaginary) == is_example
   expect (tab.count(css(".finding")) > 0) == is_example
+}
+
+const unreadable = "The saved audit couldn't be read, so this one starts blank."
+
+fn open_saved(text: Str) -> BrowserTab {
+  tab = open_blank_tab()
+  tab.store(:local, "audit", text)
+  tab.visit("/")
+  tab
+}
+
+test "a save that can't be read opens blank and says so, until a question is answered" {
+  tab = open_saved(`{broken`)
+  expect tab.is_visible("12 of 12 still possible") and every_screen_says(tab, unreadable)
+  tab.reload()
+  expect every_screen_says(tab, unreadable)
+  choose(tab, ["Sets a value"])
+  expect not every_screen_says(tab, unreadable)
+  tab.reload()
+  expect not every_screen_says(tab, unreadable)
+}
+
+test "a first visit has no notice" {
+  tab = open_tab("/")
+  expect not every_screen_says(tab, unreadable) and not every_screen_says(tab, imaginary)
 }
