@@ -212,3 +212,27 @@ test "a first visit has no notice" {
   tab = open_tab("/")
   expect not every_screen_says(tab, unreadable) and not every_screen_says(tab, imaginary)
 }
+
+test "however a save is damaged, the page has all of it or says that it couldn't be read" (
+  position: u16,
+) {
+  whole = json.encode(Audit { ..example_audit(), began_as_example: false })
+  at = Int(position) % whole.size
+  text = each(whole[..at], "{whole[..at]}\"{whole[at..]}", whole)
+  tab = open_saved(text)
+  is_blank = tab.is_visible("12 of 12 still possible")
+  expect tab.is_visible(unreadable) == is_blank and is_blank == (text != whole)
+}
+
+test "the notice goes at the first change of any kind, even one that can't be saved" {
+  tab = open_saved(each("", "null", `{"answers":{"purpose":"teleports"}}`))
+  tab.set_storage_full(each(false, true))
+  expect tab.is_visible(unreadable)
+  match each(0..3) {
+    0 => tab.type("The client calls it a", "picker")
+    1 => choose(tab, ["None"])
+    else => tab.click("Open an example report")
+  }
+
+  expect not every_screen_says(tab, unreadable)
+}
