@@ -7,7 +7,7 @@ The client calls it a dropdown. It might be a menu, a selection list, a set of l
 3. **Compare.** For each check, press the same keys in the client's version and say what happened. If a key fails, later steps go round it by keys that worked.
 4. **Report.** Each difference has steps to reproduce it, which you can replay in the specimen. Copy the report as Markdown, download it or print it.
 
-"Open an example report", on the first screen, shows a finished one. An audit that began as the example says so, on every screen and in its report, until "Clear the answers" removes every answer and note. There's no server: the browser keeps one audit at a time.
+"Open an example report", on the first screen, shows a finished one. An audit that began as the example says so, on every screen and in its report, until "Clear the answers" removes every answer and note. There's no server: the browser keeps one audit at a time. If that can't be read, the page starts blank, and says so until something is changed.
 
 It's written in Stet, whose pages are experimental. It has been tried only in Chromium, and not with a screen reader.
 
@@ -22,7 +22,7 @@ The spec doesn't settle these.
 
 2. **Should a check be tried from another item, when its own can't be reached?** Each begins in one exact state. An autocomplete that only opens when it's typed in, as many do, has “Enter chooses the item” untested, though it could be tried on a suggestion.
 3. **Should the report keep the very steps that the auditor pressed?** It gives the shortest way by keys that worked, and a later answer can shorten that. So a fault that depends on the way taken may not show by the report's steps. Keeping them would mean saving them with each answer.
-6. **Should the page guard more against lost or mixed-up work?** “New audit” doesn't ask first if only the interview has been answered, and “Clear this answer” takes its note too. A save that can't be read opens as a blank audit, with no notice.
+6. **Should the page guard more against lost or mixed-up work?** “New audit” doesn't ask first if only the interview has been answered, and “Clear this answer” takes its note too.
 
 ## The rules that it keeps
 

@@ -3,6 +3,9 @@ import ./rules/wording
 import ./saved
 
 pub view Notices() {
+  if saved.is_unreadable {
+    <p class="alert warning">"The saved audit couldn't be read, so this one starts blank."</p>
+  }
   if saved.audit.began_as_example {
     <p class="alert warning">
       <span>{wording.example_notice}</span>

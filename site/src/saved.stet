@@ -13,6 +13,9 @@ live slot = storage.slot("audit", Audit {})
 pub live audit = @slot.value
 pub live control = @audit.control()
 
+// A change that couldn't be saved leaves the unreadable text in place, but the audit isn't blank.
+pub live is_unreadable = @slot.is_unreadable and @audit == Audit {}
+
 pub live rows: List<Graded> =
   @control.map(control => grade(control, @audit.seen(control.pattern))) else []
 
