@@ -35,11 +35,14 @@ fn blocks_of(audit: Audit, report: Report) -> List<Text> {
   blocks
 }
 
-// Whether one block has all of the finding's steps, and the next has what they should lead to.
+// Whether one block has all of the finding's steps, the next has what they should lead to, and the
+// next ones have what they did lead to and any note.
 spec fn has_sequence(blocks: [Text], control: Control, finding: Finding) -> Bool {
-  any at in 1..blocks.size {
+  any at in 1..blocks.size - 1 {
     blocks[at - 1].bytes == written_steps(control, finding.steps)
       and blocks[at] == expected_block(control, finding.check)
+      and blocks[at + 1] == "**Actual:** {escaped(finding.actual)}"
+      and (finding.note.is_empty() or blocks.get(at + 2) == "**Note:** {escaped(finding.note)}")
   }
 }
 

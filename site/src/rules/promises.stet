@@ -4,7 +4,7 @@ import ./checklist { has_list_to_open }
 import ./control { Control }
 import ./grading { Graded, Seen, grade, has_an_earlier_cause, has_worked, is_cause, is_failure }
 import ./keys { Key }
-import ./report { Report, reported_need }
+import ./report { Report, reported_need, tells_of }
 import ./routes { can_reach, reaches_its_start, reaches_one_further, replayed }
 
 pub proof fn findings_are_reproducible(control: Control, seen: Seen) {
@@ -13,9 +13,11 @@ pub proof fn findings_are_reproducible(control: Control, seen: Seen) {
     finding.steps.last() == finding.check and replayed(control, finding.steps) == finding.check.to
   }
 
-  // The client is never told of a fault that the auditor didn't see.
+  // The client is never told of a fault that the auditor didn't see, or in other words than theirs.
   claim every finding in report.findings {
-    seen.get(finding.check.id()) is some(observation) and observation.outcome != :same
+    seen.get(finding.check.id()) is some(observation)
+      and observation.outcome != :same
+      and tells_of(control, finding, observation)
   }
 }
 

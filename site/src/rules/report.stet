@@ -2,7 +2,7 @@
 import ./audit { single_line }
 import ./check { Check, Need }
 import ./control { Control }
-import ./grading { Graded, Status, blocked_by, causes_of, is_cause }
+import ./grading { Graded, Observation, Status, blocked_by, causes_of, is_cause }
 import ./keys { Key }
 import ./wording
 
@@ -51,6 +51,14 @@ pub fn Report.new(control: Control, rows: [Graded]) -> Report {
   }
 
   claim every finding in result.findings { finding.need == reported_need(rows, finding.check) }
+  claim every finding in result.findings {
+    any row in rows {
+      row.check == finding.check
+        and row.standing is :answered(observation)
+        and tells_of(control, finding, observation)
+    }
+  }
+
   claim result.control == control and result.rows == rows
   claim every i, finding in result.findings { finding.number == i + 1 }
   claim every entry in result.untested { names_its_causes(rows, result.findings, entry) }
@@ -102,6 +110,18 @@ fn differences(rows: [Graded]) -> List<Graded> {
   }
 
   with_status(rows, :different).sorted_by(row => Int(reported_need(rows, row.check)))
+}
+
+// The finding has the result that the auditor chose and the note that they wrote. Only "Something
+// else happens" gives way to its note.
+pub spec fn tells_of(control: Control, finding: Finding, observation: Observation) -> Bool {
+  written = single_line(observation.note)
+  if observation.outcome == :other and not written.is_empty() {
+    finding.actual == written and finding.note.is_empty()
+  } else {
+    finding.actual == wording.actual(control, finding.check, observation.outcome)
+      and finding.note == written
+  }
 }
 
 fn finding(control: Control, rows: [Graded], row: Graded, number: Int) -> Finding {

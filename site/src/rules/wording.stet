@@ -148,6 +148,11 @@ pub fn actual(control: Control, check: Check, outcome: Outcome) -> Text {
   }
 }
 
+// No result can be taken for another.
+pub proof fn results_read_differently(control: Control, check: Check, a: Outcome, b: Outcome) {
+  claim if actual(control, check, a) == actual(control, check, b) { a == b }
+}
+
 // Joins the parts as in "a, b and c".
 pub fn listed(parts: [Text]) -> Text {
   last = parts.last() else return ""
