@@ -1,9 +1,12 @@
+import json
 import test_tabs { BrowserTab, css, open_tab, wait }
 import ./helpers {
-  answer_same, copied_markdown, fruit_items, is_open, open_audit, open_pattern, report_on, totals,
+  answer_different, answer_same, copied_markdown, fruit_items, is_open, open_audit, open_pattern,
+  report_on, totals,
 }
 import ./rules/audit { Audit, sample }
 import ./rules/catalog { checks_for }
+import ./rules/grading { Observation, Outcome, all_same_but }
 import ./rules/interview { Amount, Answers, Purpose, Showing, Typing }
 import ./rules/pattern { Pattern, reason_for }
 import ./rules/reader { differences_in, rendered }
@@ -254,4 +257,70 @@ test "the report says when the labels left out the check of jumping, and counts 
   expect tab.is_visible(no_jump) == is_said and copied_markdown(tab).contains(no_jump) == is_said
   tab.set_printing(true)
   expect tab.is_visible(no_jump) == is_said
+}
+
+// Each difference has this Actual and Note, in its card and in the Markdown.
+fn expect_told(tab: BrowserTab, differences: [(Text, Text?)]) {
+  expect differences_in(copied_markdown(tab)).map(written => (written.actual, written.note))
+    == differences
+  expect tab.count(css(".finding")) == differences.size
+  for i, (actual, note) in differences {
+    var told: List<Text> = ["Actual", actual]
+    if note is some(words) { told += ["Note", words] }
+    expect tab.texts(css("#difference-{i + 1} .contrast > *"))[2..] == told
+  }
+}
+
+test "each difference has its own result and note" {
+  lost = "Focus disappears, or jumps to the top of the page."
+  wrong = "The wrong thing is chosen, run or shown."
+  tab = report_on(:select, differences: [
+    ("Enter chooses the item", lost, "The list is removed."),
+    ("Space chooses the item", wrong, ""),
+  ])
+
+  expect_told(tab, [(lost, "The list is removed."), (wrong, none)])
+}
+
+// The ways that each kind of answer can read, with a check that offers each. They're written out,
+// so that two can't change places unnoticed.
+table readings(outcome: Outcome) -> List<(Pattern, Text, Text)> {
+  :same         => []
+  :nothing      => [(:select, "Space chooses the item", "Nothing happens.")]
+  :wrong_list   => [
+    (:select, "Space opens the list", "The list doesn't open."),
+    (:select, "Down Arrow moves to the next item", "The list closes."),
+    (:select, "Space chooses the item", "The list stays open."),
+    (:action_menu, "Space runs the command", "The menu stays open."),
+  ]
+  :wrong_focus  => [(:select, "Space chooses the item", "Focus ends up somewhere else.")]
+  :lost_focus   => [(:select, "Space chooses the item", "Focus disappears, or jumps to the top of the page.")]
+  :wrong_result => [(:select, "Space chooses the item", "The wrong thing is chosen, run or shown.")]
+  :also_scrolls => [(:select, "Space chooses the item", "It does all that, but the page scrolls too.")]
+  :other        => [(:select, "Space chooses the item", "Something else happens.")]
+}
+
+test "every kind of answer is saved as itself, and reported as it was chosen, with its note" {
+  set_time_limit(120s)
+  outcome = each(Outcome.all.filter(outcome => outcome != :same))
+  (pattern, title, result) = each(readings(outcome))
+  note = each("", "It's a <div>, *not* a button.")
+  var audit = Audit { answers: Answers.typical_of(pattern) }
+  audit.observations[pattern] = all_same_but(sample(pattern), [])
+  tab = open_audit(audit, "/compare")
+  tab.press_in(css(".all-checks button", showing: title), "enter")
+  answer_different(tab, result, note: note)
+  seen = json.decode<Audit>(try tab.stored(:local, "audit")).seen(pattern)
+  expect seen.values().filter(given => given.outcome != :same) == [Observation { outcome, note }]
+
+  tab.click("Report")
+  expect_told(tab, [
+    if note.is_empty() {
+      (result, none)
+    } else if outcome == :other {
+      (note, none)
+    } else {
+      (result, note)
+    },
+  ])
 }

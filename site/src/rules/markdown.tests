@@ -144,6 +144,27 @@ test "with any labels, the report has every kind of check that its pattern has, 
     == not missing.is_empty()
 }
 
+// A byte order mark can't be seen, and is tidied as a space is.
+fn without_spaces(text: Str) -> Text {
+  var kept = ""
+  for character in text.chars {
+    if not character.is_space() and character != '\u{feff}' { kept.push_char(character) }
+  }
+
+  kept
+}
+
+test "a note loses nothing but spaces, whatever is in it and however long it is" (text: Text) {
+  note = "It {text} {"and so on ".repeat(each(0, 500))}breaks."
+  outcome = each(Outcome.nothing, Outcome.other)
+  var audit = Audit { answers: Answers.typical_of(:select) }
+  audit.observe(:select, CheckId { goal: :enters, key: :tab }, Observation { outcome, note })
+  control = try audit.control()
+  written = differences_in(markdown_of(audit, Report(control, grade(control, audit.seen(:select)))))
+  shown = if outcome == :other { written[0].actual } else { try written[0].note }
+  expect without_spaces(shown) == without_spaces(note)
+}
+
 test "a label reads as it was typed, whatever markup is in it" (text: Text) {
   label = single_line(text + each("", "\\*_`[a](b)<i>&amp;~~#"))
   expect rendered(escaped(label)) == label

@@ -2,20 +2,23 @@
 import ./keys { Key }
 
 // One difference, as it shows once the Markdown has been rendered.
-pub data Written { heading: Text, setup: Text, steps: List<Text>, expected: Text }
+pub data Written { heading: Text, setup: Text, steps: List<Text>, expected: Text, actual: Text, note: Text? }
 
 pub fn differences_in(markdown: Str) -> List<Written> {
-  blocks = markdown.split_text("\n\n").list()
+  blocks = markdown.trim().split_text("\n\n").list()
   var found = List<Written>()
   for i, block in blocks {
     heading = block.strip_prefix("### {found.size + 1}. Fails: ") else continue
     lines = numbered_items(blocks[i + 1])
     expected = blocks[i + 2].strip_prefix("**Expected:** ") else panic("no expected result")
+    actual = blocks[i + 3].strip_prefix("**Actual:** ") else panic("no actual result")
     found.push(Written {
       heading: rendered(heading),
       setup: lines[0],
       steps: lines[1..],
       expected: rendered(expected),
+      actual: rendered(actual),
+      note: blocks.get(i + 4)?.strip_prefix("**Note:** ").map(note => rendered(note)),
     })
   }
 
