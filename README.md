@@ -16,14 +16,6 @@ It's written in Stet, whose pages are experimental. It has been tried only in Ch
     stet test           # runs the tests, some of them in Chromium
     stet release        # writes the site to site/dist, for a host that sends every path to index.html
 
-## Open questions for the owner
-
-The spec doesn't settle these.
-
-2. **Should a check be tried from another item, when its own can't be reached?** Each begins in one exact state. An autocomplete that only opens when it's typed in, as many do, has “Enter chooses the item” untested, though it could be tried on a suggestion.
-3. **Should the report keep the very steps that the auditor pressed?** It gives the shortest way by keys that worked, and a later answer can shorten that. So a fault that depends on the way taken may not show by the report's steps. Keeping them would mean saving them with each answer.
-6. **Should the page guard more against lost or mixed-up work?** “New audit” doesn't ask first if only the interview has been answered, and “Clear this answer” takes its note too.
-
 ## The rules that it keeps
 
 The specimen is a pure function from a state and a key to the next state, and the page only draws that state. The proofs are about that function and the report's data, for all twelve patterns, any two or more labels and any answers. No proof covers a view or a handler, so it's only tested that the page passes these functions the right values and draws what they return. Pressing a key and listing the checks are proved never to panic. The other proofs say nothing about a call that panics or never ends.
@@ -31,7 +23,7 @@ The specimen is a pure function from a state and a key to the next state, and th
 **Every reported key sequence produces the stated expected result in the specimen.**
 - Proved: each check's key leads to the state that's written down for it. A reached check's steps, pressed from the start, end in that state, and get there only by keys that the auditor saw work. The report has every difference that was reached, with those steps, and no difference that the auditor didn't give.
 - Proved: the Markdown's paragraphs have each difference's steps, all of them and in order. Two steps that read alike press the same key as many times, so their words can't lose a count or a letter.
-- Only tested: that a step names the right key, the sentences that describe a state, that a difference has the auditor's own result and note, joining and escaping the Markdown, the Replay buttons, and the live specimen's markup and focus. One test reads every check of every pattern off the screen in Chromium, and another out of the copied Markdown in a simulated browser. Each presses the keys, and holds the specimen to every sentence. The Markdown's steps are also performed on the function, with generated labels and failures. The tests read it with their own small reader. It has been through one CommonMark renderer by hand, and none of GitHub's kind, which may keep the backslashes in an address that it turns into a link.
+- Only tested: that a step names the right key, the sentences that describe a state, joining and escaping the Markdown, the Replay buttons, and the live specimen's markup and focus. One test reads every check of every pattern off the screen in Chromium, and another out of the copied Markdown in a simulated browser. Each presses the keys, and holds the specimen to every sentence. The Markdown's steps are also performed on the function, with generated labels and failures. The tests read it with their own small reader. It has been through one CommonMark renderer by hand, and none of GitHub's kind, which may keep the backslashes in an address that it turns into a link.
 
 **A check that couldn't be reached because of an earlier failure is listed as untested.**
 - Proved: a check is untested exactly when every route of checks to it goes through one that was reached and failed. It counts as the same or different only if it can be reached by keys that worked, and then by the auditor's own answer. Grading drops no check, and the report has every untested one.
@@ -46,15 +38,26 @@ The specimen is a pure function from a state and a key to the next state, and th
 - Proved: a control has just the checks in site/src/rules/checklist.stet, each as important as it says there. Going on to the last item is left out only if there are two items, and jumping by a letter only if no item after the first can be found by its initial. A text field has its checks of typing unless every label is empty, and an item that the auditor gives is never empty. No two checks of a control share an id. An id stands for the same key, pressed as many times, under any labels. Recording an answer changes no other, in that pattern or another.
 - Only tested: tidying the labels, which initials can be typed and which items they match, and that a check's title fits where it begins and ends. site/src/rules/golden/checks.txt has every check in words, for one set of labels. To change a check, change the catalog, the checklist and that file.
 
+**A report never has one of the example's answers without saying that it began as the example.** The exception is an audit that was last saved by a build from before this notice, which doesn't record how it began.
+- Proved: the example is marked as one, giving or clearing one answer keeps the mark, and "Clear the answers" leaves no answer in any pattern and changes nothing else but the mark. The Markdown of a marked audit has the notice as a paragraph.
+- Only tested: that nothing else removes the mark, by random runs of edits and reloads, and the notice on screen and in print.
+
+**Each difference gives the result that the auditor chose and the note that they wrote.** Only “Something else happens” gives way to its note.
+- Proved: that's so from the saved answers to the report's data, and the Markdown's paragraphs have both, straight after the expected result. No two results of a check read alike.
+- Only tested: which sentence each result has, that tidying a note changes only its spaces, that choosing a result saves that one, and the difference as it's drawn. Every kind of answer is given on screen, with a note and without, and read back from the report and the Markdown.
+
 **A finished report on a list that no key opens always has an Essential difference.** Any one of Enter, Space and Down Arrow will do to open a selection list, so each is Important. Once all three have been reached and failed, the report gives them as Essential and says why. End and typing make no difference to that, and the other screens still call them Important.
 - Proved: if every check is answered or untested, and no key was seen to open the list, a difference is Essential. That's for the ten patterns that have a list to open, unless every label is empty. Just those three differences are raised, and just then, and the differences are in order of the importance that's reported.
 - Only tested: the sentence that says why, that equally important differences keep the order of the checks, and the importance that's shown in a card, the table and the Markdown.
 
-The interview's table is proved to give a text field just when the control takes typing, and links just when it goes to other pages. Unless the page warns that the answers conflict, it also lets several items be chosen just when the control does. The rest of the interview, saving, and the layout are only tested.
+The interview's table is proved to give a text field just when the control takes typing, and links just when it goes to other pages. Unless the page warns that the answers conflict, it also lets several items be chosen just when the control does. The rest of the interview, its warning in the report, the report's word that jumping wasn't checked, saving, the notice of an unreadable save, and the layout are only tested.
 
 ## What to know before you rely on a report
 
 - The expected keys follow the ARIA Authoring Practices from memory, and weren't checked against that guide's text. It has no pattern for a multi-select combobox, so that one is a judgment. So are the labels Essential, Important and Optional. A difference isn't by itself a failure of WCAG.
+- A check is tried only from its own starting state. An autocomplete that only opens when it's typed in has “Enter chooses the item” untested, though it could be tried on a suggestion.
+- The report gives the shortest steps by keys that worked, which may not be those that the auditor pressed.
+- “New audit” doesn't ask if only the interview has been answered, and “Clear this answer” takes its note.
 - A key that does its job but also scrolls the page is a difference, and blocks nothing.
 - Changing an early answer sets aside the answers that depended on it, and changing it back restores them. Each pattern has its own answers.
 - A text field suggests the items that begin with what's typed. If no item begins with a digit or a cased letter, its checks type the first item's first character, which may need an input method.
