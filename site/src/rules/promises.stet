@@ -5,7 +5,7 @@ import ./control { Control }
 import ./grading { Graded, Seen, grade, has_an_earlier_cause, has_worked, is_cause, is_failure }
 import ./keys { Key }
 import ./report { Report, reported_need, tells_of }
-import ./routes { can_reach, reaches_its_start, reaches_one_further, replayed }
+import ./routes { reaches_one_further, replayed }
 
 pub proof fn findings_are_reproducible(control: Control, seen: Seen) {
   spec report = Report(control, grade(control, seen))
@@ -54,14 +54,14 @@ pub proof fn a_shut_list_is_essential(control: Control, seen: Seen) {
     any finding in Report(control, rows).findings { finding.need == :essential }
   }
 
+  // Either the way in differs, which is Essential, or it works and the keys that open the list have
+  // been reached and failed.
   spec working = checks_for(control).filter(check => has_worked(seen, check))
-  reaches_its_start(working, control.start())
   reaches_one_further(working, control.start(), rows[0].check)
   if rows.all(row => row.status() != :unanswered and not has_opened(row)) {
     prove rows[0].standing is :answered(_)
     if rows[0].status() == :same {
       prove has_worked(seen, rows[0].check)
-      prove can_reach(working, control.start(), rows[0].check.to)
       prove every row in rows {
         if row.check.from == rows[0].check.to and row.check.to.is_open { is_failure(row) }
       }

@@ -2,7 +2,14 @@
 import ./keys { Key }
 
 // One difference, as it shows once the Markdown has been rendered.
-pub data Written { heading: Text, setup: Text, steps: List<Text>, expected: Text, actual: Text, note: Text? }
+pub data Written {
+  heading: Text,
+  setup: Text,
+  steps: List<Text>,
+  expected: Text,
+  actual: Text,
+  note: Text?,
+}
 
 pub fn differences_in(markdown: Str) -> List<Written> {
   blocks = markdown.trim().split_text("\n\n").list()
