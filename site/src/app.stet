@@ -26,8 +26,7 @@ pub view Layout(children: view()) {
         <Icon name={icons.plus}/>"New audit"
       </button>
     </header>
-    // The focus comes here when a notice goes and takes its button with it.
-    <main class="screen" tabindex="-1">
+    <main class="screen">
       <Notices/>
       children()
     </main>

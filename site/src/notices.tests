@@ -89,7 +89,7 @@ test "the keyboard keeps its place when the button goes" {
   use_chromium(tab)
   tab.press_in("Clear the answers", "enter")
   tab.press_in("Clear them", "enter")
-  expect tab.is_focused(css("main"))
+  expect tab.is_focused(css(".notices"))
   tab.press("tab")
   expect tab.is_focused("Copy as Markdown")
 }
