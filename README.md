@@ -16,6 +16,16 @@ It's written in Stet, whose pages are experimental. It has been tried only in Ch
     stet test           # runs the tests, some of them in Chromium
     stet release        # writes the site to site/dist, for a host that sends every path to index.html
 
+## Workarounds
+
+A failed check can be given a workaround: what to do next, after the failed key, to bring the client's version to the expected result. The page can't tell whether a workaround works.
+
+- It's saved with the answer, and tidied as a note is. A blank one is none. While its answer is the same, only scrolls or can't be reached, it's kept but counts for nothing.
+- The failure stays a difference, but other checks can be reached through it. A check is untested just when every way to it goes through a reached failure without a workaround, and only those are blamed.
+- Steps take the way with the fewest mouse workarounds, then the fewest workarounds, then the fewest steps, then the earlier check where they first differ.
+- The numbered steps and Replay are the specimen's keys alone. A step that's got past by a workaround has it on a line underneath, and the report marks and counts the results that needed one.
+- A selection list's three opening keys stay Important, though all fail, if one of them opens the list without focusing an item, and has a workaround that needs no mouse.
+
 ## The rules that it keeps
 
 The specimen is a pure function from a state and a key to the next state, and the page only draws that state. The proofs are about that function and the report's data, for all twelve patterns, any two or more labels and any answers. No proof covers a view or a handler, so it's only tested that the page passes these functions the right values and draws what they return. Pressing a key and listing the checks are proved never to panic. The other proofs say nothing about a call that panics or never ends.
