@@ -91,7 +91,7 @@ test "answers about one pattern aren't taken for another" {
   tab.click("Interview")
   tab.click(css(".tile span", text: "It has a text field"))
   tab.click("Compare")
-  expect tab.is_visible("18 of 18 left to answer")
+  expect tab.is_visible("19 of 19 left to answer")
   tab.back()
   tab.click(css(".tile span", text: "No text field"))
   tab.click("Compare")

@@ -247,7 +247,7 @@ test "the report says when the labels left out the check of jumping, and counts 
   (pattern, item_lines, checks, is_said): (Pattern, Str, Int, Bool) = each(
     (:select, cities, 19, true),
     (:listbox, cities, 10, true),
-    (:autocomplete, cities, 18, false),
+    (:autocomplete, cities, 19, false),
     (:links, cities, 14, false),
     (:select, fruit_items, 21, false),
   )
@@ -323,4 +323,33 @@ test "every kind of answer is saved as itself, and reported as it was chosen, wi
       (result, note)
     },
   ])
+}
+
+const enter_accepts = "Enter accepts a suggestion after typing"
+
+test "Enter is tried in a field that only suggests after typing" {
+  tab = report_on(:autocomplete, differences: [
+    (enter_accepts, "Nothing happens.", ""),
+    ("Down Arrow opens the list at its first item", "Nothing happens.", ""),
+    ("Up Arrow opens the list at its last item", "Nothing happens.", ""),
+  ])
+
+  lines = tab.texts(css("tbody tr"))
+  expect lines.size == 19 and lines[6] == "{enter_accepts} Essential Different"
+  expect totals(tab) == ["Same 9", "Different 3", "Untested 7", "Not answered 0"]
+  written = differences_in(copied_markdown(tab))[0]
+  expect written.steps == ["Press Tab.", "Type “c”.", "Press Down Arrow.", "Press Enter."]
+  expect written.expected
+    == "The field holds “Cherry”. The list closes. Focus moves to the text field."
+}
+
+// The build before that check saved this, with all 18 of its checks the same.
+const older_autocomplete: Str = embed "rules/golden/older_autocomplete.json"
+
+test "a field that was saved before it had that check keeps its answers" {
+  tab = open_tab("/report")
+  tab.store(:local, "audit", older_autocomplete)
+  tab.reload()
+  expect totals(tab) == ["Same 18", "Different 0", "Untested 0", "Not answered 1"]
+  expect tab.texts(css("tbody tr")).has("{enter_accepts} Essential Not answered")
 }

@@ -216,9 +216,17 @@ fn filtering(control: Control) -> List<Check> {
   field = closed(control)
   typed = State { ..field, text: letter }
   suggesting = State { ..typed, is_open: true }
+  on_suggestion = State { ..suggesting, focus: :item(item) }
+  accepted = match control.pattern.effect {
+    :runs | :goes => State { ..field, done: item }
+    :fills => State { ..field, text: control.items[item] }
+    else => State { ..on_item(control, item), chosen: [item] }
+  }
+
   [
     row(field, :letter(letter), :filters, suggesting, :essential),
-    row(suggesting, :down, :enters_list, State { ..suggesting, focus: :item(item) }, :essential),
+    row(suggesting, :down, :enters_list, on_suggestion, :essential),
+    row(on_suggestion, :enter, :accepts, accepted, :essential),
     row(suggesting, :escape, :closes, typed),
     row(typed, :escape, :clears, field, :optional),
     row(suggesting, :tab, :leaves, State { ..typed, focus: :after }, :essential),

@@ -24,6 +24,7 @@ pub table Goal   | phrase: Str {
   reopens        | "reopens the list at the chosen item"
   filters        | "suggests the matching items"
   enters_list    | "moves into the list"
+  accepts        | "accepts a suggestion after typing"
   next           | "moves to the next item"
   previous       | "moves to the previous item"
   visits_all     | "goes on through to the last item"

@@ -52,6 +52,7 @@ table need_of(family: Family, effect: Effect, goal: Goal, key: Key) -> Need? {
 
   :combobox                     | _                            | :filters                         | :letter(_)                => :essential
   :combobox                     | _                            | :enters_list                     | :down                     => :essential
+  :combobox                     | _                            | :accepts                         | :enter                    => :essential
   :combobox                     | _                            | :clears                          | :escape                   => :optional
   :combobox                     | _                            | :opens_at_first                  | :down                     => :important
   :combobox                     | :toggles                     | :unchooses                       | :enter                    => :important
@@ -71,7 +72,7 @@ spec fn labels_allow(control: Control, goal: Goal) -> Bool {
   match (goal, control.pattern.family) {
     (:visits_all, _) => control.items.size > 2
     (:jumps | :opens_at_match, _) => can_type_to(control, 1)
-    (:filters | :enters_list | :closes | :clears | :leaves, :combobox) =>
+    (:filters | :enters_list | :accepts | :closes | :clears | :leaves, :combobox) =>
       control.items.any(label => not label.is_empty())
     else => true
   }

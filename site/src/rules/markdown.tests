@@ -47,7 +47,7 @@ test "the written steps of every check give its result, in a list of any length"
 test "so do steps that type one of Markdown's own signs" {
   sign = each("*", "_", "`", "[", "<", "\\", "#")
   audit = differing_everywhere(:autocomplete, ["{sign}a", "{sign}b"])
-  expect perform_differences(audit) == 17
+  expect perform_differences(audit) == 18
 
   // The check's title has the sign too, in whichever list it is.
   control = try audit.control()

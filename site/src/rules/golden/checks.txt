@@ -158,6 +158,7 @@ Essential | Shift+Tab comes back to the control | Just after the control | Focus
 Essential | Shift+Tab moves back out of the control | On the text field | Focus moves to whatever comes before the control.
 Essential | Typing “c” suggests the matching items | On the text field | The field holds “c”. The list opens. It suggests “Cherry”. Focus stays on the text field.
 Essential | Down Arrow moves into the list | On the text field, with the list open, after typing “c” | The field holds “c”. Focus moves to “Cherry”.
+Essential | Enter accepts a suggestion after typing | On “Cherry”, after typing “c” | The field holds “Cherry”. The list closes. Focus moves to the text field.
 Important | Escape closes the list | On the text field, with the list open, after typing “c” | The field holds “c”. The list closes. Focus stays on the text field.
 Optional | Escape clears the field | On the text field, after typing “c” | The field is empty. Focus stays on the text field.
 Essential | Tab leaves the open list | On the text field, with the list open, after typing “c” | The field holds “c”. The list closes. Focus moves to whatever comes after the control.
@@ -178,6 +179,7 @@ Essential | Shift+Tab comes back to the control | Just after the control | Focus
 Essential | Shift+Tab moves back out of the control | On the text field | Focus moves to whatever comes before the control.
 Essential | Typing “c” suggests the matching items | On the text field | The field holds “c”. The list opens. It suggests “Cherry”. Focus stays on the text field.
 Essential | Down Arrow moves into the list | On the text field, with the list open, after typing “c” | The field holds “c”. Focus moves to “Cherry”.
+Essential | Enter accepts a suggestion after typing | On “Cherry”, after typing “c” | “Cherry” is selected. The field is empty. The list stays open. Focus stays on “Cherry”.
 Important | Escape closes the list | On the text field, with the list open, after typing “c” | The field holds “c”. The list closes. Focus stays on the text field.
 Optional | Escape clears the field | On the text field, after typing “c” | The field is empty. Focus stays on the text field.
 Essential | Tab leaves the open list | On the text field, with the list open, after typing “c” | The field holds “c”. The list closes. Focus moves to whatever comes after the control.
@@ -199,6 +201,7 @@ Essential | Shift+Tab comes back to the control | Just after the control | Focus
 Essential | Shift+Tab moves back out of the control | On the text field | Focus moves to whatever comes before the control.
 Essential | Typing “c” suggests the matching items | On the text field | The field holds “c”. The list opens. It suggests “Cherry”. Focus stays on the text field.
 Essential | Down Arrow moves into the list | On the text field, with the list open, after typing “c” | The field holds “c”. Focus moves to “Cherry”.
+Essential | Enter accepts a suggestion after typing | On “Cherry”, after typing “c” | “Cherry” runs. The field is empty. The list closes. Focus moves to the text field.
 Important | Escape closes the list | On the text field, with the list open, after typing “c” | The field holds “c”. The list closes. Focus stays on the text field.
 Optional | Escape clears the field | On the text field, after typing “c” | The field is empty. Focus stays on the text field.
 Essential | Tab leaves the open list | On the text field, with the list open, after typing “c” | The field holds “c”. The list closes. Focus moves to whatever comes after the control.
@@ -219,6 +222,7 @@ Essential | Shift+Tab comes back to the control | Just after the control | Focus
 Essential | Shift+Tab moves back out of the control | On the text field | Focus moves to whatever comes before the control.
 Essential | Typing “c” suggests the matching items | On the text field | The field holds “c”. The list opens. It suggests “Cherry”. Focus stays on the text field.
 Essential | Down Arrow moves into the list | On the text field, with the list open, after typing “c” | The field holds “c”. Focus moves to “Cherry”.
+Essential | Enter accepts a suggestion after typing | On “Cherry”, after typing “c” | The page for “Cherry” opens.
 Important | Escape closes the list | On the text field, with the list open, after typing “c” | The field holds “c”. The list closes. Focus stays on the text field.
 Optional | Escape clears the field | On the text field, after typing “c” | The field is empty. Focus stays on the text field.
 Essential | Tab leaves the open list | On the text field, with the list open, after typing “c” | The field holds “c”. The list closes. Focus moves to whatever comes after the control.
