@@ -293,6 +293,14 @@ table readings(outcome: Outcome) -> List<(Pattern, Text, Text)> {
     (:select, "Space chooses the item", "The list stays open."),
     (:action_menu, "Space runs the command", "The menu stays open."),
   ]
+  :half_opens   => [
+    (:select, "Space opens the list", "The list opens, but no item has the focus."),
+    (
+      :action_menu,
+      "Up Arrow opens the list at its last item",
+      "The menu opens, but no item has the focus.",
+    ),
+  ]
   :wrong_focus  => [(:select, "Space chooses the item", "Focus ends up somewhere else.")]
   :lost_focus   => [(:select, "Space chooses the item", "Focus disappears, or jumps to the top of the page.")]
   :wrong_result => [(:select, "Space chooses the item", "The wrong thing is chosen, run or shown.")]

@@ -12,6 +12,7 @@ pub type Outcome =
   | same
   | nothing
   | wrong_list
+  | half_opens
   | wrong_focus
   | lost_focus
   | wrong_result

@@ -122,6 +122,7 @@ pub fn differences(control: Control, check: Check) -> List<Outcome> {
     :same => false
     :nothing => check.from != check.to
     :wrong_list => control.pattern.has_popup() and (check.from.is_open or check.to.is_open)
+    :half_opens => not check.from.is_open and check.to.is_open and check.to.focus is :item(_)
     :wrong_result => check.from.focus is :item(_) or check.key is :letter(_)
     :also_scrolls => check.key is :space | :up | :down | :home | :end
     :wrong_focus | :lost_focus | :other => true
@@ -140,6 +141,7 @@ pub fn actual(control: Control, check: Check, outcome: Outcome) -> Text {
     } else {
       "The {list} doesn't open."
     }
+    :half_opens => "The {list} opens, but no item has the focus."
     :wrong_focus => "Focus ends up somewhere else."
     :lost_focus => "Focus disappears, or jumps to the top of the page."
     :wrong_result => "The wrong thing is chosen, run or shown."

@@ -52,4 +52,25 @@ test "what's offered as a difference is never what was expected" {
     .has(:nothing)
 }
 
+test "a list can only half open where a key should open it at an item" {
+  control = fruit(each(Pattern.all))
+  (first, last) = ("opens the list at its first item", "opens the list at its last item")
+  titles: List<Text> = match control.pattern.family {
+    :menu => ["Enter {first}", "Space {first}", "Down Arrow {first}", "Up Arrow {last}"]
+    :combobox => ["Down Arrow {first}", "Up Arrow {last}"]
+    :select => [
+      "Enter opens the list",
+      "Space opens the list",
+      "Down Arrow opens the list",
+      "End {last}",
+      "Typing “c” opens the list at a matching item",
+      "Down Arrow reopens the list at the chosen item",
+    ]
+    :disclosure | :listbox => []
+  }
+
+  offering = checks_for(control).filter(check => differences(control, check).has(:half_opens))
+  expect offering.map(check => check.title()) == titles
+}
+
 expect listed([]) == "" and listed(["a"]) == "a" and listed(["a", "b", "c"]) == "a, b and c"
