@@ -1,15 +1,11 @@
 import test_tabs { BrowserTab, css, open_tab, wait }
-import ./helpers { answer_different, answer_same, asked, is_open, open_pattern }
+import ./helpers { answer_different, answer_same, asked, go_back_to, is_open, open_pattern }
 
 with test_tabs
 
 const finished = "That's every check that can be reached."
 
 fn standings(tab: BrowserTab) -> List<Text> { tab.texts(css(".all-checks small")) }
-
-fn go_back_to(tab: BrowserTab, title: Str) {
-  tab.press_in(css(".all-checks button", showing: title), "enter")
-}
 
 // A set of links, where the four checks of the way in and out have passed.
 fn open_links_at_fifth_check() -> BrowserTab {
@@ -78,6 +74,31 @@ test "a half-written note outlasts a reload and a change of mind" {
   expect tab.value("A note for the report, if you like") == "It submits the"
 }
 
+test "a workaround is offered only for a failure, and is kept until its answer is cleared" {
+  tab = open_links_at_fifth_check()
+  answer_same(tab)
+  expect not tab.is_visible("Workaround")
+  tab.click("Nothing happens.")
+  expect tab.has_text(css("#workaround-hint"), "What to do next, after the failed key,")
+  tab.type("Workaround", "Click  it")
+  tab.click("It needs a mouse")
+  tab.type("A note for the report, if you like", "Dead key")
+
+  tab.click("It does all that, but the page scrolls too.")
+  expect not tab.is_visible("Workaround") and not tab.is_visible("It needs a mouse")
+  answer_same(tab)
+  tab.reload()
+  go_back_to(tab, "Space opens the list")
+  expect not tab.is_visible("Workaround")
+  tab.click("The list doesn't open.")
+  expect tab.is_visible("Workaround") and tab.is_visible("It needs a mouse")
+  expect tab.value("Workaround") == "Click  it" and tab.is_checked("It needs a mouse")
+
+  tab.click("Clear this answer")
+  tab.click("Nothing happens.")
+  expect tab.value("Workaround") == "" and not tab.is_checked("It needs a mouse")
+}
+
 test "a double click or a second Enter answers only one check" {
   tab = open_pattern(:links, "/compare")
   tab.double_click("The client's does the same")
@@ -105,4 +126,16 @@ test "two tabs can answer in turn, and each keeps the other's answers" {
   answer_same(second)
   first.type("A note for the report, if you like", "Dead key")
   for tab in [first, second] { expect standings(tab)[4..6] == ["Different", "Same"] }
+}
+
+test "two tabs can each give a part of one workaround" {
+  first = open_links_at_fifth_check()
+  first.click("Nothing happens.")
+  second = open_tab("/compare")
+  go_back_to(second, "Enter opens the list")
+  first.type("Workaround", "Click it.")
+  second.click("It needs a mouse")
+  for tab in [first, second] {
+    expect tab.value("Workaround") == "Click it." and tab.is_checked("It needs a mouse")
+  }
 }

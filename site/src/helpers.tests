@@ -92,6 +92,10 @@ pub fn answer_different(tab: BrowserTab, difference: Str, note: Str = "") {
   tab.press_in("Next check", "enter")
 }
 
+pub fn go_back_to(tab: BrowserTab, title: Str) {
+  tab.press_in(css(".all-checks button", showing: title), "enter")
+}
+
 pub fn asked(tab: BrowserTab) -> Text { tab.texts(css("#question-title"))[0] }
 
 // These two read the report, whose screen has to be open.

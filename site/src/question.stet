@@ -1,6 +1,7 @@
 // One check, and the auditor's answer to it. An answer is saved as soon as it's given.
 import icons { Icon }
 import ./parts { Expected, NeedBadge, Steps }
+import ./rules/check { CheckId }
 import ./rules/control { Control }
 import ./rules/grading { Graded, Observation, Outcome, blocked_by }
 import ./rules/wording
@@ -12,10 +13,8 @@ pub view Question(control: Control, row: Graded, number: Int, on.hold, on.next) 
   live outcome = row.observation()?.outcome
 
   fn answer(given: Outcome) {
-    saved.observe(row.check.id(), Observation {
-      outcome: given,
-      note: row.observation()?.note else "",
-    })
+    earlier = row.observation() else Observation { outcome: given }
+    saved.observe(row.check.id(), Observation { ..earlier, outcome: given })
   }
 
   <section class="panel" aria-labelledby="question-title">
@@ -81,6 +80,7 @@ view Details(row: Graded, observation: Observation, on.next) {
         />
       </label>
     }
+    if row.has_failed() { <WorkaroundFields id={row.check.id()} observation={observation}/> }
     <p class="warning" role="status">
       if @blocked > 0 {
         "This leaves {@blocked.with_noun("check", "checks")} out of reach, to be listed as untested."
@@ -102,4 +102,28 @@ view Details(row: Graded, observation: Observation, on.next) {
       </button>
     </div>
   </form>
+}
+
+view WorkaroundFields(id: CheckId, observation: Observation) {
+  <div class="workaround-fields">
+    <label>
+      "Workaround"
+      <input
+        value={observation.workaround}
+        aria-describedby="workaround-hint"
+        on.input={saved.observe(id, Observation { ..observation, workaround: value })}
+      />
+    </label>
+    <small id="workaround-hint" class="muted">
+      "What to do next, after the failed key, to bring the client's version to the expected result. With one, you can go on testing from there."
+    </small>
+    <label>
+      <input
+        type="checkbox"
+        checked={observation.needs_mouse}
+        on.change={saved.observe(id, Observation { ..observation, needs_mouse: checked })}
+      />
+      "It needs a mouse"
+    </label>
+  </div>
 }

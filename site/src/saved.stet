@@ -37,7 +37,7 @@ pub fn observe(id: CheckId, observation: Observation?) {
 pub fn clear_answers() {
   agrees = await dialog.confirm(
     "Clear every answer?",
-    detail: "Each check loses its answer and its note, your own too. The interview and the labels stay.",
+    detail: "Each check loses its answer, its note and its workaround, your own too. The interview and the labels stay.",
     accept: "Clear them",
     decline: "Keep them",
     is_destructive: true,

@@ -19,7 +19,13 @@ pub type Outcome =
   | also_scrolls
   | other
 
-pub data Observation { outcome: Outcome, note: Text = "" }
+// The note and the workaround are as they were typed, and outlast a change of outcome.
+pub data Observation {
+  outcome: Outcome,
+  note: Text = "",
+  workaround: Text = "",
+  needs_mouse: Bool = false,
+}
 
 pub Observation is Json
 
