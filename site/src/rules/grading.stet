@@ -4,6 +4,7 @@ import ./catalog { checks_for }
 import ./check { Check, CheckId, is_true_of }
 import ./control { Control, State }
 import ./routes { can_reach, find_route, more_moves_reach_as_far, replayed, replays_to_its_end }
+import ./workarounds { Workaround, workaround_for, workaround_in }
 
 part grading_proofs
 
@@ -35,7 +36,7 @@ pub type Standing =
   | answered(Observation)
   | ready     // It can be reached, and hasn't been answered.
   | waiting   // Whether it can be reached depends on checks that haven't been answered.
-  | untested  // Every way to it goes through a failure.
+  | untested  // Every way to it goes through a failure that has no workaround.
 
 // `steps` end with the check's own, and are empty unless it can be reached.
 pub data Graded { check: Check, standing: Standing, steps: List<Check> }
@@ -72,8 +73,11 @@ pub fn Graded.observation(self) -> Observation? {
   if @standing is :answered(observation) { observation } else { none }
 }
 
+// The check's own workaround, if it was reached and failed.
+pub fn Graded.workaround(self) -> Workaround? { workaround_in(try @observation()) }
+
 // A page that scrolls when it shouldn't is a fault, but the control still gets where it was going.
-fn Outcome.arrives(self) -> Bool { self is :same | :also_scrolls }
+pub fn Outcome.arrives(self) -> Bool { self is :same | :also_scrolls }
 
 pub fn has_worked(seen: Seen, check: Check) -> Bool {
   claim result == (seen.get(check.id())?.outcome is some(:same | :also_scrolls))
@@ -81,22 +85,25 @@ pub fn has_worked(seen: Seen, check: Check) -> Bool {
   seen.get(check.id()) is some(observation) and observation.outcome.arrives()
 }
 
-fn has_failed(seen: Seen, check: Check) -> Bool {
-  claim result == (seen.has(check.id()) and not has_worked(seen, check))
+// Whether the client's version can be brought to where the check ends.
+pub fn can_pass(seen: Seen, check: Check) -> Bool {
+  has_worked(seen, check) or workaround_for(seen, check) is not none
+}
 
-  seen.get(check.id()) is some(observation) and not observation.outcome.arrives()
+fn is_dead_end(seen: Seen, check: Check) -> Bool {
+  seen.has(check.id()) and not can_pass(seen, check)
 }
 
 // An answer only counts while its check can be reached. If an earlier answer is changed to a
 // failure, the later ones are set aside and not erased, so changing it back restores them.
 pub fn grade(control: Control, seen: Seen) -> List<Graded> {
   spec start = control.start()
-  spec working = checks_for(control).filter(check => has_worked(seen, check))
+  spec usable = checks_for(control).filter(check => can_pass(seen, check))
   claim result.size == checks_for(control).size
   claim every i, row in result { row.check == checks_for(control)[i] }
   claim every row in result { is_reproducible(control, seen, row) }
   claim every row in result {
-    (row.standing is :answered(_) | :ready) == can_reach(working, start, row.check.from)
+    (row.standing is :answered(_) | :ready) == can_reach(usable, start, row.check.from)
   }
 
   claim every row in result {
@@ -109,15 +116,15 @@ pub fn grade(control: Control, seen: Seen) -> List<Graded> {
   claim if result.any(row => row.standing == :waiting) { result.any(row => row.standing == :ready) }
 
   checks = checks_for(control)
-  worked = checks.filter(check => has_worked(seen, check))
+  passable = checks.filter(check => can_pass(seen, check))
   hopeful = not_ruled_out(checks, control.start(), seen)
   prove every check in checks {
-    if can_reach(worked, start, check.from) { can_reach(hopeful, start, check.from) }
+    if can_reach(passable, start, check.from) { can_reach(hopeful, start, check.from) }
   } by {
-    more_moves_reach_as_far(worked, hopeful, start, check.from)
+    more_moves_reach_as_far(passable, hopeful, start, check.from)
   }
 
-  rows = checks.map(check => grade_one(control, seen, check, worked, hopeful))
+  rows = checks.map(check => grade_one(control, seen, check, passable, hopeful))
   proof untested_follows_failure(checks, start, seen, rows)
   proof waiting_follows_ready(checks, start, seen, rows)
   rows
@@ -128,25 +135,27 @@ pub spec fn is_failure(row: Graded) -> Bool {
   row.standing is :answered(observation) and observation.outcome is not :same | :also_scrolls
 }
 
-// Each untested check begins where an earlier one ends, which failed or is untested itself.
+pub spec fn is_blocking(row: Graded) -> Bool { is_failure(row) and row.workaround() is none }
+
+// Each untested check begins where an earlier one ends, which blocks or is untested itself.
 pub spec fn is_explained(rows: [Graded]) -> Bool {
   every i, row in rows {
     if row.standing == :untested {
       any earlier in 0..i {
         rows[earlier].check.to == row.check.from
-          and (is_failure(rows[earlier]) or rows[earlier].standing == :untested)
+          and (is_blocking(rows[earlier]) or rows[earlier].standing == :untested)
       }
     }
   }
 }
 
 // The steps of a check that was reached give its expected result in the specimen, they get to it
-// only by keys that worked in the client's version, and its answer is the auditor's own.
+// only by keys that worked or have a workaround, and its answer is the auditor's own.
 spec fn is_reproducible(control: Control, seen: Seen, row: Graded) -> Bool {
   has_sound_steps = row.steps.last() == row.check
     and replayed(control, row.steps) == row.check.to
     and every i in 0..row.steps.size - 1 {
-      seen.get(row.steps[i].id())?.outcome is some(:same | :also_scrolls)
+      has_worked(seen, row.steps[i]) or workaround_for(seen, row.steps[i]) is not none
     }
 
   match row.standing {
@@ -160,18 +169,19 @@ fn grade_one(
   control: Control,
   seen: Seen,
   check: Check,
-  worked: [Check],
+  passable: [Check],
   hopeful: [Check],
 ) -> Graded {
   proved require is_true_of(control, check)
-  proved require every step in worked { is_true_of(control, step) and has_worked(seen, step) }
+  proved require every step in passable { is_true_of(control, step) and can_pass(seen, step) }
   claim result.check == check and is_reproducible(control, seen, result)
-  claim (result.standing is :answered(_) | :ready) == can_reach(worked, control.start(), check.from)
+  claim (result.standing is :answered(_) | :ready)
+    == can_reach(passable, control.start(), check.from)
   claim (result.standing == :untested)
-    == not (can_reach(worked, control.start(), check.from)
+    == not (can_reach(passable, control.start(), check.from)
       or can_reach(hopeful, control.start(), check.from))
 
-  route = find_route(worked, control.start(), check.from) else {
+  route = find_route(passable, control.start(), check.from, seen: seen) else {
     is_blocked = find_route(hopeful, control.start(), check.from) is none
     return Graded { check, standing: if is_blocked { :untested } else { :waiting }, steps: [] }
   }
@@ -182,23 +192,23 @@ fn grade_one(
   Graded { check, standing, steps }
 }
 
-// All the checks except those that were reached and failed.
+// All the checks except those that were reached and failed, and have no workaround.
 fn not_ruled_out(checks: [Check], start: State, seen: Seen) -> List<Check> {
-  claim result == checks.filter(check => not is_real_failure(checks, start, seen, check))
+  claim result == checks.filter(check => not is_ruled_out(checks, start, seen, check))
 
-  worked = checks.filter(check => has_worked(seen, check))
+  passable = checks.filter(check => can_pass(seen, check))
   checks.filter(
-    check => not (has_failed(seen, check) and find_route(worked, start, check.from) is not none)
+    check => not (is_dead_end(seen, check) and find_route(passable, start, check.from) is not none)
   )
 }
 
-spec fn is_real_failure(checks: [Check], start: State, seen: Seen, check: Check) -> Bool {
-  has_failed(seen, check)
-    and can_reach(checks.filter(step => has_worked(seen, step)), start, check.from)
+spec fn is_ruled_out(checks: [Check], start: State, seen: Seen, check: Check) -> Bool {
+  is_dead_end(seen, check)
+    and can_reach(checks.filter(step => can_pass(seen, step)), start, check.from)
 }
 
-// The failures that stand between the start and an untested check. Each would have led to it, by
-// way of checks that are untested too.
+// The failures that stand between the start and an untested check. Each has no workaround, and
+// would have led to it by way of checks that are untested too.
 pub fn causes_of(rows: [Graded], check: Check) -> List<Check> {
   claim every cause in result {
     any row in rows { row.check == cause and is_cause(rows, row, check) }
@@ -210,13 +220,13 @@ pub fn causes_of(rows: [Graded], check: Check) -> List<Check> {
 
   cut_off = rows.filter(row => row.standing == :untested).map(row => row.check)
   rows
-    .filter(row => row.has_failed())
+    .filter(row => row.has_failed() and row.workaround() is none)
     .map(row => row.check)
     .filter(failure => find_route(cut_off, failure.to, check.from) is not none)
 }
 
 pub spec fn is_cause(rows: [Graded], row: Graded, check: Check) -> Bool {
-  is_failure(row) and can_reach(untested_checks(rows), row.check.to, check.from)
+  is_blocking(row) and can_reach(untested_checks(rows), row.check.to, check.from)
 }
 
 spec fn untested_checks(rows: [Graded]) -> [Check] {

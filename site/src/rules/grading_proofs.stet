@@ -14,11 +14,11 @@ pub proof fn has_an_earlier_cause(rows: [Graded], at: Size) {
   spec cut_off = untested_checks(rows)
   prove every before in 0..at {
     if rows[before].check.to == rows[at].check.from
-        and (is_failure(rows[before]) or rows[before].standing == :untested) {
+        and (is_blocking(rows[before]) or rows[before].standing == :untested) {
       any earlier in 0..at { is_cause(rows, rows[earlier], rows[at].check) }
     }
   } by {
-    if is_failure(rows[before]) {
+    if is_blocking(rows[before]) {
       reaches_its_start(cut_off, rows[before].check.to)
     } else {
       has_an_earlier_cause(rows, before)
@@ -33,18 +33,18 @@ pub proof fn has_an_earlier_cause(rows: [Graded], at: Size) {
   }
 }
 
-spec fn working_checks(checks: [Check], seen: Seen) -> [Check] {
-  checks.filter(check => has_worked(seen, check))
+spec fn passable_checks(checks: [Check], seen: Seen) -> [Check] {
+  checks.filter(check => can_pass(seen, check))
 }
 
 spec fn hopeful_checks(checks: [Check], start: State, seen: Seen) -> [Check] {
-  checks.filter(check => not is_real_failure(checks, start, seen, check))
+  checks.filter(check => not is_ruled_out(checks, start, seen, check))
 }
 
 // What `grade` has found out about each check by itself.
 spec fn are_graded(checks: [Check], start: State, seen: Seen, rows: [Graded]) -> Bool {
   rows.size == checks.size and every i, row in rows {
-    is_reached = can_reach(working_checks(checks, seen), start, row.check.from)
+    is_reached = can_reach(passable_checks(checks, seen), start, row.check.from)
     row.check == checks[i]
       and (row.standing == :untested)
         == not can_reach(hopeful_checks(checks, start, seen), start, row.check.from)
@@ -63,7 +63,7 @@ proof fn untested_follows_failure(checks: [Check], start: State, seen: Seen, row
   spec hopeful = hopeful_checks(checks, start, seen)
   reaches_its_start(hopeful, start)
   prove every row in rows {
-    is_failure(row) or row.standing == :untested or can_reach(hopeful, start, row.check.to)
+    is_blocking(row) or row.standing == :untested or can_reach(hopeful, start, row.check.to)
   } by {
     reaches_one_further(hopeful, start, row.check)
   }
@@ -76,7 +76,7 @@ proof fn waiting_follows_ready(checks: [Check], start: State, seen: Seen, rows: 
   if not rows.any(row => row.standing == :ready) {
     prove every row in rows { row.standing != :waiting } by {
       distant_moves_add_nothing(
-        working_checks(checks, seen),
+        passable_checks(checks, seen),
         hopeful_checks(checks, start, seen),
         start,
         row.check.from,

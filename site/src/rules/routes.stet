@@ -1,6 +1,8 @@
 // Finding a way from one state to another, using only certain checks as its steps.
 import ./check { Check, is_true_of, pressed }
 import ./control { Control, State }
+import ./grading { Seen }
+import ./workarounds { Workaround, workaround_for }
 
 // Whether the steps go from `start` to `end`, each beginning where the one before it ended.
 pub spec fn leads(steps: [Check], start: State, end: State) -> Bool {
@@ -96,69 +98,53 @@ pub proof fn replays_to_its_end(control: Control, steps: [Check], end: State) {
   }
 }
 
-data Trail { steps: List<Check>, end: State }
+data Trail {
+  end: State,
+  steps: List<Check> = [],
+  // Where each step is among the moves.
+  positions: List<Int> = [],
+  workarounds: Int = 0,
+  mouse_workarounds: Int = 0,
+}
 
-// The search is breadth first, so the route has as few steps as it can.
-pub fn find_route(moves: [Check], start: State, end: State) -> List<Check>? {
+// Of two trails, the one with the lower rank is the better.
+fn Trail.rank(self) -> (Int, Int, Int, List<Int>) {
+  (@mouse_workarounds, @workarounds, @steps.size, @positions)
+}
+
+fn Trail.extended(self, move: Check, position: Int, workaround: Workaround?) -> Trail {
+  Trail {
+    end: move.to,
+    steps: @steps + [move],
+    positions: @positions + [position],
+    workarounds: @workarounds + if workaround is none { 0 } else { 1 },
+    mouse_workarounds: @mouse_workarounds + if workaround?.needs_mouse == true { 1 } else { 0 },
+  }
+}
+
+// The route with the fewest of `seen`'s mouse workarounds, then the fewest workarounds, then the
+// fewest steps, then the earlier move where they first differ.
+pub fn find_route(moves: [Check], start: State, end: State, seen: Seen = Map()) -> List<Check>? {
   claim if result is some(steps) { is_route(steps, moves, start, end) }
   claim (result is not none) == can_reach(moves, start, end)
 
-  var trails: List<Trail> = [Trail { steps: [], end: start }]
-  var explored: Size = 0
-  while explored < trails.size {
-    // Each trail is a real route.
-    invariant every trail in trails { is_route(trail.steps, moves, start, trail.end) }
-
-    // Those that are done aren't the answer, and every move on from them has been found.
-    invariant every i in 0..explored {
-      trails[i].end != end and is_explored(trails, moves, trails[i].end)
-    }
-
-    trail = copy trails[explored]
+  // This is Dijkstra's search: the best trail that's open is the best of all to its state.
+  var open: List<Trail> = [Trail { end: start }]
+  var settled = List<Trail>()
+  loop {
+    trail = copy (open.min_by(other => other.rank()) else break)
     if trail.end == end { return trail.steps }
 
-    branch_out(edit trails, trail, moves, start)
-    explored += 1
-  }
-
-  prove every route: Route { not is_route(route.steps, moves, start, end) } by {
-    stays_within(trails, moves, route.steps, start, end)
+    settled.push(trail)
+    open.retain(other => other.end != trail.end)
+    for position, move in moves {
+      if move.from == trail.end and not has_found(settled, move.to) {
+        open.push(trail.extended(move, position, workaround_for(seen, move)))
+      }
+    }
   }
 
   none
 }
 
-// Adds a trail for each new state that's one move on from `trail`.
-fn branch_out(edit trails: List<Trail>, trail: Trail, moves: [Check], start: State) {
-  proved require is_route(trail.steps, moves, start, trail.end)
-  proved require every other in trails { is_route(other.steps, moves, start, other.end) }
-  claim every other in trails { is_route(other.steps, moves, start, other.end) }
-  claim trails.size >= old trails.size
-    and every i in 0..old trails.size { trails[i] == (old trails)[i] }
-  claim is_explored(trails, moves, trail.end)
-
-  for move in moves {
-    if move.from == trail.end and not has_found(trails, move.to) {
-      trails.push(Trail { steps: trail.steps + [move], end: move.to })
-    }
-  }
-}
-
 fn has_found(trails: [Trail], state: State) -> Bool { trails.any(trail => trail.end == state) }
-
-spec fn is_explored(trails: [Trail], moves: [Check], state: State) -> Bool {
-  every move in moves {
-    if move.from == state { has_found(trails, move.to) }
-  }
-}
-
-// Once every state that's been found is explored, no route can get anywhere else.
-proof fn stays_within(trails: [Trail], moves: [Check], steps: [Check], start: State, end: State) {
-  require has_found(trails, start)
-    and every trail in trails { is_explored(trails, moves, trail.end) }
-  claim if is_route(steps, moves, start, end) { has_found(trails, end) }
-
-  if steps.last() is some(last) {
-    stays_within(trails, moves, steps[..steps.size - 1], start, last.from)
-  }
-}

@@ -1,0 +1,24 @@
+// Which of the auditor's workarounds count.
+import ./audit { single_line }
+import ./check { Check }
+import ./grading { Observation, Seen }
+
+// What to do after a failed key, to bring the client's version to the expected result.
+pub data Workaround { text: Text, needs_mouse: Bool }
+
+// One that's blank, or whose key didn't fail, counts for nothing.
+pub fn workaround_in(given: Observation) -> Workaround? {
+  claim (result is none)
+    == (given.outcome is :same | :also_scrolls or single_line(given.workaround).is_empty())
+  claim if result is some(found) {
+    found.text == single_line(given.workaround) and found.needs_mouse == given.needs_mouse
+  }
+
+  if given.outcome.arrives() { return none }
+  text = single_line(given.workaround)
+  if text.is_empty() { none } else { Workaround { text, needs_mouse: given.needs_mouse } }
+}
+
+pub fn workaround_for(seen: Seen, check: Check) -> Workaround? {
+  workaround_in(try seen.get(check.id()))
+}
