@@ -3,6 +3,15 @@
 .steps li::marker { font-size: 0.85rem; color: var(--muted-foreground) }
 .steps li:last-child { font-weight: 600 }
 
+/* It's set apart by more than color, since it isn't a key to press in the specimen. */
+.aside {
+  margin: 0.3rem 0 0.2rem;
+  padding: 0.15rem 0.6rem;
+  border-left: 3px solid var(--warning);
+  font-size: 0.9rem;
+  font-style: italic;
+}
+
 .status-icon { display: inline-flex; flex: none; color: var(--muted-foreground) }
 .is-same { color: var(--success) }
 .is-different { color: var(--destructive) }

@@ -7,7 +7,8 @@ import ./rules/wording
 import ./saved
 import ./stage { Keycap }
 
-pub view Steps(control: Control, steps: [Check]) {
+// `asides` has the line to go under each step, or none.
+pub view Steps(control: Control, steps: [Check], asides: [Text?]) {
   <ol class="steps">
     <li>{wording.setup(control)}</li>
     for i, step in steps key i {
@@ -19,6 +20,7 @@ pub view Steps(control: Control, steps: [Check]) {
           <Keycap pressed={step.key}/>
           if step.times > 1 { " {step.times} times" }
         }
+        if asides[i] is some(aside) { <p class="aside">{aside}</p> }
       </li>
     }
   </ol>

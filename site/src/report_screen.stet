@@ -127,7 +127,7 @@ view FindingCard(control: Control, finding: Finding) {
       <h3><span class="count">"{finding.number}"</span>" Fails: {finding.check.title()}"</h3>
       <NeedBadge need={finding.need}/>
     </header>
-    <Steps control={control} steps={finding.steps}/>
+    <Steps control={control} steps={finding.steps} asides={finding.asides}/>
     <dl class="contrast">
       <dt>"Expected"</dt>
       <dd><Expected control={control} check={finding.check}/></dd>

@@ -38,8 +38,14 @@ pub type Standing =
   | waiting   // Whether it can be reached depends on checks that haven't been answered.
   | untested  // Every way to it goes through a failure that has no workaround.
 
-// `steps` end with the check's own, and are empty unless it can be reached.
-pub data Graded { check: Check, standing: Standing, steps: List<Check> }
+pub data Graded {
+  check: Check,
+  standing: Standing,
+  // These end with the check's own, and are empty unless it can be reached.
+  steps: List<Check> = [],
+  // For each step, the workaround that gets past it, if it needs one. The last never does.
+  workarounds: List<Workaround?> = [],
+}
 
 // How a check is listed in the report.
 pub table Status | label: Str {
@@ -183,13 +189,15 @@ fn grade_one(
 
   route = find_route(passable, control.start(), check.from, seen: seen) else {
     is_blocked = find_route(hopeful, control.start(), check.from) is none
-    return Graded { check, standing: if is_blocked { :untested } else { :waiting }, steps: [] }
+    return Graded { check, standing: if is_blocked { :untested } else { :waiting } }
   }
 
   steps = route + [check]
   proof replays_to_its_end(control, steps, check.to)
   standing: Standing = if seen.get(check.id()) is some(answer) { :answered(answer) } else { :ready }
-  Graded { check, standing, steps }
+  var workarounds = route.map(step => workaround_for(seen, step))
+  workarounds.push(none)
+  Graded { check, standing, steps, workarounds }
 }
 
 // All the checks except those that were reached and failed, and have no workaround.

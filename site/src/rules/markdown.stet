@@ -39,7 +39,7 @@ fn blocks_of(audit: Audit, report: Report) -> List<Text> {
 // next ones have what they did lead to and any note.
 spec fn has_sequence(blocks: [Text], control: Control, finding: Finding) -> Bool {
   any at in 1..blocks.size - 1 {
-    blocks[at - 1].bytes == written_steps(control, finding.steps)
+    blocks[at - 1].bytes == written_steps(control, finding, finding.steps.size)
       and blocks[at] == expected_block(control, finding.check)
       and blocks[at + 1] == "**Actual:** {escaped(finding.actual)}"
       and (finding.note.is_empty() or blocks.get(at + 2) == "**Note:** {escaped(finding.note)}")
@@ -69,10 +69,15 @@ fn introduction(audit: Audit, report: Report) -> List<Text> {
   blocks + [facts.join("\n")]
 }
 
-spec fn written_steps(control: Control, steps: [Check]) -> [u8] {
-  last = steps.last() else return "1. {escaped(wording.setup(control))}".bytes
-  written_steps(control, steps[..steps.size - 1])
-    + "\n{steps.size + 1}. {escaped(wording.instruction(last))}".bytes
+// The first `count` steps, each with any line that goes under it.
+spec fn written_steps(control: Control, finding: Finding, count: Int) -> [u8] {
+  decreases count
+
+  if count <= 0 { return "1. {escaped(wording.setup(control))}".bytes }
+  numbered = written_steps(control, finding, count - 1)
+    + "\n{count + 1}. {escaped(wording.instruction(finding.steps[count - 1]))}".bytes
+  aside = finding.asides[count - 1] else return numbered
+  numbered + "\n    - {escaped(aside)}".bytes
 }
 
 fn finding_blocks(control: Control, finding: Finding) -> List<Text> {
@@ -80,9 +85,12 @@ fn finding_blocks(control: Control, finding: Finding) -> List<Text> {
 
   var steps = "1. {escaped(wording.setup(control))}"
   for i, step in finding.steps {
-    invariant steps.bytes == written_steps(control, finding.steps[..i])
+    invariant steps.bytes == written_steps(control, finding, i)
 
     steps += "\n{i + 2}. {escaped(wording.instruction(step))}"
+
+    // The indent keeps the line inside its step, so the numbered list goes on after it.
+    if finding.asides[i] is some(aside) { steps += "\n    - {escaped(aside)}" }
   }
 
   var blocks: List<Text> = [

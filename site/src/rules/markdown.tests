@@ -7,6 +7,7 @@ import ./pattern { Pattern }
 import ./reader { differences_in, keys_in, listed_under, rendered }
 import ./report { reported_need }
 import ./specimen { Specimen }
+import ./workarounds { random_answers }
 
 // A page that also scrolls is a difference that blocks nothing, so the report has every check.
 pub fn differing_everywhere(pattern: Pattern, items: [Text]) -> Audit {
@@ -77,6 +78,35 @@ test "so do the steps that go round any failures, with any labels and notes" (
   }
 
   expect perform_differences(audit) > 0
+}
+
+test "a written step has the auditor's workaround under it just if its key failed there" (
+  seed: u32,
+) {
+  set_time_limit(120s)
+  var audit = Audit { answers: Answers.typical_of(each(Pattern.all)) }
+  control = try audit.control()
+  (checks, seen) = (checks_for(control), random_answers(control, seed))
+  audit.observations[control.pattern] = seen
+  differences = differences_in(markdown_of(audit, Report(control, grade(control, seen))))
+  expect perform_differences(audit) == differences.size
+  for written in differences {
+    var specimen = Specimen(control)
+    for i, step in written.steps {
+      keys = keys_in(step)
+      check = try checks.first_where(other => other.from == specimen.state and other.key == keys[0])
+      given = try seen.get(check.id())
+      if given.outcome is :same | :also_scrolls or i == written.steps.size - 1 {
+        expect written.asides[i] is none
+      } else {
+        at = try differences.find_where(other => other.heading.starts_with("{check.title()} ("))
+        expect written.asides[i]
+          == "In the client's version only (difference {at + 1}): {given.workaround}"
+      }
+
+      for key in keys { specimen.press(key) }
+    }
+  }
 }
 
 test "every check is in the Markdown once, and an untested one points to its causes" (

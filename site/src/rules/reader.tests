@@ -6,6 +6,8 @@ pub data Written {
   heading: Text,
   setup: Text,
   steps: List<Text>,
+  // The unnumbered line under each of the steps, if it has one.
+  asides: List<Text?>,
   expected: Text,
   actual: Text,
   note: Text?,
@@ -21,8 +23,9 @@ pub fn differences_in(markdown: Str) -> List<Written> {
     actual = blocks[i + 3].strip_prefix("**Actual:** ") else panic("no actual result")
     found.push(Written {
       heading: rendered(heading),
-      setup: lines[0],
-      steps: lines[1..],
+      setup: lines[0].0,
+      steps: lines[1..].map(line => line.0),
+      asides: lines[1..].map(line => line.1),
       expected: rendered(expected),
       actual: rendered(actual),
       note: blocks.get(i + 4)?.strip_prefix("**Note:** ").map(note => rendered(note)),
@@ -40,10 +43,17 @@ pub fn listed_under(markdown: Str, heading: Str) -> List<Text> {
     .map(line => rendered(line.strip_prefix("- ") else panic("not a list: {line}")))
 }
 
-fn numbered_items(block: Str) -> List<Text> {
-  var items = List<Text>()
-  for i, line in block.lines() {
-    items.push(rendered(line.strip_prefix("{i + 1}. ") else panic("a misnumbered step: {line}")))
+// Each item of one numbered list, with the one line that may be nested in it.
+fn numbered_items(block: Str) -> List<(Text, Text?)> {
+  var items = List<(Text, Text?)>()
+  for line in block.lines() {
+    if line.strip_prefix("    - ") is some(nested) {
+      expect items.size > 1 and items[items.size - 1].1 is none
+      items[items.size - 1].1 = rendered(nested)
+    } else {
+      item = line.strip_prefix("{items.size + 1}. ") else panic("a misnumbered step: {line}")
+      items.push((rendered(item), none))
+    }
   }
 
   items

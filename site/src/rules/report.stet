@@ -5,6 +5,7 @@ import ./control { Control }
 import ./grading { Graded, Observation, Status, blocked_by, causes_of, is_cause }
 import ./keys { Key }
 import ./wording
+import ./workarounds { Workaround }
 
 pub data Finding {
   number: Int,
@@ -12,6 +13,8 @@ pub data Finding {
   // How much it matters, which may be more than its check does by itself.
   need: Need,
   steps: List<Check>,
+  // For each step, the line that goes under it, if it's got past by a workaround.
+  asides: List<Text?>,
   actual: Text,
   note: Text,
   // What the difference means for the rest of the audit, in sentences.
@@ -65,7 +68,7 @@ pub fn Report.new(control: Control, rows: [Graded]) -> Report {
 
   different = differences(rows)
   var findings = List<Finding>()
-  for i, row in different { findings.push(finding(control, rows, row, i + 1)) }
+  for i in 0..different.size { findings.push(finding(control, rows, different, i)) }
 
   untested = with_status(rows, :untested).map(row => untested_entry(rows, findings, row.check))
 
@@ -124,17 +127,19 @@ pub spec fn tells_of(control: Control, finding: Finding, observation: Observatio
   }
 }
 
-fn finding(control: Control, rows: [Graded], row: Graded, number: Int) -> Finding {
+fn finding(control: Control, rows: [Graded], different: [Graded], at: Size) -> Finding {
+  row = different[at]
   observation = row.observation() else panic("a difference has been observed")
   note = single_line(observation.note)
 
   // "Something else happens" tells a developer nothing, if there's a note that says what.
   is_told_by_note = observation.outcome == :other and not note.is_empty()
   Finding {
-    number,
+    number: at + 1,
     check: row.check,
     need: reported_need(rows, row.check),
     steps: row.steps,
+    asides: List.filled_by(row.steps.size, i => aside(different, row.steps[i], row.workarounds[i])),
     actual: if is_told_by_note {
       note
     } else {
@@ -143,6 +148,14 @@ fn finding(control: Control, rows: [Graded], row: Graded, number: Int) -> Findin
     note: if is_told_by_note { "" } else { note },
     consequences: consequences(rows, row.check),
   }
+}
+
+fn aside(different: [Graded], step: Check, workaround: Workaround?) -> Text? {
+  given = try workaround
+  at = different.find_where(row => row.check == step)
+    else panic("a step that failed was reached, so it's a difference")
+
+  wording.aside(given, difference: at + 1)
 }
 
 fn consequences(rows: [Graded], check: Check) -> List<Text> {

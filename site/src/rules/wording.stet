@@ -3,6 +3,7 @@
 import ./check { Check }
 import ./control { Control, Spot, State }
 import ./grading { Outcome }
+import ./workarounds { Workaround }
 
 pub const example_notice = "This began as the example, so its answers may be imaginary."
 pub const no_jump_notice = "Jumping to an item by typing wasn't checked with these labels."
@@ -25,6 +26,12 @@ pub fn instruction(step: Check) -> Text {
   } else {
     "Press {step.key.label()} {step.times} times."
   }
+}
+
+// The line under a step that's got past by a workaround. Only the report numbers the differences.
+pub fn aside(workaround: Workaround, difference: Int? = none) -> Text {
+  source = difference.map(number => " (difference {number})") else ""
+  "In the client's version only{source}: {workaround.text}"
 }
 
 // A step's words lose nothing: two that read alike press the same key, as many times.

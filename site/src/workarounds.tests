@@ -1,0 +1,199 @@
+// Whole audits that go on past a failure, as they're read on the screen and in the Markdown.
+import test_tabs { BrowserTab, css, wait }
+import ./helpers {
+  answer_different, answer_same, asked, copied_markdown, go_back_to, is_open, report_on, totals,
+}
+import ./rules/reader { differences_in }
+
+with test_tabs
+
+const nothing = "Nothing happens."
+const menu_half_opens = "The menu opens, but no item has the focus."
+
+const enter_opens = "Enter opens the list at its first item"
+const space_opens = "Space opens the list at its first item"
+const down_opens = "Down Arrow opens the list at its first item"
+const up_opens = "Up Arrow opens the list at its last item"
+const escape_closes = "Escape closes the list"
+
+fn failing(titles: [Str], result: Str = nothing) -> List<(Str, Str, Str)> {
+  titles.map(title => (title, result, ""))
+}
+
+fn revisit(tab: BrowserTab, title: Str) {
+  tab.click("Compare")
+  go_back_to(tab, title)
+}
+
+fn give_workaround(tab: BrowserTab, title: Str, text: Str, needs_mouse: Bool = false) {
+  revisit(tab, title)
+  tab.type("Workaround", text)
+  if tab.is_checked("It needs a mouse") != needs_mouse { tab.click("It needs a mouse") }
+  tab.press_in("Next check", "enter")
+  tab.click("Report")
+}
+
+// Answers what's left as the same, except for one check where nothing happens.
+fn finish(tab: BrowserTab, failure: Str = "") {
+  tab.click("Compare")
+  while tab.count(css(".finished")) == 0 {
+    if asked(tab) == failure { answer_different(tab, nothing) } else { answer_same(tab) }
+  }
+
+  tab.click("Report")
+}
+
+// The counts are of those that are the same, different, untested and not answered.
+fn expect_counts(tab: BrowserTab, counts: (Int, Int, Int, Int)) {
+  (alike, different, untested, left) = counts
+  expect totals(tab)
+    == ["Same {alike}", "Different {different}", "Untested {untested}", "Not answered {left}"]
+}
+
+// A step's key, and the line under it.
+data Step { key: Text, aside: Text? }
+
+fn plain(key: Str) -> Step { Step { key, aside: none } }
+
+fn past(key: Str, difference: Int, workaround: Str) -> Step {
+  Step { key, aside: "In the client's version only (difference {difference}): {workaround}" }
+}
+
+fn expect_steps(tab: BrowserTab, number: Int, title: Str, steps: [Step]) {
+  card = "#difference-{number}"
+  written = differences_in(copied_markdown(tab))[number - 1]
+  expect written.heading.starts_with("{title} (")
+  expect written.steps == steps.map(step => "Press {step.key}.")
+  expect written.asides == steps.map(step => step.aside)
+  expect tab.texts(css("{card} kbd")) == steps.map(step => step.key)
+  expect tab.count(css("{card} .steps li")) == steps.size + 1
+  for i, step in steps {
+    expect tab.texts(css("{card} .steps li:nth-child({i + 2}) .aside")).first() == step.aside
+  }
+}
+
+fn half_opening_menu() -> BrowserTab {
+  openings = failing([enter_opens, space_opens, down_opens, up_opens], result: menu_half_opens)
+  tab = report_on(:action_menu, differences: openings)
+  expect_counts(tab, (4, 4, 12, 0))
+  give_workaround(tab, enter_opens, "Press Tab.")
+  expect_counts(tab, (4, 4, 0, 12))
+  finish(tab, failure: escape_closes)
+  tab.reload()
+  tab
+}
+
+fn expect_way_in_by_enter(tab: BrowserTab) {
+  expect_counts(tab, (15, 5, 0, 0))
+  expect_steps(tab, 1, enter_opens, [plain("Tab"), plain("Enter")])
+  steps = [plain("Tab"), past("Enter", 1, "Press Tab."), plain("Escape")]
+  expect_steps(tab, 3, escape_closes, steps)
+}
+
+test "a menu that half opens is tested past its workaround, which Replay leaves out" {
+  tab = half_opening_menu()
+  expect_way_in_by_enter(tab)
+  tab.press_in("Replay difference 3 in the specimen", "enter")
+  wait(3s)
+  expect tab.texts(css(".trail kbd")) == ["Tab", "Enter", "Escape"]
+  expect not is_open(tab) and tab.count(css("#specimen-control.has-focus")) == 1
+
+  revisit(tab, escape_closes)
+  expect tab.count(css(".aside")) == 1
+  expect tab.texts(css(".steps li:nth-child(3) .aside"))
+    == ["In the client's version only: Press Tab."]
+}
+
+test "of two keys with the same workaround, the steps take the earlier" {
+  tab = half_opening_menu()
+  before = copied_markdown(tab)
+  give_workaround(tab, space_opens, "Press Tab.")
+  expect_way_in_by_enter(tab)
+  give_workaround(tab, space_opens, "")
+  expect copied_markdown(tab) == before
+}
+
+test "a key that works is taken before a workaround" {
+  tab = half_opening_menu()
+  before = copied_markdown(tab)
+  revisit(tab, space_opens)
+  answer_same(tab)
+  tab.click("Report")
+  expect_counts(tab, (16, 4, 0, 0))
+  expect_steps(tab, 2, escape_closes, [plain("Tab"), plain("Space"), plain("Escape")])
+
+  revisit(tab, space_opens)
+  answer_different(tab, menu_half_opens)
+  tab.click("Report")
+  expect copied_markdown(tab) == before
+}
+
+test "a blank workaround is none" {
+  tab = half_opening_menu()
+  before = copied_markdown(tab)
+  give_workaround(tab, enter_opens, "   ")
+  expect_counts(tab, (4, 4, 12, 0))
+  give_workaround(tab, enter_opens, " Press  Tab. ")
+  expect copied_markdown(tab) == before
+}
+
+test "a workaround counts for nothing while its key works, and comes back with the failure" {
+  tab = half_opening_menu()
+  before = copied_markdown(tab)
+  revisit(tab, enter_opens)
+  answer_same(tab)
+  tab.click("Report")
+  expect_no_word_of_one(tab)
+
+  revisit(tab, enter_opens)
+  tab.click(menu_half_opens)
+  expect tab.value("Workaround") == "Press Tab."
+  tab.click("Report")
+  expect copied_markdown(tab) == before
+}
+
+fn expect_no_word_of_one(tab: BrowserTab) {
+  for text in [tab.screen(), copied_markdown(tab)] {
+    expect not text.lower_ascii().contains("workaround") and not text.contains("version only")
+  }
+}
+
+test "steps go round one failure and past another, whose workaround reads as it was typed" {
+  (down_moves, enter_runs) = ("Down Arrow moves to the next item", "Enter runs the command")
+  tab = report_on(:action_menu, differences: failing([enter_opens, down_moves, enter_runs]))
+  markup = "Tab to the <li> *once*"
+  give_workaround(tab, enter_opens, "Press Space.")
+  give_workaround(tab, down_moves, markup)
+  finish(tab, failure: enter_runs)
+  expect_counts(tab, (17, 3, 0, 0))
+  steps = [plain("Tab"), plain("Space"), past("Down Arrow", 2, markup), plain("Enter")]
+  expect_steps(tab, 3, enter_runs, steps)
+}
+
+test "two workarounds by keyboard are taken before one by mouse" {
+  (wraps, home) = ("Down Arrow wraps round to the first item", "Home moves to the first item")
+  (forward, back) = ("Press Tab four times.", "Press Shift+Tab three times.")
+  openings = failing([enter_opens, space_opens, down_opens, up_opens])
+  tab = report_on(:action_menu, differences: openings)
+  give_workaround(tab, enter_opens, "Click the button.", needs_mouse: true)
+  finish(tab)
+  for title in [wraps, home, escape_closes] {
+    revisit(tab, title)
+    answer_different(tab, nothing)
+  }
+
+  give_workaround(tab, up_opens, forward)
+  give_workaround(tab, wraps, back)
+  expect_counts(tab, (13, 7, 0, 0))
+  by_keys = [
+    plain("Tab"),
+    past("Up Arrow", 5, forward),
+    past("Down Arrow", 6, back),
+    plain("Escape"),
+  ]
+  expect_steps(tab, 3, escape_closes, by_keys)
+
+  give_workaround(tab, enter_opens, "Click the button.")
+  by_enter = [plain("Tab"), past("Enter", 1, "Click the button."), plain("Escape")]
+  expect_steps(tab, 3, escape_closes, by_enter)
+}
