@@ -1,5 +1,5 @@
 .sections { display: grid; grid-template-columns: minmax(0, 1fr); gap: 2rem }
-.identity { display: grid; gap: 0.4rem }
+.identity, .counts { display: grid; gap: 0.4rem }
 .results :global(tr) { --row-background: var(--card) }
 
 .totals { display: grid; grid-template-columns: repeat(auto-fit, minmax(7.9rem, 1fr)); gap: 0.5rem }
@@ -27,7 +27,7 @@ h3 { display: flex; align-items: baseline; gap: 0.55rem; font-size: 1.05rem; lin
 
 .contrast {
   display: grid;
-  grid-template-columns: auto minmax(0, 1fr);
+  grid-template-columns: min-content minmax(0, 1fr);
   align-items: baseline;
   gap: 0.4rem 1rem;
   padding: 0.75rem 0.9rem;
@@ -35,7 +35,7 @@ h3 { display: flex; align-items: baseline; gap: 0.55rem; font-size: 1.05rem; lin
   background: var(--muted);
 }
 
-.contrast dt { font-size: 0.85rem; color: var(--muted-foreground) }
+.contrast dt { overflow-wrap: normal; font-size: 0.85rem; color: var(--muted-foreground) }
 .actual { font-weight: 600; color: var(--destructive) }
 .consequences { font-size: 0.9rem }
 

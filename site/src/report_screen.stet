@@ -87,14 +87,17 @@ view Summary(report: Report) {
       <SampleNotice/>
       if report.leaves_out_jumping() { <p>{wording.no_jump_notice}</p> }
     </div>
-    <dl class="totals">
-      for status in Status.all {
-        <div>
-          <dt><StatusIcon status={status}/>"{status.label} "</dt>
-          <dd>"{report.count(status)}"</dd>
-        </div>
-      }
-    </dl>
+    <div class="counts">
+      <dl class="totals">
+        for status in Status.all {
+          <div>
+            <dt><StatusIcon status={status}/>"{status.label} "</dt>
+            <dd>"{report.count(status)}"</dd>
+          </div>
+        }
+      </dl>
+      if report.workaround_notice() is some(notice) { <p>{notice}</p> }
+    </div>
   </div>
 }
 
@@ -122,9 +125,11 @@ view Differences(report: Report) {
 }
 
 view FindingCard(control: Control, finding: Finding) {
+  live title = wording.marked(finding.check.title(), finding.is_after_workaround())
+
   <article id="difference-{finding.number}" class="panel finding">
     <header>
-      <h3><span class="count">"{finding.number}"</span>" Fails: {finding.check.title()}"</h3>
+      <h3><span class="count">"{finding.number}"</span>" Fails: {@title}"</h3>
       <NeedBadge need={finding.need}/>
     </header>
     <Steps control={control} steps={finding.steps} asides={finding.asides}/>
@@ -136,6 +141,10 @@ view FindingCard(control: Control, finding: Finding) {
       if not finding.note.is_empty() {
         <dt>"Note"</dt>
         <dd class="note">{finding.note}</dd>
+      }
+      if finding.workaround is some(workaround) {
+        <dt>{wording.workaround_label(workaround)}</dt>
+        <dd>{workaround.text}</dd>
       }
     </dl>
     <footer>

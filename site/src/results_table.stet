@@ -5,8 +5,9 @@ import ./parts { StatusIcon }
 import ./rules/check { Need }
 import ./rules/grading { Graded, Status }
 import ./rules/report { reported_need }
+import ./rules/wording
 
-pub data Line { number: Int, title: Text, need: Need, status: Status }
+pub data Line { number: Int, title: Text, need: Need, status: Status, result: Text }
 
 pub Line is fields.Fields
 
@@ -16,6 +17,7 @@ pub view ResultsTable(rows: [Graded]) {
     title: rows[i].check.title(),
     need: reported_need(rows, rows[i].check),
     status: rows[i].status(),
+    result: wording.marked(rows[i].status().label, rows[i].is_after_workaround()),
   })
 
   live columns = [
@@ -31,7 +33,7 @@ pub view ResultsTable(rows: [Graded]) {
       match field {
         "need" => "{line.need.label}"
         "status" => <span class="outcome">
-          <StatusIcon status={line.status}/>{line.status.label}
+          <StatusIcon status={line.status}/>{line.result}
         </span>
         else => "{line.title}"
       }

@@ -1,9 +1,9 @@
 // Whole audits that go on past a failure, as they're read on the screen and in the Markdown.
-import test_tabs { BrowserTab, css, wait }
+import test_tabs { BrowserTab, css, open_tab, wait }
 import ./helpers {
   answer_different, answer_same, asked, copied_markdown, go_back_to, is_open, report_on, totals,
 }
-import ./rules/reader { differences_in }
+import ./rules/reader { differences_in, listed_under }
 
 with test_tabs
 
@@ -50,6 +50,39 @@ fn expect_counts(tab: BrowserTab, counts: (Int, Int, Int, Int)) {
     == ["Same {alike}", "Different {different}", "Untested {untested}", "Not answered {left}"]
 }
 
+// The report says that so many results needed a workaround, and marks as many in each form.
+fn expect_needed(tab: BrowserTab, count: Int) {
+  notices: List<Text> = match count {
+    0 => []
+    1 => ["1 result needed a workaround."]
+    else => ["{count} results needed a workaround."]
+  }
+
+  markdown = copied_markdown(tab)
+  expect tab.texts(css(".counts > p")) == notices
+  expect markdown.lines()
+      .filter_map(line => line.cut_text(" not answered. ").1)
+      .map(rest => copy rest)
+    == notices
+
+  mark = ", after a workaround"
+  lines = tab.texts(css("tbody tr")).filter(line => line.ends_with(mark))
+  alike = listed_under(markdown, "Same").filter(line => line.ends_with(mark))
+  marks = differences_in(markdown).map(written => written.is_after_workaround)
+  expect lines.size == count and alike.size + marks.count(is_marked => is_marked) == count
+  expect tab.texts(css(".finding h3")).map(heading => heading.ends_with(mark)) == marks
+  for i, line in lines.filter(text => text.ends_with("Same{mark}")) {
+    expect line.starts_with(alike[i].replace(mark, ""))
+  }
+}
+
+// The difference ends with its own workaround.
+fn expect_own(tab: BrowserTab, number: Int, label: Text, words: Text) {
+  told = tab.texts(css("#difference-{number} .contrast > *"))
+  expect told[told.size - 2..] == [label, words]
+  expect differences_in(copied_markdown(tab))[number - 1].workaround == some((label, words))
+}
+
 // A step's key, and the line under it.
 data Step { key: Text, aside: Text? }
 
@@ -78,6 +111,7 @@ fn half_opening_menu() -> BrowserTab {
   expect_counts(tab, (4, 4, 12, 0))
   give_workaround(tab, enter_opens, "Press Tab.")
   expect_counts(tab, (4, 4, 0, 12))
+  expect_needed(tab, 0)
   finish(tab, failure: escape_closes)
   tab.reload()
   tab
@@ -85,6 +119,10 @@ fn half_opening_menu() -> BrowserTab {
 
 fn expect_way_in_by_enter(tab: BrowserTab) {
   expect_counts(tab, (15, 5, 0, 0))
+  expect_needed(tab, 12)
+  expect_own(tab, 1, "Workaround", "Press Tab.")
+  expect tab.texts(css("#difference-1 h3")) == ["1 Fails: {enter_opens}"]
+  expect tab.texts(css("#difference-3 h3")) == ["3 Fails: {escape_closes}, after a workaround"]
   expect_steps(tab, 1, enter_opens, [plain("Tab"), plain("Enter")])
   steps = [plain("Tab"), past("Enter", 1, "Press Tab."), plain("Escape")]
   expect_steps(tab, 3, escape_closes, steps)
@@ -120,6 +158,8 @@ test "a key that works is taken before a workaround" {
   answer_same(tab)
   tab.click("Report")
   expect_counts(tab, (16, 4, 0, 0))
+  expect_needed(tab, 0)
+  expect_own(tab, 1, "Workaround", "Press Tab.")
   expect_steps(tab, 2, escape_closes, [plain("Tab"), plain("Space"), plain("Escape")])
 
   revisit(tab, space_opens)
@@ -133,6 +173,7 @@ test "a blank workaround is none" {
   before = copied_markdown(tab)
   give_workaround(tab, enter_opens, "   ")
   expect_counts(tab, (4, 4, 12, 0))
+  expect_no_word_of_one(tab)
   give_workaround(tab, enter_opens, " Press  Tab. ")
   expect copied_markdown(tab) == before
 }
@@ -166,6 +207,8 @@ test "steps go round one failure and past another, whose workaround reads as it 
   give_workaround(tab, down_moves, markup)
   finish(tab, failure: enter_runs)
   expect_counts(tab, (17, 3, 0, 0))
+  expect_needed(tab, 4)
+  expect_own(tab, 2, "Workaround", markup)
   steps = [plain("Tab"), plain("Space"), past("Down Arrow", 2, markup), plain("Enter")]
   expect_steps(tab, 3, enter_runs, steps)
 }
@@ -185,6 +228,7 @@ test "two workarounds by keyboard are taken before one by mouse" {
   give_workaround(tab, up_opens, forward)
   give_workaround(tab, wraps, back)
   expect_counts(tab, (13, 7, 0, 0))
+  expect_own(tab, 1, "Workaround, by mouse", "Click the button.")
   by_keys = [
     plain("Tab"),
     past("Up Arrow", 5, forward),
@@ -196,4 +240,87 @@ test "two workarounds by keyboard are taken before one by mouse" {
   give_workaround(tab, enter_opens, "Click the button.")
   by_enter = [plain("Tab"), past("Enter", 1, "Click the button."), plain("Escape")]
   expect_steps(tab, 3, escape_closes, by_enter)
+}
+
+const list_openings: List<Str> = [
+  "Enter opens the list",
+  "Space opens the list",
+  "Down Arrow opens the list",
+  "End opens the list at its last item",
+  "Typing “c” opens the list at a matching item",
+]
+
+const enter_chooses = "Enter chooses the item"
+
+test "only a failure with no workaround is blamed, and one that's out of reach counts for nothing" {
+  tab_enters = "Tab moves to the control"
+  tab = report_on(:select, differences: failing(list_openings))
+  revisit(tab, tab_enters)
+  answer_different(tab, nothing)
+  give_workaround(tab, tab_enters, "Click its label.", needs_mouse: true)
+  expect_counts(tab, (3, 6, 12, 0))
+  expect_needed(tab, 8)
+  expect tab.texts(css(".untested li"))
+    .has("{enter_chooses}. Couldn't be reached, because of differences 2, 3, 4 and 5.")
+
+  give_workaround(tab, list_openings[0], "Click the arrow.", needs_mouse: true)
+  finish(tab)
+  expect_counts(tab, (15, 6, 0, 0))
+  expect_needed(tab, 20)
+
+  revisit(tab, tab_enters)
+  tab.click("Clear this answer")
+  tab.click(nothing)
+  expect tab.value("Workaround") == "" and not tab.is_checked("It needs a mouse")
+  tab.click("Report")
+  expect_counts(tab, (0, 1, 20, 0))
+  expect tab.texts(css(".untested small"))
+    == List<Text>.filled(20, "Couldn't be reached, because of difference 1.")
+  expect_no_word_of_one(tab)
+}
+
+fn example_with(workaround: Str, needs_mouse: Bool = false) -> BrowserTab {
+  tab = open_tab("/")
+  tab.click("Open an example report")
+  expect_counts(tab, (15, 5, 1, 0))
+  give_workaround(tab, enter_chooses, workaround, needs_mouse: needs_mouse)
+  tab
+}
+
+test "a workaround brings back an answer of the example's, and goes with “Clear the answers”" {
+  tab = example_with("Tab back to the control.")
+  expect_counts(tab, (16, 5, 0, 0))
+  expect_needed(tab, 1)
+  expect_own(tab, 1, "Workaround", "Tab back to the control.")
+  expect tab.texts(css("#difference-1 dt")) == ["Expected", "Actual", "Note", "Workaround"]
+  expect tab.is_visible("This began as the example, so its answers may be imaginary.")
+
+  tab.click("Clear the answers")
+  tab.click("Clear them")
+  finish(tab, failure: enter_chooses)
+  expect_no_word_of_one(tab)
+  revisit(tab, enter_chooses)
+  expect tab.value("Workaround") == ""
+}
+
+test "a long workaround fits a small phone, and is printed" {
+  set_time_limit(120s)
+  words = "Click #{"delivery".repeat(12)}"
+  tab = example_with(words, needs_mouse: true)
+  tab.resize(320, 640)
+  revisit(tab, "Down Arrow reopens the list at the chosen item")
+  tab.click(nothing)
+  expect not tab.overflows_horizontally(css("html"))
+  tab.click("Report")
+  expect not tab.overflows_horizontally(css("html"))
+
+  tab.set_printing(true)
+  for text in [
+    "1 result needed a workaround.",
+    "Workaround, by mouse",
+    "In the client's version only (difference 1): {words}",
+    "Different, after a workaround",
+  ] {
+    expect tab.is_visible(text)
+  }
 }

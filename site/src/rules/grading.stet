@@ -82,6 +82,11 @@ pub fn Graded.observation(self) -> Observation? {
 // The check's own workaround, if it was reached and failed.
 pub fn Graded.workaround(self) -> Workaround? { workaround_in(try @observation()) }
 
+// Whether the check has an answer, which it took a workaround to get to.
+pub fn Graded.is_after_workaround(self) -> Bool {
+  @standing is :answered(_) and @workarounds.any(workaround => workaround is not none)
+}
+
 // A page that scrolls when it shouldn't is a fault, but the control still gets where it was going.
 pub fn Outcome.arrives(self) -> Bool { self is :same | :also_scrolls }
 

@@ -6,6 +6,7 @@ import ./grading { Status }
 import ./pattern { reason_for }
 import ./report { Finding, Report }
 import ./wording
+import ./workarounds { Workaround }
 
 pub fn markdown_of(audit: Audit, report: Report) -> Text {
   blocks_of(audit, report).join("\n\n") + "\n"
@@ -27,22 +28,24 @@ fn blocks_of(audit: Audit, report: Report) -> List<Text> {
   untested = report.untested.map(entry => "{entry.check.title()}. {entry.reason()}")
   blocks.append(list_blocks("Untested", untested))
   for status in [Status.unanswered, Status.same] {
-    blocks.append(
-      list_blocks(status.label, report.checks_that_are(status).map(check => check.title()))
-    )
+    blocks.append(list_blocks(status.label, report.titles_of(status)))
   }
 
   blocks
 }
 
 // Whether one block has all of the finding's steps, the next has what they should lead to, and the
-// next ones have what they did lead to and any note.
+// next ones have what they did lead to, any note and any workaround.
 spec fn has_sequence(blocks: [Text], control: Control, finding: Finding) -> Bool {
   any at in 1..blocks.size - 1 {
     blocks[at - 1].bytes == written_steps(control, finding, finding.steps.size)
       and blocks[at] == expected_block(control, finding.check)
       and blocks[at + 1] == "**Actual:** {escaped(finding.actual)}"
       and (finding.note.is_empty() or blocks.get(at + 2) == "**Note:** {escaped(finding.note)}")
+      and if finding.workaround is some(workaround) {
+        blocks.get(if finding.note.is_empty() { at + 2 } else { at + 3 })
+          == workaround_block(workaround)
+      }
   }
 }
 
@@ -61,7 +64,8 @@ fn introduction(audit: Audit, report: Report) -> List<Text> {
   }
 
   counts = Status.all.map(status => "{report.count(status)} {status.label.lower_ascii()}")
-  facts.push("- **{report.rows.size} checks:** {counts.join(", ")}")
+  notice = report.workaround_notice().map(sentence => ". {sentence}") else ""
+  facts.push("- **{report.rows.size} checks:** {counts.join(", ")}{notice}")
   if report.leaves_out_jumping() { facts.push("- **Left out:** {wording.no_jump_notice}") }
 
   var blocks: List<Text> = ["# Keyboard report: {escaped(report.control.name)}"]
@@ -93,20 +97,26 @@ fn finding_blocks(control: Control, finding: Finding) -> List<Text> {
     if finding.asides[i] is some(aside) { steps += "\n    - {escaped(aside)}" }
   }
 
+  heading = "### {finding.number}. Fails: {escaped(finding.check.title())} ({finding.need.label})"
   var blocks: List<Text> = [
-    "### {finding.number}. Fails: {escaped(finding.check.title())} ({finding.need.label})",
+    wording.marked(heading, finding.is_after_workaround()),
     steps,
     expected_block(control, finding.check),
     "**Actual:** {escaped(finding.actual)}",
   ]
 
   if not finding.note.is_empty() { blocks.push("**Note:** {escaped(finding.note)}") }
+  if finding.workaround is some(workaround) { blocks.push(workaround_block(workaround)) }
   if not finding.consequences.is_empty() { blocks.push(finding.consequences.join(" ")) }
   blocks
 }
 
 fn expected_block(control: Control, check: Check) -> Text {
   "**Expected:** {escaped(wording.expected(control, check).join(" "))}"
+}
+
+fn workaround_block(workaround: Workaround) -> Text {
+  "**{wording.workaround_label(workaround)}:** {escaped(workaround.text)}"
 }
 
 fn list_blocks(heading: Str, entries: [Text]) -> List<Text> {

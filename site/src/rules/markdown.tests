@@ -91,6 +91,7 @@ test "a written step has the auditor's workaround under it just if its key faile
   differences = differences_in(markdown_of(audit, Report(control, grade(control, seen))))
   expect perform_differences(audit) == differences.size
   for written in differences {
+    expect written.is_after_workaround == written.asides.any(line => line is not none)
     var specimen = Specimen(control)
     for i, step in written.steps {
       keys = keys_in(step)
@@ -102,6 +103,15 @@ test "a written step has the auditor's workaround under it just if its key faile
         at = try differences.find_where(other => other.heading.starts_with("{check.title()} ("))
         expect written.asides[i]
           == "In the client's version only (difference {at + 1}): {given.workaround}"
+      }
+
+      if i == written.steps.size - 1 {
+        label = if given.needs_mouse { "Workaround, by mouse" } else { "Workaround" }
+        if given.outcome == :also_scrolls or given.workaround.is_blank() {
+          expect written.workaround is none
+        } else {
+          expect written.workaround?.0 == label and written.workaround?.1 == given.workaround
+        }
       }
 
       for key in keys { specimen.press(key) }

@@ -11,6 +11,9 @@ pub data Written {
   expected: Text,
   actual: Text,
   note: Text?,
+  // Its label and its words.
+  workaround: (Text, Text)?,
+  is_after_workaround: Bool,
 }
 
 pub fn differences_in(markdown: Str) -> List<Written> {
@@ -21,18 +24,29 @@ pub fn differences_in(markdown: Str) -> List<Written> {
     lines = numbered_items(blocks[i + 1])
     expected = blocks[i + 2].strip_prefix("**Expected:** ") else panic("no expected result")
     actual = blocks[i + 3].strip_prefix("**Actual:** ") else panic("no actual result")
+    note = blocks.get(i + 4)?.strip_prefix("**Note:** ").map(line => rendered(line))
+    workaround = workaround_in(blocks.get(if note is none { i + 4 } else { i + 5 }) else "")
+    unmarked = heading.strip_suffix(", after a workaround")
     found.push(Written {
-      heading: rendered(heading),
+      heading: rendered(unmarked else heading),
       setup: lines[0].0,
       steps: lines[1..].map(line => line.0),
       asides: lines[1..].map(line => line.1),
       expected: rendered(expected),
       actual: rendered(actual),
-      note: blocks.get(i + 4)?.strip_prefix("**Note:** ").map(note => rendered(note)),
+      note,
+      workaround,
+      is_after_workaround: unmarked is not none,
     })
   }
 
   found
+}
+
+fn workaround_in(block: Str) -> (Text, Text)? {
+  if not block.starts_with("**Workaround") { return none }
+  (label, words) = block[2..].cut_text(":** ")
+  (copy label, rendered(try words))
 }
 
 // The entries of the list under a heading. There are none if the report has no such heading.

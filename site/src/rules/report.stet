@@ -17,9 +17,13 @@ pub data Finding {
   asides: List<Text?>,
   actual: Text,
   note: Text,
+  // The way past this difference itself.
+  workaround: Workaround?,
   // What the difference means for the rest of the audit, in sentences.
   consequences: List<Text>,
 }
+
+pub fn Finding.is_after_workaround(self) -> Bool { @asides.any(line => line is not none) }
 
 // `causes` are the numbers of the findings that kept the check out of reach.
 pub data Untested { check: Check, causes: List<Int> }
@@ -77,8 +81,14 @@ pub fn Report.new(control: Control, rows: [Graded]) -> Report {
 
 pub fn Report.count(self, status: Status) -> Int { @rows.count(row => row.status() == status) }
 
-pub fn Report.checks_that_are(self, status: Status) -> List<Check> {
-  with_status(@rows, status).map(row => row.check)
+pub fn Report.titles_of(self, status: Status) -> List<Text> {
+  with_status(@rows, status).map(row => wording.marked(row.check.title(), row.is_after_workaround()))
+}
+
+// What goes beside the counts, if any result needed a workaround.
+pub fn Report.workaround_notice(self) -> Text? {
+  count = @rows.count(row => row.is_after_workaround())
+  if count == 0 { none } else { "{count.with_noun("result", "results")} needed a workaround." }
 }
 
 // Whether the pattern has a check of jumping by letter, and the labels ruled it out.
@@ -146,6 +156,7 @@ fn finding(control: Control, rows: [Graded], different: [Graded], at: Size) -> F
       wording.actual(control, row.check, observation.outcome)
     },
     note: if is_told_by_note { "" } else { note },
+    workaround: row.workaround(),
     consequences: consequences(rows, row.check),
   }
 }

@@ -34,6 +34,15 @@ pub fn aside(workaround: Workaround, difference: Int? = none) -> Text {
   "In the client's version only{source}: {workaround.text}"
 }
 
+pub fn workaround_label(workaround: Workaround) -> Str {
+  if workaround.needs_mouse { "Workaround, by mouse" } else { "Workaround" }
+}
+
+// A result's title or status, with a word on how it was reached.
+pub fn marked(text: Str, is_after_workaround: Bool) -> Text {
+  if is_after_workaround { "{text}, after a workaround" } else { text }
+}
+
 // A step's words lose nothing: two that read alike press the same key, as many times.
 pub proof fn instructions_are_exact(a: Check, b: Check) {
   claim if instruction(a) == instruction(b) { a.key == b.key and a.times == b.times }
