@@ -252,6 +252,41 @@ const list_openings: List<Str> = [
 
 const enter_chooses = "Enter chooses the item"
 
+fn expect_first_three_are(tab: BrowserTab, need: Str) {
+  markdown = copied_markdown(tab)
+  for i, title in list_openings[..3] {
+    expect tab.texts(css(".finding .badge"))[i] == need
+    expect tab.texts(css("tbody tr")).has("{title} {need} Different")
+    expect differences_in(markdown)[i].heading == "{title} ({need})"
+    expect tab.has_text(css("#difference-{i + 1}"), "all fail here") == (need == "Essential")
+  }
+
+  expect markdown.contains("all fail here") == (need == "Essential")
+}
+
+test "a selection list that half opens isn't shut, if the keyboard can get in" {
+  half_opens = "The list opens, but no item has the focus."
+  tab = report_on(
+    :select,
+    differences: failing(list_openings[..3], result: half_opens) + failing(list_openings[3..]),
+  )
+
+  expect_counts(tab, (4, 5, 12, 0))
+  expect_first_three_are(tab, "Essential")
+  for (result, needs_mouse, need) in [
+    (half_opens, false, "Important"),
+    (half_opens, true, "Essential"),
+    (nothing, false, "Essential"),
+  ] {
+    revisit(tab, list_openings[0])
+    tab.click(result)
+    give_workaround(tab, list_openings[0], "Press Down Arrow.", needs_mouse: needs_mouse)
+    finish(tab)
+    expect_counts(tab, (16, 5, 0, 0))
+    expect_first_three_are(tab, need)
+  }
+}
+
 test "only a failure with no workaround is blamed, and one that's out of reach counts for nothing" {
   tab_enters = "Tab moves to the control"
   tab = report_on(:select, differences: failing(list_openings))

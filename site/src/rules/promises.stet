@@ -1,8 +1,9 @@
 // The rules about a report, proved of the whole way from the auditor's answers to it.
+import ./audit { single_line }
 import ./catalog { checks_for }
 import ./checklist { has_list_to_open }
 import ./control { Control }
-import ./grading { Graded, Seen, grade, has_an_earlier_cause, has_worked, is_cause, is_failure }
+import ./grading { Graded, Seen, can_pass, grade, has_an_earlier_cause, has_worked, is_cause, is_failure }
 import ./keys { Key }
 import ./report { Report, reported_need, tells_of }
 import ./routes { reaches_one_further, replayed }
@@ -38,11 +39,19 @@ pub proof fn untested_checks_name_a_finding(control: Control, seen: Seen) {
   }
 }
 
-// The check's key was tried in the client's version, and opened its list.
+// The check's key was tried in the client's version, and opened its list. If it left no item with
+// the focus, the keyboard could get to one.
 spec fn has_opened(row: Graded) -> Bool {
   not row.check.from.is_open
     and row.check.to.is_open
-    and row.observation()?.outcome is some(:same | :also_scrolls)
+    and (row.observation()?.outcome is some(:same | :also_scrolls) or is_finished_by_keyboard(row))
+}
+
+spec fn is_finished_by_keyboard(row: Graded) -> Bool {
+  row.standing is :answered(given)
+    and given.outcome == :half_opens
+    and not single_line(given.workaround).is_empty()
+    and not given.needs_mouse
 }
 
 // The client is never left to think that a list which no key opens can wait.
@@ -56,8 +65,8 @@ pub proof fn a_shut_list_is_essential(control: Control, seen: Seen) {
 
   // Either the way in differs, which is Essential, or it works and the keys that open the list have
   // been reached and failed.
-  spec working = checks_for(control).filter(check => has_worked(seen, check))
-  reaches_one_further(working, control.start(), rows[0].check)
+  spec passable = checks_for(control).filter(check => can_pass(seen, check))
+  reaches_one_further(passable, control.start(), rows[0].check)
   if rows.all(row => row.status() != :unanswered and not has_opened(row)) {
     prove rows[0].standing is :answered(_)
     if rows[0].status() == :same {
@@ -86,13 +95,14 @@ spec fn fails_to_open(rows: [Graded], key: Key) -> Bool {
 }
 
 // A difference is as important as its check, except for a selection list's three opening keys, once
-// they've all failed.
+// they've all failed, and none half opens it with a workaround that needs no mouse.
 pub proof fn nothing_else_is_raised(control: Control, seen: Seen) {
   spec rows = grade(control, seen)
   spec is_shut = control.pattern == :select
     and fails_to_open(rows, :enter)
     and fails_to_open(rows, :space)
     and fails_to_open(rows, :down)
+    and not rows.any(row => row.check.goal == :opens and is_finished_by_keyboard(row))
   claim every finding in Report(control, rows).findings {
     is_opening_key = finding.check.goal == :opens and finding.check.key is :enter | :space | :down
     finding.need == if is_shut and is_opening_key { :essential } else { finding.check.need }

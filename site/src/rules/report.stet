@@ -82,13 +82,18 @@ pub fn Report.new(control: Control, rows: [Graded]) -> Report {
 pub fn Report.count(self, status: Status) -> Int { @rows.count(row => row.status() == status) }
 
 pub fn Report.titles_of(self, status: Status) -> List<Text> {
-  with_status(@rows, status).map(row => wording.marked(row.check.title(), row.is_after_workaround()))
+  with_status(@rows, status)
+    .map(row => wording.marked(row.check.title(), row.is_after_workaround()))
 }
 
 // What goes beside the counts, if any result needed a workaround.
 pub fn Report.workaround_notice(self) -> Text? {
   count = @rows.count(row => row.is_after_workaround())
-  if count == 0 { none } else { "{count.with_noun("result", "results")} needed a workaround." }
+  if count == 0 {
+    none
+  } else {
+    "{count.with_noun("result", "results")} needed a workaround."
+  }
 }
 
 // Whether the pattern has a check of jumping by letter, and the labels ruled it out.
@@ -107,12 +112,18 @@ pub fn reported_need(rows: [Graded], check: Check) -> Need {
 }
 
 // Any one of these keys will do to open a selection list, so none is Essential until all of them
-// fail. End and typing open it too, but few users would try them.
+// fail. End and typing open it too, but few users would try them. Nor is the list shut if one of
+// them half opens it, and the keyboard can do the rest.
 fn keeps_list_shut(rows: [Graded], check: Check) -> Bool {
   check.goal == :opens
     and [Key.enter, :space, :down].all(
       key => rows.any(row => row.check.goal == :opens and row.check.key == key and row.has_failed())
     )
+    and not rows.any(row => row.check.goal == :opens and lets_keyboard_in(row))
+}
+
+fn lets_keyboard_in(row: Graded) -> Bool {
+  row.observation()?.outcome == :half_opens and row.workaround()?.needs_mouse == false
 }
 
 // Every difference, with the most serious first.

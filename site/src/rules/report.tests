@@ -1,4 +1,5 @@
 import ./behavior { fruit }
+import ./catalog { checks_for }
 import ./check { CheckId }
 import ./grading { Observation, Outcome, all_same_but, grade }
 import ./pattern { Pattern }
@@ -58,4 +59,24 @@ test "a selection list's three keys are Essential just when each is answered and
     expect finding.need == if is_shut { :essential } else { :important }
     expect finding.consequences.any(sentence => sentence.contains("all fail here")) == is_shut
   }
+}
+
+test "they stay Important just when one of the three half opens it, with a workaround by keyboard" {
+  control = fruit(:select)
+  var seen = all_same_but(control, [
+    "Enter opens the list",
+    "Space opens the list",
+    "Down Arrow opens the list",
+  ])
+
+  check = each(checks_for(control).filter(other => other.to.is_open and not other.from.is_open))
+  outcome = each(Outcome.half_opens, Outcome.wrong_focus)
+  (workaround, needs_mouse) = (each(" ", "Press Tab."), each(false, true))
+  seen[check.id()] = Observation { outcome, workaround, needs_mouse }
+  is_way_in =
+    check.goal == :opens and outcome == :half_opens and workaround != " " and not needs_mouse
+
+  findings = Report(control, grade(control, seen)).findings
+  expect findings.filter(finding => finding.check.goal == :opens).map(finding => finding.need)
+    == List<Need>.filled(3, if is_way_in { :important } else { :essential })
 }
