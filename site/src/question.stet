@@ -81,7 +81,9 @@ view Details(row: Graded, observation: Observation, on.next) {
         />
       </label>
     }
-    if row.has_failed() { <WorkaroundFields id={row.check.id()} observation={observation}/> }
+    if row.has_failed() {
+      <WorkaroundFields id={row.check.id()} observation={observation}/>
+    }
     <p class="warning" role="status">
       if @blocked > 0 {
         "This leaves {@blocked.with_noun("check", "checks")} out of reach, to be listed as untested."

@@ -136,6 +136,9 @@ pub spec fn try_opening(control: Control, checks: [Check], from: State) -> Bool 
     opens_by(checks, from, :enter)
       and opens_by(checks, from, :space)
       and opens_by(checks, from, :down)
+      and every check in checks {
+        if check.goal == :opens { check.from == from and check.to.is_open }
+      }
   } else {
     any check in checks {
       check.from == from and check.to.is_open and check.need == :essential

@@ -4,7 +4,7 @@ import ./catalog { checks_for }
 import ./check { Check, CheckId, is_true_of }
 import ./control { Control, State }
 import ./routes { can_reach, find_route, more_moves_reach_as_far, replayed, replays_to_its_end }
-import ./workarounds { Workaround, workaround_for, workaround_in }
+import ./workarounds { Workaround, workaround_for }
 
 part grading_proofs
 
@@ -45,7 +45,9 @@ pub data Graded {
   steps: List<Check> = [],
   // For each step, the workaround that gets past it, if it needs one. The last never does.
   workarounds: List<Workaround?> = [],
-}
+  // The way past this check itself, if it was reached and failed.
+  own_workaround: Workaround? = none,
+} where workarounds.size == steps.size
 
 // How a check is listed in the report.
 pub table Status | label: Str {
@@ -78,9 +80,6 @@ pub fn Graded.has_failed(self) -> Bool {
 pub fn Graded.observation(self) -> Observation? {
   if @standing is :answered(observation) { observation } else { none }
 }
-
-// The check's own workaround, if it was reached and failed.
-pub fn Graded.workaround(self) -> Workaround? { workaround_in(try @observation()) }
 
 // Whether the check has an answer, which it took a workaround to get to.
 pub fn Graded.is_after_workaround(self) -> Bool {
@@ -146,7 +145,7 @@ pub spec fn is_failure(row: Graded) -> Bool {
   row.standing is :answered(observation) and observation.outcome is not :same | :also_scrolls
 }
 
-pub spec fn is_blocking(row: Graded) -> Bool { is_failure(row) and row.workaround() is none }
+pub spec fn is_blocking(row: Graded) -> Bool { is_failure(row) and row.own_workaround is none }
 
 // Each untested check begins where an earlier one ends, which blocks or is untested itself.
 pub spec fn is_explained(rows: [Graded]) -> Bool {
@@ -170,7 +169,9 @@ spec fn is_reproducible(control: Control, seen: Seen, row: Graded) -> Bool {
     }
 
   match row.standing {
-    :answered(observation) => has_sound_steps and seen.get(row.check.id()) == observation
+    :answered(observation) => has_sound_steps
+      and seen.get(row.check.id()) == observation
+      and row.own_workaround == workaround_for(seen, row.check)
     :ready => has_sound_steps and not seen.has(row.check.id())
     :waiting | :untested => row.steps.is_empty()
   }
@@ -202,7 +203,7 @@ fn grade_one(
   standing: Standing = if seen.get(check.id()) is some(answer) { :answered(answer) } else { :ready }
   var workarounds = route.map(step => workaround_for(seen, step))
   workarounds.push(none)
-  Graded { check, standing, steps, workarounds }
+  Graded { check, standing, steps, workarounds, own_workaround: workaround_for(seen, check) }
 }
 
 // All the checks except those that were reached and failed, and have no workaround.
@@ -233,7 +234,7 @@ pub fn causes_of(rows: [Graded], check: Check) -> List<Check> {
 
   cut_off = rows.filter(row => row.standing == :untested).map(row => row.check)
   rows
-    .filter(row => row.has_failed() and row.workaround() is none)
+    .filter(row => row.has_failed() and row.own_workaround is none)
     .map(row => row.check)
     .filter(failure => find_route(cut_off, failure.to, check.from) is not none)
 }

@@ -49,7 +49,9 @@ spec fn are_graded(checks: [Check], start: State, seen: Seen, rows: [Graded]) ->
       and (row.standing == :untested)
         == not can_reach(hopeful_checks(checks, start, seen), start, row.check.from)
       and match row.standing {
-        :answered(observation) => is_reached and seen.get(row.check.id()) == observation
+        :answered(observation) => is_reached
+          and seen.get(row.check.id()) == observation
+          and row.own_workaround == workaround_for(seen, row.check)
         :ready => is_reached and not seen.has(row.check.id())
         :waiting | :untested => not is_reached
       }

@@ -75,6 +75,7 @@ fn introduction(audit: Audit, report: Report) -> List<Text> {
 
 // The first `count` steps, each with any line that goes under it.
 spec fn written_steps(control: Control, finding: Finding, count: Int) -> [u8] {
+  require count <= finding.steps.size
   decreases count
 
   if count <= 0 { return "1. {escaped(wording.setup(control))}".bytes }

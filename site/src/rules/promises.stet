@@ -3,7 +3,9 @@ import ./audit { single_line }
 import ./catalog { checks_for }
 import ./checklist { has_list_to_open }
 import ./control { Control }
-import ./grading { Graded, Seen, can_pass, grade, has_an_earlier_cause, has_worked, is_cause, is_failure }
+import ./grading {
+  Graded, Seen, can_pass, grade, has_an_earlier_cause, has_worked, is_cause, is_failure,
+}
 import ./keys { Key }
 import ./report { Report, reported_need, tells_of }
 import ./routes { reaches_one_further, replayed }
@@ -77,6 +79,12 @@ pub proof fn a_shut_list_is_essential(control: Control, seen: Seen) {
 
       prove every check in checks_for(control) {
         any row in rows { row.check == check }
+      }
+
+      prove if control.pattern == :select {
+        every row in rows {
+          not (row.check.goal == :opens and is_finished_by_keyboard(row))
+        }
       }
 
       prove any row in rows {

@@ -21,7 +21,7 @@ pub data Finding {
   workaround: Workaround?,
   // What the difference means for the rest of the audit, in sentences.
   consequences: List<Text>,
-}
+} where asides.size == steps.size
 
 pub fn Finding.is_after_workaround(self) -> Bool { @asides.any(line => line is not none) }
 
@@ -72,7 +72,7 @@ pub fn Report.new(control: Control, rows: [Graded]) -> Report {
 
   different = differences(rows)
   var findings = List<Finding>()
-  for i in 0..different.size { findings.push(finding(control, rows, different, i)) }
+  for i, row in different { findings.push(finding(control, rows, different, row, i + 1)) }
 
   untested = with_status(rows, :untested).map(row => untested_entry(rows, findings, row.check))
 
@@ -123,7 +123,7 @@ fn keeps_list_shut(rows: [Graded], check: Check) -> Bool {
 }
 
 fn lets_keyboard_in(row: Graded) -> Bool {
-  row.observation()?.outcome == :half_opens and row.workaround()?.needs_mouse == false
+  row.observation()?.outcome == :half_opens and row.own_workaround?.needs_mouse == false
 }
 
 // Every difference, with the most serious first.
@@ -148,15 +148,20 @@ pub spec fn tells_of(control: Control, finding: Finding, observation: Observatio
   }
 }
 
-fn finding(control: Control, rows: [Graded], different: [Graded], at: Size) -> Finding {
-  row = different[at]
+fn finding(
+  control: Control,
+  rows: [Graded],
+  different: [Graded],
+  row: Graded,
+  number: Int,
+) -> Finding {
   observation = row.observation() else panic("a difference has been observed")
   note = single_line(observation.note)
 
   // "Something else happens" tells a developer nothing, if there's a note that says what.
   is_told_by_note = observation.outcome == :other and not note.is_empty()
   Finding {
-    number: at + 1,
+    number,
     check: row.check,
     need: reported_need(rows, row.check),
     steps: row.steps,
@@ -167,17 +172,16 @@ fn finding(control: Control, rows: [Graded], different: [Graded], at: Size) -> F
       wording.actual(control, row.check, observation.outcome)
     },
     note: if is_told_by_note { "" } else { note },
-    workaround: row.workaround(),
+    workaround: row.own_workaround,
     consequences: consequences(rows, row.check),
   }
 }
 
+// A step that failed was reached, so it always has a number. promises.stet proves that.
 fn aside(different: [Graded], step: Check, workaround: Workaround?) -> Text? {
   given = try workaround
-  at = different.find_where(row => row.check == step)
-    else panic("a step that failed was reached, so it's a difference")
-
-  wording.aside(given, difference: at + 1)
+  number: Int? = different.find_where(row => row.check == step).map(at => at + 1)
+  wording.aside(given, difference: number)
 }
 
 fn consequences(rows: [Graded], check: Check) -> List<Text> {

@@ -107,10 +107,7 @@ data Trail {
   mouse_workarounds: Int = 0,
 }
 
-// Of two trails, the one with the lower rank is the better.
-fn Trail.rank(self) -> (Int, Int, Int, List<Int>) {
-  (@mouse_workarounds, @workarounds, @steps.size, @positions)
-}
+fn Trail.cost(self) -> (Int, Int, Int) { (@mouse_workarounds, @workarounds, @steps.size) }
 
 fn Trail.extended(self, move: Check, position: Int, workaround: Workaround?) -> Trail {
   Trail {
@@ -122,29 +119,160 @@ fn Trail.extended(self, move: Check, position: Int, workaround: Workaround?) -> 
   }
 }
 
+// The mouse workarounds, all the workarounds, and the steps.
+pub spec fn cost_of(seen: Seen, steps: [Check]) -> (Int, Int, Int) {
+  (
+    steps.count(step => workaround_for(seen, step)?.needs_mouse == true),
+    steps.count(step => workaround_for(seen, step) is not none),
+    steps.size,
+  )
+}
+
+pub spec fn is_cheapest(
+  steps: [Check],
+  moves: [Check],
+  start: State,
+  end: State,
+  seen: Seen,
+) -> Bool {
+  every other: Route {
+    if is_route(other.steps, moves, start, end) {
+      cost_of(seen, steps) <= cost_of(seen, other.steps)
+    }
+  }
+}
+
 // The route with the fewest of `seen`'s mouse workarounds, then the fewest workarounds, then the
 // fewest steps, then the earlier move where they first differ.
 pub fn find_route(moves: [Check], start: State, end: State, seen: Seen = Map()) -> List<Check>? {
   claim if result is some(steps) { is_route(steps, moves, start, end) }
+  claim if result is some(steps) { is_cheapest(steps, moves, start, end, seen) }
   claim (result is not none) == can_reach(moves, start, end)
 
   // This is Dijkstra's search: the best trail that's open is the best of all to its state.
   var open: List<Trail> = [Trail { end: start }]
   var settled = List<Trail>()
   loop {
-    trail = copy (open.min_by(other => other.rank()) else break)
-    if trail.end == end { return trail.steps }
+    invariant is_searching(open, settled, moves, start, seen) and not has_found(settled, end)
 
-    settled.push(trail)
-    open.retain(other => other.end != trail.end)
-    for position, move in moves {
-      if move.from == trail.end and not has_found(settled, move.to) {
-        open.push(trail.extended(move, position, workaround_for(seen, move)))
+    prove every route: Route {
+      every state: State {
+        if is_route(route.steps, moves, start, state) and not has_found(settled, state) {
+          any other in open { cost_of(seen, other.steps) <= cost_of(seen, route.steps) }
+        }
       }
+    } by {
+      passes_an_open_trail(open, settled, moves, start, seen, route.steps, state)
     }
+
+    trail = best_of(open) else return none
+    prove is_cheapest(trail.steps, moves, start, trail.end, seen)
+    if trail.end == end { return trail.steps }
+    settle(edit open, edit settled, trail, moves, start, seen)
+  }
+}
+
+fn best_of(trails: [Trail]) -> Trail? {
+  claim (result is none) == trails.is_empty()
+  claim if result is some(best) {
+    trails.has(best) and every other in trails { best.cost() <= other.cost() }
   }
 
-  none
+  copy trails.min_by(trail => (trail.cost(), trail.positions))
+}
+
+// Takes `trail` as the way to its state, and opens a trail for each move on to an unsettled one.
+fn settle(
+  edit open: List<Trail>,
+  edit settled: List<Trail>,
+  trail: Trail,
+  moves: [Check],
+  start: State,
+  seen: Seen,
+) {
+  proved require is_searching(open, settled, moves, start, seen) and open.has(trail)
+  proved require is_cheapest(trail.steps, moves, start, trail.end, seen)
+  claim is_searching(open, settled, moves, start, seen) and settled == old settled + [trail]
+
+  settled.push(trail)
+  open.retain(other => other.end != trail.end)
+  spec kept = open
+  for position, move in moves {
+    invariant are_open(open, settled, moves, start, seen)
+      and every other in kept { open.has(other) }
+    invariant is_explored(open, settled, moves[..position], trail)
+
+    if move.from == trail.end and not has_found(settled, move.to) {
+      open.push(trail.extended(move, position, workaround_for(seen, move)))
+    }
+  }
 }
 
 fn has_found(trails: [Trail], state: State) -> Bool { trails.any(trail => trail.end == state) }
+
+// Each open trail is a real route to a state that isn't settled, and knows what it costs.
+spec fn are_open(
+  open: [Trail],
+  settled: [Trail],
+  moves: [Check],
+  start: State,
+  seen: Seen,
+) -> Bool {
+  every trail in open {
+    is_route(trail.steps, moves, start, trail.end)
+      and trail.cost() == cost_of(seen, trail.steps)
+      and not has_found(settled, trail.end)
+  }
+}
+
+// Every move on from the trail leads to a settled state, or is the end of an open trail.
+spec fn is_explored(open: [Trail], settled: [Trail], moves: [Check], trail: Trail) -> Bool {
+  every move in moves {
+    if move.from == trail.end and not has_found(settled, move.to) {
+      any next in open { next.end == move.to and next.steps == trail.steps + [move] }
+    }
+  }
+}
+
+spec fn is_searching(
+  open: [Trail],
+  settled: [Trail],
+  moves: [Check],
+  start: State,
+  seen: Seen,
+) -> Bool {
+  are_open(open, settled, moves, start, seen)
+    and (has_found(settled, start)
+      or open.any(trail => trail.end == start and trail.steps.is_empty()))
+    and every trail in settled {
+      is_cheapest(trail.steps, moves, start, trail.end, seen)
+        and is_explored(open, settled, moves, trail)
+    }
+}
+
+// A route that leaves the settled states costs at least as much as some open trail.
+proof fn passes_an_open_trail(
+  open: [Trail],
+  settled: [Trail],
+  moves: [Check],
+  start: State,
+  seen: Seen,
+  steps: [Check],
+  end: State,
+) {
+  require is_searching(open, settled, moves, start, seen)
+  require is_route(steps, moves, start, end) and not has_found(settled, end)
+  claim any trail in open { cost_of(seen, trail.steps) <= cost_of(seen, steps) }
+
+  if steps.last() is some(last) {
+    spec before = Route { steps: steps[..steps.size - 1] }
+    prove is_route(before.steps, moves, start, last.from) and steps == before.steps + [last]
+    if settled.first_where(trail => trail.end == last.from) is some(best) {
+      prove cost_of(seen, best.steps) <= cost_of(seen, before.steps)
+      prove cost_of(seen, best.steps + [last]) <= cost_of(seen, steps)
+    } else {
+      passes_an_open_trail(open, settled, moves, start, seen, before.steps, last.from)
+      prove cost_of(seen, before.steps) <= cost_of(seen, steps)
+    }
+  }
+}

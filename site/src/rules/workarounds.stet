@@ -7,7 +7,7 @@ import ./grading { Observation, Seen }
 pub data Workaround { text: Text, needs_mouse: Bool }
 
 // One that's blank, or whose key didn't fail, counts for nothing.
-pub fn workaround_in(given: Observation) -> Workaround? {
+fn workaround_in(given: Observation) -> Workaround? {
   claim (result is none)
     == (given.outcome is :same | :also_scrolls or single_line(given.workaround).is_empty())
   claim if result is some(found) {
