@@ -3,7 +3,10 @@ import json { Json }
 import ./catalog { checks_for }
 import ./check { Check, CheckId, is_true_of }
 import ./control { Control, State }
-import ./routes { can_reach, find_route, more_moves_reach_as_far, replayed, replays_to_its_end }
+import ./routes {
+  can_reach, find_route, is_cheapest, is_route, more_moves_reach_as_far, replayed,
+  replays_to_its_end,
+}
 import ./workarounds { Workaround, workaround_for }
 
 part grading_proofs
@@ -121,6 +124,10 @@ pub fn grade(control: Control, seen: Seen) -> List<Graded> {
       == not can_reach(not_ruled_out(checks_for(control), start, seen), start, row.check.from)
   }
 
+  claim every row in result {
+    if row.is_reached() { takes_best_way(usable, start, seen, row) }
+  }
+
   // Nothing is written off without a failure, or left waiting when there's nothing more to ask.
   claim is_explained(result)
   claim if result.any(row => row.standing == :waiting) { result.any(row => row.standing == :ready) }
@@ -177,6 +184,16 @@ spec fn is_reproducible(control: Control, seen: Seen, row: Graded) -> Bool {
   }
 }
 
+// The steps before the check's own are the cheapest way to it, and each has its workaround.
+pub spec fn takes_best_way(passable: [Check], start: State, seen: Seen, row: Graded) -> Bool {
+  if row.steps.is_empty() { return false }
+  way = row.steps[..row.steps.size - 1]
+  is_route(way, passable, start, row.check.from)
+    and is_cheapest(way, passable, start, row.check.from, seen)
+    and row.workarounds[way.size] is none
+    and every i in 0..way.size { row.workarounds[i] == workaround_for(seen, row.steps[i]) }
+}
+
 fn grade_one(
   control: Control,
   seen: Seen,
@@ -187,6 +204,7 @@ fn grade_one(
   proved require is_true_of(control, check)
   proved require every step in passable { is_true_of(control, step) and can_pass(seen, step) }
   claim result.check == check and is_reproducible(control, seen, result)
+  claim if result.is_reached() { takes_best_way(passable, control.start(), seen, result) }
   claim (result.standing is :answered(_) | :ready)
     == can_reach(passable, control.start(), check.from)
   claim (result.standing == :untested)
@@ -199,6 +217,7 @@ fn grade_one(
   }
 
   steps = route + [check]
+  prove steps[..steps.size - 1] == route
   proof replays_to_its_end(control, steps, check.to)
   standing: Standing = if seen.get(check.id()) is some(answer) { :answered(answer) } else { :ready }
   var workarounds = route.map(step => workaround_for(seen, step))

@@ -1,14 +1,20 @@
 // The rules about a report, proved of the whole way from the auditor's answers to it.
 import ./audit { single_line }
 import ./catalog { checks_for }
+import ./check { Check }
 import ./checklist { has_list_to_open }
 import ./control { Control }
 import ./grading {
   Graded, Seen, can_pass, grade, has_an_earlier_cause, has_worked, is_cause, is_failure,
 }
 import ./keys { Key }
-import ./report { Report, reported_need, tells_of }
-import ./routes { reaches_one_further, replayed }
+import ./report { Finding, Report, differences, is_aside_for, reported_need, tells_of }
+import ./routes {
+  can_reach, cheapest_is_plain, more_moves_reach_as_far, reaches_each_step, reaches_one_further,
+  replayed,
+}
+import ./wording
+import ./workarounds { workaround_for }
 
 pub proof fn findings_are_reproducible(control: Control, seen: Seen) {
   spec report = Report(control, grade(control, seen))
@@ -22,6 +28,118 @@ pub proof fn findings_are_reproducible(control: Control, seen: Seen) {
       and observation.outcome != :same
       and tells_of(control, finding, observation)
   }
+}
+
+// The client is never sent through a failed key without the auditor's way past it, and the number
+// of that key's own difference. No other step has a line under it.
+pub proof fn failed_steps_give_their_workaround(control: Control, seen: Seen) {
+  spec rows = grade(control, seen)
+  spec findings = Report(control, rows).findings
+  claim every finding in findings { finding.workaround == workaround_for(seen, finding.check) }
+  claim every finding in findings {
+    every i, step in finding.steps {
+      if has_worked(seen, step) or i == finding.steps.size - 1 {
+        finding.asides[i] is none
+      } else {
+        is_way_past(seen, findings, step, finding.asides[i])
+      }
+    }
+  }
+
+  // Each step is a check that was reached, so one that failed is a difference.
+  spec passable = checks_for(control).filter(check => can_pass(seen, check))
+  prove every check in checks_for(control) {
+    any row in rows { row.check == check }
+  }
+
+  prove every row in rows {
+    every i in 0..row.steps.size - 1 {
+      has_worked(seen, row.steps[i])
+        or any other in rows { other.check == row.steps[i] and other.status() == :different }
+    }
+  } by {
+    reaches_each_step(row.steps[..row.steps.size - 1], passable, control.start(), row.check.from)
+  }
+
+  spec different = differences(rows)
+  prove findings.size == different.size
+  prove every at in 0..different.size {
+    findings[at].check == different[at].check and findings[at].number == at + 1
+  }
+
+  prove every finding in findings {
+    every i in 0..finding.steps.size - 1 {
+      has_worked(seen, finding.steps[i]) or different.any(row => row.check == finding.steps[i])
+    }
+  }
+
+  prove every finding in findings {
+    every i in 0..finding.steps.size - 1 {
+      is_aside_for(
+        different,
+        finding.steps[i],
+        workaround_for(seen, finding.steps[i]),
+        finding.asides[i],
+      )
+    }
+  }
+
+  prove every finding in findings {
+    every i in 0..finding.steps.size - 1 {
+      has_worked(seen, finding.steps[i])
+        or is_way_past(seen, findings, finding.steps[i], finding.asides[i])
+    }
+  } by {
+    if not has_worked(seen, finding.steps[i]) {
+      numbers_agree(seen, different, findings, finding.steps[i], finding.asides[i])
+    }
+  }
+}
+
+spec fn is_way_past(seen: Seen, findings: [Finding], step: Check, line: Text?) -> Bool {
+  workaround_for(seen, step) is some(given) and any failure in findings {
+    failure.check == step and line == wording.aside(given, difference: failure.number)
+  }
+}
+
+proof fn numbers_agree(
+  seen: Seen,
+  different: [Graded],
+  findings: [Finding],
+  step: Check,
+  line: Text?,
+) {
+  require findings.size == different.size and every at in 0..different.size {
+    findings[at].check == different[at].check and findings[at].number == at + 1
+  }
+
+  require workaround_for(seen, step) is not none and different.any(row => row.check == step)
+  require is_aside_for(different, step, workaround_for(seen, step), line)
+  claim is_way_past(seen, findings, step, line)
+}
+
+// Nobody is given a workaround on the way to a check that keys which worked would get to.
+pub proof fn workarounds_are_a_last_resort(control: Control, seen: Seen) {
+  spec rows = grade(control, seen)
+  spec working = checks_for(control).filter(check => has_worked(seen, check))
+  claim every row in rows {
+    if can_reach(working, control.start(), row.check.from) { is_reached_by_keys(seen, row) }
+  }
+
+  spec passable = checks_for(control).filter(check => can_pass(seen, check))
+  prove every row in rows {
+    if can_reach(working, control.start(), row.check.from) { is_reached_by_keys(seen, row) }
+  } by {
+    more_moves_reach_as_far(working, passable, control.start(), row.check.from)
+    spec way = row.steps[..row.steps.size - 1]
+    cheapest_is_plain(way, working, passable, control.start(), row.check.from, seen)
+  }
+}
+
+spec fn is_reached_by_keys(seen: Seen, row: Graded) -> Bool {
+  row.is_reached()
+    and row.workarounds.all(workaround => workaround is none)
+    and every i in 0..row.steps.size - 1 { has_worked(seen, row.steps[i]) }
 }
 
 pub proof fn untested_checks_name_a_finding(control: Control, seen: Seen) {

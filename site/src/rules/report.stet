@@ -66,13 +66,24 @@ pub fn Report.new(control: Control, rows: [Graded]) -> Report {
     }
   }
 
+  claim every finding in result.findings {
+    any row in rows {
+      row.status() == :different and gives_workarounds(differences(rows), row, finding)
+    }
+  }
+
   claim result.control == control and result.rows == rows
   claim every i, finding in result.findings { finding.number == i + 1 }
   claim every entry in result.untested { names_its_causes(rows, result.findings, entry) }
 
   different = differences(rows)
   var findings = List<Finding>()
-  for i, row in different { findings.push(finding(control, rows, different, row, i + 1)) }
+  for i, row in different {
+    invariant findings.size == i
+      and every at, done in findings { gives_workarounds(different, different[at], done) }
+
+    findings.push(finding(control, rows, different, row, i + 1))
+  }
 
   untested = with_status(rows, :untested).map(row => untested_entry(rows, findings, row.check))
 
@@ -127,7 +138,7 @@ fn lets_keyboard_in(row: Graded) -> Bool {
 }
 
 // Every difference, with the most serious first.
-fn differences(rows: [Graded]) -> List<Graded> {
+pub fn differences(rows: [Graded]) -> List<Graded> {
   claim is_permutation(result, with_status(rows, :different))
   claim every i in 1..result.size {
     Int(reported_need(rows, result[i - 1].check)) <= Int(reported_need(rows, result[i].check))
@@ -148,6 +159,16 @@ pub spec fn tells_of(control: Control, finding: Finding, observation: Observatio
   }
 }
 
+// The finding has the row's own workaround, and a line for each that its steps need.
+pub spec fn gives_workarounds(different: [Graded], row: Graded, finding: Finding) -> Bool {
+  finding.check == row.check
+    and finding.steps == row.steps
+    and finding.workaround == row.own_workaround
+    and every i, step in row.steps {
+      is_aside_for(different, step, row.workarounds[i], finding.asides[i])
+    }
+}
+
 fn finding(
   control: Control,
   rows: [Graded],
@@ -155,6 +176,8 @@ fn finding(
   row: Graded,
   number: Int,
 ) -> Finding {
+  claim gives_workarounds(different, row, result)
+
   observation = row.observation() else panic("a difference has been observed")
   note = single_line(observation.note)
 
@@ -177,8 +200,23 @@ fn finding(
   }
 }
 
+// The line has the workaround, and the step's number if it's among the differences.
+pub spec fn is_aside_for(
+  different: [Graded],
+  step: Check,
+  workaround: Workaround?,
+  line: Text?,
+) -> Bool {
+  given = workaround else return line is none
+  different.all(row => row.check != step) or any at in 0..different.size {
+    different[at].check == step and line == wording.aside(given, difference: at + 1)
+  }
+}
+
 // A step that failed was reached, so it always has a number. promises.stet proves that.
 fn aside(different: [Graded], step: Check, workaround: Workaround?) -> Text? {
+  claim is_aside_for(different, step, workaround, result)
+
   given = try workaround
   number: Int? = different.find_where(row => row.check == step).map(at => at + 1)
   wording.aside(given, difference: number)

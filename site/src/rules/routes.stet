@@ -51,6 +51,16 @@ pub proof fn reaches_one_further(moves: [Check], start: State, move: Check) {
   }
 }
 
+pub proof fn reaches_each_step(steps: [Check], moves: [Check], start: State, end: State) {
+  require is_route(steps, moves, start, end)
+  claim every step in steps { can_reach(moves, start, step.from) }
+
+  if steps.last() is some(last) {
+    reaches_by(Route { steps: steps[..steps.size - 1] }, moves, start, last.from)
+    reaches_each_step(steps[..steps.size - 1], moves, start, last.from)
+  }
+}
+
 // More moves get no further, unless one of them begins within reach.
 pub proof fn distant_moves_add_nothing(few: [Check], many: [Check], start: State, end: State) {
   require every move in many {
@@ -139,6 +149,27 @@ pub spec fn is_cheapest(
     if is_route(other.steps, moves, start, end) {
       cost_of(seen, steps) <= cost_of(seen, other.steps)
     }
+  }
+}
+
+// If some of the moves get there with no workaround, the cheapest route has none.
+pub proof fn cheapest_is_plain(
+  steps: [Check],
+  plain: [Check],
+  moves: [Check],
+  start: State,
+  end: State,
+  seen: Seen,
+) {
+  require is_cheapest(steps, moves, start, end, seen) and can_reach(plain, start, end)
+  require every move in plain { moves.has(move) and workaround_for(seen, move) is none }
+  claim every step in steps { workaround_for(seen, step) is none }
+
+  prove every route: Route {
+    if is_route(route.steps, plain, start, end) { cost_of(seen, steps).1 == 0 }
+  } by {
+    prove is_route(route.steps, moves, start, end)
+    prove cost_of(seen, route.steps).0 == 0 and cost_of(seen, route.steps).1 == 0
   }
 }
 

@@ -30,6 +30,8 @@ pub fn instruction(step: Check) -> Text {
 
 // The line under a step that's got past by a workaround. Only the report numbers the differences.
 pub fn aside(workaround: Workaround, difference: Int? = none) -> Text {
+  claim result.ends_with(workaround.text)
+
   source = difference.map(number => " (difference {number})") else ""
   "In the client's version only{source}: {workaround.text}"
 }
