@@ -217,7 +217,6 @@ fn grade_one(
   }
 
   steps = route + [check]
-  prove steps[..steps.size - 1] == route
   proof replays_to_its_end(control, steps, check.to)
   standing: Standing = if seen.get(check.id()) is some(answer) { :answered(answer) } else { :ready }
   var workarounds = route.map(step => workaround_for(seen, step))

@@ -61,6 +61,7 @@ pub proof fn failed_steps_give_their_workaround(control: Control, seen: Seen) {
     reaches_each_step(row.steps[..row.steps.size - 1], passable, control.start(), row.check.from)
   }
 
+  // A line's number is its step's place among the differences, and so is that finding's.
   spec different = differences(rows)
   prove findings.size == different.size
   prove every at in 0..different.size {
@@ -89,33 +90,14 @@ pub proof fn failed_steps_give_their_workaround(control: Control, seen: Seen) {
       has_worked(seen, finding.steps[i])
         or is_way_past(seen, findings, finding.steps[i], finding.asides[i])
     }
-  } by {
-    if not has_worked(seen, finding.steps[i]) {
-      numbers_agree(seen, different, findings, finding.steps[i], finding.asides[i])
-    }
   }
 }
 
+// The line has the auditor's workaround for the step, and the number of the step's own difference.
 spec fn is_way_past(seen: Seen, findings: [Finding], step: Check, line: Text?) -> Bool {
   workaround_for(seen, step) is some(given) and any failure in findings {
     failure.check == step and line == wording.aside(given, difference: failure.number)
   }
-}
-
-proof fn numbers_agree(
-  seen: Seen,
-  different: [Graded],
-  findings: [Finding],
-  step: Check,
-  line: Text?,
-) {
-  require findings.size == different.size and every at in 0..different.size {
-    findings[at].check == different[at].check and findings[at].number == at + 1
-  }
-
-  require workaround_for(seen, step) is not none and different.any(row => row.check == step)
-  require is_aside_for(different, step, workaround_for(seen, step), line)
-  claim is_way_past(seen, findings, step, line)
 }
 
 // Nobody is given a workaround on the way to a check that keys which worked would get to.

@@ -56,7 +56,6 @@ pub proof fn reaches_each_step(steps: [Check], moves: [Check], start: State, end
   claim every step in steps { can_reach(moves, start, step.from) }
 
   if steps.last() is some(last) {
-    reaches_by(Route { steps: steps[..steps.size - 1] }, moves, start, last.from)
     reaches_each_step(steps[..steps.size - 1], moves, start, last.from)
   }
 }
@@ -168,7 +167,6 @@ pub proof fn cheapest_is_plain(
   prove every route: Route {
     if is_route(route.steps, plain, start, end) { cost_of(seen, steps).1 == 0 }
   } by {
-    prove is_route(route.steps, moves, start, end)
     prove cost_of(seen, route.steps).0 == 0 and cost_of(seen, route.steps).1 == 0
   }
 }
@@ -197,6 +195,8 @@ pub fn find_route(moves: [Check], start: State, end: State, seen: Seen = Map()) 
     }
 
     trail = best_of(open) else return none
+
+    // Any other route to its state passes an open trail, and so costs at least as much.
     prove is_cheapest(trail.steps, moves, start, trail.end, seen)
     if trail.end == end { return trail.steps }
     settle(edit open, edit settled, trail, moves, start, seen)
@@ -303,7 +303,6 @@ proof fn passes_an_open_trail(
       prove cost_of(seen, best.steps + [last]) <= cost_of(seen, steps)
     } else {
       passes_an_open_trail(open, settled, moves, start, seen, before.steps, last.from)
-      prove cost_of(seen, before.steps) <= cost_of(seen, steps)
     }
   }
 }
