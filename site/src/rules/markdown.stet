@@ -117,6 +117,8 @@ fn expected_block(control: Control, check: Check) -> Text {
 }
 
 fn workaround_block(workaround: Workaround) -> Text {
+  claim result.ends_with(escaped(workaround.text))
+
   "**{wording.workaround_label(workaround)}:** {escaped(workaround.text)}"
 }
 
