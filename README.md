@@ -4,7 +4,7 @@ The client calls it a dropdown. It might be a menu, a selection list, a set of l
 
 1. **Interview.** Say what activating an item does, whether it takes typing, and how many things can be chosen. Twelve patterns narrow down to one. If the answers conflict there's a warning, which the report repeats.
 2. **Specimen.** Try a working example by keyboard, beside its checks and its HTML. Give it the client's labels, and every step will use them.
-3. **Compare.** For each check, press the same keys in the client's version and say what happened. If a key fails, later steps go round it by keys that worked, or else past it by a workaround that you give.
+3. **Compare.** For each check, press the same keys in the client's version and say what happened. If a key fails, later steps go round it by keys that worked, or else past it by a workaround that you give. Tick a harmless difference as acceptable.
 4. **Report.** Each difference has steps to reproduce it, which you can replay in the specimen. Copy the report as Markdown, download it or print it.
 
 "Open an example report", on the first screen, shows a finished one. An audit that began as the example says so, on every screen and in its report, until "Clear the answers" removes every answer, note and workaround. There's no server: the browser keeps one audit at a time. If that can't be read, the page starts blank, and says so until something is changed.
@@ -25,6 +25,15 @@ A failed check can be given a workaround: what to do next, after the failed key,
 - Steps take the way with the fewest mouse workarounds, then the fewest workarounds, then the fewest steps, then the earlier check where they first differ.
 - The numbered steps and Replay are the specimen's keys alone. A step that's got past by a workaround has it on a line underneath, and the report marks and counts the results that needed one.
 - A selection list's three opening keys stay Important, though all fail, if one of them opens the list without focusing an item, and has a workaround that needs no mouse.
+
+## Accepted differences
+
+An Important or Optional check that's answered as different, even by scrolling, can be ticked “This is acceptable”. It's then no longer a difference, and the report lists it under “Accepted”, with no number or steps. With none accepted, the report has neither that section nor its count.
+
+- The tick is saved with the answer. It goes when another result is chosen or the answer is cleared, and stays when the note or the workaround is edited. While its check can't be reached, it's kept but counts for nothing.
+- An Essential check is never accepted. That includes a selection list's three opening keys while the report gives them as Essential, since a list that no key opens always has an Essential difference. Their ticks are kept, and Compare says why they don't count.
+- Accepting a failure doesn't make its key work. Steps still go round it, or past it by its workaround, on a line with no number. A check that it keeps out of reach is still untested, and names it by its title.
+- The Markdown has never said that there are no differences, so “There are none, apart from those accepted.” is only on screen and in print.
 
 ## The rules that it keeps
 
