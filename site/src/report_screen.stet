@@ -11,7 +11,7 @@ import ./rules/control { Control }
 import ./rules/grading { Status }
 import ./rules/markdown { markdown_of }
 import ./rules/pattern { reason_for }
-import ./rules/report { Finding, Report }
+import ./rules/report { Account, Finding, Report }
 import ./rules/wording
 import ./saved
 import ./stage { ReplayButton, Stage }
@@ -136,16 +136,7 @@ view FindingCard(control: Control, finding: Finding) {
     <dl class="contrast">
       <dt>"Expected"</dt>
       <dd><Expected control={control} check={finding.check}/></dd>
-      <dt>"Actual"</dt>
-      <dd class="actual">{finding.actual}</dd>
-      if not finding.note.is_empty() {
-        <dt>"Note"</dt>
-        <dd class="note">{finding.note}</dd>
-      }
-      if finding.workaround is some(workaround) {
-        <dt>{wording.workaround_label(workaround)}</dt>
-        <dd>{workaround.text}</dd>
-      }
+      <AccountTerms account={finding.account}/>
     </dl>
     <footer>
       <p class="consequences muted">{finding.consequences.join(" ")}</p>
@@ -158,6 +149,19 @@ view FindingCard(control: Control, finding: Finding) {
       </ReplayButton>
     </footer>
   </article>
+}
+
+view AccountTerms(account: Account) {
+  <dt>"Actual"</dt>
+  <dd class="actual">{account.actual}</dd>
+  if not account.note.is_empty() {
+    <dt>"Note"</dt>
+    <dd class="note">{account.note}</dd>
+  }
+  if account.workaround is some(workaround) {
+    <dt>{wording.workaround_label(workaround)}</dt>
+    <dd>{workaround.text}</dd>
+  }
 }
 
 view UntestedChecks(report: Report) {

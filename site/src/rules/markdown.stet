@@ -4,7 +4,7 @@ import ./check { Check }
 import ./control { Control }
 import ./grading { Status }
 import ./pattern { reason_for }
-import ./report { Finding, Report }
+import ./report { Account, Finding, Report }
 import ./wording
 import ./workarounds { Workaround }
 
@@ -40,13 +40,17 @@ spec fn has_sequence(blocks: [Text], control: Control, finding: Finding) -> Bool
   any at in 1..blocks.size - 1 {
     blocks[at - 1].bytes == written_steps(control, finding, finding.steps.size)
       and blocks[at] == expected_block(control, finding.check)
-      and blocks[at + 1] == "**Actual:** {escaped(finding.actual)}"
-      and (finding.note.is_empty() or blocks.get(at + 2) == "**Note:** {escaped(finding.note)}")
-      and if finding.workaround is some(workaround) {
-        blocks.get(if finding.note.is_empty() { at + 2 } else { at + 3 })
-          == workaround_block(workaround)
-      }
+      and has_account(blocks, at + 1, finding.account)
   }
+}
+
+spec fn has_account(blocks: [Text], at: Int, account: Account) -> Bool {
+  blocks.get(at) == "**Actual:** {escaped(account.actual)}"
+    and (account.note.is_empty() or blocks.get(at + 1) == "**Note:** {escaped(account.note)}")
+    and if account.workaround is some(workaround) {
+      blocks.get(if account.note.is_empty() { at + 1 } else { at + 2 })
+        == workaround_block(workaround)
+    }
 }
 
 fn introduction(audit: Audit, report: Report) -> List<Text> {
@@ -103,17 +107,22 @@ fn finding_blocks(control: Control, finding: Finding) -> List<Text> {
     wording.marked(heading, finding.is_after_workaround()),
     steps,
     expected_block(control, finding.check),
-    "**Actual:** {escaped(finding.actual)}",
   ]
 
-  if not finding.note.is_empty() { blocks.push("**Note:** {escaped(finding.note)}") }
-  if finding.workaround is some(workaround) { blocks.push(workaround_block(workaround)) }
+  blocks.append(account_blocks(finding.account))
   if not finding.consequences.is_empty() { blocks.push(finding.consequences.join(" ")) }
   blocks
 }
 
 fn expected_block(control: Control, check: Check) -> Text {
   "**Expected:** {escaped(wording.expected(control, check).join(" "))}"
+}
+
+fn account_blocks(account: Account) -> List<Text> {
+  var blocks: List<Text> = ["**Actual:** {escaped(account.actual)}"]
+  if not account.note.is_empty() { blocks.push("**Note:** {escaped(account.note)}") }
+  if account.workaround is some(workaround) { blocks.push(workaround_block(workaround)) }
+  blocks
 }
 
 fn workaround_block(workaround: Workaround) -> Text {

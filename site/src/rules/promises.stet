@@ -26,7 +26,7 @@ pub proof fn findings_are_reproducible(control: Control, seen: Seen) {
   claim every finding in report.findings {
     seen.get(finding.check.id()) is some(observation)
       and observation.outcome != :same
-      and tells_of(control, finding, observation)
+      and tells_of(control, finding.check, finding.account, observation)
   }
 }
 
@@ -35,7 +35,7 @@ pub proof fn findings_are_reproducible(control: Control, seen: Seen) {
 pub proof fn failed_steps_give_their_workaround(control: Control, seen: Seen) {
   spec rows = grade(control, seen)
   spec findings = Report(control, rows).findings
-  claim every finding in findings { finding.workaround == workaround_for(seen, finding.check) }
+  claim every finding in findings { finding.account.workaround == workaround_for(seen, finding.check) }
   claim every finding in findings {
     every i, step in finding.steps {
       if has_worked(seen, step) or i == finding.steps.size - 1 {

@@ -7,6 +7,14 @@ import ./keys { Key }
 import ./wording
 import ./workarounds { Workaround }
 
+// What the client's version did on a check, in the report's words.
+pub data Account {
+  actual: Text,
+  note: Text,
+  // The way past this check itself.
+  workaround: Workaround?,
+}
+
 pub data Finding {
   number: Int,
   check: Check,
@@ -15,10 +23,7 @@ pub data Finding {
   steps: List<Check>,
   // For each step, the line that goes under it, if it's got past by a workaround.
   asides: List<Text?>,
-  actual: Text,
-  note: Text,
-  // The way past this difference itself.
-  workaround: Workaround?,
+  account: Account,
   // What the difference means for the rest of the audit, in sentences.
   consequences: List<Text>,
 } where asides.size == steps.size
@@ -62,7 +67,7 @@ pub fn Report.new(control: Control, rows: [Graded]) -> Report {
     any row in rows {
       row.check == finding.check
         and row.standing is :answered(observation)
-        and tells_of(control, finding, observation)
+        and tells_of(control, finding.check, finding.account, observation)
     }
   }
 
@@ -147,15 +152,37 @@ pub fn differences(rows: [Graded]) -> List<Graded> {
   with_status(rows, :different).sorted_by(row => Int(reported_need(rows, row.check)))
 }
 
-// The finding has the result that the auditor chose and the note that they wrote. Only "Something
+// The account has the result that the auditor chose and the note that they wrote. Only "Something
 // else happens" gives way to its note.
-pub spec fn tells_of(control: Control, finding: Finding, observation: Observation) -> Bool {
+pub spec fn tells_of(
+  control: Control,
+  check: Check,
+  account: Account,
+  observation: Observation,
+) -> Bool {
   written = single_line(observation.note)
   if observation.outcome == :other and not written.is_empty() {
-    finding.actual == written and finding.note.is_empty()
+    account.actual == written and account.note.is_empty()
   } else {
-    finding.actual == wording.actual(control, finding.check, observation.outcome)
-      and finding.note == written
+    account.actual == wording.actual(control, check, observation.outcome)
+      and account.note == written
+  }
+}
+
+fn account_of(control: Control, row: Graded) -> Account {
+  observation = row.observation() else panic("a difference has been observed")
+  note = single_line(observation.note)
+
+  // "Something else happens" tells a developer nothing, if there's a note that says what.
+  is_told_by_note = observation.outcome == :other and not note.is_empty()
+  Account {
+    actual: if is_told_by_note {
+      note
+    } else {
+      wording.actual(control, row.check, observation.outcome)
+    },
+    note: if is_told_by_note { "" } else { note },
+    workaround: row.own_workaround,
   }
 }
 
@@ -163,7 +190,7 @@ pub spec fn tells_of(control: Control, finding: Finding, observation: Observatio
 pub spec fn gives_workarounds(different: [Graded], row: Graded, finding: Finding) -> Bool {
   finding.check == row.check
     and finding.steps == row.steps
-    and finding.workaround == row.own_workaround
+    and finding.account.workaround == row.own_workaround
     and every i, step in row.steps {
       is_aside_for(different, step, row.workarounds[i], finding.asides[i])
     }
@@ -178,24 +205,13 @@ fn finding(
 ) -> Finding {
   claim gives_workarounds(different, row, result)
 
-  observation = row.observation() else panic("a difference has been observed")
-  note = single_line(observation.note)
-
-  // "Something else happens" tells a developer nothing, if there's a note that says what.
-  is_told_by_note = observation.outcome == :other and not note.is_empty()
   Finding {
     number,
     check: row.check,
     need: reported_need(rows, row.check),
     steps: row.steps,
     asides: List.filled_by(row.steps.size, i => aside(different, row.steps[i], row.workarounds[i])),
-    actual: if is_told_by_note {
-      note
-    } else {
-      wording.actual(control, row.check, observation.outcome)
-    },
-    note: if is_told_by_note { "" } else { note },
-    workaround: row.own_workaround,
+    account: account_of(control, row),
     consequences: consequences(rows, row.check),
   }
 }

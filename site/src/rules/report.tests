@@ -37,7 +37,7 @@ test "a note takes the place of “Something else happens”, unless it's blank"
   var seen = all_same_but(fruit(:links), [])
   seen[CheckId { goal: :closes, key: :escape }] = Observation { outcome: :other, note }
   report = Report(fruit(:links), grade(fruit(:links), seen))
-  expect report.findings[0].actual == actual and report.findings[0].note == ""
+  expect report.findings[0].account.actual == actual and report.findings[0].account.note == ""
 }
 
 test "a selection list's three keys are Essential just when each is answered and doesn't open it" {
