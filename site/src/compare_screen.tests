@@ -139,3 +139,53 @@ test "two tabs can each give a part of one workaround" {
     expect tab.value("Workaround") == "Click it." and tab.is_checked("It needs a mouse")
   }
 }
+
+const acceptable = "This is acceptable"
+
+test "only an Important or Optional check that's answered as different can be ticked" {
+  tab = open_pattern(:listbox, "/compare")
+  while tab.count(css(".finished")) == 0 {
+    (title, need) = (asked(tab), tab.texts(css(".panel .badge"))[0])
+    expect not tab.is_visible(acceptable)
+    tab.click("Focus ends up somewhere else.")
+    expect tab.is_visible(acceptable) == (need != "Essential")
+    answer_same(tab)
+    go_back_to(tab, title)
+    expect not tab.is_visible(acceptable)
+    tab.click("Next check")
+  }
+}
+
+test "a tick outlasts a reload, a note and a workaround, but not another result" {
+  tab = open_links_at_fifth_check()
+  answer_same(tab)
+  tab.click("Nothing happens.")
+  expect not tab.is_checked(acceptable)
+  tab.click(acceptable)
+  tab.type("A note for the report, if you like", "Dead key")
+  tab.type("Workaround", "Press Enter.")
+  tab.click("It needs a mouse")
+  tab.click("Nothing happens.")
+  tab.reload()
+  go_back_to(tab, "Space opens the list")
+  expect tab.is_checked(acceptable)
+
+  tab.click("It does all that, but the page scrolls too.")
+  expect tab.is_visible(acceptable) and not tab.is_checked(acceptable)
+  tab.click("Nothing happens.")
+  expect not tab.is_checked(acceptable) and tab.value("Workaround") == "Press Enter."
+}
+
+test "a result that's chosen in one tab removes the tick that was given in another" {
+  first = open_links_at_fifth_check()
+  answer_same(first)
+  first.click("Nothing happens.")
+  second = open_tab("/compare")
+  go_back_to(second, "Space opens the list")
+  first.click(acceptable)
+  second.type("A note for the report, if you like", "Dead key")
+  for tab in [first, second] { expect tab.is_checked(acceptable) }
+  second.click("The list doesn't open.")
+  first.type("Workaround", "Press Enter.")
+  for tab in [first, second] { expect not tab.is_checked(acceptable) }
+}

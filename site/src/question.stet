@@ -15,7 +15,7 @@ pub view Question(control: Control, row: Graded, number: Int, on.hold, on.next) 
 
   fn answer(given: Outcome) {
     earlier = row.observation() else Observation { outcome: given }
-    saved.observe(row.check.id(), Observation { ..earlier, outcome: given })
+    saved.observe(row.check.id(), earlier.with_outcome(given))
   }
 
   <section class="panel" aria-labelledby="question-title">
@@ -84,6 +84,7 @@ view Details(row: Graded, observation: Observation, on.next) {
     if row.has_failed() {
       <WorkaroundFields id={row.check.id()} observation={observation}/>
     }
+    if row.can_be_ticked() { <AcceptableField row={row} observation={observation}/> }
     <p class="warning" role="status">
       if @blocked > 0 {
         "This leaves {@blocked.with_noun("check", "checks")} out of reach, to be listed as untested."
@@ -105,6 +106,19 @@ view Details(row: Graded, observation: Observation, on.next) {
       </button>
     </div>
   </form>
+}
+
+view AcceptableField(row: Graded, observation: Observation) {
+  <label>
+    <input
+      type="checkbox"
+      checked={observation.is_acceptable}
+      on.change={
+        saved.observe(row.check.id(), Observation { ..observation, is_acceptable: checked })
+      }
+    />
+    "This is acceptable"
+  </label>
 }
 
 view WorkaroundFields(id: CheckId, observation: Observation) {

@@ -29,9 +29,18 @@ pub data Observation {
   note: Text = "",
   workaround: Text = "",
   needs_mouse: Bool = false,
+  // The auditor ticked “This is acceptable” for this outcome.
+  is_acceptable: Bool = false,
 }
 
 pub Observation is Json
+
+pub fn Observation.with_outcome(self, outcome: Outcome) -> Observation {
+  claim result.is_acceptable == (@is_acceptable and outcome == @outcome)
+  claim result == Observation { ..self, outcome, is_acceptable: result.is_acceptable }
+
+  if outcome == @outcome { self } else { Observation { ..self, outcome, is_acceptable: false } }
+}
 
 pub type Seen = Map<CheckId, Observation>
 
@@ -78,6 +87,11 @@ pub fn Graded.has_failed(self) -> Bool {
   claim result == is_failure(self)
 
   @standing is :answered(observation) and not observation.outcome.arrives()
+}
+
+// Whether Compare offers “This is acceptable”.
+pub fn Graded.can_be_ticked(self) -> Bool {
+  @check.need != :essential and @standing is :answered(given) and given.outcome != :same
 }
 
 pub fn Graded.observation(self) -> Observation? {
