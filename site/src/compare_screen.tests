@@ -189,3 +189,15 @@ test "a result that's chosen in one tab removes the tick that was given in anoth
   first.type("Workaround", "Press Enter.")
   for tab in [first, second] { expect not tab.is_checked(acceptable) }
 }
+
+test "Compare says why a tick doesn't count, once none of a selection list's three keys opens it" {
+  tab = open_pattern(:select, "/compare")
+  for _ in 0..4 { answer_same(tab) }
+  answer_different(tab, "Nothing happens.")
+  tab.click("Nothing happens.")
+  expect tab.is_visible(acceptable) and not tab.is_visible(css("#acceptable-hint"))
+  tab.click("Next check")
+  tab.click("Nothing happens.")
+  expect tab.attribute(acceptable, "aria-describedby") == "acceptable-hint"
+  expect tab.has_text(css("#acceptable-hint"), "as Essential, so a tick counts for nothing.")
+}

@@ -4,6 +4,7 @@ import ./parts { Expected, NeedBadge, Steps }
 import ./rules/check { CheckId }
 import ./rules/control { Control }
 import ./rules/grading { Graded, Observation, Outcome, blocked_by }
+import ./rules/importance { keeps_list_shut }
 import ./rules/wording
 import ./saved
 import ./stage { ReplayButton }
@@ -109,16 +110,25 @@ view Details(row: Graded, observation: Observation, on.next) {
 }
 
 view AcceptableField(row: Graded, observation: Observation) {
+  live is_essential = keeps_list_shut(saved.rows, row.check)
+
   <label>
     <input
       type="checkbox"
       checked={observation.is_acceptable}
-      on.change={
-        saved.observe(row.check.id(), Observation { ..observation, is_acceptable: checked })
-      }
+      aria-describedby={if @is_essential { "acceptable-hint" }}
+      on.change={saved.observe(row.check.id(), Observation {
+        ..observation,
+        is_acceptable: checked,
+      })}
     />
     "This is acceptable"
   </label>
+  if @is_essential {
+    <small id="acceptable-hint" class="muted">
+      "While Enter, Space and Down Arrow all fail, the report gives this as Essential, so a tick counts for nothing."
+    </small>
+  }
 }
 
 view WorkaroundFields(id: CheckId, observation: Observation) {

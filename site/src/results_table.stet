@@ -4,7 +4,7 @@ import extra/data_table
 import ./parts { StatusIcon }
 import ./rules/check { Need }
 import ./rules/grading { Graded, Status }
-import ./rules/report { reported_need }
+import ./rules/importance { reported_need }
 import ./rules/wording
 
 pub data Line { number: Int, title: Text, need: Need, status: Status, result: Text }

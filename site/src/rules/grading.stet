@@ -3,6 +3,7 @@ import json { Json }
 import ./catalog { checks_for }
 import ./check { Check, CheckId, is_true_of }
 import ./control { Control, State }
+import ./importance { tick_counts }
 import ./routes {
   can_reach, find_route, is_cheapest, is_route, more_moves_reach_as_far, replayed,
   replays_to_its_end,
@@ -59,6 +60,8 @@ pub data Graded {
   workarounds: List<Workaround?> = [],
   // The way past this check itself, if it was reached and failed.
   own_workaround: Workaround? = none,
+  // Its answer is ticked as acceptable, and the tick counts.
+  is_accepted: Bool = false,
 } where workarounds.size == steps.size
 
 // How a check is listed in the report.
@@ -142,6 +145,8 @@ pub fn grade(control: Control, seen: Seen) -> List<Graded> {
     if row.is_reached() { takes_best_way(usable, start, seen, row) }
   }
 
+  claim every row in result { row.is_accepted == tick_counts(result, row) }
+
   // Nothing is written off without a failure, or left waiting when there's nothing more to ask.
   claim is_explained(result)
   claim if result.any(row => row.standing == :waiting) { result.any(row => row.standing == :ready) }
@@ -155,7 +160,8 @@ pub fn grade(control: Control, seen: Seen) -> List<Graded> {
     more_moves_reach_as_far(passable, hopeful, start, check.from)
   }
 
-  rows = checks.map(check => grade_one(control, seen, check, passable, hopeful))
+  each_alone = checks.map(check => grade_one(control, seen, check, passable, hopeful))
+  rows = each_alone.map(row => Graded { ..row, is_accepted: tick_counts(each_alone, row) })
   proof untested_follows_failure(checks, start, seen, rows)
   proof waiting_follows_ready(checks, start, seen, rows)
   rows

@@ -2,10 +2,10 @@ import ./behavior { fruit }
 import ./catalog { checks_for }
 import ./check { CheckId }
 import ./grading { Graded, Observation, Outcome, all_same_but, causes_of, grade }
+import ./importance { reported_need }
 import ./interview { Answers }
 import ./pattern { Pattern }
 import ./reader { differences_in, keys_in, listed_under, rendered }
-import ./report { reported_need }
 import ./specimen { Specimen }
 import ./workarounds { random_answers }
 

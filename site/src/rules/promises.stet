@@ -7,8 +7,9 @@ import ./control { Control }
 import ./grading {
   Graded, Seen, can_pass, grade, has_an_earlier_cause, has_worked, is_cause, is_failure,
 }
+import ./importance { reported_need }
 import ./keys { Key }
-import ./report { Finding, Report, differences, is_aside_for, reported_need, tells_of }
+import ./report { Finding, Report, differences, is_aside_for, tells_of }
 import ./routes {
   can_reach, cheapest_is_plain, more_moves_reach_as_far, reaches_each_step, reaches_one_further,
   replayed,
@@ -35,7 +36,10 @@ pub proof fn findings_are_reproducible(control: Control, seen: Seen) {
 pub proof fn failed_steps_give_their_workaround(control: Control, seen: Seen) {
   spec rows = grade(control, seen)
   spec findings = Report(control, rows).findings
-  claim every finding in findings { finding.account.workaround == workaround_for(seen, finding.check) }
+  claim every finding in findings {
+    finding.account.workaround == workaround_for(seen, finding.check)
+  }
+
   claim every finding in findings {
     every i, step in finding.steps {
       if has_worked(seen, step) or i == finding.steps.size - 1 {

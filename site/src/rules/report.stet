@@ -3,7 +3,7 @@ import ./audit { single_line }
 import ./check { Check, Need }
 import ./control { Control }
 import ./grading { Graded, Observation, Status, blocked_by, causes_of, is_cause }
-import ./keys { Key }
+import ./importance { keeps_list_shut, reported_need }
 import ./wording
 import ./workarounds { Workaround }
 
@@ -120,26 +120,6 @@ pub fn Report.leaves_out_jumping(self) -> Bool {
 
 fn with_status(rows: [Graded], status: Status) -> List<Graded> {
   rows.filter(row => row.status() == status)
-}
-
-// How much the report says that a check matters, given how the others came out.
-pub fn reported_need(rows: [Graded], check: Check) -> Need {
-  if keeps_list_shut(rows, check) { :essential } else { check.need }
-}
-
-// Any one of these keys will do to open a selection list, so none is Essential until all of them
-// fail. End and typing open it too, but few users would try them. Nor is the list shut if one of
-// them half opens it, and the keyboard can do the rest.
-fn keeps_list_shut(rows: [Graded], check: Check) -> Bool {
-  check.goal == :opens
-    and [Key.enter, :space, :down].all(
-      key => rows.any(row => row.check.goal == :opens and row.check.key == key and row.has_failed())
-    )
-    and not rows.any(row => row.check.goal == :opens and lets_keyboard_in(row))
-}
-
-fn lets_keyboard_in(row: Graded) -> Bool {
-  row.observation()?.outcome == :half_opens and row.own_workaround?.needs_mouse == false
 }
 
 // Every difference, with the most serious first.

@@ -3,6 +3,7 @@ import ./catalog { checks_for }
 import ./check { CheckId }
 import ./grading { Observation, Outcome, all_same_but, grade }
 import ./pattern { Pattern }
+import ./keys { Key }
 
 fn report_on(pattern: Pattern, failures: [Str]) -> Report {
   Report(fruit(pattern), grade(fruit(pattern), all_same_but(fruit(pattern), failures)))
