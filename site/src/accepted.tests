@@ -1,8 +1,57 @@
 // Whole audits with a harmless difference, as they're read on the screen and in the Markdown.
 import test_tabs { BrowserTab, css, open_tab }
-import ./helpers { copied_markdown, totals }
+import ./helpers {
+  answer_same, copied_markdown, failing, finish, give_workaround, report_on, revisit, totals,
+}
+import ./rules/reader { accepted_in, differences_in }
 
 with test_tabs
+
+const acceptable = "This is acceptable"
+const note_field = "A note for the report, if you like"
+const nothing = "Nothing happens."
+const scrolls = "It does all that, but the page scrolls too."
+const none_but_accepted = "There are none, apart from those accepted."
+
+// Ticks the checks or unticks them, and goes back to the report.
+fn accept(tab: BrowserTab, titles: [Str], is_ticked: Bool = true) {
+  for title in titles {
+    revisit(tab, title)
+    expect tab.is_checked(acceptable) != is_ticked
+    tab.click(acceptable)
+  }
+
+  tab.click("Report")
+}
+
+// The counts, on the screen and in the Markdown, as in "17 same, 0 different, 4 accepted".
+fn expect_counts(tab: BrowserTab, counts: Str) {
+  expected = "{counts}, 0 not answered"
+  shown = totals(tab).map(total => total.lower_ascii()).map(total => {
+    (label, count) = total.cut_last(' ')
+    "{count else panic("no count: {total}")} {label}"
+  })
+
+  expect shown.join(", ") == expected
+  expect copied_markdown(tab).contains(" checks:** {expected}")
+}
+
+// Each entry has a title, and then each label and its words. There's nothing else in the section.
+fn expect_accepted(tab: BrowserTab, entries: [List<Text>]) {
+  expect accepted_in(copied_markdown(tab)) == entries
+  expect tab.count(css(".accepted li")) == entries.size
+  for i, entry in entries {
+    expect tab.texts(css(".accepted li:nth-child({i + 1}) :is(h3, dt, dd)")) == entry
+  }
+}
+
+fn expect_differences(tab: BrowserTab, titles: [Str]) {
+  written = differences_in(copied_markdown(tab))
+  expect written.map(difference => copy difference.heading.cut_text(" (").0)
+    == titles.map(title => "{title}")
+  expect tab.texts(css(".finding h3"))
+    == List.filled_by(titles.size, i => "{i + 1} Fails: {titles[i]}")
+}
 
 // The build before anything could be accepted wrote both of these.
 const older_example: Str = embed "rules/golden/older_example.json"
@@ -33,4 +82,169 @@ test "the example and an older save of it have nothing accepted, and are reporte
   expect_no_word_of_it(tab)
   tab.click("New audit")
   expect tab.is_visible("12 of 12 still possible")
+}
+
+test "a selection list that changes its value without opening has no difference once that's accepted" {
+  note = "It changes the value without opening."
+  titles: List<Str> = [
+    "Down Arrow opens the list",
+    "End opens the list at its last item",
+    "Typing “c” opens the list at a matching item",
+    "Down Arrow reopens the list at the chosen item",
+  ]
+
+  tab = report_on(
+    :select,
+    differences: titles.map(title => (title, "Something else happens.", note)),
+  )
+  expect_counts(tab, "17 same, 4 different, 0 untested")
+  expect_no_word_of_it(tab)
+  accept(tab, titles.reversed())
+  tab.reload()
+  expect_counts(tab, "17 same, 0 different, 4 accepted, 0 untested")
+  expect tab.texts(css(".alert")) == [none_but_accepted]
+  expect_accepted(tab, titles.map(title => [copy title, "Actual", copy note]))
+  expect not tab.screen().contains("Fails") and not copied_markdown(tab).contains("Fails")
+  expect tab.count(css(".steps")) == 0
+
+  revisit(tab, "Tab chooses the item and moves on")
+  tab.click("Clear this answer")
+  tab.click("Report")
+  expect tab.has_text(css(".alert"), "isn't finished") and not tab.is_visible(none_but_accepted)
+}
+
+const wraps = "Down Arrow wraps round to the first item"
+const home = "Home moves to the first item"
+const space_runs = "Space runs the command"
+const escape_closes = "Escape closes the list"
+const markup = "The <ul> has *four* items"
+
+fn menu_with_two_accepted() -> BrowserTab {
+  tab = report_on(:action_menu, differences: failing([wraps, home, space_runs, escape_closes]))
+  accept(tab, [home, escape_closes])
+  revisit(tab, home)
+  tab.type(note_field, markup)
+  tab.click("Report")
+  tab
+}
+
+test "the differences are numbered without those accepted, which keep the checks' order" {
+  tab = menu_with_two_accepted()
+  expect_counts(tab, "16 same, 2 different, 2 accepted, 0 untested")
+  expect_differences(tab, [wraps, space_runs])
+  expect_accepted(tab, [
+    [home, "Actual", nothing, "Note", markup],
+    [escape_closes, "Actual", nothing],
+  ])
+  expect tab.count(css(".alert")) == 0
+  expect tab.texts(css(".sections h2")) == ["Differences", "Accepted"]
+  expect tab.texts(css("tbody tr:has(.is-accepted)"))
+    == ["{home} Optional Accepted", "{escape_closes} Important Accepted"]
+
+  tab.click("Compare")
+  expect tab.has_text(css(".finished"), "You found 2 differences. To change")
+  expect tab.texts(css(".all-checks li:has(.is-accepted)"))
+    == ["{home} Accepted", "{escape_closes} Accepted"]
+  expect tab.count(css(".cell-accepted")) == 2
+
+  accept(tab, [escape_closes], is_ticked: false)
+  expect_differences(tab, [escape_closes, wraps, space_runs])
+  expect tab.texts(css("#difference-1 kbd")) == ["Tab", "Enter", "Escape"]
+}
+
+type Change = another_result | the_same | cleared
+
+test "a tick doesn't come back with its result" {
+  tab = menu_with_two_accepted()
+  revisit(tab, home)
+  change = each(Change.all)
+  match change {
+    :another_result => tab.click("Focus ends up somewhere else.")
+    :the_same => {
+      answer_same(tab)
+      revisit(tab, home)
+    }
+    :cleared => tab.click("Clear this answer")
+  }
+
+  tab.click(nothing)
+  expect tab.is_visible(acceptable) and not tab.is_checked(acceptable)
+  expect tab.value(note_field) == if change == :cleared { "" } else { markup }
+  tab.click("Report")
+  expect_counts(tab, "16 same, 3 different, 1 accepted, 0 untested")
+  expect_differences(tab, [wraps, home, space_runs])
+}
+
+test "a key that only scrolls can be accepted, unless it's Essential" {
+  (down, end) = ("Down Arrow moves to the next item", "End moves to the last item")
+  tab = report_on(:listbox, differences: failing([down, end], result: scrolls))
+  revisit(tab, down)
+  expect not tab.is_visible(acceptable)
+  accept(tab, [end])
+  expect_counts(tab, "9 same, 1 different, 1 accepted, 0 untested")
+  expect_accepted(tab, [[end, "Actual", scrolls]])
+}
+
+test "an accepted check is marked as after a workaround, and is untested without it" {
+  enter_opens = "Enter opens the list at its first item"
+  openings = failing(
+    [
+      enter_opens,
+      "Space opens the list at its first item",
+      "Down Arrow opens the list at its first item",
+      "Up Arrow opens the list at its last item",
+    ],
+    result: "The menu opens, but no item has the focus.",
+  )
+
+  tab = report_on(:action_menu, differences: openings)
+  give_workaround(tab, enter_opens, "Press Tab.")
+  finish(tab, failure: home)
+  accept(tab, [home])
+  expect_counts(tab, "15 same, 4 different, 1 accepted, 0 untested")
+  expect tab.is_visible("12 results needed a workaround.")
+  expect tab.texts(css("tbody tr")).has("{home} Optional Accepted, after a workaround")
+  expect_accepted(tab, [["{home}, after a workaround", "Actual", nothing]])
+  before = copied_markdown(tab)
+
+  give_workaround(tab, enter_opens, "")
+  expect_counts(tab, "4 same, 4 different, 12 untested")
+  expect tab.texts(css("tbody tr")).has("{home} Optional Untested")
+  expect_no_word_of_it(tab)
+  give_workaround(tab, enter_opens, "Press Tab.")
+  expect copied_markdown(tab) == before
+}
+
+test "accepting an answer of the example's keeps its notice, and “Clear the answers” takes the tick" {
+  down_opens = "Down Arrow opens the list"
+  tab = open_example(is_older_save: each(false, true))
+  accept(tab, [down_opens])
+  expect_counts(tab, "15 same, 4 different, 1 accepted, 1 untested")
+  expect tab.is_visible("This began as the example, so its answers may be imaginary.")
+  expect tab.texts(css(".sections h2")) == ["Differences", "Accepted", "Untested"]
+  expect copied_markdown(tab).lines().filter(line => line.starts_with("## "))
+    == ["## Differences", "## Accepted", "## Untested", "## Same"]
+
+  tab.click("Clear the answers")
+  tab.click("Clear them")
+  finish(tab)
+  revisit(tab, down_opens)
+  tab.click(scrolls)
+  expect tab.is_visible(acceptable) and not tab.is_checked(acceptable)
+}
+
+test "a selection list that no key opens keeps its Essential differences, whatever is ticked" {
+  titles: List<Str> = ["Enter opens the list", "Space opens the list", "Down Arrow opens the list"]
+  tab = report_on(:select, differences: failing(titles))
+  before = copied_markdown(tab)
+  accept(tab, titles)
+  expect copied_markdown(tab) == before
+  expect tab.texts(css(".finding .badge")) == ["Essential", "Essential", "Essential"]
+  tab.click("Compare")
+  expect tab.has_text(css(".finished"), "You found 3 differences.")
+
+  revisit(tab, titles[0])
+  answer_same(tab)
+  tab.click("Report")
+  expect_counts(tab, "19 same, 0 different, 2 accepted, 0 untested")
 }

@@ -128,3 +128,30 @@ pub fn report_on(
   tab.click("Read the report")
   tab
 }
+
+pub fn failing(titles: [Str], result: Str = "Nothing happens.") -> List<(Str, Str, Str)> {
+  titles.map(title => (title, result, ""))
+}
+
+pub fn revisit(tab: BrowserTab, title: Str) {
+  tab.click("Compare")
+  go_back_to(tab, title)
+}
+
+pub fn give_workaround(tab: BrowserTab, title: Str, text: Str, needs_mouse: Bool = false) {
+  revisit(tab, title)
+  tab.type("Workaround", text)
+  if tab.is_checked("It needs a mouse") != needs_mouse { tab.click("It needs a mouse") }
+  tab.press_in("Next check", "enter")
+  tab.click("Report")
+}
+
+// Answers what's left as the same, except for one check where nothing happens.
+pub fn finish(tab: BrowserTab, failure: Str = "") {
+  tab.click("Compare")
+  while tab.count(css(".finished")) == 0 {
+    if asked(tab) == failure { answer_different(tab, "Nothing happens.") } else { answer_same(tab) }
+  }
+
+  tab.click("Report")
+}

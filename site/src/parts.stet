@@ -43,6 +43,7 @@ pub view StatusIcon(status: Status) {
       name={match status {
         :same => icons.circle_check
         :different => icons.circle_x
+        :accepted => icons.circle_equal
         :untested => icons.ban
         :unanswered => icons.circle_dashed
       }}

@@ -36,8 +36,12 @@ h3 { display: flex; align-items: baseline; gap: 0.55rem; font-size: 1.05rem; lin
 }
 
 .contrast dt { overflow-wrap: normal; font-size: 0.85rem; color: var(--muted-foreground) }
-.actual { font-weight: 600; color: var(--destructive) }
+.finding .actual { font-weight: 600; color: var(--destructive) }
 .consequences { font-size: 0.9rem }
+
+.accepted { display: grid; gap: 1rem; padding: 0 }
+.accepted li { display: grid; gap: 0.4rem; margin: 0; break-inside: avoid }
+.accepted :global(.status-icon) { translate: 0 0.15rem }
 
 .untested { display: grid; gap: 0.6rem; padding: 0 }
 .untested li { display: flex; align-items: baseline; gap: 0.6rem; margin: 0 }

@@ -8,7 +8,6 @@ import ./parts { Caveat, Expected, NeedBadge, SampleNotice, StatusIcon, Steps }
 import ./results_table { ResultsTable }
 import ./rules/audit { single_line }
 import ./rules/control { Control }
-import ./rules/grading { Status }
 import ./rules/markdown { markdown_of }
 import ./rules/pattern { reason_for }
 import ./rules/report { Account, Finding, Report }
@@ -39,6 +38,7 @@ view WholeReport(report: Report) {
   <div class="two-up">
     <div class="sections">
       <Differences report={report}/>
+      if not report.accepted.is_empty() { <AcceptedChecks report={report}/> }
       if not report.untested.is_empty() { <UntestedChecks report={report}/> }
     </div>
     <div class="follows on-screen"><Stage/></div>
@@ -89,7 +89,7 @@ view Summary(report: Report) {
     </div>
     <div class="counts">
       <dl class="totals">
-        for status in Status.all {
+        for status in report.statuses() {
           <div>
             <dt><StatusIcon status={status}/>"{status.label} "</dt>
             <dd>"{report.count(status)}"</dd>
@@ -115,7 +115,11 @@ view Differences(report: Report) {
       </p>
     } else if report.findings.is_empty() {
       <p class="alert success">
-        "There are none. The client's version did the same as the specimen on all {report.rows.size} checks."
+        if report.accepted.is_empty() {
+          "There are none. The client's version did the same as the specimen on all {report.rows.size} checks."
+        } else {
+          "There are none, apart from those accepted."
+        }
       </p>
     }
     for finding in report.findings key finding.check.id() {
@@ -149,6 +153,20 @@ view FindingCard(control: Control, finding: Finding) {
       </ReplayButton>
     </footer>
   </article>
+}
+
+view AcceptedChecks(report: Report) {
+  <section class="stack" aria-labelledby="accepted-title">
+    <h2 id="accepted-title">"Accepted"</h2>
+    <ul class="accepted">
+      for entry in report.accepted key entry.check.id() {
+        <li>
+          <h3><StatusIcon status={:accepted}/>{entry.title()}</h3>
+          <dl class="contrast"><AccountTerms account={entry.account}/></dl>
+        </li>
+      }
+    </ul>
+  </section>
 }
 
 view AccountTerms(account: Account) {

@@ -1,7 +1,8 @@
 // Whole audits that go on past a failure, as they're read on the screen and in the Markdown.
 import test_tabs { BrowserTab, css, open_tab, wait }
 import ./helpers {
-  answer_different, answer_same, asked, copied_markdown, go_back_to, is_open, report_on, totals,
+  answer_different, answer_same, asked, copied_markdown, failing, finish, give_workaround, is_open,
+  report_on, revisit, totals,
 }
 import ./rules/reader { differences_in, listed_under }
 
@@ -15,33 +16,6 @@ const space_opens = "Space opens the list at its first item"
 const down_opens = "Down Arrow opens the list at its first item"
 const up_opens = "Up Arrow opens the list at its last item"
 const escape_closes = "Escape closes the list"
-
-fn failing(titles: [Str], result: Str = nothing) -> List<(Str, Str, Str)> {
-  titles.map(title => (title, result, ""))
-}
-
-fn revisit(tab: BrowserTab, title: Str) {
-  tab.click("Compare")
-  go_back_to(tab, title)
-}
-
-fn give_workaround(tab: BrowserTab, title: Str, text: Str, needs_mouse: Bool = false) {
-  revisit(tab, title)
-  tab.type("Workaround", text)
-  if tab.is_checked("It needs a mouse") != needs_mouse { tab.click("It needs a mouse") }
-  tab.press_in("Next check", "enter")
-  tab.click("Report")
-}
-
-// Answers what's left as the same, except for one check where nothing happens.
-fn finish(tab: BrowserTab, failure: Str = "") {
-  tab.click("Compare")
-  while tab.count(css(".finished")) == 0 {
-    if asked(tab) == failure { answer_different(tab, nothing) } else { answer_same(tab) }
-  }
-
-  tab.click("Report")
-}
 
 // The counts are of those that are the same, different, untested and not answered.
 fn expect_counts(tab: BrowserTab, counts: (Int, Int, Int, Int)) {

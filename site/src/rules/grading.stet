@@ -68,17 +68,20 @@ pub data Graded {
 pub table Status | label: Str {
   same           | "Same"
   different      | "Different"
+  accepted       | "Accepted"
   untested       | "Untested"
   unanswered     | "Not answered"
 }
 
 pub fn Graded.status(self) -> Status {
   claim (result == :untested) == (@standing == :untested)
-  claim (result is :same | :different) == (@standing is :answered(_))
+  claim (result is :same | :different | :accepted) == (@standing is :answered(_))
   claim (result == :same) == (@observation()?.outcome == :same)
+  claim if result is :different | :accepted { (result == :accepted) == @is_accepted }
 
   match @standing {
-    :answered(observation) => if observation.outcome == :same { :same } else { :different }
+    :answered(observation) if observation.outcome == :same => :same
+    :answered(_) => if @is_accepted { :accepted } else { :different }
     :ready | :waiting => :unanswered
     :untested => :untested
   }

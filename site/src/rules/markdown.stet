@@ -4,7 +4,7 @@ import ./check { Check }
 import ./control { Control }
 import ./grading { Status }
 import ./pattern { reason_for }
-import ./report { Account, Finding, Report }
+import ./report { Accepted, Account, Finding, Report }
 import ./wording
 import ./workarounds { Workaround }
 
@@ -24,6 +24,9 @@ fn blocks_of(audit: Audit, report: Report) -> List<Text> {
 
     blocks.append(finding_blocks(report.control, finding))
   }
+
+  if not report.accepted.is_empty() { blocks.push("## Accepted") }
+  for entry in report.accepted { blocks.append(accepted_blocks(entry)) }
 
   untested = report.untested.map(entry => "{entry.check.title()}. {entry.reason()}")
   blocks.append(list_blocks("Untested", untested))
@@ -67,7 +70,7 @@ fn introduction(audit: Audit, report: Report) -> List<Text> {
     facts.push("- **Labels:** The steps name sample items, and not the client's.")
   }
 
-  counts = Status.all.map(status => "{report.count(status)} {status.label.lower_ascii()}")
+  counts = report.statuses().map(status => "{report.count(status)} {status.label.lower_ascii()}")
   notice = report.workaround_notice().map(sentence => ". {sentence}") else ""
   facts.push("- **{report.rows.size} checks:** {counts.join(", ")}{notice}")
   if report.leaves_out_jumping() { facts.push("- **Left out:** {wording.no_jump_notice}") }
@@ -112,6 +115,10 @@ fn finding_blocks(control: Control, finding: Finding) -> List<Text> {
   blocks.append(account_blocks(finding.account))
   if not finding.consequences.is_empty() { blocks.push(finding.consequences.join(" ")) }
   blocks
+}
+
+fn accepted_blocks(entry: Accepted) -> List<Text> {
+  ["### {escaped(entry.title())}"] + account_blocks(entry.account)
 }
 
 fn expected_block(control: Control, check: Check) -> Text {

@@ -43,6 +43,22 @@ pub fn differences_in(markdown: Str) -> List<Written> {
   found
 }
 
+// Each check under "Accepted": its title, and then the label and the words of each paragraph.
+pub fn accepted_in(markdown: Str) -> List<List<Text>> {
+  (_, some(rest)) = markdown.cut_text("\n\n## Accepted\n\n") else return []
+  var found = List<List<Text>>()
+  for block in rest.cut_text("\n\n## ").0.trim().split_text("\n\n") {
+    if block.strip_prefix("### ") is some(title) {
+      found.push([rendered(title)])
+    } else {
+      (label, some(words)) = block[2..].cut_text(":** ") else panic("no label: {block}")
+      found[found.size - 1] += [copy label, rendered(words)]
+    }
+  }
+
+  found
+}
+
 fn workaround_in(block: Str) -> (Text, Text)? {
   if not block.starts_with("**Workaround") { return none }
   (label, words) = block[2..].cut_text(":** ")

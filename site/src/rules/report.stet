@@ -30,6 +30,10 @@ pub data Finding {
 
 pub fn Finding.is_after_workaround(self) -> Bool { @asides.any(line => line is not none) }
 
+pub data Accepted { check: Check, is_after_workaround: Bool, account: Account }
+
+pub fn Accepted.title(self) -> Text { wording.marked(@check.title(), @is_after_workaround) }
+
 // `causes` are the numbers of the findings that kept the check out of reach.
 pub data Untested { check: Check, causes: List<Int> }
 
@@ -42,6 +46,7 @@ pub data Report {
   control: Control,
   rows: List<Graded>,
   findings: List<Finding>,
+  accepted: List<Accepted>,
   untested: List<Untested>,
 }
 
@@ -90,9 +95,15 @@ pub fn Report.new(control: Control, rows: [Graded]) -> Report {
     findings.push(finding(control, rows, different, row, i + 1))
   }
 
+  accepted = with_status(rows, :accepted).map(row => accepted_entry(control, row))
   untested = with_status(rows, :untested).map(row => untested_entry(rows, findings, row.check))
 
-  Report { control, rows, findings, untested }
+  Report { control, rows, findings, accepted, untested }
+}
+
+// The statuses that the report gives a count of.
+pub fn Report.statuses(self) -> List<Status> {
+  Status.all.filter(status => status != :accepted or not @accepted.is_empty())
 }
 
 pub fn Report.count(self, status: Status) -> Int { @rows.count(row => row.status() == status) }
@@ -150,7 +161,7 @@ pub spec fn tells_of(
 }
 
 fn account_of(control: Control, row: Graded) -> Account {
-  observation = row.observation() else panic("a difference has been observed")
+  observation = row.observation() else panic("only an answered check has an account")
   note = single_line(observation.note)
 
   // "Something else happens" tells a developer nothing, if there's a note that says what.
@@ -196,6 +207,14 @@ fn finding(
   }
 }
 
+fn accepted_entry(control: Control, row: Graded) -> Accepted {
+  Accepted {
+    check: row.check,
+    is_after_workaround: row.is_after_workaround(),
+    account: account_of(control, row),
+  }
+}
+
 // The line has the workaround, and the step's number if it's among the differences.
 pub spec fn is_aside_for(
   different: [Graded],
@@ -209,7 +228,8 @@ pub spec fn is_aside_for(
   }
 }
 
-// A step that failed was reached, so it always has a number. promises.stet proves that.
+// A step that failed was reached, so it has a number unless it's accepted. promises.stet proves
+// that.
 fn aside(different: [Graded], step: Check, workaround: Workaround?) -> Text? {
   claim is_aside_for(different, step, workaround, result)
 

@@ -2,8 +2,8 @@ import ./behavior { fruit }
 import ./catalog { checks_for }
 import ./check { CheckId }
 import ./grading { Observation, Outcome, all_same_but, grade }
-import ./pattern { Pattern }
 import ./keys { Key }
+import ./pattern { Pattern }
 
 fn report_on(pattern: Pattern, failures: [Str]) -> Report {
   Report(fruit(pattern), grade(fruit(pattern), all_same_but(fruit(pattern), failures)))
@@ -21,7 +21,7 @@ test "the most serious difference comes first, and an untested check points to i
   expect report.untested.all(
     entry => entry.reason() == "Couldn't be reached, because of difference 1."
   )
-  expect Status.all.map(status => report.count(status)) == [14, 2, 4, 0]
+  expect report.statuses().map(status => report.count(status)) == [14, 2, 4, 0]
 }
 
 test "a failure that's behind another is untested, and isn't a finding" {
