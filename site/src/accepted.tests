@@ -3,7 +3,7 @@ import test_tabs { BrowserTab, css, open_tab }
 import ./helpers {
   answer_same, copied_markdown, failing, finish, give_workaround, report_on, revisit, totals,
 }
-import ./rules/reader { accepted_in, differences_in }
+import ./rules/reader { accepted_in, differences_in, listed_under }
 
 with test_tabs
 
@@ -113,6 +113,8 @@ test "a selection list that changes its value without opening has no difference 
   expect tab.has_text(css(".alert"), "isn't finished") and not tab.is_visible(none_but_accepted)
 }
 
+const down_opens = "Down Arrow opens the list at its first item"
+const up_opens = "Up Arrow opens the list at its last item"
 const wraps = "Down Arrow wraps round to the first item"
 const home = "Home moves to the first item"
 const space_runs = "Space runs the command"
@@ -188,12 +190,7 @@ test "a key that only scrolls can be accepted, unless it's Essential" {
 test "an accepted check is marked as after a workaround, and is untested without it" {
   enter_opens = "Enter opens the list at its first item"
   openings = failing(
-    [
-      enter_opens,
-      "Space opens the list at its first item",
-      "Down Arrow opens the list at its first item",
-      "Up Arrow opens the list at its last item",
-    ],
+    [enter_opens, "Space opens the list at its first item", down_opens, up_opens],
     result: "The menu opens, but no item has the focus.",
   )
 
@@ -216,19 +213,24 @@ test "an accepted check is marked as after a workaround, and is untested without
 }
 
 test "accepting an answer of the example's keeps its notice, and “Clear the answers” takes the tick" {
-  down_opens = "Down Arrow opens the list"
+  title = "Down Arrow opens the list"
   tab = open_example(is_older_save: each(false, true))
-  accept(tab, [down_opens])
+  accept(tab, [title])
   expect_counts(tab, "15 same, 4 different, 1 accepted, 1 untested")
   expect tab.is_visible("This began as the example, so its answers may be imaginary.")
   expect tab.texts(css(".sections h2")) == ["Differences", "Accepted", "Untested"]
   expect copied_markdown(tab).lines().filter(line => line.starts_with("## "))
     == ["## Differences", "## Accepted", "## Untested", "## Same"]
+  expect tab.is_visible(
+    "These neither passed nor failed. Test them once the differences are mended."
+  )
+  tab.click("Compare")
+  expect tab.has_text(css(".finished"), "You found 4 differences, which left 1 check untested.")
 
   tab.click("Clear the answers")
   tab.click("Clear them")
   finish(tab)
-  revisit(tab, down_opens)
+  revisit(tab, title)
   tab.click(scrolls)
   expect tab.is_visible(acceptable) and not tab.is_checked(acceptable)
 }
@@ -247,4 +249,39 @@ test "a selection list that no key opens keeps its Essential differences, whatev
   answer_same(tab)
   tab.click("Report")
   expect_counts(tab, "19 same, 0 different, 2 accepted, 0 untested")
+}
+
+const chooses = "Enter chooses the item"
+
+fn expect_untested(tab: BrowserTab, title: Str, causes: Str) {
+  line = "{title}. Couldn't be reached, because of {causes}."
+  expect tab.texts(css(".untested li")).has(line)
+  expect listed_under(copied_markdown(tab), "Untested").has(line)
+}
+
+test "an accepted failure still leaves checks untested, which name it since it has no number" {
+  tab = report_on(:autocomplete, differences: failing([down_opens, up_opens]))
+  expect_untested(tab, chooses, "differences 1 and 2")
+  accept(tab, [down_opens])
+  expect_untested(tab, chooses, "difference 1, and the accepted check “{down_opens}”")
+
+  accept(tab, [up_opens])
+  expect_counts(tab, "10 same, 0 different, 2 accepted, 7 untested")
+  expect_untested(tab, chooses, "the accepted checks “{down_opens}” and “{up_opens}”")
+  expect tab.is_visible(none_but_accepted) and tab.is_visible("These neither passed nor failed.")
+  tab.click("Compare")
+  expect tab.has_text(css(".finished"), "You found 0 differences, and 7 checks are untested.")
+}
+
+test "steps get past an accepted failure by its workaround, on a line with no number" {
+  words = "Click <b>Apple</b>."
+  tab = report_on(:autocomplete, differences: failing([down_opens, up_opens]))
+  accept(tab, [down_opens])
+  give_workaround(tab, down_opens, words, needs_mouse: true)
+  finish(tab, failure: chooses)
+  expect_accepted(tab, [[down_opens, "Actual", nothing, "Workaround, by mouse", words]])
+  line = "In the client's version only: {words}"
+  expect tab.texts(css("#difference-1 kbd")) == ["Tab", "Down Arrow", "Down Arrow", "Enter"]
+  expect tab.texts(css(".aside")) == [line]
+  expect differences_in(copied_markdown(tab))[0].asides == [none, some(line), none, none]
 }

@@ -6,7 +6,7 @@ import ./parts { SampleNotice, StatusIcon }
 import ./question { Question }
 import ./rules/check { CheckId }
 import ./rules/control { Control }
-import ./rules/grading { Graded }
+import ./rules/grading { Graded, blocked_by }
 import ./saved
 import ./stage { Stage }
 
@@ -109,12 +109,16 @@ view CheckLine(row: Graded, is_current: Bool, on.open) {
 view Finished() {
   live differences = saved.rows.count(row => row.status() == :different)
   live untested = saved.rows.count(row => row.status() == :untested)
+  live is_accepted_to_blame =
+    saved.rows.any(row => row.is_accepted and not blocked_by(saved.rows, row.check).is_empty())
 
   <section class="panel finished" aria-labelledby="question-title">
     <h2 id="question-title" tabindex="-1">"That's every check that can be reached."</h2>
     <p>
       "You found {@differences.with_noun("difference", "differences")}"
-      if @untested > 0 {
+      if @is_accepted_to_blame {
+        ", and {@untested.with_noun("check is", "checks are")} untested"
+      } else if @untested > 0 {
         ", which left {@untested.with_noun("check", "checks")} untested"
       }
       ". To change an answer, choose it from the list below."

@@ -186,7 +186,10 @@ view UntestedChecks(report: Report) {
   <section class="stack" aria-labelledby="untested-title">
     <h2 id="untested-title">"Untested"</h2>
     <p class="muted">
-      "These neither passed nor failed. Test them once the differences are mended."
+      "These neither passed nor failed."
+      if report.untested.any(entry => not entry.causes.is_empty()) {
+        " Test them once the differences are mended."
+      }
     </p>
     <ul class="untested">
       for entry in report.untested key entry.check.id() {

@@ -34,12 +34,23 @@ pub data Accepted { check: Check, is_after_workaround: Bool, account: Account }
 
 pub fn Accepted.title(self) -> Text { wording.marked(@check.title(), @is_after_workaround) }
 
-// `causes` are the numbers of the findings that kept the check out of reach.
-pub data Untested { check: Check, causes: List<Int> }
+// `causes` are the numbers of the findings that kept the check out of reach. An accepted failure
+// can do that too, but has no number.
+pub data Untested { check: Check, causes: List<Int>, accepted_causes: List<Check> }
 
 pub fn Untested.reason(self) -> Text {
-  noun = if @causes.size == 1 { "difference" } else { "differences" }
-  "Couldn't be reached, because of {noun} {wording.listed(@causes.map(number => "{number}"))}."
+  phrases: List<Text?> = [
+    named("difference", @causes.map(number => "{number}")),
+    named("the accepted check", @accepted_causes.map(cause => "“{cause.title()}”")),
+  ]
+
+  "Couldn't be reached, because of {phrases.filter_map(phrase => phrase).join(", and ")}."
+}
+
+// As in "difference 1" or "differences 1 and 2".
+fn named(noun: Str, names: [Text]) -> Text? {
+  if names.is_empty() { return none }
+  "{noun}{if names.size == 1 { "" } else { "s" }} {wording.listed(names)}"
 }
 
 pub data Report {
@@ -276,5 +287,11 @@ fn untested_entry(rows: [Graded], findings: [Finding], check: Check) -> Untested
 
   causes = causes_of(rows, check)
   blamed = findings.filter(finding => causes.has(finding.check))
-  Untested { check, causes: blamed.map(finding => finding.number) }
+  Untested {
+    check,
+    causes: blamed.map(finding => finding.number),
+    accepted_causes: with_status(rows, :accepted)
+      .map(row => row.check)
+      .filter(other => causes.has(other)),
+  }
 }
