@@ -1,3 +1,4 @@
+import random
 import ./behavior { fruit }
 import ./catalog { checks_for }
 import ./check { CheckId }
@@ -5,7 +6,7 @@ import ./grading { Graded, Observation, Outcome, all_same_but, causes_of, grade 
 import ./importance { reported_need }
 import ./interview { Answers }
 import ./pattern { Pattern }
-import ./reader { differences_in, keys_in, listed_under, rendered }
+import ./reader { Written, accepted_in, differences_in, keys_in, listed_under, rendered }
 import ./specimen { Specimen }
 import ./workarounds { random_answers }
 
@@ -157,6 +158,71 @@ test "every check is in the Markdown once, and an untested one points to its cau
 
 fn titles_with(rows: [Graded], status: Status) -> List<Text> {
   rows.filter(row => row.status() == status).map(row => row.check.title())
+}
+
+fn title_of(written: Written) -> Text { written.heading.cut_text(" (").0 }
+
+// What the Markdown says of a difference, in the form that `accepted_in` has.
+fn as_if_accepted(written: Written) -> List<Text> {
+  mark = if written.is_after_workaround { ", after a workaround" } else { "" }
+  var entry: List<Text> = ["{title_of(written)}{mark}", "Actual", written.actual]
+  if written.note is some(note) { entry += ["Note", note] }
+  if written.workaround is some((label, words)) { entry += [label, words] }
+  entry
+}
+
+// Each untested check's title, and the titles of the checks that it blames, in the usual order.
+fn blame_in(markdown: Str, checks: [Check]) -> List<(Text, List<Text>)> {
+  numbered = differences_in(markdown).map(written => title_of(written))
+  listed_under(markdown, "Untested").map(line => {
+    (title, some(reason)) =
+      line.cut_text(". Couldn't be reached, because of ") else panic("no reason: {line}")
+    by_number = reason.words()
+      .list()
+      .filter_map(word => word.replace(",", "").replace(".", "").to_int())
+      .map(number => numbered[number - 1])
+    titles = checks.map(check => check.title())
+    (copy title, titles.filter(other => by_number.has(other) or reason.contains("“{other}”")))
+  })
+}
+
+// The model is the same audit's report with no ticks, as the client reads it.
+test "ticks move the differences that aren't Essential to “Accepted”, and change nothing else" (
+  seed: u32,
+) {
+  set_time_limit(120s)
+  audit = Audit { answers: Answers.typical_of(each(Pattern.all)) }
+  control = try audit.control()
+  checks = checks_for(control)
+  var seen = random_answers(control, seed), dice = random.new(seed / 2)
+  for _, edit given in seen { given.note = ["", " ", "A <p>  *note*"][dice.below(3)] }
+  before = markdown_of(audit, Report(control, grade(control, seen)))
+  for _, edit given in seen { given.is_acceptable = dice.below(3) > 0 }
+  after = markdown_of(audit, Report(control, grade(control, seen)))
+
+  moved = checks
+    .filter(check => seen.get(check.id())?.is_acceptable == true)
+    .flat_map(check => differences_in(before).filter(written => title_of(written) == check.title()))
+    .filter(written => not written.heading.ends_with("(Essential)"))
+  expect accepted_in(after) == moved.map(written => as_if_accepted(written))
+  expect (after == before) == moved.is_empty()
+  expect listed_under(after, "Same") == listed_under(before, "Same")
+  expect listed_under(after, "Not answered") == listed_under(before, "Not answered")
+  expect blame_in(after, checks) == blame_in(before, checks)
+
+  // The line under a step has that step's new number, or none if it's accepted.
+  earlier = differences_in(before)
+  kept = earlier.filter(written => not moved.has(written))
+  expect differences_in(after) == kept.map(written => Written {
+    ..written,
+    asides: written.asides.map(line => line.map(words => renumbered(words, earlier, kept))),
+  })
+}
+
+fn renumbered(line: Str, before: [Written], after: [Written]) -> Text {
+  number = line.cut_text("(difference ").1?.cut(')').0.to_int() else panic("no number: {line}")
+  label = after.find(before[number - 1]).map(at => " (difference {at + 1})") else ""
+  line.replace(" (difference {number})", label)
 }
 
 test "with any labels, the report has every kind of check that its pattern has, or says what's missing" (
