@@ -285,3 +285,21 @@ test "steps get past an accepted failure by its workaround, on a line with no nu
   expect tab.texts(css(".aside")) == [line]
   expect differences_in(copied_markdown(tab))[0].asides == [none, some(line), none, none]
 }
+
+test "an accepted check with a long note fits a small phone, and is printed" {
+  set_time_limit(120s)
+  words = "It scrolls #{"delivery".repeat(12)}"
+  tab = open_example()
+  tab.resize(320, 640)
+  revisit(tab, "Down Arrow opens the list")
+  tab.type(note_field, words)
+  tab.click(acceptable)
+  expect not tab.overflows_horizontally(css("html"))
+  tab.click("Report")
+  expect not tab.overflows_horizontally(css("html"))
+
+  tab.set_printing(true)
+  expect totals(tab).has("Accepted 1")
+  expect tab.texts(css(".accepted :is(h3, dd)")) == ["Down Arrow opens the list", scrolls, words]
+  expect tab.is_visible(words)
+}

@@ -7,7 +7,7 @@ h1 { font-size: clamp(1.6rem, 3vw, 2.1rem) }
 .cells span { flex: 1; height: 0.6rem; border-radius: 2px; background: var(--accent); transition: background 0.25s }
 .cells .cell-same { background: var(--success-mark) }
 .cells .cell-different { background: var(--destructive-fill) }
-.cells .cell-accepted { background: var(--primary) }
+.cells .cell-accepted { background: var(--ring) }
 .cells .cell-untested { background: repeating-linear-gradient(135deg, var(--warning-mark) 0 2px, transparent 2px 4px) }
 
 .finished { justify-items: start }

@@ -15,7 +15,7 @@
 .status-icon { display: inline-flex; flex: none; color: var(--muted-foreground) }
 .is-same { color: var(--success) }
 .is-different { color: var(--destructive) }
-.is-accepted { color: var(--primary) }
+.is-accepted { color: var(--ring) }
 .is-untested { color: var(--warning) }
 
 .caveat { display: grid; grid-template-columns: auto 1fr; gap: 0.5rem; color: var(--warning) }

@@ -43,7 +43,7 @@ pub view StatusIcon(status: Status) {
       name={match status {
         :same => icons.circle_check
         :different => icons.circle_x
-        :accepted => icons.circle_equal
+        :accepted => icons.thumbs_up
         :untested => icons.ban
         :unanswered => icons.circle_dashed
       }}

@@ -32,5 +32,5 @@ legend { margin-bottom: 0.4rem; padding: 0; font-size: 0.95rem; font-weight: 600
 .tile:has(:checked) { border-color: var(--destructive); background: var(--destructive-soft) }
 
 form { display: grid; gap: 0.7rem; margin: 0 }
-.workaround-fields { display: grid; gap: 0.4rem }
+.workaround-fields, .acceptable-field { display: grid; gap: 0.4rem }
 .warning:empty { position: absolute }

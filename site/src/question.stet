@@ -1,7 +1,7 @@
 // One check, and the auditor's answer to it. An answer is saved as soon as it's given.
 import icons { Icon }
 import ./parts { Expected, NeedBadge, Steps }
-import ./rules/check { CheckId }
+import ./rules/check { Check, CheckId }
 import ./rules/control { Control }
 import ./rules/grading { Graded, Observation, Outcome, blocked_by }
 import ./rules/importance { keeps_list_shut }
@@ -82,10 +82,10 @@ view Details(row: Graded, observation: Observation, on.next) {
         />
       </label>
     }
+    if row.can_be_ticked() { <AcceptableField check={row.check} observation={observation}/> }
     if row.has_failed() {
       <WorkaroundFields id={row.check.id()} observation={observation}/>
     }
-    if row.can_be_ticked() { <AcceptableField row={row} observation={observation}/> }
     <p class="warning" role="status">
       if @blocked > 0 {
         "This leaves {@blocked.with_noun("check", "checks")} out of reach, to be listed as untested."
@@ -109,26 +109,25 @@ view Details(row: Graded, observation: Observation, on.next) {
   </form>
 }
 
-view AcceptableField(row: Graded, observation: Observation) {
-  live is_essential = keeps_list_shut(saved.rows, row.check)
+view AcceptableField(check: Check, observation: Observation) {
+  live is_essential = keeps_list_shut(saved.rows, check)
 
-  <label>
-    <input
-      type="checkbox"
-      checked={observation.is_acceptable}
-      aria-describedby={if @is_essential { "acceptable-hint" }}
-      on.change={saved.observe(row.check.id(), Observation {
-        ..observation,
-        is_acceptable: checked,
-      })}
-    />
-    "This is acceptable"
-  </label>
-  if @is_essential {
-    <small id="acceptable-hint" class="muted">
-      "While Enter, Space and Down Arrow all fail, the report gives this as Essential, so a tick counts for nothing."
-    </small>
-  }
+  <div class="acceptable-field">
+    <label>
+      <input
+        type="checkbox"
+        checked={observation.is_acceptable}
+        aria-describedby={if @is_essential { "acceptable-hint" }}
+        on.change={saved.observe(check.id(), Observation { ..observation, is_acceptable: checked })}
+      />
+      "This is acceptable"
+    </label>
+    if @is_essential {
+      <small id="acceptable-hint" class="muted">
+        "While Enter, Space and Down Arrow all fail, the report gives this as Essential, so a tick counts for nothing."
+      </small>
+    }
+  </div>
 }
 
 view WorkaroundFields(id: CheckId, observation: Observation) {

@@ -3,9 +3,12 @@
 .results :global(tr) { --row-background: var(--card) }
 
 .totals { display: grid; grid-template-columns: repeat(auto-fit, minmax(7.9rem, 1fr)); gap: 0.5rem }
-.totals > div { padding: 0.6rem 0.7rem; border: 1px solid var(--border); border-radius: var(--radius); background: var(--card) }
+.totals > div { flex: auto; padding: 0.6rem 0.7rem; border: 1px solid var(--border); border-radius: var(--radius); background: var(--card) }
 .totals dt { display: flex; align-items: center; gap: 0.3rem; font-size: 0.82rem; white-space: nowrap }
 .totals dd { font: 600 2rem/1.2 var(--font-heading) }
+
+/* Five counts only fit on one line if each is as wide as its words. */
+.totals:has(> :nth-child(5)) { display: flex; flex-wrap: wrap }
 
 .finding { gap: 0.8rem; break-inside: avoid }
 .finding header, .finding footer { display: flex; justify-content: space-between; align-items: baseline; gap: 0.75rem }
