@@ -82,7 +82,9 @@ view Details(row: Graded, observation: Observation, on.next) {
         />
       </label>
     }
-    if row.can_be_ticked() { <AcceptableField check={row.check} observation={observation}/> }
+    if row.can_be_ticked() {
+      <AcceptableField check={row.check} observation={observation}/>
+    }
     if row.has_failed() {
       <WorkaroundFields id={row.check.id()} observation={observation}/>
     }

@@ -3,7 +3,7 @@ import json { Json }
 import ./catalog { checks_for }
 import ./check { Check, CheckId, is_true_of }
 import ./control { Control, State }
-import ./importance { tick_counts }
+import ./importance { tick_counts, with_ticks_counted }
 import ./routes {
   can_reach, find_route, is_cheapest, is_route, more_moves_reach_as_far, replayed,
   replays_to_its_end,
@@ -163,8 +163,12 @@ pub fn grade(control: Control, seen: Seen) -> List<Graded> {
     more_moves_reach_as_far(passable, hopeful, start, check.from)
   }
 
-  each_alone = checks.map(check => grade_one(control, seen, check, passable, hopeful))
-  rows = each_alone.map(row => Graded { ..row, is_accepted: tick_counts(each_alone, row) })
+  graded = checks.map(check => grade_one(control, seen, check, passable, hopeful))
+  rows = with_ticks_counted(graded)
+  prove every row in graded {
+    if row.is_reached() { takes_best_way(usable, start, seen, row) }
+  }
+
   proof untested_follows_failure(checks, start, seen, rows)
   proof waiting_follows_ready(checks, start, seen, rows)
   rows

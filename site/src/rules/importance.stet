@@ -31,3 +31,11 @@ pub fn tick_counts(rows: [Graded], row: Graded) -> Bool {
     and given.is_acceptable
     and reported_need(rows, row.check) != :essential
 }
+
+pub fn with_ticks_counted(rows: [Graded]) -> List<Graded> {
+  claim result.size == rows.size
+  claim every i, row in result { row == Graded { ..rows[i], is_accepted: row.is_accepted } }
+  claim every row in result { row.is_accepted == tick_counts(result, row) }
+
+  rows.map(row => Graded { ..row, is_accepted: tick_counts(rows, row) })
+}

@@ -15,6 +15,7 @@ pub fn markdown_of(audit: Audit, report: Report) -> Text {
 // The headings, paragraphs and lists, in order.
 fn blocks_of(audit: Audit, report: Report) -> List<Text> {
   claim every finding in report.findings { has_sequence(result, report.control, finding) }
+  claim every entry in report.accepted { has_entry(result, entry) }
   claim if audit.began_as_example { result.has(wording.example_notice) }
 
   var blocks = introduction(audit, report)
@@ -26,7 +27,11 @@ fn blocks_of(audit: Audit, report: Report) -> List<Text> {
   }
 
   if not report.accepted.is_empty() { blocks.push("## Accepted") }
-  for entry in report.accepted { blocks.append(accepted_blocks(entry)) }
+  for i, entry in report.accepted {
+    invariant every done in report.accepted[..i] { has_entry(blocks, done) }
+
+    blocks.append(accepted_blocks(entry))
+  }
 
   untested = report.untested.map(entry => "{entry.check.title()}. {entry.reason()}")
   blocks.append(list_blocks("Untested", untested))
@@ -44,6 +49,12 @@ spec fn has_sequence(blocks: [Text], control: Control, finding: Finding) -> Bool
     blocks[at - 1].bytes == written_steps(control, finding, finding.steps.size)
       and blocks[at] == expected_block(control, finding.check)
       and has_account(blocks, at + 1, finding.account)
+  }
+}
+
+spec fn has_entry(blocks: [Text], entry: Accepted) -> Bool {
+  any at in 0..blocks.size {
+    blocks[at] == "### {escaped(entry.title())}" and has_account(blocks, at + 1, entry.account)
   }
 }
 
@@ -118,6 +129,8 @@ fn finding_blocks(control: Control, finding: Finding) -> List<Text> {
 }
 
 fn accepted_blocks(entry: Accepted) -> List<Text> {
+  claim has_entry(result, entry)
+
   ["### {escaped(entry.title())}"] + account_blocks(entry.account)
 }
 

@@ -9,7 +9,7 @@ import ./grading {
 }
 import ./importance { reported_need }
 import ./keys { Key }
-import ./report { Finding, Report, differences, is_aside_for, tells_of }
+import ./report { Report, Untested, differences, is_aside_for, tells_of }
 import ./routes {
   can_reach, cheapest_is_plain, more_moves_reach_as_far, reaches_each_step, reaches_one_further,
   replayed,
@@ -32,10 +32,11 @@ pub proof fn findings_are_reproducible(control: Control, seen: Seen) {
 }
 
 // The client is never sent through a failed key without the auditor's way past it, and the number
-// of that key's own difference. No other step has a line under it.
+// of that key's own difference unless it's accepted. No other step has a line under it.
 pub proof fn failed_steps_give_their_workaround(control: Control, seen: Seen) {
   spec rows = grade(control, seen)
-  spec findings = Report(control, rows).findings
+  spec report = Report(control, rows)
+  spec findings = report.findings
   claim every finding in findings {
     finding.account.workaround == workaround_for(seen, finding.check)
   }
@@ -45,12 +46,12 @@ pub proof fn failed_steps_give_their_workaround(control: Control, seen: Seen) {
       if has_worked(seen, step) or i == finding.steps.size - 1 {
         finding.asides[i] is none
       } else {
-        is_way_past(seen, findings, step, finding.asides[i])
+        is_way_past(seen, report, step, finding.asides[i])
       }
     }
   }
 
-  // Each step is a check that was reached, so one that failed is a difference.
+  // Each step is a check that was reached, so one that failed is a difference or accepted.
   spec passable = checks_for(control).filter(check => can_pass(seen, check))
   prove every check in checks_for(control) {
     any row in rows { row.check == check }
@@ -58,8 +59,9 @@ pub proof fn failed_steps_give_their_workaround(control: Control, seen: Seen) {
 
   prove every row in rows {
     every i in 0..row.steps.size - 1 {
-      has_worked(seen, row.steps[i])
-        or any other in rows { other.check == row.steps[i] and other.status() == :different }
+      has_worked(seen, row.steps[i]) or any other in rows {
+        other.check == row.steps[i] and other.status() is :different | :accepted
+      }
     }
   } by {
     reaches_each_step(row.steps[..row.steps.size - 1], passable, control.start(), row.check.from)
@@ -74,7 +76,9 @@ pub proof fn failed_steps_give_their_workaround(control: Control, seen: Seen) {
 
   prove every finding in findings {
     every i in 0..finding.steps.size - 1 {
-      has_worked(seen, finding.steps[i]) or different.any(row => row.check == finding.steps[i])
+      has_worked(seen, finding.steps[i])
+        or different.any(row => row.check == finding.steps[i])
+        or report.accepted.any(entry => entry.check == finding.steps[i])
     }
   }
 
@@ -92,14 +96,20 @@ pub proof fn failed_steps_give_their_workaround(control: Control, seen: Seen) {
   prove every finding in findings {
     every i in 0..finding.steps.size - 1 {
       has_worked(seen, finding.steps[i])
-        or is_way_past(seen, findings, finding.steps[i], finding.asides[i])
+        or is_way_past(seen, report, finding.steps[i], finding.asides[i])
     }
   }
 }
 
 // The line has the auditor's workaround for the step, and the number of the step's own difference.
-spec fn is_way_past(seen: Seen, findings: [Finding], step: Check, line: Text?) -> Bool {
-  workaround_for(seen, step) is some(given) and any failure in findings {
+// Only an accepted step has no number.
+spec fn is_way_past(seen: Seen, report: Report, step: Check, line: Text?) -> Bool {
+  given = workaround_for(seen, step) else return false
+  if report.findings.all(failure => failure.check != step) {
+    return line == wording.aside(given) and report.accepted.any(entry => entry.check == step)
+  }
+
+  any failure in report.findings {
     failure.check == step and line == wording.aside(given, difference: failure.number)
   }
 }
@@ -128,21 +138,26 @@ spec fn is_reached_by_keys(seen: Seen, row: Graded) -> Bool {
     and every i in 0..row.steps.size - 1 { has_worked(seen, row.steps[i]) }
 }
 
-pub proof fn untested_checks_name_a_finding(control: Control, seen: Seen) {
+pub proof fn untested_checks_name_a_cause(control: Control, seen: Seen) {
   spec rows = grade(control, seen)
   spec report = Report(control, rows)
-  claim every entry in report.untested { not entry.causes.is_empty() }
+  claim every entry in report.untested { has_a_cause(entry) }
 
-  prove every entry in report.untested { not entry.causes.is_empty() } by {
+  prove every entry in report.untested { has_a_cause(entry) } by {
     if rows.find_where(row => row.standing == :untested and row.check == entry.check) is some(at) {
       has_an_earlier_cause(rows, at)
       prove every row in rows {
-        if is_cause(rows, row, entry.check) { not entry.causes.is_empty() }
+        if is_cause(rows, row, entry.check) { has_a_cause(entry) }
       } by {
-        prove report.findings.any(finding => finding.check == row.check)
+        prove row.status() == :accepted
+          or report.findings.any(finding => finding.check == row.check)
       }
     }
   }
+}
+
+spec fn has_a_cause(entry: Untested) -> Bool {
+  not entry.causes.is_empty() or not entry.accepted_causes.is_empty()
 }
 
 // The check's key was tried in the client's version, and opened its list. If it left no item with
@@ -220,9 +235,50 @@ pub proof fn nothing_else_is_raised(control: Control, seen: Seen) {
     finding.need == if is_shut and is_opening_key { :essential } else { finding.check.need }
   }
 
+  // None of the three is accepted then, whatever is ticked.
+  claim every entry in Report(control, rows).accepted {
+    not (is_shut and entry.check.goal == :opens)
+  }
+
   prove every row in rows {
     if row.check.goal == :opens {
       row.check.key is :enter | :space or (row.check.key == :down and control.pattern == :select)
+    }
+  }
+}
+
+// The client is never told that something is acceptable unless the auditor ticked that answer, nor
+// if it's Essential.
+pub proof fn only_ticked_answers_are_accepted(control: Control, seen: Seen) {
+  spec rows = grade(control, seen)
+  spec report = Report(control, rows)
+  claim every row in rows {
+    (row.status() == :accepted)
+      == (row.is_reached()
+        and seen.get(row.check.id()) is some(given)
+        and given.outcome != :same
+        and given.is_acceptable
+        and reported_need(rows, row.check) != :essential)
+  }
+
+  claim every entry in report.accepted {
+    entry.check.need != :essential
+      and seen.get(entry.check.id()) is some(given)
+      and given.outcome != :same
+      and given.is_acceptable
+      and tells_of(control, entry.check, entry.account, given)
+      and entry.account.workaround == workaround_for(seen, entry.check)
+  }
+}
+
+// Nothing that the auditor saw go wrong is kept from the client, or is both accepted and a failure.
+pub proof fn accepting_hides_nothing(control: Control, seen: Seen) {
+  spec rows = grade(control, seen)
+  spec report = Report(control, rows)
+  claim every row in rows {
+    if row.is_reached() and seen.get(row.check.id()) is some(given) and given.outcome != :same {
+      report.findings.any(finding => finding.check == row.check)
+        != report.accepted.any(entry => entry.check == row.check)
     }
   }
 }

@@ -93,6 +93,20 @@ pub fn Report.new(control: Control, rows: [Graded]) -> Report {
     }
   }
 
+  claim result.accepted.map(entry => entry.check)
+    == with_status(rows, :accepted).map(row => row.check)
+  claim every entry in result.accepted {
+    any row in rows {
+      row.status() == :accepted and is_entry_for(control, row, entry)
+    }
+  }
+
+  claim every row in rows {
+    if row.status() == :accepted {
+      any entry in result.accepted { is_entry_for(control, row, entry) }
+    }
+  }
+
   claim result.control == control and result.rows == rows
   claim every i, finding in result.findings { finding.number == i + 1 }
   claim every entry in result.untested { names_its_causes(rows, result.findings, entry) }
@@ -218,7 +232,17 @@ fn finding(
   }
 }
 
+pub spec fn is_entry_for(control: Control, row: Graded, entry: Accepted) -> Bool {
+  entry.check == row.check
+    and entry.is_after_workaround == row.is_after_workaround()
+    and entry.account.workaround == row.own_workaround
+    and row.standing is :answered(observation)
+    and tells_of(control, entry.check, entry.account, observation)
+}
+
 fn accepted_entry(control: Control, row: Graded) -> Accepted {
+  claim is_entry_for(control, row, result)
+
   Accepted {
     check: row.check,
     is_after_workaround: row.is_after_workaround(),
@@ -234,7 +258,8 @@ pub spec fn is_aside_for(
   line: Text?,
 ) -> Bool {
   given = workaround else return line is none
-  different.all(row => row.check != step) or any at in 0..different.size {
+  if different.all(row => row.check != step) { return line == wording.aside(given) }
+  any at in 0..different.size {
     different[at].check == step and line == wording.aside(given, difference: at + 1)
   }
 }
@@ -272,14 +297,20 @@ fn consequences(rows: [Graded], check: Check) -> List<Text> {
   sentences
 }
 
-// The entry has the number of each finding that's a cause of it, and no others.
+// The entry has the number of each finding that's a cause of it, each accepted check that is, and
+// no others.
 pub spec fn names_its_causes(rows: [Graded], findings: [Finding], entry: Untested) -> Bool {
   entry.causes
-    == findings
-      .filter(
-        finding => rows.any(row => row.check == finding.check and is_cause(rows, row, entry.check))
-      )
-      .map(finding => finding.number)
+      == findings
+        .filter(
+          finding => rows.any(
+            row => row.check == finding.check and is_cause(rows, row, entry.check)
+          )
+        )
+        .map(finding => finding.number)
+    and entry.accepted_causes == with_status(rows, :accepted)
+      .map(row => row.check)
+      .filter(other => rows.any(row => row.check == other and is_cause(rows, row, entry.check)))
 }
 
 fn untested_entry(rows: [Graded], findings: [Finding], check: Check) -> Untested {
