@@ -120,6 +120,12 @@ pub fn Report.new(control: Control, rows: [Graded]) -> Report {
     findings.push(finding(control, rows, different, row, i + 1))
   }
 
+  // Each finding was made from one of the differences, and each of those is one of the rows.
+  prove every row in different { rows.has(row) and row.status() == :different }
+  prove every finding in findings {
+    any row in different { gives_workarounds(different, row, finding) }
+  }
+
   accepted = with_status(rows, :accepted).map(row => accepted_entry(control, row))
   untested = with_status(rows, :untested).map(row => untested_entry(rows, findings, row.check))
 
