@@ -77,13 +77,13 @@ The specimen is a pure function from a state and a key to the next state, and th
 
 **Every accepted check is still in the report, with what the client's version did.**
 - Proved: each check that was reached and answered as different is in the report's data as a difference or as accepted, and never both. The accepted ones are in the checks' order, each with the auditor's result, note and workaround as a difference has them. The Markdown's paragraphs have those straight after its title.
-- Only tested: the section on screen and in print, its heading and place in the Markdown, the counts, the word “Accepted” in the two lists, and “There are none, apart from those accepted.”
+- Only tested: the section on screen and in print, its heading and place in the Markdown, each title and its “after a workaround”, the counts, the word “Accepted” in the two lists, and “There are none, apart from those accepted.”
 
 **A report with nothing accepted is just as before.**
 - Only tested: the example, and a save of it from before there were ticks, give the Markdown that that build wrote. For generated answers, ticks move their differences to “Accepted” and change no other difference's steps or results, nor what's untested or to blame. If none counts, the Markdown is the same as with no ticks.
 
 **A finished report on a list that no key opens always has an Essential difference.** Any one of Enter, Space and Down Arrow will do to open a selection list, so each is Important. Once all three have been reached and failed, the report gives them as Essential and says why, unless one of them opens the list with no item focused and has a workaround that needs no mouse. End and typing make no difference to that, and the other screens still call them Important.
-- Proved: if every check is answered or untested, and no key was seen to open the list, a difference is Essential, whatever is ticked. A key that leaves no item focused counts as opening it only if it has a workaround that needs no mouse. That's for the ten patterns that have a list to open, unless every label is empty. Just those three differences are raised, and just then, when none of them is accepted. The differences are in order of the importance that's reported.
+- Proved: if every check is answered or untested, and no key was seen to open the list, a difference is Essential, whatever is ticked. A key that leaves no item focused counts as opening it only if it has a workaround that needs no mouse. That's for the ten patterns that have a list to open, unless every label is empty. Just those three differences are raised, and just then, and none of the three is then accepted. The differences are in order of the importance that's reported.
 - Only tested: the sentence that says why, that equally important differences keep the order of the checks, and the importance that's shown in a card, the table and the Markdown.
 
 The interview's table is proved to give a text field just when the control takes typing, and links just when it goes to other pages. Unless the page warns that the answers conflict, it also lets several items be chosen just when the control does. The rest of the interview, its warning in the report, the report's word that jumping wasn't checked, saving, the notice of an unreadable save, and the layout are only tested.
