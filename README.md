@@ -37,56 +37,70 @@ An Important or Optional check that's answered as different, even by scrolling, 
 
 ## The rules that it keeps
 
-The specimen is a pure function from a state and a key to the next state, and the page only draws that state. The proofs are about that function and the report's data, for all twelve patterns, any two or more labels and any answers. No proof covers a view or a handler, so it's only tested that the page passes these functions the right values and draws what they return. Pressing a key and listing the checks are proved never to panic. The other proofs say nothing about a call that panics or never ends.
+The specimen is a pure function from a state and a key to the next state, and the page only draws that state. The proofs are about that function, the report's data and the Markdown's paragraphs. They hold for all twelve patterns, any two or more labels and any answers. Pressing a key and listing the checks are proved never to panic. The other proofs say nothing about a call that panics or never ends.
+
+These are only tested, and every rule below relies on them:
+- **The page itself.** That's all that's drawn or printed, what each field and button does, saving, and the live specimen's markup and focus.
+- **The words.** That's the first step (“Start afresh…”), the name of each key, each check's title, and the sentences of each expected and actual result.
+- **Reading what was typed.** That's turning the lines of labels into items, and tidying the spaces in notes and workarounds.
+- **The rest of the Markdown.** That's each difference's heading, with its number, title and importance, the lists of other checks, and joining and escaping the text. The counts are only tested too, wherever they're shown.
+
+The tests read the Markdown with their own small reader. It has been through one CommonMark renderer by hand, and none of GitHub's kind, which may keep the backslashes in an address that it turns into a link.
 
 **Every reported key sequence produces the stated expected result in the specimen.**
-- Proved: each check's key leads to the state that's written down for it. A reached check's steps, pressed from the start, end in that state, and get there only by keys that the auditor saw work or gave a workaround for. The report has every difference that was reached, with those steps unless it's accepted, and no difference that the auditor didn't give.
-- Proved: the Markdown's paragraphs have each difference's steps, all of them and in order. Two steps that read alike press the same key as many times, so their words can't lose a count or a letter.
-- Only tested: that a step names the right key, the sentences that describe a state, joining and escaping the Markdown, the Replay buttons, and the live specimen's markup and focus. One test reads every check of every pattern off the screen in Chromium, and another out of the copied Markdown in a simulated browser. Each presses the keys, and holds the specimen to every sentence. The Markdown's steps are also performed on the function, with generated labels and failures. The tests read it with their own small reader. It has been through one CommonMark renderer by hand, and none of GitHub's kind, which may keep the backslashes in an address that it turns into a link.
+- Proved: a difference's steps, pressed from the start, end in the state that its check expects. On the way they use only keys that the auditor saw work or gave a workaround for.
+- Proved: the report has every difference that can be reached, and none that the auditor didn't give. The Markdown has all of each one's steps, in order. Two steps that read alike press the same key as many times.
+- Only tested: that the “Expected” sentences describe that state, and Replay. One test reads every check of every pattern off the screen in Chromium, and another out of the copied Markdown. Each presses the keys, and holds the specimen to every sentence.
 
 **Steps never go through a failed key without giving the auditor's workaround there, and use none where keys that worked would do.**
-- Proved: in the report's data, each failed step before the last has a line that ends with the auditor's workaround, and no other step has a line. A difference has its own workaround too, and the Markdown's paragraphs have all of these in their places. A workaround counts just when it isn't blank and its key failed.
-- Proved: a check that keys which worked can reach is reached by those alone. No other way to a check is better than its steps, going by mouse workarounds, then workarounds, then steps.
-- Proved: the line is made with the number of that step's own difference, and has no number only if that step is accepted. Its wording, with the number in it, is only tested.
-- Only tested: that a tie goes to the earlier check, by a slow model that lists every way to every check. So are tidying, the two fields and saving them, the lines as Compare and the report draw them, the label “by mouse”, and marking and counting the results that needed a workaround.
+- Proved: each failed step before the last has a line that ends with its workaround, and no other step has a line. A difference gives its own workaround too, and the Markdown has all of these in their places. A workaround counts just when it isn't blank and its key failed.
+- Proved: a check is reached with no workaround if keys that worked can reach it. Its steps are the best way there, going by mouse workarounds, then workarounds, then steps.
+- Only tested: finding a check's workaround among the saved answers, which every proof about workarounds takes on trust. So are the “(difference 2)” in a step's line, the label “by mouse”, marking the results that needed a workaround, and that a tie goes to the earlier check.
 
 **A check that couldn't be reached because of an earlier failure is listed as untested.**
-- Proved: a check is untested exactly when every route of checks to it goes through one that was reached, failed and has no workaround. It counts as the same, different or accepted only if it can be reached by keys that worked or have a workaround, and then by the auditor's own answer. Grading drops no check, and the report has every untested one.
-- Proved: each untested check has a failure earlier in the list to blame, so a faultless control leaves nothing untested. The report blames just those failures without a workaround that would have led to it, whether they're differences or accepted, and always at least one. Once there's nothing left to ask, every check is either answered or untested.
-- Only tested: the sentence that gives those numbers and titles, the untested list as it's drawn and as Markdown, and the counts.
+- Proved: a check is untested exactly when every way to it goes through a check that was reached, failed and has no workaround. The report's data has every untested check. An answer counts only while its check can be reached.
+- Proved: each untested check blames at least one failure, so a faultless control leaves nothing untested. It blames just the failures without a workaround that would have led to it, whether they're differences or accepted.
+- Proved: once there's nothing left to ask, every check is either answered or untested.
+- Only tested: the sentence that names those failures.
 
 **The specimen can always be entered and left by keyboard alone.**
-- Proved: Tab from before it, or Shift+Tab from after it, goes in. Whatever keys, clicks or typing came first, repeating either key gets out on its own side, in at most one press more than there are items. The specimen's focus is never on an item that's closed away or filtered out. The buttons on each side leave the outward key to the browser, and the specimen takes every other Tab and Shift+Tab.
-- Only tested: that the browser's focus follows the specimen's, and that the focused item is scrolled into sight. Going in and out, and the scrolling, are tried in Chromium for every pattern. Other tests try each key on the control and in its list, random keys, clicks and replays, and tabbing through each whole screen.
+- Proved: Tab from before it, or Shift+Tab from after it, goes in. Whatever keys, clicks or typing came first, repeating Tab gets out after it, and repeating Shift+Tab gets out before it. That takes at most one press more than there are items. Its focus is never on a hidden item.
+- Proved: the specimen handles Tab and Shift+Tab itself, except going outward from the buttons on each side, which it leaves to the browser.
+- Only tested: that the browser's focus follows the specimen's, and that the focused item is scrolled into sight. Both are tried in Chromium for every pattern.
 
 **Each pattern has its own fixed checks, and an answer counts for just one.**
-- Proved: a control has just the checks in site/src/rules/checklist.stet, each as important as it says there. Going on to the last item is left out only if there are two items, and jumping by a letter only if no item after the first can be found by its initial. A text field has its checks of typing unless every label is empty, and an item that the auditor gives is never empty. No two checks of a control share an id. An id stands for the same key, pressed as many times, under any labels. Recording an answer changes no other, in that pattern or another.
-- Only tested: tidying the labels, which initials can be typed and which items they match, and that a check's title fits where it begins and ends. site/src/rules/golden/checks.txt has every check in words, for one set of labels. To change a check, change the catalog, the checklist and that file.
+- Proved: a control has just the checks in site/src/rules/checklist.stet, each as important as it says there. The labels can rule out only two. Going on to the last item is left out if there are just two items, and jumping by a letter if no item after the first can be found by its initial.
+- Proved: giving an answer changes no other, in that pattern or another. Under new labels it still stands for the same key, pressed as many times, though the steps before it and the items that it names may change.
+- Only tested: which initials can be typed and which items they match. site/src/rules/golden/checks.txt has every check in words, for one set of labels. To change a check, change the catalog, the checklist and that file.
 
-**A report never has one of the example's answers without saying that it began as the example.** The exception is an audit that was last saved by a build from before this notice, which doesn't record how it began.
-- Proved: the example is marked as one, giving or clearing one answer keeps the mark, and "Clear the answers" leaves no answer in any pattern and changes nothing else but the mark. The Markdown of a marked audit has the notice as a paragraph.
-- Only tested: that nothing else removes the mark, by random runs of edits and reloads, and the notice on screen and in print.
+**A report never has one of the example's answers without saying that it began as the example.** The exception is an audit that was last saved by a build from before this notice.
+- Proved: the example is marked as one, and giving or clearing an answer keeps the mark. The Markdown of a marked audit has the notice. “Clear the answers” removes the mark and every pattern's answers, and changes nothing else.
+- Only tested: that nothing else removes the mark, by random runs of edits and reloads.
 
-**Each difference gives the result that the auditor chose and the note that they wrote.** Only “Something else happens” gives way to its note.
-- Proved: that's so from the saved answers to the report's data, and the Markdown's paragraphs have both, straight after the expected result. No two results of a check read alike.
-- Only tested: which results a check offers, which sentence each has, that tidying a note changes only its spaces, that choosing a result saves that one, and the difference as it's drawn. Every kind of answer is given on screen, with a note and without, and read back from the report and the Markdown.
+**Each difference gives the result that the auditor chose and the note that they wrote.** The exception is “Something else happens”, which its note replaces.
+- Proved: the report's data has both from the saved answer, and the Markdown has them straight after the expected result. No two results of a check read alike.
+- Only tested: which results a check offers, and that choosing one saves that one.
 
-**A check is accepted only if the auditor ticked it for that very result, and an Essential check never is.**
-- Proved: a check is accepted just when it can be reached, its saved answer is ticked and isn't the same, and the report doesn't give it as Essential. The function that changes an answer's result keeps the tick just if the result is the one that it had, and changes nothing else.
-- Only tested: that Compare changes a result by that function, which checks have the checkbox, saving the tick, and that editing a note or a workaround keeps it.
+**A check is accepted only if the auditor ticked it for that very result, and an Essential check never is.** The result is the one that's chosen from the list. So a tick stays when the note changes, even a note that replaces “Something else happens”.
+- Proved: a check is accepted just when it can be reached, its answer is different and ticked, and the report doesn't give it as Essential. The function that changes an answer's result removes the tick, unless the result stays as it was.
+- Only tested: that Compare uses that function, which checks have the checkbox, and that editing a note or a workaround keeps the tick.
 
 **Every accepted check is still in the report, with what the client's version did.**
-- Proved: each check that was reached and answered as different is in the report's data as a difference or as accepted, and never both. The accepted ones are in the checks' order, each with the auditor's result, note and workaround as a difference has them. The Markdown's paragraphs have those straight after its title.
-- Only tested: the section on screen and in print, its heading and place in the Markdown, each title and its “after a workaround”, the counts, the word “Accepted” in the two lists, and “There are none, apart from those accepted.”
+- Proved: each check that can be reached and is answered as different is in the report's data, as a difference or as accepted, and never both. The accepted ones are in the checks' order, each with its result, note and workaround. The Markdown has those straight after its title.
+- Only tested: the section's heading and its place in the Markdown.
 
 **A report with nothing accepted is just as before.**
-- Only tested: the example, and a save of it from before there were ticks, give the Markdown that that build wrote. For generated answers, ticks move their differences to “Accepted” and change no other difference's steps or results, nor what's untested or to blame. If none counts, the Markdown is the same as with no ticks.
+- Only tested: the example, and a save of it from before there were ticks, give the Markdown that they gave then. For generated answers, a tick moves its difference to “Accepted”, and changes no other difference's steps or results, nor what's untested or to blame. If no tick counts, the Markdown is the same as with no ticks.
 
-**A finished report on a list that no key opens always has an Essential difference.** Any one of Enter, Space and Down Arrow will do to open a selection list, so each is Important. Once all three have been reached and failed, the report gives them as Essential and says why, unless one of them opens the list with no item focused and has a workaround that needs no mouse. End and typing make no difference to that, and the other screens still call them Important.
-- Proved: if every check is answered or untested, and no key was seen to open the list, a difference is Essential, whatever is ticked. A key that leaves no item focused counts as opening it only if it has a workaround that needs no mouse. That's for the ten patterns that have a list to open, unless every label is empty. Just those three differences are raised, and just then, and none of the three is then accepted. The differences are in order of the importance that's reported.
-- Only tested: the sentence that says why, that equally important differences keep the order of the checks, and the importance that's shown in a card, the table and the Markdown.
+**A finished report on a list that no key opens always has an Essential difference.** A key that opens the list with no item focused counts as opening it only if it has a workaround, and “It needs a mouse” isn't ticked.
 
-The interview's table is proved to give a text field just when the control takes typing, and links just when it goes to other pages. Unless the page warns that the answers conflict, it also lets several items be chosen just when the control does. The rest of the interview, its warning in the report, the report's word that jumping wasn't checked, saving, the notice of an unreadable save, and the layout are only tested.
+Any one of Enter, Space and Down Arrow will do to open a selection list, so each is Important. Once all three have been reached and failed, the report gives them as Essential and says why, unless one of them counts as opening it in that way. End and typing make no difference to that, and the other screens still call them Important.
+- Proved: the rule holds for the ten patterns that have a list to open, whatever is accepted. Those three keys become Essential exactly as described, and can't then be accepted. No other difference's importance changes, and the most important come first.
+- Only tested: the sentence that says why, and that equally important differences keep the order of the checks.
+
+**The specimen fits the interview's answers.**
+- Proved: in the interview's table, a pattern has a text field just when the control takes typing, and goes to other pages just when the control does. Unless the page warns that the answers conflict, it lets several items be chosen just when the control does.
+- Only tested: narrowing the answers down to one of the table's patterns, and which answers get the warning.
 
 ## What to know before you rely on a report
 
@@ -99,7 +113,8 @@ The interview's table is proved to give a text field just when the control takes
 - A text field suggests the items that begin with what's typed. If no item begins with a digit or a cased letter, its checks type the first item's first character, which may need an input method.
 - A menu or a list is checked for jumping by letter only if an item begins with a digit or a cased letter, and differently from the first item. Otherwise the report says that it wasn't checked, and doesn't count it as untested.
 - Jumping to an item takes one letter at a time. A letter that's made with a dead key hasn't been tried.
-- If new labels change the letter that a check types, or how many presses reach the last item, it's a new check. The earlier answer and its note come back with the earlier labels.
+- If new labels change the letter that a check types, or how many presses reach the last item, it's a new check. The earlier answer and its note come back with the earlier labels. Every other answer is kept under the new labels.
+- A repeated label counts once, so a step such as “Press Down Arrow 2 times” falls short in a client's list that has repeats.
 - Anything invisible at the start of an item is left out, and every kind of space is a plain one.
 
 ## The code
