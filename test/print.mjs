@@ -35,3 +35,59 @@ test("the check of a printout notices each way to spoil one", async () => {
     await assert.rejects(expectReadable(tab, "A4"), complaint)
   }
 })
+
+test("the table begins after a set of links' last difference", async () => {
+  await openReport(tab, auditOf("links"), failing([
+    "Space opens the list",
+    "Shift+Tab moves to the previous item",
+    "Enter goes to the item's page",
+    "Tab leaves the open list",
+  ]))
+
+  assert.deepEqual(await totals(), ["Same 10", "Different 4"])
+  assert.deepEqual(await tab.texts("#difference-4 kbd"), ["Tab", "Enter", "Tab", "Tab", "Shift+Tab"])
+  assert.deepEqual(await tab.texts("#difference-4 dd"), ["Focus moves to “Apple”.", "Nothing happens."])
+  assert.equal((await tab.texts("tbody tr")).length, 14)
+  await expectReadableOnEachPaper()
+})
+
+test("an accepted check's Actual can be read", async () => {
+  const reopens = "Down Arrow reopens the list at the chosen item"
+  await openReport(tab, auditOf("select"), failing([
+    "Shift+Tab moves back out of the control",
+    "Down Arrow opens the list",
+    "Down Arrow goes on through to the last item",
+    "End moves to the last item",
+    "Home moves to the first item",
+    reopens,
+  ], [reopens]))
+
+  assert.deepEqual(await totals(), ["Same 15", "Different 5", "Accepted 1"])
+  assert.deepEqual(await tab.texts(".accepted :is(h3, dd)"), [reopens, "Nothing happens."])
+  await expectReadableOnEachPaper()
+})
+
+test("each untested check can be read with its cause", async () => {
+  await openReport(tab, auditOf("autocomplete"), failing([
+    "Shift+Tab moves back out of the control",
+    "Escape clears the field",
+    "Down Arrow opens the list at its first item",
+    "Up Arrow opens the list at its last item",
+  ]))
+
+  assert.deepEqual(await totals(), ["Same 8", "Different 4", "Untested 7"])
+  assert.deepEqual(await tab.texts(".untested small"), Array(7).fill("Couldn't be reached, because of differences 2 and 4."))
+  await expectReadableOnEachPaper()
+})
+
+for (const count of [250, 150]) {
+  test(`an Expected that names ${count} towns is clear of all that follows it`, async () => {
+    const towns = Array.from({ length: count }, (_, i) => `San Town ${i}`)
+    await openReport(tab, auditOf("autocomplete", { items: ["Alpha", "Beta", ...towns] }), title =>
+      title === "Typing “s” suggests the matching items" ? { result: "The wrong thing is chosen, run or shown." } : undefined)
+
+    assert.deepEqual(await totals(), ["Same 13", "Different 1", "Untested 5"])
+    assert.deepEqual((await tab.texts(".expected"))[0].match(/San Town \d+/g), towns)
+    await expectReadableOnEachPaper()
+  })
+}
