@@ -11,8 +11,10 @@ export function charactersIn(pdf) {
     return file.slice(start, file.indexOf("\nendobj\n", start))
   }
 
-  const stream = number =>
-    inflateSync(Buffer.from(object(number).match(/stream\n(.*)\nendstream$/s)[1], "latin1")).toString("latin1")
+  function stream(number) {
+    const [, dictionary, bytes] = object(number).match(/^(.*?) stream\n(.*)\nendstream$/s)
+    return dictionary.includes("/FlateDecode") ? inflateSync(Buffer.from(bytes, "latin1")).toString("latin1") : bytes
+  }
 
   // Chromium names each font by the number of its object.
   const fonts = new Map()
