@@ -13,7 +13,7 @@ It's written in Stet, whose pages are experimental. It has been tried only in Ch
 
     stet run --watch    # serves it at http://127.0.0.1:8080, and needs Node 22.15 or later
     stet prove          # proves the claims
-    stet test           # runs the tests, some of them in Chromium
+    stet test           # runs the tests, some of them in Chromium, and with --scripts those in test/
     stet release        # writes the site to site/dist, for a host that sends every path to index.html
 
 ## Workarounds
@@ -92,6 +92,9 @@ The tests read the Markdown with their own small reader. It has been through one
 **A report with nothing accepted is just as before.**
 - Only tested: the example, and a save of it from before there were ticks, give the Markdown that they gave then. For generated answers, a tick moves its difference to “Accepted”, and changes no other difference's steps or results, nor what's untested or to blame. If no tick counts, the Markdown is the same as with no ticks.
 
+**Every word of a printed report can be read.** Nothing is printed over it or cuts it off. The sections keep their order, and a difference that fits on one page isn't split.
+- Only tested: random reports of every pattern are printed to PDF by Chromium, on A4 and Letter with the default margins, and each character is read back. No real printer has been tried.
+
 **A finished report on a list that no key opens always has an Essential difference.** A key that opens the list with no item focused counts as opening it only if it has a workaround, and “It needs a mouse” isn't ticked.
 
 Any one of Enter, Space and Down Arrow will do to open a selection list, so each is Important. Once all three have been reached and failed, the report gives them as Essential and says why, unless one of them counts as opening it in that way. End and typing make no difference to that, and the other screens still call them Important.
@@ -120,5 +123,7 @@ Any one of Enter, Space and Down Arrow will do to open a selection list, so each
 ## The code
 
 site/src/rules/ has the rules, with no vars or views. Begin with behavior.stet (what each key does), catalog.stet (the checks), grading.stet (what was reached), routes.stet (by which steps), importance.stet (what's Essential, and what's accepted), access.stet (the way in and out) and promises.stet (the report's rules, from end to end). In site/src/, saved.stet and bench.stet have the state, and the other files are views.
+
+The scripts in test/ drive Chromium themselves, for what a page test can't do. To run one alone, `stet build` and then, say, `SITE=site/tmp/site test/print.mjs`.
 
 The page uses Stet's look, icons, tabs, dialog, toasts, data table and code view. The specimen doesn't use widgets/menus or widgets/combobox, which keep their own state and so couldn't be replayed or proved against the checks. Nor does it use widgets/list_keys, whose typeahead depends on the time between keys, and whose arrows would be only a few lines of the function that's proved. extra/diff_view compares two versions of a text, which an expected and an actual result aren't.

@@ -92,6 +92,9 @@ h3 { font-family: var(--font-sans) }
 
 @media print {
   body, .shell { background: none }
-  .screen { padding: 0 }
   .shell > header, .on-screen { display: none }
+
+  /* It runs over several sheets, so it can't be a grid. report_screen.css says why. */
+  .screen { display: block; padding: 0 }
+  .screen > :not(:last-child) { margin-bottom: 1.75rem }
 }

@@ -24,10 +24,10 @@ test("a report with one difference is printed in full", async () => {
 test("the check of a printout notices each way to spoil one", async () => {
   for (const [style, complaint] of [
     [".finding { position: relative } .finding::after { content: ''; position: absolute; inset: 0; background: red }", /is painted over/],
-    [".actual { translate: 0 -22px }", /is printed on other text/],
+    ["h1 { translate: 0 -22px }", /is printed on other text/],
     [".contrast { outline: 1px solid; outline-offset: -24px }", /has a line through it/],
-    [".actual { height: 12px; overflow: hidden }", /is cut off/],
-    [".actual { display: none }", /“Nothing happens.” isn't printed/],
+    ["h1 { height: 20px; overflow: hidden }", /is cut off/],
+    [".actual { visibility: hidden }", /“Nothing happens.” isn't printed/],
     [":has(.steps) { display: block !important } .steps { break-after: page }", /is split/],
   ]) {
     await openReport(tab, auditOf("listbox"), failing(["Home moves to the first item"]))

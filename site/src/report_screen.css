@@ -50,3 +50,30 @@ h3 { display: flex; align-items: baseline; gap: 0.55rem; font-size: 1.05rem; lin
 .untested li { display: flex; align-items: baseline; gap: 0.6rem; margin: 0 }
 .untested :global(.status-icon) { translate: 0 0.15rem }
 .untested small { display: block }
+
+/* When a page break pushes something down inside a grid or a flex box, Chromium may not make room
+   for it, and prints what follows on top. So on paper, each box is a plain block or is kept whole. */
+@media print {
+  .screen-header, .two-up, .identity, .sections, .stack, .panel, .finding footer, .contrast,
+  .accepted, .accepted li, .untested { display: block }
+
+  .counts, .identity :global(.caveat), .alert, h3, .finding header, .untested li,
+  .results :global(tr) { break-inside: avoid }
+
+  .results h2 { break-after: avoid }
+
+  /* These stand in for the gaps. */
+  .sections > :not(:last-child) { margin-bottom: 2rem }
+  .summary > :not(:last-child) { margin-bottom: 1.75rem }
+  .stack > :not(:last-child) { margin-bottom: 1.25rem }
+  :is(.results, .accepted) > :not(:last-child) { margin-bottom: 1rem }
+  .finding > :global(:not(:last-child)) { margin-bottom: 0.8rem }
+  .untested > :not(:last-child) { margin-bottom: 0.6rem }
+  :is(.identity, .accepted li) > :global(:not(:last-child)) { margin-bottom: 0.4rem }
+
+  /* A term hangs in the margin of its text's first line, so no break can part them. */
+  .contrast { padding-left: 6.9rem }
+  .contrast dt { display: inline-block; min-width: 6rem; margin-left: -6rem; padding-right: 0.5rem }
+  .contrast dd, .contrast :global(p) { display: inline }
+  .contrast dd:not(:last-child)::after { content: ""; display: block; margin-bottom: 0.4rem }
+}
