@@ -58,9 +58,9 @@ pub view Caveat() {
 }
 
 pub view SampleNotice() {
-  if not saved.audit.has_own_items() {
+  if saved.audit.use_of_samples() is some(words) {
     <p class="sample-notice muted">
-      "These steps name sample items. "
+      "These steps {words}. "
       <a class="on-screen" href="/specimen?tab=labels">"Use the client's labels"</a>
     </p>
   }

@@ -59,6 +59,18 @@ pub fn Audit.control(self) -> Control? {
   }
 }
 
+// The words that follow “These steps” in the notice about samples, if there has to be one.
+pub fn Audit.use_of_samples(self) -> Str? {
+  // It owns up to each label that the auditor didn't type, and to no other.
+  claim if @control() is some(control) {
+    (result else "").contains("sample name") == (control.name != single_line(@name))
+      and (result else "").contains("sample items") == (control.items != @items())
+      and (result is none) == (control.name == single_line(@name) and control.items == @items())
+  }
+
+  if @has_own_items() { none } else { "name sample items" }
+}
+
 pub fn Audit.seen(self, pattern: Pattern) -> Seen { @observations.get(pattern) else Map() }
 
 // Records what the client's version did, or with none, forgets it.

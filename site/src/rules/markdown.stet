@@ -17,6 +17,7 @@ fn blocks_of(audit: Audit, report: Report) -> List<Text> {
   claim every finding in report.findings { has_sequence(result, report.control, finding) }
   claim every entry in report.accepted { has_entry(result, entry) }
   claim if audit.began_as_example { result.has(wording.example_notice) }
+  claim result.has(facts_of(audit, report).join("\n"))
 
   var blocks = introduction(audit, report)
   if not report.findings.is_empty() { blocks.push("## Differences") }
@@ -68,6 +69,17 @@ spec fn has_account(blocks: [Text], at: Int, account: Account) -> Bool {
 }
 
 fn introduction(audit: Audit, report: Report) -> List<Text> {
+  var blocks: List<Text> = ["# Keyboard report: {escaped(report.control.name)}"]
+  if audit.began_as_example { blocks.push(wording.example_notice) }
+  blocks + [facts_of(audit, report).join("\n")]
+}
+
+// The lines of the list under the heading.
+fn facts_of(audit: Audit, report: Report) -> List<Text> {
+  claim if audit.use_of_samples() is some(words) {
+    result.has("- **Labels:** The steps {words}, and not the client's.")
+  }
+
   pattern = report.control.pattern
   var facts: List<Text> = [
     "- **The client calls it:** {escaped(audit.clients_word())}",
@@ -77,18 +89,15 @@ fn introduction(audit: Audit, report: Report) -> List<Text> {
   if audit.answers.caveat() is some(caveat) { facts.push("- **Warning:** {caveat}") }
   place = single_line(audit.place)
   if not place.is_empty() { facts.push("- **Where:** {escaped(place)}") }
-  if not audit.has_own_items() {
-    facts.push("- **Labels:** The steps name sample items, and not the client's.")
+  if audit.use_of_samples() is some(words) {
+    facts.push("- **Labels:** The steps {words}, and not the client's.")
   }
 
   counts = report.statuses().map(status => "{report.count(status)} {status.label.lower_ascii()}")
   notice = report.workaround_notice().map(sentence => ". {sentence}") else ""
   facts.push("- **{report.rows.size} checks:** {counts.join(", ")}{notice}")
   if report.leaves_out_jumping() { facts.push("- **Left out:** {wording.no_jump_notice}") }
-
-  var blocks: List<Text> = ["# Keyboard report: {escaped(report.control.name)}"]
-  if audit.began_as_example { blocks.push(wording.example_notice) }
-  blocks + [facts.join("\n")]
+  facts
 }
 
 // The first `count` steps, each with any line that goes under it.
