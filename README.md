@@ -77,6 +77,10 @@ The tests read the Markdown with their own small reader. It has been through one
 - Proved: the example is marked as one, and giving or clearing an answer keeps the mark. The Markdown of a marked audit has the notice. “Clear the answers” removes the mark and every pattern's answers, and changes nothing else.
 - Only tested: that nothing else removes the mark, by random runs of edits and reloads.
 
+**A report never uses a sample name or sample items without saying so.** The sample name stands in for one that's blank or only spaces, and the sample items for fewer than two different ones. A label that was typed is the auditor's, even if it's the same as the sample.
+- Proved: the notice mentions a sample name just when the control's name isn't the one that was typed, and sample items just when its items aren't. With the auditor's own name and items, there's no notice. The Markdown's “Labels” line has the notice's words.
+- Only tested: that Compare and the report show the notice, in print too, the rest of its wording, and that the Markdown has no “Labels” line without it.
+
 **Each difference gives the result that the auditor chose and the note that they wrote.** The exception is “Something else happens”, which its note replaces.
 - Proved: the report's data has both from the saved answer, and the Markdown has them straight after the expected result. No two results of a check read alike.
 - Only tested: which results a check offers, and that choosing one saves that one.

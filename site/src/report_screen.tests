@@ -79,7 +79,7 @@ test "the report is copied and downloaded as the same Markdown" {
   tab.click("Download")
   markdown = try tab.copied()
   expect markdown.contains("13 same, 3 different, 4 untested, 0 not answered")
-  expect markdown.contains("The steps name sample items")
+  expect markdown.contains("The steps use a sample name and sample items")
   expect tab.downloads().map(file => file.text()) == [markdown]
 }
 

@@ -46,6 +46,8 @@ fn is_unseen(character: Char) -> Bool {
   character == ' ' or not unicode.is_printable(character) or unicode.is_default_ignorable(character)
 }
 
+fn Audit.has_own_name(self) -> Bool { not single_line(@name).is_empty() }
+
 pub fn Audit.has_own_items(self) -> Bool { @items().size >= min_items }
 
 // The control that was identified, with sample labels wherever the client's haven't been given.
@@ -68,7 +70,12 @@ pub fn Audit.use_of_samples(self) -> Str? {
       and (result is none) == (control.name == single_line(@name) and control.items == @items())
   }
 
-  if @has_own_items() { none } else { "name sample items" }
+  match (@has_own_name(), @has_own_items()) {
+    (true, true) => none
+    (true, false) => "name sample items"
+    (false, true) => "use a sample name"
+    (false, false) => "use a sample name and sample items"
+  }
 }
 
 pub fn Audit.seen(self, pattern: Pattern) -> Seen { @observations.get(pattern) else Map() }
