@@ -7,6 +7,11 @@ import { tmpdir } from "node:os"
 import { join } from "node:path"
 import { after } from "node:test"
 
+const keys = {
+  Enter: { key: "Enter", windowsVirtualKeyCode: 13, text: "\r" },
+  Space: { key: " ", windowsVirtualKeyCode: 32, text: " " },
+}
+
 // Opens a tab, which is closed when the script's tests are over.
 export async function openTab() {
   const server = await serve(process.env.SITE)
@@ -29,8 +34,8 @@ export async function openTab() {
   }
 
   // Loads an address, and waits until it has drawn a match for the selector.
-  async function visit(path, selector) {
-    await send("Page.navigate", { url: `http://127.0.0.1:${server.address().port}${path}` })
+  async function visit(address, selector) {
+    await send("Page.navigate", { url: new URL(address, `http://127.0.0.1:${server.address().port}`).href })
     await run(async selector => {
       while (!document.querySelector(selector)) await new Promise(done => setTimeout(done, 5))
     }, selector)
@@ -38,6 +43,7 @@ export async function openTab() {
 
   // Opens a screen of the page, with this audit saved.
   async function open(audit, path) {
+    await visit("/", "h1")
     await run(text => localStorage.setItem("audit", text), JSON.stringify(audit))
     await visit(path, "#specimen")
   }
@@ -52,8 +58,31 @@ export async function openTab() {
   const texts = selector =>
     run(selector => [...document.querySelectorAll(selector)].map(element => element.textContent.trim()), selector)
 
-  await visit("/", "h1")
-  return { send, run, visit, open, emulate, texts }
+  async function press(code) {
+    for (const type of ["keyDown", "keyUp"]) await send("Input.dispatchKeyEvent", { type, code, ...keys[code] })
+  }
+
+  // Moves the pointer to the middle of an element, and says where that is.
+  async function hover(selector) {
+    const middle = await run(selector => {
+      const element = document.querySelector(selector)
+      element.scrollIntoView({ block: "center" })
+      const { x, y, width, height } = element.getBoundingClientRect()
+      return { x: x + width / 2, y: y + height / 2 }
+    }, selector)
+
+    await send("Input.dispatchMouseEvent", { type: "mouseMoved", ...middle })
+    return middle
+  }
+
+  async function click(selector) {
+    const middle = await hover(selector)
+    for (const type of ["mousePressed", "mouseReleased"]) {
+      await send("Input.dispatchMouseEvent", { type, ...middle, button: "left", clickCount: 1 })
+    }
+  }
+
+  return { send, run, visit, open, emulate, texts, press, hover, click }
 }
 
 async function serve(site) {
