@@ -95,6 +95,22 @@ test "the HTML that's shown has the live specimen's own roles and states" {
   }
 }
 
+// These decide what an element is, and what the browser does with it when there's no script.
+const deciding_attributes: List<Text> = ["type", "role", "tabindex", "href"]
+
+test "the HTML that's shown leaves out nothing that decides how the live specimen's elements act" {
+  tab = open_pattern(each(Pattern.all), "/specimen?tab=html")
+  tab.press_in("Start here", "tab")
+  for key in ["enter", "down", "down"] { tab.press(key) }
+  tags = tab.texts(css(".details .html")).join(" ").split_text(" id=\"").list()[1..]
+  expect tags.size >= 6
+  for tag in tags {
+    (id, some(rest)) = tag.cut('"') else panic("an id has a closing quote")
+    expect deciding_attributes.filter(name => rest.cut('>').0.contains(" {name}="))
+      == deciding_attributes.filter(name => tab.attribute(css("#specimen-{id}"), name) is not none)
+  }
+}
+
 test "the readout says what has the focus, and its state" {
   tab = open_pattern(:checkbox_menu, "/specimen")
   tab.press_in("Start here", "tab")
