@@ -25,6 +25,7 @@ fn opening_lines(control: Control, state: State) -> List<Text> {
   name = element("span", [("id", "name")], control.name)
   opener: List<Attribute> = [
     ("id", "control"),
+    ("type", only_if(family is :menu | :disclosure, "button")),
     ("role", only_if(family is :select | :combobox, "combobox")),
     ("tabindex", only_if(family == :select, "0")),
     ("aria-labelledby", only_if(family == :select, "name")),

@@ -1,7 +1,7 @@
 test "a label can't turn into markup" {
   control = Control { pattern: :links, name: "R&D", items: ["<b>", "Labs"] }
   expect html_of(control, control.start()) == """
-    <button id="control" aria-expanded="false"
+    <button id="control" type="button" aria-expanded="false"
         aria-controls="list">
       R&amp;D
     </button>
