@@ -10,6 +10,8 @@ import { after } from "node:test"
 const keys = {
   Enter: { key: "Enter", windowsVirtualKeyCode: 13, text: "\r" },
   Space: { key: " ", windowsVirtualKeyCode: 32, text: " " },
+  ArrowUp: { key: "ArrowUp", windowsVirtualKeyCode: 38 },
+  ArrowDown: { key: "ArrowDown", windowsVirtualKeyCode: 40 },
 }
 
 // Opens a tab, which is closed when the script's tests are over.
@@ -66,7 +68,7 @@ export async function openTab() {
   async function hover(selector) {
     const middle = await run(selector => {
       const element = document.querySelector(selector)
-      element.scrollIntoView({ block: "center" })
+      element.scrollIntoView({ block: "nearest" })
       const { x, y, width, height } = element.getBoundingClientRect()
       return { x: x + width / 2, y: y + height / 2 }
     }, selector)
