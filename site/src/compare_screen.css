@@ -30,3 +30,10 @@ li button:enabled:hover { background: var(--secondary) }
 li button:disabled { color: var(--muted-foreground); opacity: 1 }
 li button[aria-current] { background: var(--card); box-shadow: inset 4px 0 var(--marker); font-weight: 600 }
 li small { flex: none; margin-left: auto; color: var(--muted-foreground) }
+
+/* With forced colors, the look gives what's current the system's color for highlighted text, and
+   leaves its other colors as they're written. So those have to be the system's too. */
+@media (forced-colors: active) {
+  li button[aria-current]:enabled { background: Highlight; color: HighlightText; box-shadow: none }
+  li button[aria-current] > :global(*) { color: inherit }
+}

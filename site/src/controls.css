@@ -53,7 +53,11 @@ div.field { cursor: pointer }
 /* The look gives a checked item a tick of its own, and `Mark` has already drawn one. */
 .item::after { display: none }
 
-.item:hover { background: var(--secondary) }
+/* With forced colors, a chosen item's text can only be read on the system's own highlight. */
+@media (forced-colors: none) {
+  .item:hover { background: var(--secondary) }
+}
+
 .item.has-focus { background: var(--marker); color: var(--on-marker) }
 .item input { outline: none }
 
