@@ -1,7 +1,9 @@
-import test_tabs { BoundingBox, css }
+import json
+import test_tabs { BoundingBox, css, open_tab }
 import ./helpers { open_audit }
 import ./rules/audit { Audit }
 import ./rules/interview { Answers }
+import ./rules/pattern { Pattern }
 
 with test_tabs
 
@@ -32,4 +34,32 @@ test "all of a long chosen item shows in its chip, inside the specimen" {
   expect tab.texts(chip) == [label]
   expect is_inside(tab.bounding_box(chip), tab.bounding_box(css("#specimen .control")))
   expect not tab.overflows_horizontally(chip) and not tab.overflows_horizontally(css("html"))
+}
+
+// A field scrolls its own text, as the browser's always do, and a mark holds only an icon.
+const places_for_text = "html, #specimen, #specimen :not(input, .mark)"
+
+test "no long name or item is wider than its place in any specimen, whether it's shown, chosen or run" {
+  set_time_limit(300s)
+  tab = open_tab("/specimen?tab=labels")
+  tab.resize(each(1280, 320), 800)
+  label = "{department} {"W".repeat(80)}"
+  item_lines = ["A", "B", "C"].map(initial => "{initial} {label}").join("\n")
+  for pattern in Pattern.all {
+    audit = Audit { answers: Answers.typical_of(pattern), name: label, item_lines }
+    tab.store(:local, "audit", json.encode(audit))
+    tab.reload()
+    tab.focus("Start here")
+    keys: List<Text> = match (pattern.family, pattern.effect) {
+      (:disclosure, :goes) => ["tab", "enter", "tab", "enter"]
+      (:disclosure, _) => ["tab", "enter", "tab", "space"]
+      (:listbox, _) => ["tab", "down", "space"]
+      else => ["tab", "down", "down", "enter"]
+    }
+
+    for key in keys {
+      tab.press(key)
+      expect not tab.overflows_horizontally(css(places_for_text))
+    }
+  }
 }
