@@ -23,6 +23,7 @@ div.field { cursor: pointer }
 
 .chips { display: flex; flex-wrap: wrap; gap: 0.25rem }
 .chips:empty { display: none }
+.chips .badge { max-width: 100%; white-space: normal }
 
 .items {
   position: relative;
