@@ -91,3 +91,13 @@ for (const count of [250, 150]) {
     await expectReadableOnEachPaper()
   })
 }
+
+test("an unfinished report with every notice can be read, wherever its summary breaks", async () => {
+  const audit = auditOf("select", { name: "", items: ["Aa", "Ab"], place: "The checkout page", began_as_example: true })
+  await tab.open({ ...audit, answers: { ...audit.answers, amount: "nothing" } }, "/report")
+  assert.equal((await tab.texts(".alert, .identity > p")).length, 7)
+  for (let pixels = 400; pixels < 1000; pixels += 25) {
+    await tab.run(pixels => { document.querySelector("main").style.paddingTop = `${pixels}px` }, pixels)
+    await expectReadable(tab, "Letter")
+  }
+})
