@@ -97,7 +97,7 @@ The tests read the Markdown with their own small reader. It has been through one
 - Only tested: the example, and a save of it from before there were ticks, give the Markdown that they gave then. For generated answers, a tick moves its difference to “Accepted”, and changes no other difference's steps or results, nor what's untested or to blame. If no tick counts, the Markdown is the same as with no ticks.
 
 **Every word of a printed report can be read.** Nothing is printed over it or cuts it off. The sections keep their order, and a difference that fits on one page isn't split.
-- Only tested: random reports of every pattern are printed to PDF by Chromium, on A4 and Letter with the default margins, and each character is read back. No real printer has been tried.
+- Only tested: random reports of every pattern are printed to PDF by Chromium, on A4 and Letter with the default margins, and each character is read back. Their text is all in the Latin alphabet, and no real printer has been tried.
 
 **A finished report on a list that no key opens always has an Essential difference.** A key that opens the list with no item focused counts as opening it only if it has a workaround, and “It needs a mouse” isn't ticked.
 
@@ -109,25 +109,37 @@ Any one of Enter, Space and Down Arrow will do to open a selection list, so each
 - Proved: in the interview's table, a pattern has a text field just when the control takes typing, and goes to other pages just when the control does. Unless the page warns that the answers conflict, it lets several items be chosen just when the control does.
 - Only tested: narrowing the answers down to one of the table's patterns, and which answers get the warning.
 
+**Three smaller rules are only tested,** in Chromium.
+- The HTML tab's button only opens its list, and never submits a form that it's in.
+- With forced colors on, each screen's text has a contrast of at least 4.5 to 1 in Chromium's light and dark themes, and Compare's current check has the system's highlight.
+- A long name or item wraps inside the specimen, in a chip too. Only a text field scrolls its text.
+
 ## What to know before you rely on a report
 
 - The expected keys follow the ARIA Authoring Practices from memory, and weren't checked against that guide's text. It has no pattern for a multi-select combobox, so that one is a judgment. So are the labels Essential, Important and Optional. A difference isn't by itself a failure of WCAG.
 - A check is tried only from its own starting state. An autocomplete that only opens when it's typed in has “Enter chooses the item” untested, and Enter is tried by “Enter accepts a suggestion after typing”.
 - The report gives the best steps that the answers now allow, which may not be those that the auditor pressed. So a later answer can add or remove a result's “after a workaround”.
+- Any text is a workaround, even “None”, and it's taken to be by keyboard unless “It needs a mouse” is ticked. That can make a selection list's opening keys Important, and so acceptable, and a list that needs a mouse can then be reported with no differences.
+- Accepted failures can leave Essential checks untested, under the green “There are none, apart from those accepted.” They're listed below it, but the Markdown doesn't give their importance.
+- An accepted “Something else happens” stays accepted when its note is rewritten, though that note is its Actual.
+- “Clear the answers” keeps the example's labels and its place, so the auditor's own report says “Where: The checkout page of an imaginary shop” until that's changed.
 - “New audit” doesn't ask if only the interview has been answered, and “Clear this answer” takes its note, its workaround and its tick.
 - A key that does its job but also scrolls the page is a difference, and blocks nothing.
 - Changing an early answer sets aside the answers that depended on it, and changing it back restores them. Each pattern has its own answers.
-- A text field suggests the items that begin with what's typed. If no item begins with a digit or a cased letter, its checks type the first item's first character, which may need an input method.
+- A text field suggests the items that begin with what's typed. So a client's field that matches anywhere in a label fails an Essential check, which leaves others untested, and the page doesn't give that rule. If no item begins with a digit or a cased letter, its checks type the first item's first character, which may need an input method.
 - A menu or a list is checked for jumping by letter only if an item begins with a digit or a cased letter, and differently from the first item. Otherwise the report says that it wasn't checked, and doesn't count it as untested.
 - Jumping to an item takes one letter at a time. A letter that's made with a dead key hasn't been tried.
-- If new labels change the letter that a check types, or how many presses reach the last item, it's a new check. The earlier answer and its note come back with the earlier labels. Every other answer is kept under the new labels.
-- A repeated label counts once, so a step such as “Press Down Arrow 2 times” falls short in a client's list that has repeats.
+- The letter to type is an item's own initial, which a faultless list or a keyboard may not answer to. Chromium's own select ignores the accent of “å”, and a plain “j” doesn't reach “ＪＲ” in the specimen. The checks of jumping are Optional.
+- If new labels change the letter that a check types, or how many presses reach the last item, it's a new check. The earlier answer and its note come back with the earlier labels. Every other answer is kept under the new labels, though nobody tried it with them. Cutting the items to two drops the check of going on to the last item, even if it failed. There's no warning of any of this.
+- A repeated label counts once, so a step such as “Press Down Arrow 2 times” falls short in a client's list that has repeats. The labels form says that a repeat counts once, but the report doesn't.
 - Anything invisible at the start of an item is left out, and every kind of space is a plain one.
+- Replay is slow on thousands of items. Going on to the last item took 8 s with 1,000 items, 56 s with 3,000 and over 6 minutes with 8,000, and Compare starts that replay by itself when it asks the check. Typing a note took 0.1 s a key with 3,000 items, and 0.4 s with 8,000.
+- The HTML tab has no script. Until the developer's handles Enter, that key in a text field or on a checkbox can submit a form, as it does in any.
 
 ## The code
 
 site/src/rules/ has the rules, with no vars or views. Begin with behavior.stet (what each key does), catalog.stet (the checks), grading.stet (what was reached), routes.stet (by which steps), importance.stet (what's Essential, and what's accepted), access.stet (the way in and out) and promises.stet (the report's rules, from end to end). In site/src/, saved.stet and bench.stet have the state, and the other files are views.
 
-The scripts in test/ drive Chromium themselves, for what a page test can't do. To run one alone, `stet build` and then, say, `SITE=site/tmp/site test/print.mjs`.
+The scripts in test/ drive Chromium themselves, for what a page test can't do: printing onto sheets, forced colors, and the HTML tab's markup in a form. To run one alone, `stet build` and then, say, `SITE=site/tmp/site test/print.mjs`.
 
 The page uses Stet's look, icons, tabs, dialog, toasts, data table and code view. The specimen doesn't use widgets/menus or widgets/combobox, which keep their own state and so couldn't be replayed or proved against the checks. Nor does it use widgets/list_keys, whose typeahead depends on the time between keys, and whose arrows would be only a few lines of the function that's proved. extra/diff_view compares two versions of a text, which an expected and an actual result aren't.
