@@ -126,7 +126,8 @@ function startChromium() {
   }
 
   async function stop() {
-    await Promise.all([send("Browser.close"), once(child, "exit")])
+    send("Browser.close") // It may exit before it replies.
+    await once(child, "exit")
     rmSync(profile, { recursive: true, maxRetries: 5 })
   }
 
