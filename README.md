@@ -134,6 +134,7 @@ Any one of Enter, Space and Down Arrow will do to open a selection list, so each
 - A repeated label counts once, so a step such as “Press Down Arrow 2 times” falls short in a client's list that has repeats. The labels form says that a repeat counts once, but the report doesn't.
 - Anything invisible at the start of an item is left out, and every kind of space is a plain one.
 - Replay is slow on thousands of items. Going on to the last item took 8 s with 1,000 items, 56 s with 3,000 and over 6 minutes with 8,000, and Compare starts that replay by itself when it asks the check. Typing a note took 0.1 s a key with 3,000 items, and 0.4 s with 8,000.
+- In print, a heading can end a page, with its first entry on the next.
 - The HTML tab has no script. Until the developer's handles Enter, that key in a text field or on a checkbox can submit a form, as it does in any.
 
 ## The code
