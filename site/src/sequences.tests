@@ -7,8 +7,8 @@ import ./helpers {
   shown_items, switch_to, the_control, use_chromium,
 }
 import ./rules/audit { Audit, sample }
+import ./rules/fixtures { differing_everywhere }
 import ./rules/interview { Answers }
-import ./rules/markdown { differing_everywhere }
 import ./rules/pattern { Pattern }
 import ./rules/reader { between, differences_in, keys_in, sentences_in }
 

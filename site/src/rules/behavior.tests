@@ -1,8 +1,5 @@
+import ./fixtures { fruit }
 import ./pattern { Pattern }
-
-pub fn fruit(pattern: Pattern) -> Control {
-  Control { pattern, name: "Fruit", items: ["Apple", "Banana", "Cherry", "blueberry"] }
-}
 
 // The state after tabbing to the control and pressing `keys`.
 fn after(pattern: Pattern, keys: [Key]) -> State {

@@ -1,4 +1,4 @@
-import ./behavior { fruit }
+import ./fixtures { fruit }
 import ./pattern { Pattern }
 import ./wording
 

@@ -1,19 +1,12 @@
-import ./behavior { fruit, press }
+import ./behavior { press }
+import ./fixtures { all_same_but, fruit }
 import ./pattern { Pattern }
-
-// Every check was seen to match, except those with these titles, where nothing happened.
-pub fn all_same_but(control: Control, failures: [Str]) -> Seen {
-  Map.of(checks_for(control), check => {
-    outcome: Outcome = if failures.has(check.title()) { :nothing } else { :same }
-    (check.id(), Observation { outcome })
-  })
-}
 
 fn untested(rows: [Graded]) -> List<Text> {
   rows.filter(row => row.standing == :untested).map(row => row.check.title())
 }
 
-fn titled(rows: [Graded], title: Str) -> Graded {
+fn row_titled(rows: [Graded], title: Str) -> Graded {
   rows.first_where(row => row.check.title() == title) else panic("no check has this title")
 }
 
@@ -33,7 +26,7 @@ test "the steps go round a key that failed, if another does the same job" {
   control = fruit(:action_menu)
   rows = grade(control, all_same_but(control, ["Enter opens the list at its first item"]))
   expect untested(rows).is_empty()
-  steps = titled(rows, "Enter runs the command").steps
+  steps = row_titled(rows, "Enter runs the command").steps
   expect steps.map(step => step.key) == [:tab, :space, :down, :enter]
 }
 
@@ -50,7 +43,7 @@ test "only the checks behind a failure are untested, and only it is blamed" {
     "Space runs the command",
   ]
 
-  causes = causes_of(rows, titled(rows, "Enter runs the command").check)
+  causes = causes_of(rows, row_titled(rows, "Enter runs the command").check)
   expect causes.map(check => check.title()) == ["Down Arrow moves to the next item"]
 }
 

@@ -1,7 +1,7 @@
-import ./behavior { fruit }
 import ./catalog { checks_for }
 import ./check { CheckId }
-import ./grading { Observation, Outcome, all_same_but, grade }
+import ./fixtures { all_same_but, fruit }
+import ./grading { Observation, Outcome, grade }
 import ./pattern { Pattern }
 
 fn accepted_keys(rows: [Graded]) -> List<Key> {

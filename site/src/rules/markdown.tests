@@ -1,24 +1,13 @@
 import random
-import ./behavior { fruit }
 import ./catalog { checks_for }
 import ./check { CheckId }
-import ./grading { Graded, Observation, Outcome, all_same_but, causes_of, grade }
+import ./fixtures { all_same_but, differing_everywhere, fruit, random_answers }
+import ./grading { Graded, Observation, Outcome, causes_of, grade }
 import ./importance { reported_need }
 import ./interview { Answers }
 import ./pattern { Pattern }
 import ./reader { Written, accepted_in, differences_in, keys_in, listed_under, rendered }
 import ./specimen { Specimen }
-import ./workarounds { random_answers }
-
-// A page that also scrolls is a difference that blocks nothing, so the report has every check.
-pub fn differing_everywhere(pattern: Pattern, items: [Text]) -> Audit {
-  var audit = Audit { answers: Answers.typical_of(pattern), item_lines: items.join("\n") }
-  for check in checks_for(audit.control() else panic("typical answers identify a pattern")) {
-    audit.observe(pattern, check.id(), Observation { outcome: :also_scrolls })
-  }
-
-  audit
-}
 
 // Presses the keys that each difference's words ask for, and returns how many there were.
 fn perform_differences(audit: Audit) -> Int {

@@ -1,16 +1,16 @@
-import ./behavior { fruit }
 import ./catalog { checks_for }
 import ./check { CheckId }
-import ./grading { Observation, Outcome, all_same_but, grade }
+import ./fixtures { all_same_but, fruit }
+import ./grading { Observation, Outcome, grade }
 import ./keys { Key }
 import ./pattern { Pattern }
 
-fn report_on(pattern: Pattern, failures: [Str]) -> Report {
+fn report_with_failures(pattern: Pattern, failures: [Str]) -> Report {
   Report(fruit(pattern), grade(fruit(pattern), all_same_but(fruit(pattern), failures)))
 }
 
 test "the most serious difference comes first, and an untested check points to its number" {
-  report = report_on(:action_menu, [
+  report = report_with_failures(:action_menu, [
     "Space opens the list at its first item",
     "Down Arrow moves to the next item",
   ])
@@ -25,7 +25,7 @@ test "the most serious difference comes first, and an untested check points to i
 }
 
 test "a failure that's behind another is untested, and isn't a finding" {
-  report = report_on(:listbox, [
+  report = report_with_failures(:listbox, [
     "Down Arrow moves to the next item",
     "Up Arrow moves to the previous item",
   ])

@@ -1,5 +1,5 @@
-import ./behavior { fruit }
 import ./catalog { checks_for }
+import ./fixtures { fruit }
 import ./pattern { Pattern }
 
 test "every check can be reached, using only the checks that are asked before it" {

@@ -1,4 +1,4 @@
-import ./behavior { fruit }
+import ./fixtures { fruit }
 import ./pattern { Pattern }
 
 test "a click opens a popup, and another closes it" {

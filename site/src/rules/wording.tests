@@ -1,5 +1,5 @@
-import ./behavior { fruit }
 import ./catalog { checks_for }
+import ./fixtures { fruit }
 import ./pattern { Pattern }
 
 fn titled(pattern: Pattern, title: Str) -> Check {

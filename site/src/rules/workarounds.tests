@@ -1,7 +1,6 @@
-import random
-import ./behavior { fruit }
 import ./catalog { checks_for }
 import ./control { Control, State }
+import ./fixtures { fruit, random_answers }
 import ./grading { Outcome, causes_of, grade }
 import ./pattern { Pattern }
 
@@ -14,24 +13,6 @@ test "a workaround is tidied, and counts only if it isn't blank and its key fail
   } else {
     expect found == Workaround { text: "Press Tab.", needs_mouse }
   }
-}
-
-// Any mix of answers, each with its own workaround or a blank one. The way in is never a dead end,
-// or many runs would reach nothing.
-pub fn random_answers(control: Control, seed: u32) -> Seen {
-  var dice = random.new(seed)
-  var seen: Seen = Map()
-  outcomes = [Outcome.same, :same, :also_scrolls, :nothing, :wrong_focus, :other]
-  for i, check in checks_for(control) {
-    if i > 0 and dice.below(12) == 0 { continue }
-    seen[check.id()] = Observation {
-      outcome: outcomes[dice.below(outcomes.size)],
-      workaround: if i > 0 and dice.below(3) == 0 { " " } else { "Do <b> *{i}*" },
-      needs_mouse: dice.below(3) == 0,
-    }
-  }
-
-  seen
 }
 
 // The rest is a slow model, which lists every way to a check and shares no code with the search.
