@@ -1,7 +1,8 @@
 // Whole audits with a harmless difference, as they're read on the screen and in the Markdown.
-import test_tabs { BrowserTab, css, open_tab }
+import test_tabs { BrowserTab, css }
 import ./helpers {
-  answer_same, copied_markdown, failing, finish, give_workaround, report_on, revisit, totals,
+  answer_same, copied_markdown, failing, finish, give_workaround, open_example, open_saved,
+  report_on, revisit, totals,
 }
 import ./rules/reader { accepted_in, differences_in, listed_under }
 
@@ -57,16 +58,8 @@ fn expect_differences(tab: BrowserTab, titles: [Str]) {
 const older_example: Str = embed "rules/golden/older_example.json"
 const example_report: Str = embed "rules/golden/example_report.md"
 
-fn open_example(is_older_save: Bool = false) -> BrowserTab {
-  tab = open_tab("/")
-  if is_older_save {
-    tab.store(:local, "audit", older_example)
-    tab.visit("/report")
-  } else {
-    tab.click("Open an example report")
-  }
-
-  tab
+fn open_example_or_older_save(is_older: Bool) -> BrowserTab {
+  if is_older { open_saved(older_example, "/report") } else { open_example() }
 }
 
 fn expect_no_word_of_it(tab: BrowserTab) {
@@ -76,7 +69,7 @@ fn expect_no_word_of_it(tab: BrowserTab) {
 }
 
 test "the example and an older save of it have nothing accepted, and are reported as before" {
-  tab = open_example(is_older_save: each(false, true))
+  tab = open_example_or_older_save(each(false, true))
   expect totals(tab) == ["Same 15", "Different 5", "Untested 1", "Not answered 0"]
   expect copied_markdown(tab) == example_report
   expect_no_word_of_it(tab)
@@ -214,7 +207,7 @@ test "an accepted check is marked as after a workaround, and is untested without
 
 test "accepting an answer of the example's keeps its notice, and “Clear the answers” takes the tick" {
   title = "Down Arrow opens the list"
-  tab = open_example(is_older_save: each(false, true))
+  tab = open_example_or_older_save(each(false, true))
   accept(tab, [title])
   expect_counts(tab, "15 same, 4 different, 1 accepted, 1 untested")
   expect tab.is_visible("This began as the example, so its answers may be imaginary.")

@@ -1,15 +1,13 @@
-import test_tabs { css, open_blank_tab, open_tab, role }
-import ./helpers { answer_same, open_audit, open_pattern }
+import test_tabs { css, open_tab, role }
+import ./helpers { answer_same, open_audit, open_example, open_pattern, open_saved, totals }
 import ./rules/example { example_audit }
 
 with test_tabs
 
 test "the example is a finished report, and leaving it needs no question" {
-  tab = open_tab("/")
-  tab.click("Open an example report")
+  tab = open_example()
   expect tab.address() == "/report"
-  expect tab.texts(css(".totals > div"))
-    == ["Same 15", "Different 5", "Untested 1", "Not answered 0"]
+  expect totals(tab) == ["Same 15", "Different 5", "Untested 1", "Not answered 0"]
   expect tab.texts(css(".untested small"))
     == ["Couldn't be reached, because of differences 1 and 4."]
   tab.click("New audit")
@@ -39,9 +37,7 @@ test "the example asks before it replaces anything that was typed" {
 }
 
 test "a damaged save doesn't stop the page from opening" {
-  tab = open_blank_tab()
-  tab.store(:local, "audit", `{"answers":{"purpose":"teleports"}}`)
-  tab.visit("/")
+  tab = open_saved(`{"answers":{"purpose":"teleports"}}`, "/")
   expect tab.is_visible("12 of 12 still possible")
 }
 

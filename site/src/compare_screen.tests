@@ -1,5 +1,5 @@
 import test_tabs { BrowserTab, css, open_tab, wait }
-import ./helpers { answer_different, answer_same, asked, go_back_to, is_open, open_pattern }
+import ./helpers { answer_different, answer_same, asked, choose, go_back_to, is_open, open_pattern }
 
 with test_tabs
 
@@ -110,11 +110,11 @@ test "a double click or a second Enter answers only one check" {
 test "answers about one pattern aren't taken for another" {
   tab = open_links_at_fifth_check()
   tab.click("Interview")
-  tab.click(css(".tile span", text: "It has a text field"))
+  choose(tab, ["It has a text field"])
   tab.click("Compare")
   expect tab.is_visible("19 of 19 left to answer")
   tab.back()
-  tab.click(css(".tile span", text: "No text field"))
+  choose(tab, ["No text field"])
   tab.click("Compare")
   expect tab.is_visible("10 of 14 left to answer")
 }

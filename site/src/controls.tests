@@ -1,6 +1,5 @@
-import json
 import test_tabs { BoundingBox, css, open_tab }
-import ./helpers { open_audit }
+import ./helpers { open_audit, switch_to }
 import ./rules/audit { Audit }
 import ./rules/interview { Answers }
 import ./rules/pattern { Pattern }
@@ -10,7 +9,7 @@ with test_tabs
 const department =
   "Department of Agriculture, Fisheries and Forestry (Northern Regional Directorate)"
 
-fn is_inside(inner: BoundingBox, outer: BoundingBox) -> Bool {
+fn is_within(inner: BoundingBox, outer: BoundingBox) -> Bool {
   outer.x <= inner.x
     and inner.x + inner.width <= outer.x + outer.width
     and outer.y <= inner.y
@@ -32,7 +31,7 @@ test "all of a long chosen item shows in its chip, inside the specimen" {
 
   chip = css("#specimen-chosen span")
   expect tab.texts(chip) == [label]
-  expect is_inside(tab.bounding_box(chip), tab.bounding_box(css("#specimen .control")))
+  expect is_within(tab.bounding_box(chip), tab.bounding_box(css("#specimen .control")))
   expect not tab.overflows_horizontally(chip) and not tab.overflows_horizontally(css("html"))
 }
 
@@ -46,9 +45,7 @@ test "no long name or item is wider than its place in any specimen, whether it's
   label = "{department} {"W".repeat(80)}"
   item_lines = ["A", "B", "C"].map(initial => "{initial} {label}").join("\n")
   for pattern in Pattern.all {
-    audit = Audit { answers: Answers.typical_of(pattern), name: label, item_lines }
-    tab.store(:local, "audit", json.encode(audit))
-    tab.reload()
+    switch_to(tab, pattern, name: label, item_lines: item_lines)
     tab.focus("Start here")
     keys: List<Text> = match (pattern.family, pattern.effect) {
       (:disclosure, :goes) => ["tab", "enter", "tab", "enter"]

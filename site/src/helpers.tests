@@ -1,31 +1,50 @@
 // Steps that the page tests share. They read the specimen as a screen reader would, from the
 // browser's focus and from ARIA, and never from the page's own state.
 import json
-import test_tabs { BrowserTab, css, open_blank_tab }
+import test_tabs { BrowserTab, css, open_blank_tab, open_tab }
 import ./rules/audit { Audit }
 import ./rules/interview { Answers }
 import ./rules/keys { Key }
 import ./rules/pattern { Pattern }
 
-pub fn open_audit(audit: Audit, address: Str) -> BrowserTab {
+const storage_key = "audit"
+
+// Opens the page in a browser that has this text as its save, which needn't be an audit.
+pub fn open_saved(text: Str, address: Str) -> BrowserTab {
   tab = open_blank_tab()
-  tab.store(:local, "audit", json.encode(audit))
+  tab.store(:local, storage_key, text)
   tab.visit(address)
   tab
+}
+
+pub fn open_audit(audit: Audit, address: Str) -> BrowserTab {
+  open_saved(json.encode(audit), address)
 }
 
 pub fn open_pattern(pattern: Pattern, address: Str) -> BrowserTab {
   open_audit(Audit { answers: Answers.typical_of(pattern) }, address)
 }
 
-// Going from pattern to pattern in one tab saves starting Chromium for each.
-pub fn switch_to(tab: BrowserTab, pattern: Pattern, item_lines: Str = "") {
-  tab.store(:local, "audit", json.encode(Audit {
-    answers: Answers.typical_of(pattern),
-    item_lines,
-  }))
+pub fn open_example() -> BrowserTab {
+  tab = open_tab("/")
+  tab.click("Open an example report")
+  tab
+}
 
+// Going from pattern to pattern in one tab saves starting Chromium for each.
+pub fn switch_to(tab: BrowserTab, pattern: Pattern, name: Str = "", item_lines: Str = "") {
+  audit = Audit { answers: Answers.typical_of(pattern), name, item_lines }
+  tab.store(:local, storage_key, json.encode(audit))
   tab.reload()
+}
+
+pub fn saved_text(tab: BrowserTab) -> Text {
+  tab.stored(:local, storage_key) else panic("an audit was saved")
+}
+
+// Chooses these tiles in the interview, whose screen has to be open.
+pub fn choose(tab: BrowserTab, labels: [Str]) {
+  for label in labels { tab.click(css(".tile span", text: label)) }
 }
 
 // Asking for a measurement moves the whole test from the simulated browser to Chromium.

@@ -1,18 +1,15 @@
 import json
-import test_tabs { BrowserTab, css, open_blank_tab, open_tab, role }
-import ./helpers { answer_different, answer_same, copied_markdown, totals, use_chromium }
+import test_tabs { BrowserTab, css, open_tab, role }
+import ./helpers {
+  answer_different, answer_same, choose, copied_markdown, open_example, open_saved, saved_text,
+  totals, use_chromium,
+}
 import ./rules/audit { Audit }
 import ./rules/example { example_audit }
 
 with test_tabs
 
 const imaginary = "This began as the example, so its answers may be imaginary."
-
-fn open_example() -> BrowserTab {
-  tab = open_tab("/")
-  tab.click("Open an example report")
-  tab
-}
 
 // Whether the page has the sentence, as every screen must if any does.
 fn every_screen_says(tab: BrowserTab, sentence: Str) -> Bool {
@@ -51,11 +48,11 @@ test "it still says so with the client's labels, after a reload" {
 test "“Clear the answers” asks first, and keeps the interview and the labels" {
   tab = open_example_with_clients_labels()
   tab.click("Report")
-  before = tab.stored(:local, "audit")
+  before = saved_text(tab)
   tab.click("Clear the answers")
   expect tab.has_text(role(:dialog), "Clear every answer?")
   tab.click("Keep them")
-  expect tab.stored(:local, "audit") == before and tab.is_visible(imaginary)
+  expect saved_text(tab) == before and tab.is_visible(imaginary)
 
   tab.click("Clear the answers")
   tab.click("Clear them")
@@ -80,7 +77,7 @@ test "it clears every pattern's answers and notes, in every tab" {
   second.type("The client calls it a", "picker")
   first.click("Clear them")
   expect not every_screen_says(second, imaginary)
-  audit = json.decode<Audit>(try second.stored(:local, "audit"))
+  audit = json.decode<Audit>(saved_text(second))
   expect audit.observations.is_empty() and audit.nickname == "picker"
 }
 
@@ -101,7 +98,7 @@ test "a printed report has the notice, without its button" {
 }
 
 test "an older save has no notice, and its example is still left with no question" {
-  tab = open_saved(json.encode(example_audit()).replace(`,"began_as_example":true`, ""))
+  tab = open_saved(json.encode(example_audit()).replace(`,"began_as_example":true`, ""), "/")
   expect not every_screen_says(tab, imaginary) and tab.count(css(".finding")) == 5
   tab.click("New audit")
   expect tab.is_visible("12 of 12 still possible")
@@ -120,11 +117,6 @@ type Edit =
 
 type Edits = List<Edit> where it.size <= 6
 
-fn choose(tab: BrowserTab, labels: [Str]) {
-  tab.click("Interview")
-  for label in labels { tab.click(css(".tile span", text: label)) }
-}
-
 fn identify_as(tab: BrowserTab, purpose: Purpose) {
   tile = match purpose {
     :links => "Goes to another page"
@@ -132,6 +124,7 @@ fn identify_as(tab: BrowserTab, purpose: Purpose) {
     :list => "Sets a value"
   }
 
+  tab.click("Interview")
   choose(tab, ["Sets a value", "No text field", "One", "Once it's opened", tile])
 }
 
@@ -190,18 +183,12 @@ test "whatever is done to the example, its answers are never reported without th
 
 const unreadable = "The saved audit couldn't be read, so this one starts blank."
 
-fn open_saved(text: Str) -> BrowserTab {
-  tab = open_blank_tab()
-  tab.store(:local, "audit", text)
-  tab.visit("/")
-  tab
-}
-
 test "a save that can't be read opens blank and says so, until a question is answered" {
-  tab = open_saved(`{broken`)
+  tab = open_saved(`{broken`, "/")
   expect tab.is_visible("12 of 12 still possible") and every_screen_says(tab, unreadable)
   tab.reload()
   expect every_screen_says(tab, unreadable)
+  tab.click("Interview")
   choose(tab, ["Sets a value"])
   expect not every_screen_says(tab, unreadable)
   tab.reload()
@@ -219,13 +206,13 @@ test "however a save is damaged, the page has all of it or says that it couldn't
   whole = json.encode(Audit { ..example_audit(), began_as_example: false })
   at = Int(position) % whole.size
   text = each(whole[..at], "{whole[..at]}\"{whole[at..]}", whole)
-  tab = open_saved(text)
+  tab = open_saved(text, "/")
   is_blank = tab.is_visible("12 of 12 still possible")
   expect tab.is_visible(unreadable) == is_blank and is_blank == (text != whole)
 }
 
 test "the notice goes at the first change of any kind, even one that can't be saved" {
-  tab = open_saved(each("", "null", `{"answers":{"purpose":"teleports"}}`))
+  tab = open_saved(each("", "null", `{"answers":{"purpose":"teleports"}}`), "/")
   tab.set_storage_full(each(false, true))
   expect tab.is_visible(unreadable)
   match each(0..3) {

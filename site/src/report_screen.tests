@@ -1,8 +1,8 @@
 import json
 import test_tabs { BrowserTab, css, open_tab, wait }
 import ./helpers {
-  answer_different, answer_same, copied_markdown, fruit_items, is_open, open_audit, open_pattern,
-  report_on, totals,
+  answer_different, answer_same, choose, copied_markdown, fruit_items, go_back_to, is_open,
+  open_audit, open_pattern, open_saved, report_on, revisit, saved_text, totals,
 }
 import ./rules/audit { Audit, sample }
 import ./rules/catalog { checks_for }
@@ -159,7 +159,7 @@ test "a selection list that won't open has three Essential differences, in the r
 
   tab.click("Compare")
   for title in [enter_opens, space_opens, down_opens] {
-    tab.press_in(css(".all-checks button", showing: title), "enter")
+    go_back_to(tab, title)
     expect tab.texts(css(".panel .badge")) == ["Important"]
   }
 }
@@ -189,8 +189,7 @@ test "the three keys are Essential though End opens the list, until one's answer
     (enter_chooses, "Essential", false),
   ])
 
-  tab.click("Compare")
-  tab.press_in(css(".all-checks button", showing: down_opens), "enter")
+  revisit(tab, down_opens)
   tab.press_in("Clear this answer", "enter")
   tab.click("Report")
   expect_ranked(tab, [
@@ -203,10 +202,7 @@ test "the three keys are Essential though End opens the list, until one's answer
 test "the report repeats the interview's warning, after saying what the control is" {
   warning = "A field that forgets what was chosen holds no value. This treats it as holding one, but look again at whether its items are really commands."
   tab = open_tab("/")
-  for label in ["Sets a value", "No text field", "None", "Once it's opened"] {
-    tab.click(css(".tile span", text: label))
-  }
-
+  choose(tab, ["Sets a value", "No text field", "None", "Once it's opened"])
   tab.click("Report")
   expect tab.texts(css(".identity > p"))[..2]
     == ["This “dropdown” is really: Selection list. {reason_for(:select)}", warning]
@@ -216,7 +212,7 @@ test "the report repeats the interview's warning, after saying what the control 
   tab.set_printing(false)
 
   tab.click("Interview")
-  tab.click(css(".tile span", text: "One"))
+  choose(tab, ["One"])
   tab.click("Report")
   expect not tab.is_visible(warning) and not copied_markdown(tab).contains("Warning")
 }
@@ -317,9 +313,9 @@ test "every kind of answer is saved as itself, and reported as it was chosen, wi
   var audit = Audit { answers: Answers.typical_of(pattern) }
   audit.observations[pattern] = all_same_but(sample(pattern), [])
   tab = open_audit(audit, "/compare")
-  tab.press_in(css(".all-checks button", showing: title), "enter")
+  go_back_to(tab, title)
   answer_different(tab, result, note: note)
-  seen = json.decode<Audit>(try tab.stored(:local, "audit")).seen(pattern)
+  seen = json.decode<Audit>(saved_text(tab)).seen(pattern)
   expect seen.values().filter(given => given.outcome != :same) == [Observation { outcome, note }]
 
   tab.click("Report")
@@ -356,9 +352,7 @@ test "Enter is tried in a field that only suggests after typing" {
 const older_autocomplete: Str = embed "rules/golden/older_autocomplete.json"
 
 test "a field that was saved before it had that check keeps its answers" {
-  tab = open_tab("/report")
-  tab.store(:local, "audit", older_autocomplete)
-  tab.reload()
+  tab = open_saved(older_autocomplete, "/report")
   expect totals(tab) == ["Same 18", "Different 0", "Untested 0", "Not answered 1"]
   expect tab.texts(css("tbody tr")).has("{enter_accepts} Essential Not answered")
 }

@@ -1,8 +1,8 @@
 // Whole audits that go on past a failure, as they're read on the screen and in the Markdown.
-import test_tabs { BrowserTab, css, open_tab, wait }
+import test_tabs { BrowserTab, css, wait }
 import ./helpers {
   answer_different, answer_same, asked, copied_markdown, failing, finish, give_workaround, is_open,
-  report_on, revisit, totals,
+  open_example, report_on, revisit, totals,
 }
 import ./rules/reader { differences_in, listed_under }
 
@@ -289,8 +289,7 @@ test "only a failure with no workaround is blamed, and one that's out of reach c
 }
 
 fn example_with(workaround: Str, needs_mouse: Bool = false) -> BrowserTab {
-  tab = open_tab("/")
-  tab.click("Open an example report")
+  tab = open_example()
   expect_counts(tab, (15, 5, 1, 0))
   give_workaround(tab, enter_chooses, workaround, needs_mouse: needs_mouse)
   tab
