@@ -5,6 +5,11 @@ import ./helpers {
   report_on, revisit, totals,
 }
 import ./rules/reader { accepted_in, differences_in, listed_under }
+import ./titles {
+  down_opens, down_opens_at_first, down_wraps, end_opens, enter_chooses, enter_opens,
+  enter_opens_at_first, escape_closes, home_moves, menu_openings, space_opens, typing_opens,
+  up_opens_at_last,
+}
 
 with test_tabs
 
@@ -80,9 +85,9 @@ test "the example and an older save of it have nothing accepted, and are reporte
 test "a selection list that changes its value without opening has no difference once that's accepted" {
   note = "It changes the value without opening."
   titles: List<Str> = [
-    "Down Arrow opens the list",
-    "End opens the list at its last item",
-    "Typing “c” opens the list at a matching item",
+    down_opens,
+    end_opens,
+    typing_opens,
     "Down Arrow reopens the list at the chosen item",
   ]
 
@@ -106,18 +111,18 @@ test "a selection list that changes its value without opening has no difference 
   expect tab.has_text(css(".alert"), "isn't finished") and not tab.is_visible(none_but_accepted)
 }
 
-const down_opens = "Down Arrow opens the list at its first item"
-const up_opens = "Up Arrow opens the list at its last item"
-const wraps = "Down Arrow wraps round to the first item"
-const home = "Home moves to the first item"
 const space_runs = "Space runs the command"
-const escape_closes = "Escape closes the list"
 const markup = "The <ul> has *four* items"
 
 fn menu_with_two_accepted() -> BrowserTab {
-  tab = report_on(:action_menu, differences: failing([wraps, home, space_runs, escape_closes]))
-  accept(tab, [home, escape_closes])
-  revisit(tab, home)
+  tab = report_on(:action_menu, differences: failing([
+    down_wraps,
+    home_moves,
+    space_runs,
+    escape_closes,
+  ]))
+  accept(tab, [home_moves, escape_closes])
+  revisit(tab, home_moves)
   tab.type(note_field, markup)
   tab.click("Report")
   tab
@@ -126,24 +131,24 @@ fn menu_with_two_accepted() -> BrowserTab {
 test "the differences are numbered without those accepted, which keep the checks' order" {
   tab = menu_with_two_accepted()
   expect_counts(tab, "16 same, 2 different, 2 accepted, 0 untested")
-  expect_differences(tab, [wraps, space_runs])
+  expect_differences(tab, [down_wraps, space_runs])
   expect_accepted(tab, [
-    [home, "Actual", nothing, "Note", markup],
+    [home_moves, "Actual", nothing, "Note", markup],
     [escape_closes, "Actual", nothing],
   ])
   expect tab.count(css(".alert")) == 0
   expect tab.texts(css(".sections h2")) == ["Differences", "Accepted"]
   expect tab.texts(css("tbody tr:has(.is-accepted)"))
-    == ["{home} Optional Accepted", "{escape_closes} Important Accepted"]
+    == ["{home_moves} Optional Accepted", "{escape_closes} Important Accepted"]
 
   tab.click("Compare")
   expect tab.has_text(css(".finished"), "You found 2 differences. To change")
   expect tab.texts(css(".all-checks li:has(.is-accepted)"))
-    == ["{home} Accepted", "{escape_closes} Accepted"]
+    == ["{home_moves} Accepted", "{escape_closes} Accepted"]
   expect tab.count(css(".cell-accepted")) == 2
 
   accept(tab, [escape_closes], is_ticked: false)
-  expect_differences(tab, [escape_closes, wraps, space_runs])
+  expect_differences(tab, [escape_closes, down_wraps, space_runs])
   expect tab.texts(css("#difference-1 kbd")) == ["Tab", "Enter", "Escape"]
 }
 
@@ -151,13 +156,13 @@ type Change = another_result | the_same | cleared
 
 test "a tick doesn't come back with its result" {
   tab = menu_with_two_accepted()
-  revisit(tab, home)
+  revisit(tab, home_moves)
   change = each(Change.all)
   match change {
     :another_result => tab.click("Focus ends up somewhere else.")
     :the_same => {
       answer_same(tab)
-      revisit(tab, home)
+      revisit(tab, home_moves)
     }
     :cleared => tab.click("Clear this answer")
   }
@@ -167,7 +172,7 @@ test "a tick doesn't come back with its result" {
   expect tab.value(note_field) == if change == :cleared { "" } else { markup }
   tab.click("Report")
   expect_counts(tab, "16 same, 3 different, 1 accepted, 0 untested")
-  expect_differences(tab, [wraps, home, space_runs])
+  expect_differences(tab, [down_wraps, home_moves, space_runs])
 }
 
 test "a key that only scrolls can be accepted, unless it's Essential" {
@@ -181,34 +186,28 @@ test "a key that only scrolls can be accepted, unless it's Essential" {
 }
 
 test "an accepted check is marked as after a workaround, and is untested without it" {
-  enter_opens = "Enter opens the list at its first item"
-  openings = failing(
-    [enter_opens, "Space opens the list at its first item", down_opens, up_opens],
-    result: "The menu opens, but no item has the focus.",
-  )
-
+  openings = failing(menu_openings, result: "The menu opens, but no item has the focus.")
   tab = report_on(:action_menu, differences: openings)
-  give_workaround(tab, enter_opens, "Press Tab.")
-  finish(tab, failure: home)
-  accept(tab, [home])
+  give_workaround(tab, enter_opens_at_first, "Press Tab.")
+  finish(tab, failure: home_moves)
+  accept(tab, [home_moves])
   expect_counts(tab, "15 same, 4 different, 1 accepted, 0 untested")
   expect tab.is_visible("12 results needed a workaround.")
-  expect tab.texts(css("tbody tr")).has("{home} Optional Accepted, after a workaround")
-  expect_accepted(tab, [["{home}, after a workaround", "Actual", nothing]])
+  expect tab.texts(css("tbody tr")).has("{home_moves} Optional Accepted, after a workaround")
+  expect_accepted(tab, [["{home_moves}, after a workaround", "Actual", nothing]])
   before = copied_markdown(tab)
 
-  give_workaround(tab, enter_opens, "")
+  give_workaround(tab, enter_opens_at_first, "")
   expect_counts(tab, "4 same, 4 different, 12 untested")
-  expect tab.texts(css("tbody tr")).has("{home} Optional Untested")
+  expect tab.texts(css("tbody tr")).has("{home_moves} Optional Untested")
   expect_no_word_of_it(tab)
-  give_workaround(tab, enter_opens, "Press Tab.")
+  give_workaround(tab, enter_opens_at_first, "Press Tab.")
   expect copied_markdown(tab) == before
 }
 
 test "accepting an answer of the example's keeps its notice, and “Clear the answers” takes the tick" {
-  title = "Down Arrow opens the list"
   tab = open_example_or_older_save(each(false, true))
-  accept(tab, [title])
+  accept(tab, [down_opens])
   expect_counts(tab, "15 same, 4 different, 1 accepted, 1 untested")
   expect tab.is_visible("This began as the example, so its answers may be imaginary.")
   expect tab.texts(css(".sections h2")) == ["Differences", "Accepted", "Untested"]
@@ -223,13 +222,13 @@ test "accepting an answer of the example's keeps its notice, and “Clear the an
   tab.click("Clear the answers")
   tab.click("Clear them")
   finish(tab)
-  revisit(tab, title)
+  revisit(tab, down_opens)
   tab.click(scrolls)
   expect tab.is_visible(acceptable) and not tab.is_checked(acceptable)
 }
 
 test "a selection list that no key opens keeps its Essential differences, whatever is ticked" {
-  titles: List<Str> = ["Enter opens the list", "Space opens the list", "Down Arrow opens the list"]
+  titles: List<Str> = [enter_opens, space_opens, down_opens]
   tab = report_on(:select, differences: failing(titles))
   before = copied_markdown(tab)
   accept(tab, titles)
@@ -244,8 +243,6 @@ test "a selection list that no key opens keeps its Essential differences, whatev
   expect_counts(tab, "19 same, 0 different, 2 accepted, 0 untested")
 }
 
-const chooses = "Enter chooses the item"
-
 fn expect_untested(tab: BrowserTab, title: Str, causes: Str) {
   line = "{title}. Couldn't be reached, because of {causes}."
   expect tab.texts(css(".untested li")).has(line)
@@ -253,14 +250,22 @@ fn expect_untested(tab: BrowserTab, title: Str, causes: Str) {
 }
 
 test "an accepted failure still leaves checks untested, which name it since it has no number" {
-  tab = report_on(:autocomplete, differences: failing([down_opens, up_opens]))
-  expect_untested(tab, chooses, "differences 1 and 2")
-  accept(tab, [down_opens])
-  expect_untested(tab, chooses, "difference 1, and the accepted check “{down_opens}”")
+  tab = report_on(:autocomplete, differences: failing([down_opens_at_first, up_opens_at_last]))
+  expect_untested(tab, enter_chooses, "differences 1 and 2")
+  accept(tab, [down_opens_at_first])
+  expect_untested(
+    tab,
+    enter_chooses,
+    "difference 1, and the accepted check “{down_opens_at_first}”",
+  )
 
-  accept(tab, [up_opens])
+  accept(tab, [up_opens_at_last])
   expect_counts(tab, "10 same, 0 different, 2 accepted, 7 untested")
-  expect_untested(tab, chooses, "the accepted checks “{down_opens}” and “{up_opens}”")
+  expect_untested(
+    tab,
+    enter_chooses,
+    "the accepted checks “{down_opens_at_first}” and “{up_opens_at_last}”",
+  )
   expect tab.is_visible(none_but_accepted) and tab.is_visible("These neither passed nor failed.")
   tab.click("Compare")
   expect tab.has_text(css(".finished"), "You found 0 differences, and 7 checks are untested.")
@@ -268,11 +273,11 @@ test "an accepted failure still leaves checks untested, which name it since it h
 
 test "steps get past an accepted failure by its workaround, on a line with no number" {
   words = "Click <b>Apple</b>."
-  tab = report_on(:autocomplete, differences: failing([down_opens, up_opens]))
-  accept(tab, [down_opens])
-  give_workaround(tab, down_opens, words, needs_mouse: true)
-  finish(tab, failure: chooses)
-  expect_accepted(tab, [[down_opens, "Actual", nothing, "Workaround, by mouse", words]])
+  tab = report_on(:autocomplete, differences: failing([down_opens_at_first, up_opens_at_last]))
+  accept(tab, [down_opens_at_first])
+  give_workaround(tab, down_opens_at_first, words, needs_mouse: true)
+  finish(tab, failure: enter_chooses)
+  expect_accepted(tab, [[down_opens_at_first, "Actual", nothing, "Workaround, by mouse", words]])
   line = "In the client's version only: {words}"
   expect tab.texts(css("#difference-1 kbd")) == ["Tab", "Down Arrow", "Down Arrow", "Enter"]
   expect tab.texts(css(".aside")) == [line]
@@ -284,7 +289,7 @@ test "an accepted check with a long note fits a small phone, and is printed" {
   words = "It scrolls #{"delivery".repeat(12)}"
   tab = open_example()
   tab.resize(320, 640)
-  revisit(tab, "Down Arrow opens the list")
+  revisit(tab, down_opens)
   tab.type(note_field, words)
   tab.click(acceptable)
   expect not tab.overflows_horizontally(css("html"))
@@ -293,6 +298,6 @@ test "an accepted check with a long note fits a small phone, and is printed" {
 
   tab.set_printing(true)
   expect totals(tab).has("Accepted 1")
-  expect tab.texts(css(".accepted :is(h3, dd)")) == ["Down Arrow opens the list", scrolls, words]
+  expect tab.texts(css(".accepted :is(h3, dd)")) == [down_opens, scrolls, words]
   expect tab.is_visible(words)
 }

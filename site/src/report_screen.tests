@@ -1,7 +1,7 @@
 import json
 import test_tabs { BrowserTab, css, open_tab, wait }
 import ./helpers {
-  answer_different, answer_same, choose, copied_markdown, fruit_items, go_back_to, is_open,
+  answer_different, answer_same, choose, copied_markdown, failing, fruit_items, go_back_to, is_open,
   open_audit, open_pattern, open_saved, report_on, revisit, saved_text, totals,
 }
 import ./rules/audit { Audit, sample }
@@ -12,16 +12,21 @@ import ./rules/interview { Amount, Answers, Purpose, Showing, Typing }
 import ./rules/pattern { Pattern, reason_for }
 import ./rules/reader { differences_in, rendered }
 import ./sequences { expect_reproducible }
+import ./titles {
+  down_opens, down_opens_at_first, end_opens, enter_chooses, enter_opens, enter_opens_at_first,
+  list_openings, space_opens, space_opens_at_first, typing_opens, up_opens_at_last,
+}
 
 with test_tabs
 
-// A menu where Space and Escape are wrong, and Down Arrow doesn't move off the first item.
+// A menu that Enter doesn't open, where Space also scrolls the page, and Down Arrow closes it
+// instead of moving off the first item.
 fn report_on_faulty_menu() -> BrowserTab {
   report_on(
     :action_menu,
     differences: [
-      ("Enter opens the list at its first item", "Nothing happens.", ""),
-      ("Space opens the list at its first item", "It does all that, but the page scrolls too.", ""),
+      (enter_opens_at_first, "Nothing happens.", ""),
+      (space_opens_at_first, "It does all that, but the page scrolls too.", ""),
       ("Down Arrow moves to the next item", "The menu closes.", "It's a <div>."),
     ],
     item_lines: "",
@@ -112,14 +117,7 @@ test "the report says what the control is, and where to find it" {
   expect tab.has_text(css(".identity"), "This “dropdown” is really: Set of links. Its items go to")
 }
 
-const enter_opens = "Enter opens the list"
-const space_opens = "Space opens the list"
-const down_opens = "Down Arrow opens the list"
 const all_fail = "Enter, Space and Down Arrow all fail here, so this is Essential."
-
-fn report_where_nothing_happens(titles: [Str]) -> BrowserTab {
-  report_on(:select, differences: titles.map(title => (title, "Nothing happens.", "")))
-}
 
 // Each difference has a title, an importance, and whether it says that all three keys fail. That's
 // so in its card, in the table and in the Markdown.
@@ -139,15 +137,7 @@ fn expect_ranked(tab: BrowserTab, differences: [(Str, Str, Bool)]) {
 }
 
 test "a selection list that won't open has three Essential differences, in the report alone" {
-  (end_opens, typing_opens) =
-    ("End opens the list at its last item", "Typing “c” opens the list at a matching item")
-  tab = report_where_nothing_happens([
-    enter_opens,
-    space_opens,
-    down_opens,
-    end_opens,
-    typing_opens,
-  ])
+  tab = report_on(:select, differences: failing(list_openings))
   expect totals(tab) == ["Same 4", "Different 5", "Untested 12", "Not answered 0"]
   expect_ranked(tab, [
     (enter_opens, "Essential", true),
@@ -179,8 +169,12 @@ test "a key that opens the list but scrolls the page hasn't failed" {
 }
 
 test "the three keys are Essential though End opens the list, until one's answer is cleared" {
-  enter_chooses = "Enter chooses the item"
-  tab = report_where_nothing_happens([enter_opens, space_opens, down_opens, enter_chooses])
+  tab = report_on(:select, differences: failing([
+    enter_opens,
+    space_opens,
+    down_opens,
+    enter_chooses,
+  ]))
   expect totals(tab) == ["Same 17", "Different 4", "Untested 0", "Not answered 0"]
   expect_ranked(tab, [
     (enter_opens, "Essential", true),
@@ -272,7 +266,7 @@ test "each difference has its own result and note" {
   lost = "Focus disappears, or jumps to the top of the page."
   wrong = "The wrong thing is chosen, run or shown."
   tab = report_on(:select, differences: [
-    ("Enter chooses the item", lost, "The list is removed."),
+    (enter_chooses, lost, "The list is removed."),
     ("Space chooses the item", wrong, ""),
   ])
 
@@ -285,18 +279,14 @@ table readings(outcome: Outcome) -> List<(Pattern, Text, Text)> {
   :same         => []
   :nothing      => [(:select, "Space chooses the item", "Nothing happens.")]
   :wrong_list   => [
-    (:select, "Space opens the list", "The list doesn't open."),
+    (:select, space_opens, "The list doesn't open."),
     (:select, "Down Arrow moves to the next item", "The list closes."),
     (:select, "Space chooses the item", "The list stays open."),
     (:action_menu, "Space runs the command", "The menu stays open."),
   ]
   :half_opens   => [
-    (:select, "Space opens the list", "The list opens, but no item has the focus."),
-    (
-      :action_menu,
-      "Up Arrow opens the list at its last item",
-      "The menu opens, but no item has the focus.",
-    ),
+    (:select, space_opens, "The list opens, but no item has the focus."),
+    (:action_menu, up_opens_at_last, "The menu opens, but no item has the focus."),
   ]
   :wrong_focus  => [(:select, "Space chooses the item", "Focus ends up somewhere else.")]
   :lost_focus   => [(:select, "Space chooses the item", "Focus disappears, or jumps to the top of the page.")]
@@ -335,8 +325,8 @@ const enter_accepts = "Enter accepts a suggestion after typing"
 test "Enter is tried in a field that only suggests after typing" {
   tab = report_on(:autocomplete, differences: [
     (enter_accepts, "Nothing happens.", ""),
-    ("Down Arrow opens the list at its first item", "Nothing happens.", ""),
-    ("Up Arrow opens the list at its last item", "Nothing happens.", ""),
+    (down_opens_at_first, "Nothing happens.", ""),
+    (up_opens_at_last, "Nothing happens.", ""),
   ])
 
   lines = tab.texts(css("tbody tr"))

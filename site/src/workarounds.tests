@@ -5,17 +5,15 @@ import ./helpers {
   open_example, report_on, revisit, totals,
 }
 import ./rules/reader { differences_in, listed_under }
+import ./titles {
+  down_wraps, enter_chooses, enter_opens_at_first, escape_closes, home_moves, list_openings,
+  menu_openings, space_opens_at_first, up_opens_at_last,
+}
 
 with test_tabs
 
 const nothing = "Nothing happens."
 const menu_half_opens = "The menu opens, but no item has the focus."
-
-const enter_opens = "Enter opens the list at its first item"
-const space_opens = "Space opens the list at its first item"
-const down_opens = "Down Arrow opens the list at its first item"
-const up_opens = "Up Arrow opens the list at its last item"
-const escape_closes = "Escape closes the list"
 
 // The counts are of those that are the same, different, untested and not answered.
 fn expect_counts(tab: BrowserTab, counts: (Int, Int, Int, Int)) {
@@ -80,10 +78,9 @@ fn expect_steps(tab: BrowserTab, number: Int, title: Str, steps: [Step]) {
 }
 
 fn half_opening_menu() -> BrowserTab {
-  openings = failing([enter_opens, space_opens, down_opens, up_opens], result: menu_half_opens)
-  tab = report_on(:action_menu, differences: openings)
+  tab = report_on(:action_menu, differences: failing(menu_openings, result: menu_half_opens))
   expect_counts(tab, (4, 4, 12, 0))
-  give_workaround(tab, enter_opens, "Press Tab.")
+  give_workaround(tab, enter_opens_at_first, "Press Tab.")
   expect_counts(tab, (4, 4, 0, 12))
   expect_needed(tab, 0)
   finish(tab, failure: escape_closes)
@@ -95,9 +92,9 @@ fn expect_way_in_by_enter(tab: BrowserTab) {
   expect_counts(tab, (15, 5, 0, 0))
   expect_needed(tab, 12)
   expect_own(tab, 1, "Workaround", "Press Tab.")
-  expect tab.texts(css("#difference-1 h3")) == ["1 Fails: {enter_opens}"]
+  expect tab.texts(css("#difference-1 h3")) == ["1 Fails: {enter_opens_at_first}"]
   expect tab.texts(css("#difference-3 h3")) == ["3 Fails: {escape_closes}, after a workaround"]
-  expect_steps(tab, 1, enter_opens, [plain("Tab"), plain("Enter")])
+  expect_steps(tab, 1, enter_opens_at_first, [plain("Tab"), plain("Enter")])
   steps = [plain("Tab"), past("Enter", 1, "Press Tab."), plain("Escape")]
   expect_steps(tab, 3, escape_closes, steps)
 }
@@ -119,16 +116,16 @@ test "a menu that half opens is tested past its workaround, which Replay leaves 
 test "of two keys with the same workaround, the steps take the earlier" {
   tab = half_opening_menu()
   before = copied_markdown(tab)
-  give_workaround(tab, space_opens, "Press Tab.")
+  give_workaround(tab, space_opens_at_first, "Press Tab.")
   expect_way_in_by_enter(tab)
-  give_workaround(tab, space_opens, "")
+  give_workaround(tab, space_opens_at_first, "")
   expect copied_markdown(tab) == before
 }
 
 test "a key that works is taken before a workaround" {
   tab = half_opening_menu()
   before = copied_markdown(tab)
-  revisit(tab, space_opens)
+  revisit(tab, space_opens_at_first)
   answer_same(tab)
   tab.click("Report")
   expect_counts(tab, (16, 4, 0, 0))
@@ -136,7 +133,7 @@ test "a key that works is taken before a workaround" {
   expect_own(tab, 1, "Workaround", "Press Tab.")
   expect_steps(tab, 2, escape_closes, [plain("Tab"), plain("Space"), plain("Escape")])
 
-  revisit(tab, space_opens)
+  revisit(tab, space_opens_at_first)
   answer_different(tab, menu_half_opens)
   tab.click("Report")
   expect copied_markdown(tab) == before
@@ -145,22 +142,22 @@ test "a key that works is taken before a workaround" {
 test "a blank workaround is none" {
   tab = half_opening_menu()
   before = copied_markdown(tab)
-  give_workaround(tab, enter_opens, "   ")
+  give_workaround(tab, enter_opens_at_first, "   ")
   expect_counts(tab, (4, 4, 12, 0))
   expect_no_word_of_one(tab)
-  give_workaround(tab, enter_opens, " Press  Tab. ")
+  give_workaround(tab, enter_opens_at_first, " Press  Tab. ")
   expect copied_markdown(tab) == before
 }
 
 test "a workaround counts for nothing while its key works, and comes back with the failure" {
   tab = half_opening_menu()
   before = copied_markdown(tab)
-  revisit(tab, enter_opens)
+  revisit(tab, enter_opens_at_first)
   answer_same(tab)
   tab.click("Report")
   expect_no_word_of_one(tab)
 
-  revisit(tab, enter_opens)
+  revisit(tab, enter_opens_at_first)
   tab.click(menu_half_opens)
   expect tab.value("Workaround") == "Press Tab."
   tab.click("Report")
@@ -175,9 +172,13 @@ fn expect_no_word_of_one(tab: BrowserTab) {
 
 test "steps go round one failure and past another, whose workaround reads as it was typed" {
   (down_moves, enter_runs) = ("Down Arrow moves to the next item", "Enter runs the command")
-  tab = report_on(:action_menu, differences: failing([enter_opens, down_moves, enter_runs]))
+  tab = report_on(:action_menu, differences: failing([
+    enter_opens_at_first,
+    down_moves,
+    enter_runs,
+  ]))
   markup = "Tab to the <li> *once*"
-  give_workaround(tab, enter_opens, "Press Space.")
+  give_workaround(tab, enter_opens_at_first, "Press Space.")
   give_workaround(tab, down_moves, markup)
   finish(tab, failure: enter_runs)
   expect_counts(tab, (17, 3, 0, 0))
@@ -188,19 +189,17 @@ test "steps go round one failure and past another, whose workaround reads as it 
 }
 
 test "two workarounds by keyboard are taken before one by mouse" {
-  (wraps, home) = ("Down Arrow wraps round to the first item", "Home moves to the first item")
   (forward, back) = ("Press Tab four times.", "Press Shift+Tab three times.")
-  openings = failing([enter_opens, space_opens, down_opens, up_opens])
-  tab = report_on(:action_menu, differences: openings)
-  give_workaround(tab, enter_opens, "Click the button.", needs_mouse: true)
+  tab = report_on(:action_menu, differences: failing(menu_openings))
+  give_workaround(tab, enter_opens_at_first, "Click the button.", needs_mouse: true)
   finish(tab)
-  for title in [wraps, home, escape_closes] {
+  for title in [down_wraps, home_moves, escape_closes] {
     revisit(tab, title)
     answer_different(tab, nothing)
   }
 
-  give_workaround(tab, up_opens, forward)
-  give_workaround(tab, wraps, back)
+  give_workaround(tab, up_opens_at_last, forward)
+  give_workaround(tab, down_wraps, back)
   expect_counts(tab, (13, 7, 0, 0))
   expect_own(tab, 1, "Workaround, by mouse", "Click the button.")
   by_keys = [
@@ -211,20 +210,10 @@ test "two workarounds by keyboard are taken before one by mouse" {
   ]
   expect_steps(tab, 3, escape_closes, by_keys)
 
-  give_workaround(tab, enter_opens, "Click the button.")
+  give_workaround(tab, enter_opens_at_first, "Click the button.")
   by_enter = [plain("Tab"), past("Enter", 1, "Click the button."), plain("Escape")]
   expect_steps(tab, 3, escape_closes, by_enter)
 }
-
-const list_openings: List<Str> = [
-  "Enter opens the list",
-  "Space opens the list",
-  "Down Arrow opens the list",
-  "End opens the list at its last item",
-  "Typing “c” opens the list at a matching item",
-]
-
-const enter_chooses = "Enter chooses the item"
 
 fn expect_first_three_are(tab: BrowserTab, need: Str) {
   markdown = copied_markdown(tab)
