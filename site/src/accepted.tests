@@ -1,8 +1,8 @@
 // Whole audits with a harmless difference, as they're read on the screen and in the Markdown.
 import test_tabs { BrowserTab, css }
 import ./helpers {
-  answer_same, copied_markdown, failing, finish, give_workaround, open_example, open_saved,
-  report_on, revisit, totals,
+  answer_same, copied_markdown, expect_counts, expect_no_word_of, failing, finish, give_workaround,
+  open_example, open_saved, report_on, revisit, totals,
 }
 import ./rules/reader { accepted_in, differences_in, listed_under }
 import ./titles {
@@ -30,18 +30,6 @@ fn accept(tab: BrowserTab, titles: [Str], is_ticked: Bool = true) {
   tab.click("Report")
 }
 
-// The counts, on the screen and in the Markdown, as in "17 same, 0 different, 4 accepted".
-fn expect_counts(tab: BrowserTab, counts: Str) {
-  expected = "{counts}, 0 not answered"
-  shown = totals(tab).map(total => total.lower_ascii()).map(total => {
-    (label, count) = total.cut_last(' ')
-    "{count else panic("no count: {total}")} {label}"
-  })
-
-  expect shown.join(", ") == expected
-  expect copied_markdown(tab).contains(" checks:** {expected}")
-}
-
 // Each entry has a title, and then each label and its words. There's nothing else in the section.
 fn expect_accepted(tab: BrowserTab, entries: [List<Text>]) {
   expect accepted_in(copied_markdown(tab)) == entries
@@ -67,17 +55,11 @@ fn open_example_or_older_save(is_older: Bool) -> BrowserTab {
   if is_older { open_saved(older_example, "/report") } else { open_example() }
 }
 
-fn expect_no_word_of_it(tab: BrowserTab) {
-  for text in [tab.screen(), copied_markdown(tab)] {
-    expect not text.lower_ascii().contains("accept")
-  }
-}
-
 test "the example and an older save of it have nothing accepted, and are reported as before" {
   tab = open_example_or_older_save(each(false, true))
   expect totals(tab) == ["Same 15", "Different 5", "Untested 1", "Not answered 0"]
   expect copied_markdown(tab) == example_report
-  expect_no_word_of_it(tab)
+  expect_no_word_of(tab, ["accept"])
   tab.click("New audit")
   expect tab.is_visible("12 of 12 still possible")
 }
@@ -95,11 +77,11 @@ test "a selection list that changes its value without opening has no difference 
     :select,
     differences: titles.map(title => (title, "Something else happens.", note)),
   )
-  expect_counts(tab, "17 same, 4 different, 0 untested")
-  expect_no_word_of_it(tab)
+  expect_counts(tab, same: 17, different: 4)
+  expect_no_word_of(tab, ["accept"])
   accept(tab, titles.reversed())
   tab.reload()
-  expect_counts(tab, "17 same, 0 different, 4 accepted, 0 untested")
+  expect_counts(tab, same: 17, accepted: 4)
   expect tab.texts(css(".alert")) == [none_but_accepted]
   expect_accepted(tab, titles.map(title => [copy title, "Actual", copy note]))
   expect not tab.screen().contains("Fails") and not copied_markdown(tab).contains("Fails")
@@ -130,7 +112,7 @@ fn menu_with_two_accepted() -> BrowserTab {
 
 test "the differences are numbered without those accepted, which keep the checks' order" {
   tab = menu_with_two_accepted()
-  expect_counts(tab, "16 same, 2 different, 2 accepted, 0 untested")
+  expect_counts(tab, same: 16, different: 2, accepted: 2)
   expect_differences(tab, [down_wraps, space_runs])
   expect_accepted(tab, [
     [home_moves, "Actual", nothing, "Note", markup],
@@ -171,7 +153,7 @@ test "a tick doesn't come back with its result" {
   expect tab.is_visible(acceptable) and not tab.is_checked(acceptable)
   expect tab.value(note_field) == if change == :cleared { "" } else { markup }
   tab.click("Report")
-  expect_counts(tab, "16 same, 3 different, 1 accepted, 0 untested")
+  expect_counts(tab, same: 16, different: 3, accepted: 1)
   expect_differences(tab, [down_wraps, home_moves, space_runs])
 }
 
@@ -181,7 +163,7 @@ test "a key that only scrolls can be accepted, unless it's Essential" {
   revisit(tab, down)
   expect not tab.is_visible(acceptable)
   accept(tab, [end])
-  expect_counts(tab, "9 same, 1 different, 1 accepted, 0 untested")
+  expect_counts(tab, same: 9, different: 1, accepted: 1)
   expect_accepted(tab, [[end, "Actual", scrolls]])
 }
 
@@ -191,16 +173,16 @@ test "an accepted check is marked as after a workaround, and is untested without
   give_workaround(tab, enter_opens_at_first, "Press Tab.")
   finish(tab, failure: home_moves)
   accept(tab, [home_moves])
-  expect_counts(tab, "15 same, 4 different, 1 accepted, 0 untested")
+  expect_counts(tab, same: 15, different: 4, accepted: 1)
   expect tab.is_visible("12 results needed a workaround.")
   expect tab.texts(css("tbody tr")).has("{home_moves} Optional Accepted, after a workaround")
   expect_accepted(tab, [["{home_moves}, after a workaround", "Actual", nothing]])
   before = copied_markdown(tab)
 
   give_workaround(tab, enter_opens_at_first, "")
-  expect_counts(tab, "4 same, 4 different, 12 untested")
+  expect_counts(tab, same: 4, different: 4, untested: 12)
   expect tab.texts(css("tbody tr")).has("{home_moves} Optional Untested")
-  expect_no_word_of_it(tab)
+  expect_no_word_of(tab, ["accept"])
   give_workaround(tab, enter_opens_at_first, "Press Tab.")
   expect copied_markdown(tab) == before
 }
@@ -208,7 +190,7 @@ test "an accepted check is marked as after a workaround, and is untested without
 test "accepting an answer of the example's keeps its notice, and “Clear the answers” takes the tick" {
   tab = open_example_or_older_save(each(false, true))
   accept(tab, [down_opens])
-  expect_counts(tab, "15 same, 4 different, 1 accepted, 1 untested")
+  expect_counts(tab, same: 15, different: 4, accepted: 1, untested: 1)
   expect tab.is_visible("This began as the example, so its answers may be imaginary.")
   expect tab.texts(css(".sections h2")) == ["Differences", "Accepted", "Untested"]
   expect copied_markdown(tab).lines().filter(line => line.starts_with("## "))
@@ -240,7 +222,7 @@ test "a selection list that no key opens keeps its Essential differences, whatev
   revisit(tab, titles[0])
   answer_same(tab)
   tab.click("Report")
-  expect_counts(tab, "19 same, 0 different, 2 accepted, 0 untested")
+  expect_counts(tab, same: 19, accepted: 2)
 }
 
 fn expect_untested(tab: BrowserTab, title: Str, causes: Str) {
@@ -260,7 +242,7 @@ test "an accepted failure still leaves checks untested, which name it since it h
   )
 
   accept(tab, [up_opens_at_last])
-  expect_counts(tab, "10 same, 0 different, 2 accepted, 7 untested")
+  expect_counts(tab, same: 10, accepted: 2, untested: 7)
   expect_untested(
     tab,
     enter_chooses,

@@ -6,6 +6,7 @@ import ./rules/audit { Audit }
 import ./rules/interview { Answers }
 import ./rules/keys { Key }
 import ./rules/pattern { Pattern }
+import ./rules/reader { differences_in }
 
 const storage_key = "audit"
 
@@ -117,12 +118,60 @@ pub fn go_back_to(tab: BrowserTab, title: Str) {
 
 pub fn asked(tab: BrowserTab) -> Text { tab.texts(css("#question-title"))[0] }
 
-// These two read the report, whose screen has to be open.
+// These read the report, whose screen has to be open.
 pub fn totals(tab: BrowserTab) -> List<Text> { tab.texts(css(".totals > div")) }
 
 pub fn copied_markdown(tab: BrowserTab) -> Text {
   tab.click("Copy as Markdown")
   tab.copied() else panic("the report was copied")
+}
+
+// The counts on the screen and in the Markdown. With none accepted, neither has that count.
+pub fn expect_counts(
+  tab: BrowserTab,
+  same: Int = 0,
+  different: Int = 0,
+  accepted: Int = 0,
+  untested: Int = 0,
+  unanswered: Int = 0,
+) {
+  var counts: List<(Text, Int)> = [("Same", same), ("Different", different)]
+  if accepted > 0 { counts.push(("Accepted", accepted)) }
+  counts += [("Untested", untested), ("Not answered", unanswered)]
+  expect totals(tab) == counts.map(((label, count)) => "{label} {count}")
+
+  written = counts.map(((label, count)) => "{count} {label.lower_ascii()}")
+  expect copied_markdown(tab).contains(" checks:** {written.join(", ")}")
+}
+
+// Neither the screen nor the Markdown has any of these words, even with capitals.
+pub fn expect_no_word_of(tab: BrowserTab, words: [Str]) {
+  for text in [tab.screen(), copied_markdown(tab)] {
+    for word in words { expect not text.lower_ascii().contains(word) }
+  }
+}
+
+const all_fail = "Enter, Space and Down Arrow all fail here, so this is Essential."
+
+// Each difference has a title, an importance, and whether it says that all three keys fail. That's
+// so in its card, in the table and in the Markdown.
+pub fn expect_ranked(tab: BrowserTab, differences: [(Str, Str, Bool)]) {
+  markdown = copied_markdown(tab)
+  sections = markdown.split_text("\n### ").list()[1..]
+  expect tab.count(css(".finding")) == differences.size and sections.size == differences.size
+  for i, (title, need, is_raised) in differences {
+    card = "#difference-{i + 1}"
+    expect tab.texts(css("{card} h3")) == ["{i + 1} Fails: {title}"]
+    expect tab.texts(css("{card} .badge")) == [need]
+    expect tab.has_text(css(card), all_fail) == is_raised
+    expect tab.texts(css("tbody tr")).has("{title} {need} Different")
+    expect differences_in(markdown)[i].heading == "{title} ({need})"
+    expect sections[i].contains(all_fail) == is_raised
+  }
+
+  if not differences.any(((_, _, is_raised)) => is_raised) {
+    expect_no_word_of(tab, ["all fail here"])
+  }
 }
 
 pub const fruit_items = "Apple\nBanana\nCherry\nblueberry"

@@ -7,7 +7,7 @@ with test_tabs
 const titles = "Mr\nMrs\nMs\nDr"
 
 // Compare and the report have this notice, and the Markdown has this “Labels” line.
-fn expect_told(tab: BrowserTab, notice: Str?, line: Str?) {
+fn expect_sample_notice(tab: BrowserTab, notice: Str?, line: Str?) {
   for screen in ["Compare", "Report"] {
     tab.click(screen)
     if notice is some(words) {
@@ -36,7 +36,7 @@ test "a report that's headed by a sample name says so, in print too" {
   )
   expect tab.texts(css("h1")) == ["Delivery"]
   expect totals(tab) == ["Same 20", "Different 1", "Untested 0", "Not answered 0"]
-  expect_told(
+  expect_sample_notice(
     tab,
     "These steps use a sample name.",
     "The steps use a sample name, and not the client's.",
@@ -48,24 +48,24 @@ test "a report that's headed by a sample name says so, in print too" {
 test "the notice names just the labels that are samples" {
   tab = report_on(:select, item_lines: titles)
   relabel(tab, "   ", titles)
-  expect_told(
+  expect_sample_notice(
     tab,
     "These steps use a sample name.",
     "The steps use a sample name, and not the client's.",
   )
   for name in ["Title", "Delivery"] {
     relabel(tab, name, titles)
-    expect_told(tab, none, none)
+    expect_sample_notice(tab, none, none)
   }
 
   relabel(tab, "Title", "")
-  expect_told(
+  expect_sample_notice(
     tab,
     "These steps name sample items.",
     "The steps name sample items, and not the client's.",
   )
   relabel(tab, "", "")
-  expect_told(
+  expect_sample_notice(
     tab,
     "These steps use a sample name and sample items.",
     "The steps use a sample name and sample items, and not the client's.",
@@ -73,5 +73,5 @@ test "the notice names just the labels that are samples" {
 }
 
 test "the example's labels are its own" {
-  expect_told(open_audit(example_audit(), "/"), none, none)
+  expect_sample_notice(open_audit(example_audit(), "/"), none, none)
 }

@@ -1,8 +1,8 @@
 import json
 import test_tabs { BrowserTab, css, open_tab, wait }
 import ./helpers {
-  answer_different, answer_same, choose, copied_markdown, failing, fruit_items, go_back_to, is_open,
-  open_audit, open_pattern, open_saved, report_on, revisit, saved_text, totals,
+  answer_different, answer_same, choose, copied_markdown, expect_ranked, failing, fruit_items,
+  go_back_to, is_open, open_audit, open_pattern, open_saved, report_on, revisit, saved_text, totals,
 }
 import ./rules/audit { Audit, sample }
 import ./rules/catalog { checks_for }
@@ -115,25 +115,6 @@ test "the report says what the control is, and where to find it" {
   tab.click("Report")
   expect tab.texts(css("h1")) == ["Shop"] and tab.is_visible("Where: The top bar")
   expect tab.has_text(css(".identity"), "This “dropdown” is really: Set of links. Its items go to")
-}
-
-const all_fail = "Enter, Space and Down Arrow all fail here, so this is Essential."
-
-// Each difference has a title, an importance, and whether it says that all three keys fail. That's
-// so in its card, in the table and in the Markdown.
-fn expect_ranked(tab: BrowserTab, differences: [(Str, Str, Bool)]) {
-  markdown = copied_markdown(tab)
-  sections = markdown.split_text("\n### ").list()[1..]
-  expect tab.count(css(".finding")) == differences.size and sections.size == differences.size
-  for i, (title, need, is_raised) in differences {
-    card = "#difference-{i + 1}"
-    expect tab.texts(css("{card} h3")) == ["{i + 1} Fails: {title}"]
-    expect tab.texts(css("{card} .badge")) == [need]
-    expect tab.has_text(css(card), all_fail) == is_raised
-    expect tab.texts(css("tbody tr")).has("{title} {need} Different")
-    expect differences_in(markdown)[i].heading == "{title} ({need})"
-    expect sections[i].contains(all_fail) == is_raised
-  }
 }
 
 test "a selection list that won't open has three Essential differences, in the report alone" {
@@ -251,7 +232,7 @@ test "the report says when the labels left out the check of jumping, and counts 
 }
 
 // Each difference has this Actual and Note, in its card and in the Markdown.
-fn expect_told(tab: BrowserTab, differences: [(Text, Text?)]) {
+fn expect_actuals_and_notes(tab: BrowserTab, differences: [(Text, Text?)]) {
   expect differences_in(copied_markdown(tab)).map(written => (written.actual, written.note))
     == differences
   expect tab.count(css(".finding")) == differences.size
@@ -270,7 +251,7 @@ test "each difference has its own result and note" {
     ("Space chooses the item", wrong, ""),
   ])
 
-  expect_told(tab, [(lost, "The list is removed."), (wrong, none)])
+  expect_actuals_and_notes(tab, [(lost, "The list is removed."), (wrong, none)])
 }
 
 // The ways that each kind of answer can read, with a check that offers each. They're written out,
@@ -309,7 +290,7 @@ test "every kind of answer is saved as itself, and reported as it was chosen, wi
   expect seen.values().filter(given => given.outcome != :same) == [Observation { outcome, note }]
 
   tab.click("Report")
-  expect_told(tab, [
+  expect_actuals_and_notes(tab, [
     if note.is_empty() {
       (result, none)
     } else if outcome == :other {

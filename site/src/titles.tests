@@ -15,8 +15,13 @@ pub const enter_opens_at_first = "Enter opens the list at its first item"
 pub const space_opens_at_first = "Space opens the list at its first item"
 pub const down_opens_at_first = "Down Arrow opens the list at its first item"
 pub const up_opens_at_last = "Up Arrow opens the list at its last item"
-pub const menu_openings: List<Str> =
-  [enter_opens_at_first, space_opens_at_first, down_opens_at_first, up_opens_at_last]
+
+pub const menu_openings: List<Str> = [
+  enter_opens_at_first,
+  space_opens_at_first,
+  down_opens_at_first,
+  up_opens_at_last,
+]
 
 pub const down_wraps = "Down Arrow wraps round to the first item"
 pub const home_moves = "Home moves to the first item"

@@ -1,8 +1,8 @@
 // Whole audits that go on past a failure, as they're read on the screen and in the Markdown.
 import test_tabs { BrowserTab, css, wait }
 import ./helpers {
-  answer_different, answer_same, asked, copied_markdown, failing, finish, give_workaround, is_open,
-  open_example, report_on, revisit, totals,
+  answer_different, answer_same, copied_markdown, expect_counts, expect_no_word_of, expect_ranked,
+  failing, finish, give_workaround, is_open, open_example, report_on, revisit,
 }
 import ./rules/reader { differences_in, listed_under }
 import ./titles {
@@ -14,13 +14,7 @@ with test_tabs
 
 const nothing = "Nothing happens."
 const menu_half_opens = "The menu opens, but no item has the focus."
-
-// The counts are of those that are the same, different, untested and not answered.
-fn expect_counts(tab: BrowserTab, counts: (Int, Int, Int, Int)) {
-  (alike, different, untested, left) = counts
-  expect totals(tab)
-    == ["Same {alike}", "Different {different}", "Untested {untested}", "Not answered {left}"]
-}
+const workaround_words: List<Str> = ["workaround", "version only"]
 
 // The report says that so many results needed a workaround, and marks as many in each form.
 fn expect_needed(tab: BrowserTab, count: Int) {
@@ -79,9 +73,9 @@ fn expect_steps(tab: BrowserTab, number: Int, title: Str, steps: [Step]) {
 
 fn half_opening_menu() -> BrowserTab {
   tab = report_on(:action_menu, differences: failing(menu_openings, result: menu_half_opens))
-  expect_counts(tab, (4, 4, 12, 0))
+  expect_counts(tab, same: 4, different: 4, untested: 12)
   give_workaround(tab, enter_opens_at_first, "Press Tab.")
-  expect_counts(tab, (4, 4, 0, 12))
+  expect_counts(tab, same: 4, different: 4, unanswered: 12)
   expect_needed(tab, 0)
   finish(tab, failure: escape_closes)
   tab.reload()
@@ -89,7 +83,7 @@ fn half_opening_menu() -> BrowserTab {
 }
 
 fn expect_way_in_by_enter(tab: BrowserTab) {
-  expect_counts(tab, (15, 5, 0, 0))
+  expect_counts(tab, same: 15, different: 5)
   expect_needed(tab, 12)
   expect_own(tab, 1, "Workaround", "Press Tab.")
   expect tab.texts(css("#difference-1 h3")) == ["1 Fails: {enter_opens_at_first}"]
@@ -128,7 +122,7 @@ test "a key that works is taken before a workaround" {
   revisit(tab, space_opens_at_first)
   answer_same(tab)
   tab.click("Report")
-  expect_counts(tab, (16, 4, 0, 0))
+  expect_counts(tab, same: 16, different: 4)
   expect_needed(tab, 0)
   expect_own(tab, 1, "Workaround", "Press Tab.")
   expect_steps(tab, 2, escape_closes, [plain("Tab"), plain("Space"), plain("Escape")])
@@ -143,8 +137,8 @@ test "a blank workaround is none" {
   tab = half_opening_menu()
   before = copied_markdown(tab)
   give_workaround(tab, enter_opens_at_first, "   ")
-  expect_counts(tab, (4, 4, 12, 0))
-  expect_no_word_of_one(tab)
+  expect_counts(tab, same: 4, different: 4, untested: 12)
+  expect_no_word_of(tab, workaround_words)
   give_workaround(tab, enter_opens_at_first, " Press  Tab. ")
   expect copied_markdown(tab) == before
 }
@@ -155,19 +149,13 @@ test "a workaround counts for nothing while its key works, and comes back with t
   revisit(tab, enter_opens_at_first)
   answer_same(tab)
   tab.click("Report")
-  expect_no_word_of_one(tab)
+  expect_no_word_of(tab, workaround_words)
 
   revisit(tab, enter_opens_at_first)
   tab.click(menu_half_opens)
   expect tab.value("Workaround") == "Press Tab."
   tab.click("Report")
   expect copied_markdown(tab) == before
-}
-
-fn expect_no_word_of_one(tab: BrowserTab) {
-  for text in [tab.screen(), copied_markdown(tab)] {
-    expect not text.lower_ascii().contains("workaround") and not text.contains("version only")
-  }
 }
 
 test "steps go round one failure and past another, whose workaround reads as it was typed" {
@@ -181,7 +169,7 @@ test "steps go round one failure and past another, whose workaround reads as it 
   give_workaround(tab, enter_opens_at_first, "Press Space.")
   give_workaround(tab, down_moves, markup)
   finish(tab, failure: enter_runs)
-  expect_counts(tab, (17, 3, 0, 0))
+  expect_counts(tab, same: 17, different: 3)
   expect_needed(tab, 4)
   expect_own(tab, 2, "Workaround", markup)
   steps = [plain("Tab"), plain("Space"), past("Down Arrow", 2, markup), plain("Enter")]
@@ -200,7 +188,7 @@ test "two workarounds by keyboard are taken before one by mouse" {
 
   give_workaround(tab, up_opens_at_last, forward)
   give_workaround(tab, down_wraps, back)
-  expect_counts(tab, (13, 7, 0, 0))
+  expect_counts(tab, same: 13, different: 7)
   expect_own(tab, 1, "Workaround, by mouse", "Click the button.")
   by_keys = [
     plain("Tab"),
@@ -215,18 +203,6 @@ test "two workarounds by keyboard are taken before one by mouse" {
   expect_steps(tab, 3, escape_closes, by_enter)
 }
 
-fn expect_first_three_are(tab: BrowserTab, need: Str) {
-  markdown = copied_markdown(tab)
-  for i, title in list_openings[..3] {
-    expect tab.texts(css(".finding .badge"))[i] == need
-    expect tab.texts(css("tbody tr")).has("{title} {need} Different")
-    expect differences_in(markdown)[i].heading == "{title} ({need})"
-    expect tab.has_text(css("#difference-{i + 1}"), "all fail here") == (need == "Essential")
-  }
-
-  expect markdown.contains("all fail here") == (need == "Essential")
-}
-
 test "a selection list that half opens isn't shut, if the keyboard can get in" {
   half_opens = "The list opens, but no item has the focus."
   tab = report_on(
@@ -234,8 +210,9 @@ test "a selection list that half opens isn't shut, if the keyboard can get in" {
     differences: failing(list_openings[..3], result: half_opens) + failing(list_openings[3..]),
   )
 
-  expect_counts(tab, (4, 5, 12, 0))
-  expect_first_three_are(tab, "Essential")
+  expect_counts(tab, same: 4, different: 5, untested: 12)
+  optional = list_openings[3..].map(title => (title, "Optional", false))
+  expect_ranked(tab, list_openings[..3].map(title => (title, "Essential", true)) + optional)
   for (result, needs_mouse, need) in [
     (half_opens, false, "Important"),
     (half_opens, true, "Essential"),
@@ -245,8 +222,11 @@ test "a selection list that half opens isn't shut, if the keyboard can get in" {
     tab.click(result)
     give_workaround(tab, list_openings[0], "Press Down Arrow.", needs_mouse: needs_mouse)
     finish(tab)
-    expect_counts(tab, (16, 5, 0, 0))
-    expect_first_three_are(tab, need)
+    expect_counts(tab, same: 16, different: 5)
+    expect_ranked(
+      tab,
+      list_openings[..3].map(title => (title, need, need == "Essential")) + optional,
+    )
   }
 }
 
@@ -256,14 +236,14 @@ test "only a failure with no workaround is blamed, and one that's out of reach c
   revisit(tab, tab_enters)
   answer_different(tab, nothing)
   give_workaround(tab, tab_enters, "Click its label.", needs_mouse: true)
-  expect_counts(tab, (3, 6, 12, 0))
+  expect_counts(tab, same: 3, different: 6, untested: 12)
   expect_needed(tab, 8)
   expect tab.texts(css(".untested li"))
     .has("{enter_chooses}. Couldn't be reached, because of differences 2, 3, 4 and 5.")
 
   give_workaround(tab, list_openings[0], "Click the arrow.", needs_mouse: true)
   finish(tab)
-  expect_counts(tab, (15, 6, 0, 0))
+  expect_counts(tab, same: 15, different: 6)
   expect_needed(tab, 20)
 
   revisit(tab, tab_enters)
@@ -271,22 +251,22 @@ test "only a failure with no workaround is blamed, and one that's out of reach c
   tab.click(nothing)
   expect tab.value("Workaround") == "" and not tab.is_checked("It needs a mouse")
   tab.click("Report")
-  expect_counts(tab, (0, 1, 20, 0))
+  expect_counts(tab, different: 1, untested: 20)
   expect tab.texts(css(".untested small"))
     == List<Text>.filled(20, "Couldn't be reached, because of difference 1.")
-  expect_no_word_of_one(tab)
+  expect_no_word_of(tab, workaround_words)
 }
 
 fn example_with(workaround: Str, needs_mouse: Bool = false) -> BrowserTab {
   tab = open_example()
-  expect_counts(tab, (15, 5, 1, 0))
+  expect_counts(tab, same: 15, different: 5, untested: 1)
   give_workaround(tab, enter_chooses, workaround, needs_mouse: needs_mouse)
   tab
 }
 
 test "a workaround brings back an answer of the example's, and goes with “Clear the answers”" {
   tab = example_with("Tab back to the control.")
-  expect_counts(tab, (16, 5, 0, 0))
+  expect_counts(tab, same: 16, different: 5)
   expect_needed(tab, 1)
   expect_own(tab, 1, "Workaround", "Tab back to the control.")
   expect tab.texts(css("#difference-1 dt")) == ["Expected", "Actual", "Note", "Workaround"]
@@ -295,7 +275,7 @@ test "a workaround brings back an answer of the example's, and goes with “Clea
   tab.click("Clear the answers")
   tab.click("Clear them")
   finish(tab, failure: enter_chooses)
-  expect_no_word_of_one(tab)
+  expect_no_word_of(tab, workaround_words)
   revisit(tab, enter_chooses)
   expect tab.value("Workaround") == ""
 }
