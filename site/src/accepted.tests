@@ -1,8 +1,8 @@
 // Whole audits with a harmless difference, as they're read on the screen and in the Markdown.
 import test_tabs { BrowserTab, css }
 import ./helpers {
-  answer_same, copied_markdown, expect_counts, expect_no_word_of, failing, finish, give_workaround,
-  open_example, open_saved, report_on, revisit, totals,
+  accept, acceptable, answer_same, copied_markdown, expect_counts, expect_no_word_of, failing,
+  finish, give_workaround, open_example, open_saved, report_on, revisit, totals,
 }
 import ./rules/reader { accepted_in, differences_in, listed_under }
 import ./titles {
@@ -13,22 +13,10 @@ import ./titles {
 
 with test_tabs
 
-const acceptable = "This is acceptable"
 const note_field = "A note for the report, if you like"
 const nothing = "Nothing happens."
 const scrolls = "It does all that, but the page scrolls too."
 const none_but_accepted = "There are none, apart from those accepted."
-
-// Ticks the checks or unticks them, and goes back to the report.
-fn accept(tab: BrowserTab, titles: [Str], is_ticked: Bool = true) {
-  for title in titles {
-    revisit(tab, title)
-    expect tab.is_checked(acceptable) != is_ticked
-    tab.click(acceptable)
-  }
-
-  tab.click("Report")
-}
 
 // Each entry has a title, and then each label and its words. There's nothing else in the section.
 fn expect_accepted(tab: BrowserTab, entries: [List<Text>]) {
@@ -251,6 +239,50 @@ test "an accepted failure still leaves checks untested, which name it since it h
   expect tab.is_visible(none_but_accepted) and tab.is_visible("These neither passed nor failed.")
   tab.click("Compare")
   expect tab.has_text(css(".finished"), "You found 0 differences, and 7 checks are untested.")
+}
+
+fn shut_list_with_home_accepted() -> BrowserTab {
+  titles: List<Str> = [enter_opens, space_opens, down_opens, home_moves]
+  tab = report_on(:select, differences: failing(titles), name: "Fruit")
+  accept(tab, [home_moves])
+  tab
+}
+
+test "an untested check names several differences and an accepted check together" {
+  tab = shut_list_with_home_accepted()
+  expect_counts(tab, same: 7, different: 3, accepted: 1, untested: 10)
+  reason =
+    "Couldn't be reached, because of differences 1, 2 and 3, and the accepted check “{home_moves}”."
+  expect tab.texts(css(".untested small")) == List<Text>.filled(10, reason)
+  expect listed_under(copied_markdown(tab), "Untested").count(line => line.ends_with(reason)) == 10
+  tab.click("Compare")
+  expect tab.has_text(css(".finished"), "You found 3 differences, and 10 checks are untested.")
+}
+
+// The table has a run of rows for each value of this column, and each run is in the checks' order.
+fn expect_sorted(tab: BrowserTab, column: Int, runs: [(Str, Int)], unsorted: [Text]) {
+  expect tab.texts(css("tbody tr > :nth-child({column})"))
+    == runs.flat_map(((value, count)) => List<Text>.filled(count, value))
+  expect tab.texts(css("tbody tr"))
+    == runs.flat_map(((value, _)) => unsorted.filter(line => line.contains(" {value}")))
+}
+
+test "the table sorts by importance or by result, and the Markdown doesn't change" {
+  tab = shut_list_with_home_accepted()
+  (unsorted, markdown) = (tab.texts(css("tbody tr")), copied_markdown(tab))
+  tab.click("Importance")
+  expect_sorted(tab, 2, [("Essential", 10), ("Important", 5), ("Optional", 6)], unsorted)
+  expect tab.texts(css("tbody tr > :first-child"))[4..7] == [enter_opens, space_opens, down_opens]
+  expect copied_markdown(tab) == markdown
+
+  tab.click("Result")
+  expect_sorted(
+    tab,
+    3,
+    [("Same", 7), ("Different", 3), ("Accepted", 1), ("Untested", 10)],
+    unsorted,
+  )
+  expect copied_markdown(tab) == markdown
 }
 
 test "steps get past an accepted failure by its workaround, on a line with no number" {

@@ -1,5 +1,7 @@
 import test_tabs { BrowserTab, css, open_tab, wait }
-import ./helpers { answer_different, answer_same, asked, choose, go_back_to, is_open, open_pattern }
+import ./helpers {
+  acceptable, answer_different, answer_same, asked, choose, go_back_to, is_open, open_pattern,
+}
 
 with test_tabs
 
@@ -139,8 +141,6 @@ test "two tabs can each give a part of one workaround" {
     expect tab.value("Workaround") == "Click it." and tab.is_checked("It needs a mouse")
   }
 }
-
-const acceptable = "This is acceptable"
 
 test "only an Important or Optional check that's answered as different can be ticked" {
   tab = open_pattern(:listbox, "/compare")

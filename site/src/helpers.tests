@@ -181,9 +181,10 @@ pub const fruit_items = "Apple\nBanana\nCherry\nblueberry"
 pub fn report_on(
   pattern: Pattern,
   differences: [(Str, Str, Str)] = [],
+  name: Str = "",
   item_lines: Str = fruit_items,
 ) -> BrowserTab {
-  tab = open_audit(Audit { answers: Answers.typical_of(pattern), item_lines }, "/compare")
+  tab = open_audit(Audit { answers: Answers.typical_of(pattern), name, item_lines }, "/compare")
   while tab.count(css(".finished")) == 0 {
     title = asked(tab)
     if differences.first_where(difference => difference.0 == title) is some((_, result, note)) {
@@ -211,6 +212,19 @@ pub fn give_workaround(tab: BrowserTab, title: Str, text: Str, needs_mouse: Bool
   tab.type("Workaround", text)
   if tab.is_checked("It needs a mouse") != needs_mouse { tab.click("It needs a mouse") }
   tab.press_in("Next check", "enter")
+  tab.click("Report")
+}
+
+pub const acceptable = "This is acceptable"
+
+// Ticks the checks or unticks them, and goes back to the report.
+pub fn accept(tab: BrowserTab, titles: [Str], is_ticked: Bool = true) {
+  for title in titles {
+    revisit(tab, title)
+    expect tab.is_checked(acceptable) != is_ticked
+    tab.click(acceptable)
+  }
+
   tab.click("Report")
 }
 

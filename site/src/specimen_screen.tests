@@ -1,5 +1,7 @@
-import test_tabs { css, wait }
-import ./helpers { chosen_items, focus_of, is_open, open_pattern, switch_to, the_control }
+import test_tabs { BrowserTab, css, open_tab, wait }
+import ./helpers {
+  chosen_items, focus_of, fruit_items, is_open, open_pattern, shown_items, switch_to, the_control,
+}
 import ./rules/audit { sample }
 import ./rules/catalog { checks_for }
 import ./rules/pattern { Pattern }
@@ -122,4 +124,44 @@ test "the readout says what has the focus, and its state" {
   tab.type(css(the_control), "l")
   tab.press("up")
   expect tab.texts(css(".speech")) == ["Lima, 2 of 2"]
+}
+
+fn start_in_fruit(pattern: Pattern) -> BrowserTab {
+  tab = open_tab("/specimen")
+  switch_to(tab, pattern, name: "Fruit", item_lines: fruit_items)
+  tab.focus("Start here")
+  tab
+}
+
+test "the readout follows a selection list from Alt+Down Arrow to a choice" {
+  tab = start_in_fruit(:select)
+  for (key, spoken) in [
+    ("tab", "Fruit, combo box, Apple, collapsed"),
+    ("alt+down", "Apple, selected, 1 of 4"),
+    ("down", "Banana, not selected, 2 of 4"),
+    ("enter", "Fruit, combo box, Banana, collapsed"),
+  ] {
+    tab.press(key)
+    expect tab.texts(css(".speech")) == [spoken]
+  }
+}
+
+test "Home goes back from a suggestion to its field, and leaves the list open" {
+  tab = start_in_fruit(:autocomplete)
+  for key in ["tab", "b", "down", "down"] { tab.press(key) }
+  expect tab.texts(css(".speech")) == ["blueberry, 2 of 2"]
+  tab.press("home")
+  expect tab.texts(css(".speech")) == ["Fruit, editable combo box, b, expanded"]
+  expect shown_items(tab) == ["Banana", "blueberry"]
+}
+
+test "the readout shows only the last eight keys" {
+  tab = start_in_fruit(:listbox)
+  for key in ["tab", "end", "home", "down", "down", "down", "up", "up", "up", "c"] {
+    tab.press(key)
+  }
+
+  expect tab.texts(css(".trail kbd"))
+    == ["Home"] + List<Text>.filled(3, "Down Arrow") + List<Text>.filled(3, "Up Arrow") + ["c"]
+  expect tab.texts(css(".speech")) == ["Cherry, selected, 3 of 4"]
 }

@@ -1,13 +1,13 @@
 // Whole audits that go on past a failure, as they're read on the screen and in the Markdown.
 import test_tabs { BrowserTab, css, wait }
 import ./helpers {
-  answer_different, answer_same, copied_markdown, expect_counts, expect_no_word_of, expect_ranked,
-  failing, finish, give_workaround, is_open, open_example, report_on, revisit,
+  accept, answer_different, answer_same, copied_markdown, expect_counts, expect_no_word_of,
+  expect_ranked, failing, finish, give_workaround, is_open, open_example, report_on, revisit,
 }
-import ./rules/reader { differences_in, listed_under }
+import ./rules/reader { accepted_in, differences_in, listed_under }
 import ./titles {
-  down_wraps, enter_chooses, enter_opens_at_first, escape_closes, home_moves, list_openings,
-  menu_openings, space_opens_at_first, up_opens_at_last,
+  down_wraps, enter_chooses, enter_opens, enter_opens_at_first, escape_closes, home_moves,
+  list_openings, menu_openings, space_opens, space_opens_at_first, up_opens_at_last,
 }
 
 with test_tabs
@@ -174,6 +174,30 @@ test "steps go round one failure and past another, whose workaround reads as it 
   expect_own(tab, 2, "Workaround", markup)
   steps = [plain("Tab"), plain("Space"), past("Down Arrow", 2, markup), plain("Enter")]
   expect_steps(tab, 3, enter_runs, steps)
+}
+
+test "steps get past two failures, and an accepted check that needed neither isn't marked" {
+  (tab_moves, space_unchooses) = ("Tab moves to the next item", "Space takes the choice back")
+  tab = report_on(:checkboxes, differences: failing([enter_opens, space_opens]), name: "Fruit")
+  give_workaround(tab, enter_opens, "Click the button.", needs_mouse: true)
+  accept(tab, [space_opens])
+  finish(tab, failure: tab_moves)
+  give_workaround(tab, tab_moves, "Press Down Arrow.")
+  finish(tab, failure: space_unchooses)
+  expect_counts(tab, same: 11, different: 3, accepted: 1)
+  expect_needed(tab, 9)
+  expect tab.texts(css("#difference-3 h3")) == ["3 Fails: {space_unchooses}, after a workaround"]
+  expect_steps(tab, 3, space_unchooses, [
+    plain("Tab"),
+    past("Enter", 1, "Click the button."),
+    plain("Tab"),
+    past("Tab", 2, "Press Down Arrow."),
+    plain("Space"),
+    plain("Space"),
+  ])
+
+  expect tab.texts(css(".accepted h3")) == [space_opens]
+  expect accepted_in(copied_markdown(tab)) == [[space_opens, "Actual", nothing]]
 }
 
 test "two workarounds by keyboard are taken before one by mouse" {
