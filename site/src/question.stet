@@ -3,8 +3,9 @@ import icons { Icon }
 import ./parts { Expected, NeedBadge, Steps }
 import ./rules/check { Check, CheckId }
 import ./rules/control { Control }
-import ./rules/grading { Graded, Observation, Outcome, blocked_by }
+import ./rules/grading { Graded, blocked_by }
 import ./rules/importance { keeps_list_shut }
+import ./rules/observation { Observation, Outcome }
 import ./rules/wording
 import ./saved
 import ./stage { ReplayButton }

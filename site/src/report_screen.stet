@@ -6,11 +6,11 @@ import ./app { Layout, NotIdentified }
 import ./bench
 import ./parts { Caveat, Expected, NeedBadge, SampleNotice, StatusIcon, Steps }
 import ./results_table { ResultsTable }
-import ./rules/audit { single_line }
 import ./rules/control { Control }
 import ./rules/markdown { markdown_of }
 import ./rules/pattern { reason_for }
 import ./rules/report { Account, Finding, Report }
+import ./rules/typed_text { single_line }
 import ./rules/wording
 import ./saved
 import ./stage { ReplayButton, Stage }

@@ -7,8 +7,8 @@ import ./helpers {
 import ./rules/audit { Audit, sample }
 import ./rules/catalog { checks_for }
 import ./rules/fixtures { all_same_but }
-import ./rules/grading { Observation, Outcome }
 import ./rules/interview { Amount, Answers, Purpose, Showing, Typing }
+import ./rules/observation { Observation, Outcome }
 import ./rules/pattern { Pattern, reason_for }
 import ./rules/reader { differences_in, rendered }
 import ./sequences { expect_reproducible }

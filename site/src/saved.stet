@@ -5,8 +5,9 @@ import widgets/dialog
 import ./rules/audit { Audit }
 import ./rules/check { CheckId }
 import ./rules/example { example_audit }
-import ./rules/grading { Graded, Observation, grade }
+import ./rules/grading { Graded, grade }
 import ./rules/interview { Answers }
+import ./rules/observation { Observation }
 
 live slot = storage.slot("audit", Audit {})
 

@@ -3,9 +3,10 @@ import json { Json }
 import unicode
 import ./check { CheckId }
 import ./control { Control, min_items }
-import ./grading { Observation, Seen }
 import ./interview { Answers }
+import ./observation { Observation, Seen }
 import ./pattern { Pattern }
+import ./typed_text { single_line }
 
 pub data Audit {
   // The client's own word for the control.
@@ -106,9 +107,6 @@ pub fn Audit.clear_observations(edit self) {
   @observations = Map()
   @began_as_example = false
 }
-
-// The text with each run of white space made one space, as a browser would show it.
-pub fn single_line(text: Str) -> Text { unicode.words(text).join(" ") }
 
 fn or_default(text: Str, default: Str) -> Text {
   line = single_line(text)

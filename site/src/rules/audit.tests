@@ -1,5 +1,6 @@
 import ./catalog { checks_for }
-import ./grading { Outcome, grade }
+import ./grading { grade }
+import ./observation { Outcome }
 
 const menu_audit = Audit { answers: Answers.typical_of(:action_menu) }
 

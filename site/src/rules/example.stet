@@ -2,8 +2,8 @@
 import ./audit { Audit }
 import ./catalog { checks_for }
 import ./check { Check }
-import ./grading { Observation }
 import ./interview { Answers }
+import ./observation { Observation }
 
 pub fn example_audit() -> Audit {
   claim result.began_as_example

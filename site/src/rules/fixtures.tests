@@ -3,8 +3,8 @@ import random
 import ./audit { Audit }
 import ./catalog { checks_for }
 import ./control { Control }
-import ./grading { Observation, Outcome, Seen }
 import ./interview { Answers }
+import ./observation { Observation, Outcome, Seen }
 import ./pattern { Pattern }
 
 pub fn fruit(pattern: Pattern) -> Control {

@@ -1,9 +1,9 @@
 // Where each check stands, given what the auditor has seen the client's version do.
-import json { Json }
 import ./catalog { checks_for }
-import ./check { Check, CheckId, is_true_of }
+import ./check { Check, is_true_of }
 import ./control { Control, State }
 import ./importance { tick_counts, with_ticks_counted }
+import ./observation { Observation, Seen, has_worked }
 import ./routes {
   can_reach, find_route, is_cheapest, is_route, more_moves_reach_as_far, replayed,
   replays_to_its_end,
@@ -11,39 +11,6 @@ import ./routes {
 import ./workarounds { Workaround, workaround_for }
 
 part grading_proofs
-
-// What the client's version did when a check's key was pressed.
-pub type Outcome =
-  | same
-  | nothing
-  | wrong_list
-  | half_opens
-  | wrong_focus
-  | lost_focus
-  | wrong_result
-  | also_scrolls
-  | other
-
-// The note and the workaround are as they were typed, and outlast a change of outcome.
-pub data Observation {
-  outcome: Outcome,
-  note: Text = "",
-  workaround: Text = "",
-  needs_mouse: Bool = false,
-  // The auditor ticked “This is acceptable” for this outcome.
-  is_acceptable: Bool = false,
-}
-
-pub Observation is Json
-
-pub fn Observation.with_outcome(self, outcome: Outcome) -> Observation {
-  claim result.is_acceptable == (@is_acceptable and outcome == @outcome)
-  claim result == Observation { ..self, outcome, is_acceptable: result.is_acceptable }
-
-  if outcome == @outcome { self } else { Observation { ..self, outcome, is_acceptable: false } }
-}
-
-pub type Seen = Map<CheckId, Observation>
 
 pub type Standing =
   | answered(Observation)
@@ -107,15 +74,6 @@ pub fn Graded.observation(self) -> Observation? {
 // Whether the check has an answer, which it took a workaround to get to.
 pub fn Graded.is_after_workaround(self) -> Bool {
   @standing is :answered(_) and @workarounds.any(workaround => workaround is not none)
-}
-
-// A page that scrolls when it shouldn't is a fault, but the control still gets where it was going.
-pub fn Outcome.arrives(self) -> Bool { self is :same | :also_scrolls }
-
-pub fn has_worked(seen: Seen, check: Check) -> Bool {
-  claim result == (seen.get(check.id())?.outcome is some(:same | :also_scrolls))
-
-  seen.get(check.id()) is some(observation) and observation.outcome.arrives()
 }
 
 // Whether the client's version can be brought to where the check ends.

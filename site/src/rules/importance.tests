@@ -1,7 +1,8 @@
 import ./catalog { checks_for }
 import ./check { CheckId }
 import ./fixtures { all_same_but, fruit }
-import ./grading { Observation, Outcome, grade }
+import ./grading { grade }
+import ./observation { Observation, Outcome }
 import ./pattern { Pattern }
 
 fn accepted_keys(rows: [Graded]) -> List<Key> {

@@ -1,10 +1,11 @@
 // The report as Markdown, to paste into a ticket or a document.
-import ./audit { Audit, single_line }
+import ./audit { Audit }
 import ./check { Check }
 import ./control { Control }
 import ./grading { Status }
 import ./pattern { reason_for }
 import ./report { Accepted, Account, Finding, Report }
+import ./typed_text { single_line }
 import ./wording
 import ./workarounds { Workaround }
 

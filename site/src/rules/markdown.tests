@@ -2,9 +2,10 @@ import random
 import ./catalog { checks_for }
 import ./check { CheckId }
 import ./fixtures { all_same_but, differing_everywhere, fruit, random_answers }
-import ./grading { Graded, Observation, Outcome, causes_of, grade }
+import ./grading { Graded, causes_of, grade }
 import ./importance { reported_need }
 import ./interview { Answers }
+import ./observation { Observation, Outcome }
 import ./pattern { Pattern }
 import ./reader { Written, accepted_in, differences_in, keys_in, listed_under, rendered }
 import ./specimen { Specimen }

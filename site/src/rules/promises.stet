@@ -1,19 +1,18 @@
 // The rules about a report, proved of the whole way from the auditor's answers to it.
-import ./audit { single_line }
 import ./catalog { checks_for }
 import ./check { Check }
 import ./checklist { has_list_to_open }
 import ./control { Control }
-import ./grading {
-  Graded, Seen, can_pass, grade, has_an_earlier_cause, has_worked, is_cause, is_failure,
-}
+import ./grading { Graded, can_pass, grade, has_an_earlier_cause, is_cause, is_failure }
 import ./importance { reported_need }
 import ./keys { Key }
+import ./observation { Seen, has_worked }
 import ./report { Report, Untested, differences, is_aside_for, tells_of }
 import ./routes {
   can_reach, cheapest_is_plain, more_moves_reach_as_far, reaches_each_step, reaches_one_further,
   replayed,
 }
+import ./typed_text { single_line }
 import ./wording
 import ./workarounds { workaround_for }
 

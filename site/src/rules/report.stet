@@ -1,9 +1,10 @@
 // The report, as plain data that the page draws and that can be written as Markdown.
-import ./audit { single_line }
 import ./check { Check, Need }
 import ./control { Control }
-import ./grading { Graded, Observation, Status, blocked_by, causes_of, is_cause }
+import ./grading { Graded, Status, blocked_by, causes_of, is_cause }
 import ./importance { keeps_list_shut, reported_need }
+import ./observation { Observation }
+import ./typed_text { single_line }
 import ./wording
 import ./workarounds { Workaround }
 

@@ -1,8 +1,9 @@
 import ./catalog { checks_for }
 import ./check { CheckId }
 import ./fixtures { all_same_but, fruit }
-import ./grading { Observation, Outcome, grade }
+import ./grading { grade }
 import ./keys { Key }
+import ./observation { Outcome }
 import ./pattern { Pattern }
 
 fn report_with_failures(pattern: Pattern, failures: [Str]) -> Report {

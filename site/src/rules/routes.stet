@@ -1,7 +1,7 @@
 // Finding a way from one state to another, using only certain checks as its steps.
 import ./check { Check, is_true_of, pressed }
 import ./control { Control, State }
-import ./grading { Seen }
+import ./observation { Seen }
 import ./workarounds { Workaround, workaround_for }
 
 // Whether the steps go from `start` to `end`, each beginning where the one before it ended.

@@ -2,7 +2,7 @@
 // keys, so that the page can't promise one thing while the specimen does another.
 import ./check { Check }
 import ./control { Control, Spot, State }
-import ./grading { Outcome }
+import ./observation { Outcome }
 import ./workarounds { Workaround }
 
 pub const example_notice = "This began as the example, so its answers may be imaginary."

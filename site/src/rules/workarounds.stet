@@ -1,7 +1,7 @@
 // Which of the auditor's workarounds count.
-import ./audit { single_line }
 import ./check { Check }
-import ./grading { Observation, Seen }
+import ./observation { Observation, Seen }
+import ./typed_text { single_line }
 
 // What to do after a failed key, to bring the client's version to the expected result.
 pub data Workaround { text: Text, needs_mouse: Bool }

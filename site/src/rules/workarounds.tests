@@ -1,7 +1,8 @@
 import ./catalog { checks_for }
 import ./control { Control, State }
 import ./fixtures { fruit, random_answers }
-import ./grading { Outcome, causes_of, grade }
+import ./grading { causes_of, grade }
+import ./observation { Outcome }
 import ./pattern { Pattern }
 
 test "a workaround is tidied, and counts only if it isn't blank and its key failed" {
