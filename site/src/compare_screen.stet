@@ -4,9 +4,10 @@ import ./app { Layout, NotIdentified }
 import ./bench
 import ./parts { SampleNotice, StatusIcon }
 import ./question { Question }
+import ./rules/blame { blocked_by }
 import ./rules/check { CheckId }
 import ./rules/control { Control }
-import ./rules/grading { Graded, blocked_by }
+import ./rules/graded { Graded }
 import ./saved
 import ./stage { Stage }
 

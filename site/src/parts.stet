@@ -2,7 +2,7 @@
 import icons { Icon }
 import ./rules/check { Check, Need }
 import ./rules/control { Control }
-import ./rules/grading { Status }
+import ./rules/graded { Status }
 import ./rules/wording
 import ./saved
 import ./stage { Keycap }

@@ -1,9 +1,10 @@
 // One check, and the auditor's answer to it. An answer is saved as soon as it's given.
 import icons { Icon }
 import ./parts { Expected, NeedBadge, Steps }
+import ./rules/blame { blocked_by }
 import ./rules/check { Check, CheckId }
 import ./rules/control { Control }
-import ./rules/grading { Graded, blocked_by }
+import ./rules/graded { Graded }
 import ./rules/importance { keeps_list_shut }
 import ./rules/observation { Observation, Outcome }
 import ./rules/wording

@@ -3,7 +3,7 @@ import fields
 import extra/data_table
 import ./parts { StatusIcon }
 import ./rules/check { Need }
-import ./rules/grading { Graded, Status }
+import ./rules/graded { Graded, Status }
 import ./rules/importance { reported_need }
 import ./rules/wording
 

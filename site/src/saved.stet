@@ -5,7 +5,8 @@ import widgets/dialog
 import ./rules/audit { Audit }
 import ./rules/check { CheckId }
 import ./rules/example { example_audit }
-import ./rules/grading { Graded, grade }
+import ./rules/graded { Graded }
+import ./rules/grading { grade }
 import ./rules/interview { Answers }
 import ./rules/observation { Observation }
 

@@ -6,7 +6,8 @@ import ./app { Layout, NotIdentified }
 import ./bench
 import ./labels_form { LabelsForm }
 import ./rules/control { Control }
-import ./rules/grading { Graded, faultless }
+import ./rules/graded { Graded }
+import ./rules/grading { faultless }
 import ./rules/html { html_of }
 import ./rules/wording
 import ./saved

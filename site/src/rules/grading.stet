@@ -1,85 +1,17 @@
-// Where each check stands, given what the auditor has seen the client's version do.
+// Works out where each check stands, given what the auditor has seen the client's version do.
 import ./catalog { checks_for }
 import ./check { Check, is_true_of }
 import ./control { Control, State }
+import ./graded { Graded, Standing, is_blocking }
 import ./importance { tick_counts, with_ticks_counted }
 import ./observation { Observation, Seen, has_worked }
 import ./routes {
   can_reach, find_route, is_cheapest, is_route, more_moves_reach_as_far, replayed,
   replays_to_its_end,
 }
-import ./workarounds { Workaround, workaround_for }
+import ./workarounds { can_pass, workaround_for }
 
 part grading_proofs
-
-pub type Standing =
-  | answered(Observation)
-  | ready     // It can be reached, and hasn't been answered.
-  | waiting   // Whether it can be reached depends on checks that haven't been answered.
-  | untested  // Every way to it goes through a failure that has no workaround.
-
-pub data Graded {
-  check: Check,
-  standing: Standing,
-  // These end with the check's own, and are empty unless it can be reached.
-  steps: List<Check> = [],
-  // For each step, the workaround that gets past it, if it needs one. The last never does.
-  workarounds: List<Workaround?> = [],
-  // The way past this check itself, if it was reached and failed.
-  own_workaround: Workaround? = none,
-  // Its answer is ticked as acceptable, and the tick counts.
-  is_accepted: Bool = false,
-} where workarounds.size == steps.size
-
-// How a check is listed in the report.
-pub table Status | label: Str {
-  same           | "Same"
-  different      | "Different"
-  accepted       | "Accepted"
-  untested       | "Untested"
-  unanswered     | "Not answered"
-}
-
-pub fn Graded.status(self) -> Status {
-  claim (result == :untested) == (@standing == :untested)
-  claim (result is :same | :different | :accepted) == (@standing is :answered(_))
-  claim (result == :same) == (@observation()?.outcome == :same)
-  claim if result is :different | :accepted { (result == :accepted) == @is_accepted }
-
-  match @standing {
-    :answered(observation) if observation.outcome == :same => :same
-    :answered(_) => if @is_accepted { :accepted } else { :different }
-    :ready | :waiting => :unanswered
-    :untested => :untested
-  }
-}
-
-pub fn Graded.is_reached(self) -> Bool { @standing is :answered(_) | :ready }
-
-pub fn Graded.has_failed(self) -> Bool {
-  claim result == is_failure(self)
-
-  @standing is :answered(observation) and not observation.outcome.arrives()
-}
-
-// Whether Compare offers “This is acceptable”.
-pub fn Graded.can_be_ticked(self) -> Bool {
-  @check.need != :essential and @standing is :answered(given) and given.outcome != :same
-}
-
-pub fn Graded.observation(self) -> Observation? {
-  if @standing is :answered(observation) { observation } else { none }
-}
-
-// Whether the check has an answer, which it took a workaround to get to.
-pub fn Graded.is_after_workaround(self) -> Bool {
-  @standing is :answered(_) and @workarounds.any(workaround => workaround is not none)
-}
-
-// Whether the client's version can be brought to where the check ends.
-pub fn can_pass(seen: Seen, check: Check) -> Bool {
-  has_worked(seen, check) or workaround_for(seen, check) is not none
-}
 
 fn is_dead_end(seen: Seen, check: Check) -> Bool {
   seen.has(check.id()) and not can_pass(seen, check)
@@ -131,13 +63,6 @@ pub fn grade(control: Control, seen: Seen) -> List<Graded> {
   proof waiting_follows_ready(checks, start, seen, rows)
   rows
 }
-
-// The check was reached, and its key didn't get where it should have.
-pub spec fn is_failure(row: Graded) -> Bool {
-  row.standing is :answered(observation) and observation.outcome is not :same | :also_scrolls
-}
-
-pub spec fn is_blocking(row: Graded) -> Bool { is_failure(row) and row.own_workaround is none }
 
 // Each untested check begins where an earlier one ends, which blocks or is untested itself.
 pub spec fn is_explained(rows: [Graded]) -> Bool {
@@ -224,38 +149,7 @@ spec fn is_ruled_out(checks: [Check], start: State, seen: Seen, check: Check) ->
     and can_reach(checks.filter(step => can_pass(seen, step)), start, check.from)
 }
 
-// The failures that stand between the start and an untested check. Each has no workaround, and
-// would have led to it by way of checks that are untested too.
-pub fn causes_of(rows: [Graded], check: Check) -> List<Check> {
-  claim every cause in result {
-    any row in rows { row.check == cause and is_cause(rows, row, check) }
-  }
-
-  claim every row in rows {
-    if is_cause(rows, row, check) { result.has(row.check) }
-  }
-
-  cut_off = rows.filter(row => row.standing == :untested).map(row => row.check)
-  rows
-    .filter(row => row.has_failed() and row.own_workaround is none)
-    .map(row => row.check)
-    .filter(failure => find_route(cut_off, failure.to, check.from) is not none)
-}
-
-pub spec fn is_cause(rows: [Graded], row: Graded, check: Check) -> Bool {
-  is_blocking(row) and can_reach(untested_checks(rows), row.check.to, check.from)
-}
-
-spec fn untested_checks(rows: [Graded]) -> [Check] {
-  rows.filter(row => row.standing == :untested).map(row => row.check)
-}
-
 // The checks as they'd be graded for a faultless control, so that each has its shortest steps.
 pub fn faultless(control: Control) -> List<Graded> {
   grade(control, Map.of(checks_for(control), check => (check.id(), Observation { outcome: :same })))
-}
-
-// The untested checks that this failure is a cause of.
-pub fn blocked_by(rows: [Graded], failure: Check) -> List<Graded> {
-  rows.filter(row => row.standing == :untested and causes_of(rows, row.check).has(failure))
 }

@@ -1,4 +1,5 @@
 import ./behavior { press }
+import ./blame { blocked_by, causes_of }
 import ./check { CheckId }
 import ./fixtures { all_same_but, fruit }
 import ./pattern { Pattern }

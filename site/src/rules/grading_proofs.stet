@@ -1,37 +1,8 @@
-// The proofs that an untested check always has a failure to blame, and that an audit can be
-// finished.
+// The proofs that an untested check always follows a failure, and that an audit can be finished.
 part of grading
 
 import ./check { follow_on }
 import ./routes { distant_moves_add_nothing, reaches_its_start, reaches_one_further }
-
-// The report never says that a check couldn't be reached without having a cause to name.
-pub proof fn has_an_earlier_cause(rows: [Graded], at: Size) {
-  require is_explained(rows) and at < rows.size and rows[at].standing == :untested
-  claim any earlier in 0..at { is_cause(rows, rows[earlier], rows[at].check) }
-  decreases at
-
-  spec cut_off = untested_checks(rows)
-  prove every before in 0..at {
-    if rows[before].check.to == rows[at].check.from
-        and (is_blocking(rows[before]) or rows[before].standing == :untested) {
-      any earlier in 0..at { is_cause(rows, rows[earlier], rows[at].check) }
-    }
-  } by {
-    if is_blocking(rows[before]) {
-      reaches_its_start(cut_off, rows[before].check.to)
-    } else {
-      has_an_earlier_cause(rows, before)
-      prove every earlier in 0..before {
-        if is_cause(rows, rows[earlier], rows[before].check) {
-          is_cause(rows, rows[earlier], rows[at].check)
-        }
-      } by {
-        reaches_one_further(cut_off, rows[earlier].check.to, rows[before].check)
-      }
-    }
-  }
-}
 
 spec fn passable_checks(checks: [Check], seen: Seen) -> [Check] {
   checks.filter(check => can_pass(seen, check))

@@ -1,6 +1,6 @@
 // How much a difference matters, and whether it can be accepted.
 import ./check { Check, Need }
-import ./grading { Graded }
+import ./graded { Graded }
 import ./keys { Key }
 
 // How much the report says that a check matters, given how the others came out.

@@ -2,7 +2,7 @@
 import ./audit { Audit }
 import ./check { Check }
 import ./control { Control }
-import ./grading { Status }
+import ./graded { Status }
 import ./pattern { reason_for }
 import ./report { Accepted, Account, Finding, Report }
 import ./typed_text { single_line }

@@ -1,8 +1,10 @@
 import random
+import ./blame { causes_of }
 import ./catalog { checks_for }
 import ./check { CheckId }
 import ./fixtures { all_same_but, differing_everywhere, fruit, random_answers }
-import ./grading { Graded, causes_of, grade }
+import ./graded { Graded }
+import ./grading { grade }
 import ./importance { reported_need }
 import ./interview { Answers }
 import ./observation { Observation, Outcome }

@@ -1,9 +1,11 @@
 // The rules about a report, proved of the whole way from the auditor's answers to it.
+import ./blame { has_an_earlier_cause, is_cause }
 import ./catalog { checks_for }
 import ./check { Check }
 import ./checklist { has_list_to_open }
 import ./control { Control }
-import ./grading { Graded, can_pass, grade, has_an_earlier_cause, is_cause, is_failure }
+import ./graded { Graded, is_failure }
+import ./grading { grade }
 import ./importance { reported_need }
 import ./keys { Key }
 import ./observation { Seen, has_worked }
@@ -14,7 +16,7 @@ import ./routes {
 }
 import ./typed_text { single_line }
 import ./wording
-import ./workarounds { workaround_for }
+import ./workarounds { can_pass, workaround_for }
 
 pub proof fn findings_are_reproducible(control: Control, seen: Seen) {
   spec report = Report(control, grade(control, seen))

@@ -1,7 +1,8 @@
 // The report, as plain data that the page draws and that can be written as Markdown.
+import ./blame { blocked_by, causes_of, is_cause }
 import ./check { Check, Need }
 import ./control { Control }
-import ./grading { Graded, Status, blocked_by, causes_of, is_cause }
+import ./graded { Graded, Status }
 import ./importance { keeps_list_shut, reported_need }
 import ./observation { Observation }
 import ./typed_text { single_line }

@@ -1,6 +1,6 @@
 // Which of the auditor's workarounds count.
 import ./check { Check }
-import ./observation { Observation, Seen }
+import ./observation { Observation, Seen, has_worked }
 import ./typed_text { single_line }
 
 // What to do after a failed key, to bring the client's version to the expected result.
@@ -21,4 +21,9 @@ fn workaround_in(given: Observation) -> Workaround? {
 
 pub fn workaround_for(seen: Seen, check: Check) -> Workaround? {
   workaround_in(try seen.get(check.id()))
+}
+
+// Whether the client's version can be brought to where the check ends.
+pub fn can_pass(seen: Seen, check: Check) -> Bool {
+  has_worked(seen, check) or workaround_for(seen, check) is not none
 }

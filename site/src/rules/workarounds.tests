@@ -1,7 +1,8 @@
+import ./blame { causes_of }
 import ./catalog { checks_for }
 import ./control { Control, State }
 import ./fixtures { fruit, random_answers }
-import ./grading { causes_of, grade }
+import ./grading { grade }
 import ./observation { Outcome }
 import ./pattern { Pattern }
 

@@ -1,0 +1,75 @@
+// A check with where it stands, and the status that it's listed under.
+import ./check { Check }
+import ./observation { Observation }
+import ./workarounds { Workaround }
+
+pub type Standing =
+  | answered(Observation)
+  | ready     // It can be reached, and hasn't been answered.
+  | waiting   // Whether it can be reached depends on checks that haven't been answered.
+  | untested  // Every way to it goes through a failure that has no workaround.
+
+pub data Graded {
+  check: Check,
+  standing: Standing,
+  // These end with the check's own, and are empty unless it can be reached.
+  steps: List<Check> = [],
+  // For each step, the workaround that gets past it, if it needs one. The last never does.
+  workarounds: List<Workaround?> = [],
+  // The way past this check itself, if it was reached and failed.
+  own_workaround: Workaround? = none,
+  // Its answer is ticked as acceptable, and the tick counts.
+  is_accepted: Bool = false,
+} where workarounds.size == steps.size
+
+// How a check is listed in the report.
+pub table Status | label: Str {
+  same           | "Same"
+  different      | "Different"
+  accepted       | "Accepted"
+  untested       | "Untested"
+  unanswered     | "Not answered"
+}
+
+pub fn Graded.status(self) -> Status {
+  claim (result == :untested) == (@standing == :untested)
+  claim (result is :same | :different | :accepted) == (@standing is :answered(_))
+  claim (result == :same) == (@observation()?.outcome == :same)
+  claim if result is :different | :accepted { (result == :accepted) == @is_accepted }
+
+  match @standing {
+    :answered(observation) if observation.outcome == :same => :same
+    :answered(_) => if @is_accepted { :accepted } else { :different }
+    :ready | :waiting => :unanswered
+    :untested => :untested
+  }
+}
+
+pub fn Graded.is_reached(self) -> Bool { @standing is :answered(_) | :ready }
+
+pub fn Graded.has_failed(self) -> Bool {
+  claim result == is_failure(self)
+
+  @standing is :answered(observation) and not observation.outcome.arrives()
+}
+
+// Whether Compare offers “This is acceptable”.
+pub fn Graded.can_be_ticked(self) -> Bool {
+  @check.need != :essential and @standing is :answered(given) and given.outcome != :same
+}
+
+pub fn Graded.observation(self) -> Observation? {
+  if @standing is :answered(observation) { observation } else { none }
+}
+
+// Whether the check has an answer, which it took a workaround to get to.
+pub fn Graded.is_after_workaround(self) -> Bool {
+  @standing is :answered(_) and @workarounds.any(workaround => workaround is not none)
+}
+
+// The check was reached, and its key didn't get where it should have.
+pub spec fn is_failure(row: Graded) -> Bool {
+  row.standing is :answered(observation) and observation.outcome is not :same | :also_scrolls
+}
+
+pub spec fn is_blocking(row: Graded) -> Bool { is_failure(row) and row.own_workaround is none }
