@@ -2,7 +2,7 @@
 import ./check { Check }
 import ./graded { Graded, is_blocking }
 import ./grading { is_explained }
-import ./routes { can_reach, find_route, reaches_its_start, reaches_one_further }
+import ./routes { can_reach, has_route, reaches_its_start, reaches_one_further }
 
 // The failures that stand between the start and an untested check. Each has no workaround, and
 // would have led to it by way of checks that are untested too.
@@ -16,10 +16,11 @@ pub fn causes_of(rows: [Graded], check: Check) -> List<Check> {
   }
 
   cut_off = rows.filter(row => row.standing == :untested).map(row => row.check)
+  prove cut_off == untested_checks(rows)
   rows
     .filter(row => row.has_failed() and row.own_workaround is none)
     .map(row => row.check)
-    .filter(failure => find_route(cut_off, failure.to, check.from) is not none)
+    .filter(failure => has_route(cut_off, failure.to, check.from))
 }
 
 // The untested checks that this failure is a cause of.

@@ -6,36 +6,35 @@ import ./graded { Graded, Standing, is_blocking }
 import ./importance { tick_counts, with_ticks_counted }
 import ./observation { Observation, Seen, has_worked }
 import ./routes {
-  can_reach, find_route, is_cheapest, is_route, more_moves_reach_as_far, replayed,
+  can_reach, find_route, has_route, is_cheapest, is_route, more_moves_reach_as_far, replayed,
   replays_to_its_end,
 }
-import ./workarounds { can_pass, workaround_for }
+import ./workarounds { can_pass, passable_checks, workaround_for }
 
 part grading_proofs
-
-fn is_dead_end(seen: Seen, check: Check) -> Bool {
-  seen.has(check.id()) and not can_pass(seen, check)
-}
 
 // An answer only counts while its check can be reached. If an earlier answer is changed to a
 // failure, the later ones are set aside and not erased, so changing it back restores them.
 pub fn grade(control: Control, seen: Seen) -> List<Graded> {
   spec start = control.start()
-  spec usable = checks_for(control).filter(check => can_pass(seen, check))
-  claim result.size == checks_for(control).size
-  claim every i, row in result { row.check == checks_for(control)[i] }
+  spec listed = checks_for(control)
+  claim result.size == listed.size
+  claim every i, row in result { row.check == listed[i] }
   claim every row in result { is_reproducible(control, seen, row) }
   claim every row in result {
-    (row.standing is :answered(_) | :ready) == can_reach(usable, start, row.check.from)
+    (row.standing is :answered(_) | :ready)
+      == can_reach(passable_checks(listed, seen), start, row.check.from)
   }
 
   claim every row in result {
     (row.standing == :untested)
-      == not can_reach(not_ruled_out(checks_for(control), start, seen), start, row.check.from)
+      == not can_reach(hopeful_checks(listed, start, seen), start, row.check.from)
   }
 
   claim every row in result {
-    if row.is_reached() { takes_best_way(usable, start, seen, row) }
+    if row.is_reached() {
+      takes_best_way(passable_checks(listed, seen), start, seen, row)
+    }
   }
 
   claim every row in result { row.is_accepted == tick_counts(result, row) }
@@ -46,7 +45,7 @@ pub fn grade(control: Control, seen: Seen) -> List<Graded> {
 
   checks = checks_for(control)
   passable = checks.filter(check => can_pass(seen, check))
-  hopeful = not_ruled_out(checks, control.start(), seen)
+  hopeful = not_ruled_out(checks, passable, control.start(), seen)
   prove every check in checks {
     if can_reach(passable, start, check.from) { can_reach(hopeful, start, check.from) }
   } by {
@@ -56,7 +55,7 @@ pub fn grade(control: Control, seen: Seen) -> List<Graded> {
   graded = checks.map(check => grade_one(control, seen, check, passable, hopeful))
   rows = with_ticks_counted(graded)
   prove every row in graded {
-    if row.is_reached() { takes_best_way(usable, start, seen, row) }
+    if row.is_reached() { takes_best_way(passable, start, seen, row) }
   }
 
   proof untested_follows_failure(checks, start, seen, rows)
@@ -121,9 +120,9 @@ fn grade_one(
     == not (can_reach(passable, control.start(), check.from)
       or can_reach(hopeful, control.start(), check.from))
 
-  route = find_route(passable, control.start(), check.from, seen: seen) else {
-    is_blocked = find_route(hopeful, control.start(), check.from) is none
-    return Graded { check, standing: if is_blocked { :untested } else { :waiting } }
+  route = find_route(passable, control.start(), check.from, seen) else {
+    may_be_reached = has_route(hopeful, control.start(), check.from)
+    return Graded { check, standing: if may_be_reached { :waiting } else { :untested } }
   }
 
   steps = route + [check]
@@ -135,18 +134,24 @@ fn grade_one(
 }
 
 // All the checks except those that were reached and failed, and have no workaround.
-fn not_ruled_out(checks: [Check], start: State, seen: Seen) -> List<Check> {
-  claim result == checks.filter(check => not is_ruled_out(checks, start, seen, check))
+fn not_ruled_out(checks: [Check], passable: [Check], start: State, seen: Seen) -> List<Check> {
+  proved require passable == passable_checks(checks, seen)
+  claim result == hopeful_checks(checks, start, seen)
 
-  passable = checks.filter(check => can_pass(seen, check))
-  checks.filter(
-    check => not (is_dead_end(seen, check) and find_route(passable, start, check.from) is not none)
-  )
+  checks.filter(check => not (is_dead_end(seen, check) and has_route(passable, start, check.from)))
+}
+
+fn is_dead_end(seen: Seen, check: Check) -> Bool {
+  seen.has(check.id()) and not can_pass(seen, check)
+}
+
+// The checks that steps may yet go through, once every check is answered.
+spec fn hopeful_checks(checks: [Check], start: State, seen: Seen) -> [Check] {
+  checks.filter(check => not is_ruled_out(checks, start, seen, check))
 }
 
 spec fn is_ruled_out(checks: [Check], start: State, seen: Seen, check: Check) -> Bool {
-  is_dead_end(seen, check)
-    and can_reach(checks.filter(step => can_pass(seen, step)), start, check.from)
+  is_dead_end(seen, check) and can_reach(passable_checks(checks, seen), start, check.from)
 }
 
 // The checks as they'd be graded for a faultless control, so that each has its shortest steps.

@@ -4,14 +4,6 @@ part of grading
 import ./check { follow_on }
 import ./routes { distant_moves_add_nothing, reaches_its_start, reaches_one_further }
 
-spec fn passable_checks(checks: [Check], seen: Seen) -> [Check] {
-  checks.filter(check => can_pass(seen, check))
-}
-
-spec fn hopeful_checks(checks: [Check], start: State, seen: Seen) -> [Check] {
-  checks.filter(check => not is_ruled_out(checks, start, seen, check))
-}
-
 // What `grade` has found out about each check by itself.
 spec fn are_graded(checks: [Check], start: State, seen: Seen, rows: [Graded]) -> Bool {
   rows.size == checks.size and every i, row in rows {

@@ -16,7 +16,7 @@ import ./routes {
 }
 import ./typed_text { single_line }
 import ./wording
-import ./workarounds { can_pass, workaround_for }
+import ./workarounds { passable_checks, workaround_for }
 
 pub proof fn findings_are_reproducible(control: Control, seen: Seen) {
   spec report = Report(control, grade(control, seen))
@@ -53,7 +53,7 @@ pub proof fn failed_steps_give_their_workaround(control: Control, seen: Seen) {
   }
 
   // Each step is a check that was reached, so one that failed is a difference or accepted.
-  spec passable = checks_for(control).filter(check => can_pass(seen, check))
+  spec passable = passable_checks(checks_for(control), seen)
   prove every check in checks_for(control) {
     any row in rows { row.check == check }
   }
@@ -123,7 +123,7 @@ pub proof fn workarounds_are_a_last_resort(control: Control, seen: Seen) {
     if can_reach(working, control.start(), row.check.from) { is_reached_by_keys(seen, row) }
   }
 
-  spec passable = checks_for(control).filter(check => can_pass(seen, check))
+  spec passable = passable_checks(checks_for(control), seen)
   prove every row in rows {
     if can_reach(working, control.start(), row.check.from) { is_reached_by_keys(seen, row) }
   } by {
@@ -187,7 +187,7 @@ pub proof fn a_shut_list_is_essential(control: Control, seen: Seen) {
 
   // Either the way in differs, which is Essential, or it works and the keys that open the list have
   // been reached and failed.
-  spec passable = checks_for(control).filter(check => can_pass(seen, check))
+  spec passable = passable_checks(checks_for(control), seen)
   reaches_one_further(passable, control.start(), rows[0].check)
   if rows.all(row => row.status() != :unanswered and not has_opened(row)) {
     prove rows[0].standing is :answered(_)

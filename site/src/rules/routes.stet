@@ -173,7 +173,7 @@ pub proof fn cheapest_is_plain(
 
 // The route with the fewest of `seen`'s mouse workarounds, then the fewest workarounds, then the
 // fewest steps, then the earlier move where they first differ.
-pub fn find_route(moves: [Check], start: State, end: State, seen: Seen = Map()) -> List<Check>? {
+pub fn find_route(moves: [Check], start: State, end: State, seen: Seen) -> List<Check>? {
   claim if result is some(steps) { is_route(steps, moves, start, end) }
   claim if result is some(steps) { is_cheapest(steps, moves, start, end, seen) }
   claim (result is not none) == can_reach(moves, start, end)
@@ -201,6 +201,13 @@ pub fn find_route(moves: [Check], start: State, end: State, seen: Seen = Map()) 
     if trail.end == end { return trail.steps }
     settle(edit open, edit settled, trail, moves, start, seen)
   }
+}
+
+// Answers only decide which route is best, and not whether there is one, so this needs none.
+pub fn has_route(moves: [Check], start: State, end: State) -> Bool {
+  claim result == can_reach(moves, start, end)
+
+  find_route(moves, start, end, Map()) is not none
 }
 
 fn best_of(trails: [Trail]) -> Trail? {

@@ -27,3 +27,8 @@ pub fn workaround_for(seen: Seen, check: Check) -> Workaround? {
 pub fn can_pass(seen: Seen, check: Check) -> Bool {
   has_worked(seen, check) or workaround_for(seen, check) is not none
 }
+
+// The checks that steps may go through.
+pub spec fn passable_checks(checks: [Check], seen: Seen) -> [Check] {
+  checks.filter(check => can_pass(seen, check))
+}
