@@ -27,7 +27,7 @@ view Comparison(control: Control) {
 
   live position = saved.rows.find_where(row => row.is_reached() and row.check.id() == @held)
     else saved.rows.find_where(row => row.standing == :ready)
-  live steps = @position.map(position => saved.rows[position].steps)
+  live steps = @position.map(position => saved.rows[position].sequence())
 
   task demonstrate {
     restart on @steps

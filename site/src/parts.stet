@@ -2,28 +2,34 @@
 import icons { Icon }
 import ./rules/check { Check, Need }
 import ./rules/control { Control }
-import ./rules/graded { Status }
+import ./rules/graded { Graded, Status }
+import ./rules/report { Finding, aside_for }
 import ./rules/wording
 import ./saved
 import ./stage { Keycap }
 
-// `asides` has the line to go under each step, or none.
-pub view Steps(control: Control, steps: [Check], asides: [Text?]) {
+// The steps that try a check. With `findings`, a workaround's line has its difference's number.
+pub view Steps(control: Control, row: Graded, findings: [Finding] = []) {
   <ol class="steps">
     <li>{wording.setup(control)}</li>
-    for i, step in steps key i {
+    for i, step in row.way key i {
       <li>
-        if step.key is :letter(_) {
-          {wording.instruction(step)}
-        } else {
-          "Press "
-          <Keycap pressed={step.key}/>
-          if step.times > 1 { " {step.times} times" }
-        }
-        if asides[i] is some(aside) { <p class="aside">{aside}</p> }
+        <Instruction check={step.check}/>
+        if aside_for(step, findings) is some(aside) { <p class="aside">{aside}</p> }
       </li>
     }
+    <li><Instruction check={row.check}/></li>
   </ol>
+}
+
+view Instruction(check: Check) {
+  if check.key is :letter(_) {
+    {wording.instruction(check)}
+  } else {
+    "Press "
+    <Keycap pressed={check.key}/>
+    if check.times > 1 { " {check.times} times" }
+  }
 }
 
 pub view Expected(control: Control, check: Check) {

@@ -14,7 +14,6 @@ import ./stage { ReplayButton }
 // `on.hold` asks to stay on this check though it's been answered, and `on.next` to move on.
 pub view Question(control: Control, row: Graded, number: Int, on.hold, on.next) {
   live outcome = row.observation()?.outcome
-  live asides = row.workarounds.map(given => given.map(workaround => wording.aside(workaround)))
 
   fn answer(given: Outcome) {
     earlier = row.observation() else Observation { outcome: given }
@@ -28,13 +27,13 @@ pub view Question(control: Control, row: Graded, number: Int, on.hold, on.next) 
       </p>
       <h2 id="question-title" tabindex="-1">{row.check.title()}</h2>
     </div>
-    <Steps control={control} steps={row.steps} asides={@asides}/>
+    <Steps control={control} row={row}/>
     <div class="should">
       <div>
         <h3 class="eyebrow">"The specimen does this"</h3>
         <Expected control={control} check={row.check}/>
       </div>
-      <ReplayButton steps={row.steps} class="small">"Replay"</ReplayButton>
+      <ReplayButton steps={row.sequence()} class="small">"Replay"</ReplayButton>
     </div>
     <button
       class="same"

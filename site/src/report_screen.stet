@@ -6,7 +6,6 @@ import ./app { Layout, NotIdentified }
 import ./bench
 import ./parts { Caveat, Expected, NeedBadge, SampleNotice, StatusIcon, Steps }
 import ./results_table { ResultsTable }
-import ./rules/control { Control }
 import ./rules/markdown { markdown_of }
 import ./rules/pattern { reason_for }
 import ./rules/report { Account, Finding, Report }
@@ -122,30 +121,30 @@ view Differences(report: Report) {
         }
       </p>
     }
-    for finding in report.findings key finding.check.id() {
-      <FindingCard control={report.control} finding={finding}/>
+    for finding in report.findings key finding.row.check.id() {
+      <FindingCard report={report} finding={finding}/>
     }
   </section>
 }
 
-view FindingCard(control: Control, finding: Finding) {
-  live title = wording.marked(finding.check.title(), finding.is_after_workaround())
+view FindingCard(report: Report, finding: Finding) {
+  live title = wording.marked(finding.row.check.title(), finding.row)
 
   <article id="difference-{finding.number}" class="panel finding">
     <header>
       <h3><span class="count">"{finding.number}"</span>" Fails: {@title}"</h3>
       <NeedBadge need={finding.need}/>
     </header>
-    <Steps control={control} steps={finding.steps} asides={finding.asides}/>
+    <Steps control={report.control} row={finding.row} findings={report.findings}/>
     <dl class="contrast">
       <dt>"Expected"</dt>
-      <dd><Expected control={control} check={finding.check}/></dd>
+      <dd><Expected control={report.control} check={finding.row.check}/></dd>
       <AccountTerms account={finding.account}/>
     </dl>
     <footer>
       <p class="consequences muted">{finding.consequences.join(" ")}</p>
       <ReplayButton
-        steps={finding.steps}
+        steps={finding.row.sequence()}
         class="small on-screen"
         aria-label="Replay difference {finding.number} in the specimen"
       >
@@ -159,7 +158,7 @@ view AcceptedChecks(report: Report) {
   <section class="stack" aria-labelledby="accepted-title">
     <h2 id="accepted-title">"Accepted"</h2>
     <ul class="accepted">
-      for entry in report.accepted key entry.check.id() {
+      for entry in report.accepted key entry.row.check.id() {
         <li>
           <h3><StatusIcon status={:accepted}/>{entry.title()}</h3>
           <dl class="contrast"><AccountTerms account={entry.account}/></dl>

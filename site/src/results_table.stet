@@ -17,7 +17,7 @@ pub view ResultsTable(rows: [Graded]) {
     title: rows[i].check.title(),
     need: reported_need(rows, rows[i].check),
     status: rows[i].status(),
-    result: wording.marked(rows[i].status().label, rows[i].is_after_workaround()),
+    result: wording.marked(rows[i].status().label, rows[i]),
   })
 
   live columns = [

@@ -96,7 +96,7 @@ view CheckRow(control: Control, row: Graded) {
       if row.check.need == :optional { " " <span class="badge">"Optional"</span> }
     </span>
     <ReplayButton
-      steps={row.steps}
+      steps={row.sequence()}
       class="ghost icon small"
       aria-label="Replay: {row.check.title()}"
     ></ReplayButton>

@@ -50,15 +50,15 @@ fn expect_own(tab: BrowserTab, number: Int, label: Text, words: Text) {
 }
 
 // A step's key, and the line under it.
-data Step { key: Text, aside: Text? }
+data ShownStep { key: Text, aside: Text? }
 
-fn plain(key: Str) -> Step { Step { key, aside: none } }
+fn plain(key: Str) -> ShownStep { ShownStep { key, aside: none } }
 
-fn past(key: Str, difference: Int, workaround: Str) -> Step {
-  Step { key, aside: "In the client's version only (difference {difference}): {workaround}" }
+fn past(key: Str, difference: Int, workaround: Str) -> ShownStep {
+  ShownStep { key, aside: "In the client's version only (difference {difference}): {workaround}" }
 }
 
-fn expect_steps(tab: BrowserTab, number: Int, title: Str, steps: [Step]) {
+fn expect_steps(tab: BrowserTab, number: Int, title: Str, steps: [ShownStep]) {
   card = "#difference-{number}"
   written = differences_in(copied_markdown(tab))[number - 1]
   expect written.heading.starts_with("{title} (")

@@ -9,18 +9,19 @@ pub type Standing =
   | waiting   // Whether it can be reached depends on checks that haven't been answered.
   | untested  // Every way to it goes through a failure that has no workaround.
 
+// A check on the way to another, with the workaround that gets past it if its key failed.
+pub data Step { check: Check, workaround: Workaround? }
+
 pub data Graded {
   check: Check,
   standing: Standing,
-  // These end with the check's own, and are empty unless it can be reached.
-  steps: List<Check> = [],
-  // For each step, the workaround that gets past it, if it needs one. The last never does.
-  workarounds: List<Workaround?> = [],
+  // The steps before the check's own, if it can be reached.
+  way: List<Step> = [],
   // The way past this check itself, if it was reached and failed.
   own_workaround: Workaround? = none,
   // Its answer is ticked as acceptable, and the tick counts.
   is_accepted: Bool = false,
-} where workarounds.size == steps.size
+}
 
 // How a check is listed in the report.
 pub table Status | label: Str {
@@ -62,9 +63,18 @@ pub fn Graded.observation(self) -> Observation? {
   if @standing is :answered(observation) { observation } else { none }
 }
 
+// The checks whose keys are pressed to try this one, ending with its own.
+pub fn Graded.sequence(self) -> List<Check> {
+  claim result == checks_on(@way) + [@check]
+
+  var checks = @way.map(step => step.check)
+  checks.push(@check)
+  checks
+}
+
 // Whether the check has an answer, which it took a workaround to get to.
 pub fn Graded.is_after_workaround(self) -> Bool {
-  @standing is :answered(_) and @workarounds.any(workaround => workaround is not none)
+  @standing is :answered(_) and @way.any(step => step.workaround is not none)
 }
 
 // The check was reached, and its key didn't get where it should have.
@@ -73,3 +83,5 @@ pub spec fn is_failure(row: Graded) -> Bool {
 }
 
 pub spec fn is_blocking(row: Graded) -> Bool { is_failure(row) and row.own_workaround is none }
+
+pub spec fn checks_on(way: [Step]) -> [Check] { way.map(step => step.check) }

@@ -2,7 +2,7 @@
 import ./catalog { checks_for }
 import ./check { Check, is_true_of }
 import ./control { Control, State }
-import ./graded { Graded, Standing, is_blocking }
+import ./graded { Graded, Standing, Step, checks_on, is_blocking }
 import ./importance { tick_counts, with_ticks_counted }
 import ./observation { Observation, Seen, has_worked }
 import ./routes {
@@ -78,10 +78,9 @@ pub spec fn is_explained(rows: [Graded]) -> Bool {
 // The steps of a check that was reached give its expected result in the specimen, they get to it
 // only by keys that worked or have a workaround, and its answer is the auditor's own.
 spec fn is_reproducible(control: Control, seen: Seen, row: Graded) -> Bool {
-  has_sound_steps = row.steps.last() == row.check
-    and replayed(control, row.steps) == row.check.to
-    and every i in 0..row.steps.size - 1 {
-      has_worked(seen, row.steps[i]) or workaround_for(seen, row.steps[i]) is not none
+  has_sound_steps = replayed(control, checks_on(row.way) + [row.check]) == row.check.to
+    and every step in row.way {
+      has_worked(seen, step.check) or workaround_for(seen, step.check) is not none
     }
 
   match row.standing {
@@ -89,18 +88,15 @@ spec fn is_reproducible(control: Control, seen: Seen, row: Graded) -> Bool {
       and seen.get(row.check.id()) == observation
       and row.own_workaround == workaround_for(seen, row.check)
     :ready => has_sound_steps and not seen.has(row.check.id())
-    :waiting | :untested => row.steps.is_empty()
+    :waiting | :untested => row.way.is_empty()
   }
 }
 
 // The steps before the check's own are the cheapest way to it, and each has its workaround.
 pub spec fn takes_best_way(passable: [Check], start: State, seen: Seen, row: Graded) -> Bool {
-  if row.steps.is_empty() { return false }
-  way = row.steps[..row.steps.size - 1]
-  is_route(way, passable, start, row.check.from)
-    and is_cheapest(way, passable, start, row.check.from, seen)
-    and row.workarounds[way.size] is none
-    and every i in 0..way.size { row.workarounds[i] == workaround_for(seen, row.steps[i]) }
+  is_route(checks_on(row.way), passable, start, row.check.from)
+    and is_cheapest(checks_on(row.way), passable, start, row.check.from, seen)
+    and every step in row.way { step.workaround == workaround_for(seen, step.check) }
 }
 
 fn grade_one(
@@ -125,12 +121,11 @@ fn grade_one(
     return Graded { check, standing: if may_be_reached { :waiting } else { :untested } }
   }
 
-  steps = route + [check]
-  proof replays_to_its_end(control, steps, check.to)
+  way = route.map(move => Step { check: move, workaround: workaround_for(seen, move) })
+  prove checks_on(way) == route
+  proof replays_to_its_end(control, route + [check], check.to)
   standing: Standing = if seen.get(check.id()) is some(answer) { :answered(answer) } else { :ready }
-  var workarounds = route.map(step => workaround_for(seen, step))
-  workarounds.push(none)
-  Graded { check, standing, steps, workarounds, own_workaround: workaround_for(seen, check) }
+  Graded { check, standing, way, own_workaround: workaround_for(seen, check) }
 }
 
 // All the checks except those that were reached and failed, and have no workaround.

@@ -28,7 +28,7 @@ test "the steps go round a key that failed, if another does the same job" {
   control = fruit(:action_menu)
   rows = grade(control, all_same_but(control, ["Enter opens the list at its first item"]))
   expect untested(rows).is_empty()
-  steps = row_titled(rows, "Enter runs the command").steps
+  steps = row_titled(rows, "Enter runs the command").sequence()
   expect steps.map(step => step.key) == [:tab, :space, :down, :enter]
 }
 

@@ -2,9 +2,9 @@
 import ./audit { Audit }
 import ./check { Check }
 import ./control { Control }
-import ./graded { Status }
+import ./graded { Graded, Status, Step }
 import ./pattern { reason_for }
-import ./report { Accepted, Account, Finding, Report }
+import ./report { Accepted, Account, Finding, Report, aside_for }
 import ./typed_text { single_line }
 import ./wording
 import ./workarounds { Workaround }
@@ -15,7 +15,7 @@ pub fn markdown_of(audit: Audit, report: Report) -> Text {
 
 // The headings, paragraphs and lists, in order.
 fn blocks_of(audit: Audit, report: Report) -> List<Text> {
-  claim every finding in report.findings { has_sequence(result, report.control, finding) }
+  claim every finding in report.findings { has_sequence(result, report, finding) }
   claim every entry in report.accepted { has_entry(result, entry) }
   claim if audit.began_as_example { result.has(wording.example_notice) }
   claim result.has(facts_of(audit, report).join("\n"))
@@ -23,9 +23,9 @@ fn blocks_of(audit: Audit, report: Report) -> List<Text> {
   var blocks = introduction(audit, report)
   if not report.findings.is_empty() { blocks.push("## Differences") }
   for i, finding in report.findings {
-    invariant every done in report.findings[..i] { has_sequence(blocks, report.control, done) }
+    invariant every done in report.findings[..i] { has_sequence(blocks, report, done) }
 
-    blocks.append(finding_blocks(report.control, finding))
+    blocks.append(finding_blocks(report, finding))
   }
 
   if not report.accepted.is_empty() { blocks.push("## Accepted") }
@@ -46,10 +46,10 @@ fn blocks_of(audit: Audit, report: Report) -> List<Text> {
 
 // Whether one block has all of the finding's steps, the next has what they should lead to, and the
 // next ones have what they did lead to, any note and any workaround.
-spec fn has_sequence(blocks: [Text], control: Control, finding: Finding) -> Bool {
+spec fn has_sequence(blocks: [Text], report: Report, finding: Finding) -> Bool {
   any at in 1..blocks.size - 1 {
-    blocks[at - 1].bytes == written_steps(control, finding, finding.steps.size)
-      and blocks[at] == expected_block(control, finding.check)
+    blocks[at - 1].bytes == written_steps(report, finding.row)
+      and blocks[at] == expected_block(report.control, finding.row.check)
       and has_account(blocks, at + 1, finding.account)
   }
 }
@@ -101,36 +101,49 @@ fn facts_of(audit: Audit, report: Report) -> List<Text> {
   facts
 }
 
-// The first `count` steps, each with any line that goes under it.
-spec fn written_steps(control: Control, finding: Finding, count: Int) -> [u8] {
-  require count <= finding.steps.size
+// The way to the check, and then its own step, which has no line under it.
+spec fn written_steps(report: Report, row: Graded) -> [u8] {
+  written_way(report, row.way, row.way.size)
+    + "\n{row.way.size + 2}. {escaped(wording.instruction(row.check))}".bytes
+}
+
+// The setup and the first `count` steps, each with any line that goes under it.
+spec fn written_way(report: Report, way: [Step], count: Int) -> [u8] {
+  require count <= way.size
   decreases count
 
-  if count <= 0 { return "1. {escaped(wording.setup(control))}".bytes }
-  numbered = written_steps(control, finding, count - 1)
-    + "\n{count + 1}. {escaped(wording.instruction(finding.steps[count - 1]))}".bytes
-  aside = finding.asides[count - 1] else return numbered
+  if count <= 0 { return "1. {escaped(wording.setup(report.control))}".bytes }
+  numbered = written_way(report, way, count - 1)
+    + "\n{count + 1}. {escaped(wording.instruction(way[count - 1].check))}".bytes
+  aside = aside_for(way[count - 1], report.findings) else return numbered
   numbered + "\n    - {escaped(aside)}".bytes
 }
 
-fn finding_blocks(control: Control, finding: Finding) -> List<Text> {
-  claim has_sequence(result, control, finding)
+fn steps_block(report: Report, row: Graded) -> Text {
+  claim result.bytes == written_steps(report, row)
 
-  var steps = "1. {escaped(wording.setup(control))}"
-  for i, step in finding.steps {
-    invariant steps.bytes == written_steps(control, finding, i)
+  var steps = "1. {escaped(wording.setup(report.control))}"
+  for i, step in row.way {
+    invariant steps.bytes == written_way(report, row.way, i)
 
-    steps += "\n{i + 2}. {escaped(wording.instruction(step))}"
+    steps += "\n{i + 2}. {escaped(wording.instruction(step.check))}"
 
     // The indent keeps the line inside its step, so the numbered list goes on after it.
-    if finding.asides[i] is some(aside) { steps += "\n    - {escaped(aside)}" }
+    if aside_for(step, report.findings) is some(aside) { steps += "\n    - {escaped(aside)}" }
   }
 
-  heading = "### {finding.number}. Fails: {escaped(finding.check.title())} ({finding.need.label})"
+  steps + "\n{row.way.size + 2}. {escaped(wording.instruction(row.check))}"
+}
+
+fn finding_blocks(report: Report, finding: Finding) -> List<Text> {
+  claim has_sequence(result, report, finding)
+
+  row = finding.row
+  heading = "### {finding.number}. Fails: {escaped(row.check.title())} ({finding.need.label})"
   var blocks: List<Text> = [
-    wording.marked(heading, finding.is_after_workaround()),
-    steps,
-    expected_block(control, finding.check),
+    wording.marked(heading, row),
+    steps_block(report, row),
+    expected_block(report.control, row.check),
   ]
 
   blocks.append(account_blocks(finding.account))

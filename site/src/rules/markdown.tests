@@ -3,7 +3,6 @@ import ./blame { causes_of }
 import ./catalog { checks_for }
 import ./check { CheckId }
 import ./fixtures { all_same_but, differing_everywhere, fruit, random_answers }
-import ./graded { Graded }
 import ./grading { grade }
 import ./importance { reported_need }
 import ./interview { Answers }

@@ -4,12 +4,12 @@ import ./catalog { checks_for }
 import ./check { Check }
 import ./checklist { has_list_to_open }
 import ./control { Control }
-import ./graded { Graded, is_failure }
+import ./graded { Graded, checks_on, is_failure }
 import ./grading { grade }
 import ./importance { reported_need }
 import ./keys { Key }
 import ./observation { Seen, has_worked }
-import ./report { Report, Untested, differences, is_aside_for, tells_of }
+import ./report { Report, Untested, aside_for, tells_of }
 import ./routes {
   can_reach, cheapest_is_plain, more_moves_reach_as_far, reaches_each_step, reaches_one_further,
   replayed,
@@ -21,14 +21,15 @@ import ./workarounds { passable_checks, workaround_for }
 pub proof fn findings_are_reproducible(control: Control, seen: Seen) {
   spec report = Report(control, grade(control, seen))
   claim every finding in report.findings {
-    finding.steps.last() == finding.check and replayed(control, finding.steps) == finding.check.to
+    steps = finding.row.sequence()
+    steps.last() == finding.row.check and replayed(control, steps) == finding.row.check.to
   }
 
   // The client is never told of a fault that the auditor didn't see, or in other words than theirs.
   claim every finding in report.findings {
-    seen.get(finding.check.id()) is some(observation)
+    seen.get(finding.row.check.id()) is some(observation)
       and observation.outcome != :same
-      and tells_of(control, finding.check, finding.account, observation)
+      and tells_of(control, finding.row.check, finding.account, observation)
   }
 }
 
@@ -39,15 +40,15 @@ pub proof fn failed_steps_give_their_workaround(control: Control, seen: Seen) {
   spec report = Report(control, rows)
   spec findings = report.findings
   claim every finding in findings {
-    finding.account.workaround == workaround_for(seen, finding.check)
+    finding.account.workaround == workaround_for(seen, finding.row.check)
   }
 
   claim every finding in findings {
-    every i, step in finding.steps {
-      if has_worked(seen, step) or i == finding.steps.size - 1 {
-        finding.asides[i] is none
+    every step in finding.row.way {
+      if has_worked(seen, step.check) {
+        aside_for(step, findings) is none
       } else {
-        is_way_past(seen, report, step, finding.asides[i])
+        is_way_past(seen, report, step.check, aside_for(step, findings))
       }
     }
   }
@@ -59,45 +60,20 @@ pub proof fn failed_steps_give_their_workaround(control: Control, seen: Seen) {
   }
 
   prove every row in rows {
-    every i in 0..row.steps.size - 1 {
-      has_worked(seen, row.steps[i]) or any other in rows {
-        other.check == row.steps[i] and other.status() is :different | :accepted
+    every step in row.way {
+      has_worked(seen, step.check) or any other in rows {
+        other.check == step.check and other.status() is :different | :accepted
       }
     }
   } by {
-    reaches_each_step(row.steps[..row.steps.size - 1], passable, control.start(), row.check.from)
-  }
-
-  // A line's number is its step's place among the differences, and so is that finding's.
-  spec different = differences(rows)
-  prove findings.size == different.size
-  prove every at in 0..different.size {
-    findings[at].check == different[at].check and findings[at].number == at + 1
+    reaches_each_step(checks_on(row.way), passable, control.start(), row.check.from)
   }
 
   prove every finding in findings {
-    every i in 0..finding.steps.size - 1 {
-      has_worked(seen, finding.steps[i])
-        or different.any(row => row.check == finding.steps[i])
-        or report.accepted.any(entry => entry.check == finding.steps[i])
-    }
-  }
-
-  prove every finding in findings {
-    every i in 0..finding.steps.size - 1 {
-      is_aside_for(
-        different,
-        finding.steps[i],
-        workaround_for(seen, finding.steps[i]),
-        finding.asides[i],
-      )
-    }
-  }
-
-  prove every finding in findings {
-    every i in 0..finding.steps.size - 1 {
-      has_worked(seen, finding.steps[i])
-        or is_way_past(seen, report, finding.steps[i], finding.asides[i])
+    every step in finding.row.way {
+      has_worked(seen, step.check)
+        or findings.any(failure => failure.row.check == step.check)
+        or report.accepted.any(entry => entry.row.check == step.check)
     }
   }
 }
@@ -106,12 +82,12 @@ pub proof fn failed_steps_give_their_workaround(control: Control, seen: Seen) {
 // Only an accepted step has no number.
 spec fn is_way_past(seen: Seen, report: Report, step: Check, line: Text?) -> Bool {
   given = workaround_for(seen, step) else return false
-  if report.findings.all(failure => failure.check != step) {
-    return line == wording.aside(given) and report.accepted.any(entry => entry.check == step)
+  if report.findings.all(failure => failure.row.check != step) {
+    return line == wording.aside(given) and report.accepted.any(entry => entry.row.check == step)
   }
 
   any failure in report.findings {
-    failure.check == step and line == wording.aside(given, difference: failure.number)
+    failure.row.check == step and line == wording.aside(given, difference: failure.number)
   }
 }
 
@@ -128,15 +104,13 @@ pub proof fn workarounds_are_a_last_resort(control: Control, seen: Seen) {
     if can_reach(working, control.start(), row.check.from) { is_reached_by_keys(seen, row) }
   } by {
     more_moves_reach_as_far(working, passable, control.start(), row.check.from)
-    spec way = row.steps[..row.steps.size - 1]
-    cheapest_is_plain(way, working, passable, control.start(), row.check.from, seen)
+    cheapest_is_plain(checks_on(row.way), working, passable, control.start(), row.check.from, seen)
   }
 }
 
 spec fn is_reached_by_keys(seen: Seen, row: Graded) -> Bool {
   row.is_reached()
-    and row.workarounds.all(workaround => workaround is none)
-    and every i in 0..row.steps.size - 1 { has_worked(seen, row.steps[i]) }
+    and every step in row.way { step.workaround is none and has_worked(seen, step.check) }
 }
 
 pub proof fn untested_checks_name_a_cause(control: Control, seen: Seen) {
@@ -151,7 +125,7 @@ pub proof fn untested_checks_name_a_cause(control: Control, seen: Seen) {
         if is_cause(rows, row, entry.check) { has_a_cause(entry) }
       } by {
         prove row.status() == :accepted
-          or report.findings.any(finding => finding.check == row.check)
+          or report.findings.any(finding => finding.row.check == row.check)
       }
     }
   }
@@ -232,13 +206,14 @@ pub proof fn nothing_else_is_raised(control: Control, seen: Seen) {
     and fails_to_open(rows, :down)
     and not rows.any(row => row.check.goal == :opens and is_finished_by_keyboard(row))
   claim every finding in Report(control, rows).findings {
-    is_opening_key = finding.check.goal == :opens and finding.check.key is :enter | :space | :down
-    finding.need == if is_shut and is_opening_key { :essential } else { finding.check.need }
+    is_opening_key =
+      finding.row.check.goal == :opens and finding.row.check.key is :enter | :space | :down
+    finding.need == if is_shut and is_opening_key { :essential } else { finding.row.check.need }
   }
 
   // None of the three is accepted then, whatever is ticked.
   claim every entry in Report(control, rows).accepted {
-    not (is_shut and entry.check.goal == :opens)
+    not (is_shut and entry.row.check.goal == :opens)
   }
 
   prove every row in rows {
@@ -263,12 +238,12 @@ pub proof fn only_ticked_answers_are_accepted(control: Control, seen: Seen) {
   }
 
   claim every entry in report.accepted {
-    entry.check.need != :essential
-      and seen.get(entry.check.id()) is some(given)
+    entry.row.check.need != :essential
+      and seen.get(entry.row.check.id()) is some(given)
       and given.outcome != :same
       and given.is_acceptable
-      and tells_of(control, entry.check, entry.account, given)
-      and entry.account.workaround == workaround_for(seen, entry.check)
+      and tells_of(control, entry.row.check, entry.account, given)
+      and entry.account.workaround == workaround_for(seen, entry.row.check)
   }
 }
 
@@ -278,8 +253,8 @@ pub proof fn accepting_hides_nothing(control: Control, seen: Seen) {
   spec report = Report(control, rows)
   claim every row in rows {
     if row.is_reached() and seen.get(row.check.id()) is some(given) and given.outcome != :same {
-      report.findings.any(finding => finding.check == row.check)
-        != report.accepted.any(entry => entry.check == row.check)
+      report.findings.any(finding => finding.row.check == row.check)
+        != report.accepted.any(entry => entry.row.check == row.check)
     }
   }
 }

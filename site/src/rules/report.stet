@@ -2,7 +2,7 @@
 import ./blame { blocked_by, causes_of, is_cause }
 import ./check { Check, Need }
 import ./control { Control }
-import ./graded { Graded, Status }
+import ./graded { Graded, Status, Step }
 import ./importance { keeps_list_shut, reported_need }
 import ./observation { Observation }
 import ./typed_text { single_line }
@@ -19,22 +19,17 @@ pub data Account {
 
 pub data Finding {
   number: Int,
-  check: Check,
+  row: Graded,
   // How much it matters, which may be more than its check does by itself.
   need: Need,
-  steps: List<Check>,
-  // For each step, the line that goes under it, if it's got past by a workaround.
-  asides: List<Text?>,
   account: Account,
   // What the difference means for the rest of the audit, in sentences.
   consequences: List<Text>,
-} where asides.size == steps.size
+}
 
-pub fn Finding.is_after_workaround(self) -> Bool { @asides.any(line => line is not none) }
+pub data Accepted { row: Graded, account: Account }
 
-pub data Accepted { check: Check, is_after_workaround: Bool, account: Account }
-
-pub fn Accepted.title(self) -> Text { wording.marked(@check.title(), @is_after_workaround) }
+pub fn Accepted.title(self) -> Text { wording.marked(@row.check.title(), @row) }
 
 // `causes` are the numbers of the findings that kept the check out of reach. An accepted failure
 // can do that too, but has no number.
@@ -66,46 +61,29 @@ pub data Report {
 pub fn Report.new(control: Control, rows: [Graded]) -> Report {
   claim result.untested.map(entry => entry.check)
     == with_status(rows, :untested).map(row => row.check)
-  claim result.findings.map(finding => (finding.check, finding.steps))
-    == differences(rows).map(row => (row.check, row.steps))
+  claim result.findings.map(finding => finding.row) == differences(rows)
   claim every finding in result.findings {
-    any row in rows {
-      row.status() == :different and finding.check == row.check and finding.steps == row.steps
-    }
+    rows.has(finding.row) and finding.row.status() == :different
   }
 
   claim every row in rows {
     if row.status() == :different {
-      any finding in result.findings { finding.check == row.check }
+      any finding in result.findings { finding.row == row }
     }
   }
 
-  claim every finding in result.findings { finding.need == reported_need(rows, finding.check) }
-  claim every finding in result.findings {
-    any row in rows {
-      row.check == finding.check
-        and row.standing is :answered(observation)
-        and tells_of(control, finding.check, finding.account, observation)
-    }
-  }
-
-  claim every finding in result.findings {
-    any row in rows {
-      row.status() == :different and gives_workarounds(differences(rows), row, finding)
-    }
-  }
-
-  claim result.accepted.map(entry => entry.check)
-    == with_status(rows, :accepted).map(row => row.check)
+  claim every finding in result.findings { finding.need == reported_need(rows, finding.row.check) }
+  claim every finding in result.findings { is_account_of(control, finding.row, finding.account) }
+  claim result.accepted.map(entry => entry.row) == with_status(rows, :accepted)
   claim every entry in result.accepted {
-    any row in rows {
-      row.status() == :accepted and is_entry_for(control, row, entry)
-    }
+    rows.has(entry.row)
+      and entry.row.status() == :accepted
+      and is_account_of(control, entry.row, entry.account)
   }
 
   claim every row in rows {
     if row.status() == :accepted {
-      any entry in result.accepted { is_entry_for(control, row, entry) }
+      any entry in result.accepted { entry.row == row }
     }
   }
 
@@ -113,22 +91,10 @@ pub fn Report.new(control: Control, rows: [Graded]) -> Report {
   claim every i, finding in result.findings { finding.number == i + 1 }
   claim every entry in result.untested { names_its_causes(rows, result.findings, entry) }
 
-  different = differences(rows)
   var findings = List<Finding>()
-  for i, row in different {
-    invariant findings.size == i
-      and every at, done in findings { gives_workarounds(different, different[at], done) }
-
-    findings.push(finding(control, rows, different, row, i + 1))
-  }
-
-  // Each finding was made from one of the differences, and each of those is one of the rows.
-  prove every row in different { rows.has(row) and row.status() == :different }
-  prove every finding in findings {
-    any row in different { gives_workarounds(different, row, finding) }
-  }
-
-  accepted = with_status(rows, :accepted).map(row => accepted_entry(control, row))
+  for i, row in differences(rows) { findings.push(finding(control, rows, row, i + 1)) }
+  accepted =
+    with_status(rows, :accepted).map(row => Accepted { row, account: account_of(control, row) })
   untested = with_status(rows, :untested).map(row => untested_entry(rows, findings, row.check))
 
   Report { control, rows, findings, accepted, untested }
@@ -142,8 +108,7 @@ pub fn Report.statuses(self) -> List<Status> {
 pub fn Report.count(self, status: Status) -> Int { @rows.count(row => row.status() == status) }
 
 pub fn Report.titles_of(self, status: Status) -> List<Text> {
-  with_status(@rows, status)
-    .map(row => wording.marked(row.check.title(), row.is_after_workaround()))
+  with_status(@rows, status).map(row => wording.marked(row.check.title(), row))
 }
 
 // What goes beside the counts, if any result needed a workaround.
@@ -193,7 +158,16 @@ pub spec fn tells_of(
   }
 }
 
+// The account tells of the row's answer, and has its workaround.
+spec fn is_account_of(control: Control, row: Graded, account: Account) -> Bool {
+  row.standing is :answered(observation)
+    and tells_of(control, row.check, account, observation)
+    and account.workaround == row.own_workaround
+}
+
 fn account_of(control: Control, row: Graded) -> Account {
+  claim is_account_of(control, row, result)
+
   observation = row.observation() else panic("only an answered check has an account")
   note = single_line(observation.note)
 
@@ -210,76 +184,36 @@ fn account_of(control: Control, row: Graded) -> Account {
   }
 }
 
-// The finding has the row's own workaround, and a line for each that its steps need.
-pub spec fn gives_workarounds(different: [Graded], row: Graded, finding: Finding) -> Bool {
-  finding.check == row.check
-    and finding.steps == row.steps
-    and finding.account.workaround == row.own_workaround
-    and every i, step in row.steps {
-      is_aside_for(different, step, row.workarounds[i], finding.asides[i])
-    }
-}
-
-fn finding(
-  control: Control,
-  rows: [Graded],
-  different: [Graded],
-  row: Graded,
-  number: Int,
-) -> Finding {
-  claim gives_workarounds(different, row, result)
-
+fn finding(control: Control, rows: [Graded], row: Graded, number: Int) -> Finding {
   Finding {
     number,
-    check: row.check,
+    row,
     need: reported_need(rows, row.check),
-    steps: row.steps,
-    asides: List.filled_by(row.steps.size, i => aside(different, row.steps[i], row.workarounds[i])),
     account: account_of(control, row),
     consequences: consequences(rows, row.check),
   }
 }
 
-pub spec fn is_entry_for(control: Control, row: Graded, entry: Accepted) -> Bool {
-  entry.check == row.check
-    and entry.is_after_workaround == row.is_after_workaround()
-    and entry.account.workaround == row.own_workaround
-    and row.standing is :answered(observation)
-    and tells_of(control, entry.check, entry.account, observation)
-}
+// The line that goes under a step, if a workaround gets past it. A step that failed was reached, so
+// in a report it has a number unless it's accepted. promises.stet proves that.
+pub fn aside_for(step: Step, findings: [Finding]) -> Text? {
+  claim is_aside_for(step, findings, result)
 
-fn accepted_entry(control: Control, row: Graded) -> Accepted {
-  claim is_entry_for(control, row, result)
-
-  Accepted {
-    check: row.check,
-    is_after_workaround: row.is_after_workaround(),
-    account: account_of(control, row),
-  }
-}
-
-// The line has the workaround, and the step's number if it's among the differences.
-pub spec fn is_aside_for(
-  different: [Graded],
-  step: Check,
-  workaround: Workaround?,
-  line: Text?,
-) -> Bool {
-  given = workaround else return line is none
-  if different.all(row => row.check != step) { return line == wording.aside(given) }
-  any at in 0..different.size {
-    different[at].check == step and line == wording.aside(given, difference: at + 1)
-  }
-}
-
-// A step that failed was reached, so it has a number unless it's accepted. promises.stet proves
-// that.
-fn aside(different: [Graded], step: Check, workaround: Workaround?) -> Text? {
-  claim is_aside_for(different, step, workaround, result)
-
-  given = try workaround
-  number: Int? = different.find_where(row => row.check == step).map(at => at + 1)
+  given = try step.workaround
+  number = findings.first_where(finding => finding.row.check == step.check)?.number
   wording.aside(given, difference: number)
+}
+
+// The line has the workaround, and the step's number if it's among the findings.
+spec fn is_aside_for(step: Step, findings: [Finding], line: Text?) -> Bool {
+  given = step.workaround else return line is none
+  if findings.all(finding => finding.row.check != step.check) {
+    return line == wording.aside(given)
+  }
+
+  any finding in findings {
+    finding.row.check == step.check and line == wording.aside(given, difference: finding.number)
+  }
 }
 
 fn consequences(rows: [Graded], check: Check) -> List<Text> {
@@ -312,7 +246,7 @@ pub spec fn names_its_causes(rows: [Graded], findings: [Finding], entry: Unteste
       == findings
         .filter(
           finding => rows.any(
-            row => row.check == finding.check and is_cause(rows, row, entry.check)
+            row => row.check == finding.row.check and is_cause(rows, row, entry.check)
           )
         )
         .map(finding => finding.number)
@@ -325,7 +259,7 @@ fn untested_entry(rows: [Graded], findings: [Finding], check: Check) -> Untested
   claim result.check == check and names_its_causes(rows, findings, result)
 
   causes = causes_of(rows, check)
-  blamed = findings.filter(finding => causes.has(finding.check))
+  blamed = findings.filter(finding => causes.has(finding.row.check))
   Untested {
     check,
     causes: blamed.map(finding => finding.number),

@@ -15,7 +15,7 @@ test "the most serious difference comes first, and an untested check points to i
     "Space opens the list at its first item",
     "Down Arrow moves to the next item",
   ])
-  expect report.findings.map(finding => (finding.number, finding.check.key))
+  expect report.findings.map(finding => (finding.number, finding.row.check.key))
     == [(1, :down), (2, :space)]
   expect report.findings[0].consequences == ["It left 4 checks untested."]
   expect report.findings[1].consequences == ["Enter and Down Arrow do work here."]
@@ -79,6 +79,6 @@ test "they stay Important just when one of the three half opens it, with a worka
     check.goal == :opens and outcome == :half_opens and workaround != " " and not needs_mouse
 
   findings = Report(control, grade(control, seen)).findings
-  expect findings.filter(finding => finding.check.goal == :opens).map(finding => finding.need)
+  expect findings.filter(finding => finding.row.check.goal == :opens).map(finding => finding.need)
     == List<Need>.filled(3, if is_way_in { :important } else { :essential })
 }

@@ -2,6 +2,7 @@
 // keys, so that the page can't promise one thing while the specimen does another.
 import ./check { Check }
 import ./control { Control, Spot, State }
+import ./graded { Graded }
 import ./observation { Outcome }
 import ./workarounds { Workaround }
 
@@ -41,8 +42,8 @@ pub fn workaround_label(workaround: Workaround) -> Str {
 }
 
 // A result's title or status, with a word on how it was reached.
-pub fn marked(text: Str, is_after_workaround: Bool) -> Text {
-  if is_after_workaround { "{text}, after a workaround" } else { text }
+pub fn marked(text: Str, row: Graded) -> Text {
+  if row.is_after_workaround() { "{text}, after a workaround" } else { text }
 }
 
 // A step's words lose nothing: two that read alike press the same key, as many times.

@@ -69,7 +69,10 @@ test "what's reached, by which steps, and what's to blame are as the model has t
 
     expect row.is_reached() == (best is not none)
     expect (row.standing == :untested) == is_cut_off[i]
-    if best is some(way) { expect row.steps == way.map(at => checks[at]) + [row.check] }
+    if best is some(way) {
+      expect row.sequence() == way.map(at => checks[at]) + [row.check]
+    }
+
     if is_cut_off[i] {
       // On each way there, it's the last check that isn't cut off itself.
       blamed = all_ways[i].filter_map(way => copy way.last_where(at => not is_cut_off[at]))
