@@ -111,7 +111,7 @@ view Finished() {
   live differences = saved.rows.count(row => row.status() == :different)
   live untested = saved.rows.count(row => row.status() == :untested)
   live is_accepted_to_blame =
-    saved.rows.any(row => row.is_accepted and not blocked_by(saved.rows, row.check).is_empty())
+    saved.rows.any(row => row.is_accepted() and not blocked_by(saved.rows, row.check).is_empty())
 
   <section class="panel finished" aria-labelledby="question-title">
     <h2 id="question-title" tabindex="-1">"That's every check that can be reached."</h2>

@@ -2,10 +2,9 @@
 import icons { Icon }
 import ./parts { Expected, NeedBadge, Steps }
 import ./rules/blame { blocked_by }
-import ./rules/check { Check, CheckId }
+import ./rules/check { CheckId }
 import ./rules/control { Control }
 import ./rules/graded { Graded }
-import ./rules/importance { keeps_list_shut }
 import ./rules/observation { Observation, Outcome }
 import ./rules/wording
 import ./saved
@@ -84,7 +83,7 @@ view Details(row: Graded, observation: Observation, on.next) {
       </label>
     }
     if row.can_be_ticked() {
-      <AcceptableField check={row.check} observation={observation}/>
+      <AcceptableField row={row} observation={observation}/>
     }
     if row.has_failed() {
       <WorkaroundFields id={row.check.id()} observation={observation}/>
@@ -112,20 +111,21 @@ view Details(row: Graded, observation: Observation, on.next) {
   </form>
 }
 
-view AcceptableField(check: Check, observation: Observation) {
-  live is_essential = keeps_list_shut(saved.rows, check)
-
+view AcceptableField(row: Graded, observation: Observation) {
   <div class="acceptable-field">
     <label>
       <input
         type="checkbox"
         checked={observation.is_acceptable}
-        aria-describedby={if @is_essential { "acceptable-hint" }}
-        on.change={saved.observe(check.id(), Observation { ..observation, is_acceptable: checked })}
+        aria-describedby={if row.keeps_list_shut { "acceptable-hint" }}
+        on.change={saved.observe(row.check.id(), Observation {
+          ..observation,
+          is_acceptable: checked,
+        })}
       />
       "This is acceptable"
     </label>
-    if @is_essential {
+    if row.keeps_list_shut {
       <small id="acceptable-hint" class="muted">
         "While Enter, Space and Down Arrow all fail, the report gives this as Essential, so a tick counts for nothing."
       </small>

@@ -133,7 +133,7 @@ view FindingCard(report: Report, finding: Finding) {
   <article id="difference-{finding.number}" class="panel finding">
     <header>
       <h3><span class="count">"{finding.number}"</span>" Fails: {@title}"</h3>
-      <NeedBadge need={finding.need}/>
+      <NeedBadge need={finding.row.reported_need()}/>
     </header>
     <Steps control={report.control} row={finding.row} findings={report.findings}/>
     <dl class="contrast">

@@ -4,7 +4,6 @@ import extra/data_table
 import ./parts { StatusIcon }
 import ./rules/check { Need }
 import ./rules/graded { Graded, Status }
-import ./rules/importance { reported_need }
 import ./rules/wording
 
 pub data Line { number: Int, title: Text, need: Need, status: Status, result: Text }
@@ -15,7 +14,7 @@ pub view ResultsTable(rows: [Graded]) {
   live lines = List.filled_by(rows.size, i => Line {
     number: i + 1,
     title: rows[i].check.title(),
-    need: reported_need(rows, rows[i].check),
+    need: rows[i].reported_need(),
     status: rows[i].status(),
     result: wording.marked(rows[i].status().label, rows[i]),
   })

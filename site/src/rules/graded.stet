@@ -1,5 +1,5 @@
 // A check with where it stands, and the status that it's listed under.
-import ./check { Check }
+import ./check { Check, Need }
 import ./observation { Observation }
 import ./workarounds { Workaround }
 
@@ -19,8 +19,8 @@ pub data Graded {
   way: List<Step> = [],
   // The way past this check itself, if it was reached and failed.
   own_workaround: Workaround? = none,
-  // Its answer is ticked as acceptable, and the tick counts.
-  is_accepted: Bool = false,
+  // It's one of a selection list's opening keys, and none of them opens the list.
+  keeps_list_shut: Bool,
 }
 
 // How a check is listed in the report.
@@ -36,11 +36,11 @@ pub fn Graded.status(self) -> Status {
   claim (result == :untested) == (@standing == :untested)
   claim (result is :same | :different | :accepted) == (@standing is :answered(_))
   claim (result == :same) == (@observation()?.outcome == :same)
-  claim if result is :different | :accepted { (result == :accepted) == @is_accepted }
+  claim if result is :different | :accepted { (result == :accepted) == @is_accepted() }
 
   match @standing {
     :answered(observation) if observation.outcome == :same => :same
-    :answered(_) => if @is_accepted { :accepted } else { :different }
+    :answered(_) => if @is_accepted() { :accepted } else { :different }
     :ready | :waiting => :unanswered
     :untested => :untested
   }
@@ -54,9 +54,20 @@ pub fn Graded.has_failed(self) -> Bool {
   @standing is :answered(observation) and not observation.outcome.arrives()
 }
 
+// How much the report says that the check matters.
+pub fn Graded.reported_need(self) -> Need {
+  if @keeps_list_shut { :essential } else { @check.need }
+}
+
 // Whether Compare offers “This is acceptable”.
 pub fn Graded.can_be_ticked(self) -> Bool {
   @check.need != :essential and @standing is :answered(given) and given.outcome != :same
+}
+
+// A tick counts for nothing on a key that keeps the list shut, or else a list that no key opens
+// could be reported with no difference at all.
+pub fn Graded.is_accepted(self) -> Bool {
+  @can_be_ticked() and @observation()?.is_acceptable == true and not @keeps_list_shut
 }
 
 pub fn Graded.observation(self) -> Observation? {

@@ -3,7 +3,7 @@ import ./catalog { checks_for }
 import ./check { Check, is_true_of }
 import ./control { Control, State }
 import ./graded { Graded, Standing, Step, checks_on, is_blocking }
-import ./importance { tick_counts, with_ticks_counted }
+import ./importance { is_list_shut, opens_by_no_key }
 import ./observation { Observation, Seen, has_worked }
 import ./routes {
   can_reach, find_route, has_route, is_cheapest, is_route, more_moves_reach_as_far, replayed,
@@ -37,7 +37,9 @@ pub fn grade(control: Control, seen: Seen) -> List<Graded> {
     }
   }
 
-  claim every row in result { row.is_accepted == tick_counts(result, row) }
+  claim every row in result {
+    row.keeps_list_shut == (row.check.goal == :opens and opens_by_no_key(result))
+  }
 
   // Nothing is written off without a failure, or left waiting when there's nothing more to ask.
   claim is_explained(result)
@@ -52,12 +54,11 @@ pub fn grade(control: Control, seen: Seen) -> List<Graded> {
     more_moves_reach_as_far(passable, hopeful, start, check.from)
   }
 
-  graded = checks.map(check => grade_one(control, seen, check, passable, hopeful))
-  rows = with_ticks_counted(graded)
-  prove every row in graded {
-    if row.is_reached() { takes_best_way(passable, start, seen, row) }
-  }
-
+  openings = checks.filter(
+    check => check.goal == :opens and has_route(passable, control.start(), check.from)
+  )
+  is_shut = is_list_shut(openings, seen)
+  rows = checks.map(check => grade_one(control, seen, check, passable, hopeful, is_shut))
   proof untested_follows_failure(checks, start, seen, rows)
   proof waiting_follows_ready(checks, start, seen, rows)
   rows
@@ -105,10 +106,12 @@ fn grade_one(
   check: Check,
   passable: [Check],
   hopeful: [Check],
+  is_shut: Bool,
 ) -> Graded {
   proved require is_true_of(control, check)
   proved require every step in passable { is_true_of(control, step) and can_pass(seen, step) }
   claim result.check == check and is_reproducible(control, seen, result)
+  claim result.keeps_list_shut == (check.goal == :opens and is_shut)
   claim if result.is_reached() { takes_best_way(passable, control.start(), seen, result) }
   claim (result.standing is :answered(_) | :ready)
     == can_reach(passable, control.start(), check.from)
@@ -116,16 +119,21 @@ fn grade_one(
     == not (can_reach(passable, control.start(), check.from)
       or can_reach(hopeful, control.start(), check.from))
 
+  keeps_list_shut = is_shut and check.goal == :opens
   route = find_route(passable, control.start(), check.from, seen) else {
     may_be_reached = has_route(hopeful, control.start(), check.from)
-    return Graded { check, standing: if may_be_reached { :waiting } else { :untested } }
+    return Graded {
+      check,
+      standing: if may_be_reached { :waiting } else { :untested },
+      keeps_list_shut,
+    }
   }
 
   way = route.map(move => Step { check: move, workaround: workaround_for(seen, move) })
   prove checks_on(way) == route
   proof replays_to_its_end(control, route + [check], check.to)
   standing: Standing = if seen.get(check.id()) is some(answer) { :answered(answer) } else { :ready }
-  Graded { check, standing, way, own_workaround: workaround_for(seen, check) }
+  Graded { check, standing, way, own_workaround: workaround_for(seen, check), keeps_list_shut }
 }
 
 // All the checks except those that were reached and failed, and have no workaround.

@@ -1,12 +1,13 @@
 import ./catalog { checks_for }
 import ./check { CheckId }
 import ./fixtures { all_same_but, fruit }
+import ./graded { Graded }
 import ./grading { grade }
 import ./observation { Observation, Outcome }
 import ./pattern { Pattern }
 
 fn accepted_keys(rows: [Graded]) -> List<Key> {
-  rows.filter(row => row.is_accepted).map(row => row.check.key)
+  rows.filter(row => row.is_accepted()).map(row => row.check.key)
 }
 
 test "one tick counts just if its check differs and isn't Essential" {
@@ -15,7 +16,7 @@ test "one tick counts just if its check differs and isn't Essential" {
   for check in checks_for(control) {
     var seen = all_same_but(control, [])
     seen[check.id()] = Observation { outcome, is_acceptable: true }
-    accepted = grade(control, seen).filter(row => row.is_accepted).map(row => row.check)
+    accepted = grade(control, seen).filter(row => row.is_accepted()).map(row => row.check)
     expect accepted == if outcome == :same or check.need == :essential { [] } else { [check] }
   }
 }

@@ -139,7 +139,8 @@ fn finding_blocks(report: Report, finding: Finding) -> List<Text> {
   claim has_sequence(result, report, finding)
 
   row = finding.row
-  heading = "### {finding.number}. Fails: {escaped(row.check.title())} ({finding.need.label})"
+  heading =
+    "### {finding.number}. Fails: {escaped(row.check.title())} ({row.reported_need().label})"
   var blocks: List<Text> = [
     wording.marked(heading, row),
     steps_block(report, row),

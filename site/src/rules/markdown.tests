@@ -4,7 +4,6 @@ import ./catalog { checks_for }
 import ./check { CheckId }
 import ./fixtures { all_same_but, differing_everywhere, fruit, random_answers }
 import ./grading { grade }
-import ./importance { reported_need }
 import ./interview { Answers }
 import ./observation { Observation, Outcome }
 import ./pattern { Pattern }
@@ -17,8 +16,9 @@ fn perform_differences(audit: Audit) -> Int {
   rows = grade(control, audit.seen(control.pattern))
   differences = differences_in(markdown_of(audit, Report(control, rows)))
   for written in differences {
-    [check] = checks_for(control)
-        .filter(check => written.heading == "{check.title()} ({reported_need(rows, check).label})")
+    [check] = rows
+        .filter(row => written.heading == "{row.check.title()} ({row.reported_need().label})")
+        .map(row => row.check)
       else panic("a heading names one check: {written.heading}")
 
     var specimen = Specimen(control)

@@ -6,8 +6,7 @@ import ./checklist { has_list_to_open }
 import ./control { Control }
 import ./graded { Graded, checks_on, is_failure }
 import ./grading { grade }
-import ./importance { reported_need }
-import ./keys { Key }
+import ./importance { fails_to_open }
 import ./observation { Seen, has_worked }
 import ./report { Report, Untested, aside_for, tells_of }
 import ./routes {
@@ -156,7 +155,7 @@ pub proof fn a_shut_list_is_essential(control: Control, seen: Seen) {
 
   spec rows = grade(control, seen)
   claim if rows.all(row => row.status() != :unanswered and not has_opened(row)) {
-    any finding in Report(control, rows).findings { finding.need == :essential }
+    any finding in Report(control, rows).findings { finding.row.reported_need() == :essential }
   }
 
   // Either the way in differs, which is Essential, or it works and the keys that open the list have
@@ -182,17 +181,11 @@ pub proof fn a_shut_list_is_essential(control: Control, seen: Seen) {
       }
 
       prove any row in rows {
-        row.status() == :different and reported_need(rows, row.check) == :essential
+        row.status() == :different and row.reported_need() == :essential
       }
     } else {
-      prove rows[0].status() == :different and reported_need(rows, rows[0].check) == :essential
+      prove rows[0].status() == :different and rows[0].reported_need() == :essential
     }
-  }
-}
-
-spec fn fails_to_open(rows: [Graded], key: Key) -> Bool {
-  any row in rows {
-    row.check.goal == :opens and row.check.key == key and is_failure(row)
   }
 }
 
@@ -208,7 +201,8 @@ pub proof fn nothing_else_is_raised(control: Control, seen: Seen) {
   claim every finding in Report(control, rows).findings {
     is_opening_key =
       finding.row.check.goal == :opens and finding.row.check.key is :enter | :space | :down
-    finding.need == if is_shut and is_opening_key { :essential } else { finding.row.check.need }
+    finding.row.reported_need()
+      == if is_shut and is_opening_key { :essential } else { finding.row.check.need }
   }
 
   // None of the three is accepted then, whatever is ticked.
@@ -234,7 +228,7 @@ pub proof fn only_ticked_answers_are_accepted(control: Control, seen: Seen) {
         and seen.get(row.check.id()) is some(given)
         and given.outcome != :same
         and given.is_acceptable
-        and reported_need(rows, row.check) != :essential)
+        and row.reported_need() != :essential)
   }
 
   claim every entry in report.accepted {

@@ -1,9 +1,8 @@
 // The report, as plain data that the page draws and that can be written as Markdown.
 import ./blame { blocked_by, causes_of, is_cause }
-import ./check { Check, Need }
+import ./check { Check }
 import ./control { Control }
 import ./graded { Graded, Status, Step }
-import ./importance { keeps_list_shut, reported_need }
 import ./observation { Observation }
 import ./typed_text { single_line }
 import ./wording
@@ -20,8 +19,6 @@ pub data Account {
 pub data Finding {
   number: Int,
   row: Graded,
-  // How much it matters, which may be more than its check does by itself.
-  need: Need,
   account: Account,
   // What the difference means for the rest of the audit, in sentences.
   consequences: List<Text>,
@@ -72,7 +69,6 @@ pub fn Report.new(control: Control, rows: [Graded]) -> Report {
     }
   }
 
-  claim every finding in result.findings { finding.need == reported_need(rows, finding.row.check) }
   claim every finding in result.findings { is_account_of(control, finding.row, finding.account) }
   claim result.accepted.map(entry => entry.row) == with_status(rows, :accepted)
   claim every entry in result.accepted {
@@ -135,10 +131,10 @@ fn with_status(rows: [Graded], status: Status) -> List<Graded> {
 pub fn differences(rows: [Graded]) -> List<Graded> {
   claim is_permutation(result, with_status(rows, :different))
   claim every i in 1..result.size {
-    Int(reported_need(rows, result[i - 1].check)) <= Int(reported_need(rows, result[i].check))
+    Int(result[i - 1].reported_need()) <= Int(result[i].reported_need())
   }
 
-  with_status(rows, :different).sorted_by(row => Int(reported_need(rows, row.check)))
+  with_status(rows, :different).sorted_by(row => Int(row.reported_need()))
 }
 
 // The account has the result that the auditor chose and the note that they wrote. Only "Something
@@ -185,13 +181,7 @@ fn account_of(control: Control, row: Graded) -> Account {
 }
 
 fn finding(control: Control, rows: [Graded], row: Graded, number: Int) -> Finding {
-  Finding {
-    number,
-    row,
-    need: reported_need(rows, row.check),
-    account: account_of(control, row),
-    consequences: consequences(rows, row.check),
-  }
+  Finding { number, row, account: account_of(control, row), consequences: consequences(rows, row) }
 }
 
 // The line that goes under a step, if a workaround gets past it. A step that failed was reached, so
@@ -216,14 +206,14 @@ spec fn is_aside_for(step: Step, findings: [Finding], line: Text?) -> Bool {
   }
 }
 
-fn consequences(rows: [Graded], check: Check) -> List<Text> {
+fn consequences(rows: [Graded], failure: Graded) -> List<Text> {
   var sentences = List<Text>()
-  if keeps_list_shut(rows, check) {
+  if failure.keeps_list_shut {
     sentences.push("Enter, Space and Down Arrow all fail here, so this is Essential.")
   }
 
   other_keys = with_status(rows, :same)
-    .filter(row => row.check.from == check.from and row.check.goal == check.goal)
+    .filter(row => row.check.from == failure.check.from and row.check.goal == failure.check.goal)
     .map(row => row.check.key.label())
 
   if not other_keys.is_empty() {
@@ -231,7 +221,7 @@ fn consequences(rows: [Graded], check: Check) -> List<Text> {
     sentences.push("{wording.listed(other_keys)} {verb} work here.")
   }
 
-  blocked = blocked_by(rows, check).size
+  blocked = blocked_by(rows, failure.check).size
   if blocked > 0 {
     sentences.push("It left {blocked.with_noun("check", "checks")} untested.")
   }

@@ -1,5 +1,5 @@
 import ./catalog { checks_for }
-import ./check { CheckId }
+import ./check { CheckId, Need }
 import ./fixtures { all_same_but, fruit }
 import ./grading { grade }
 import ./keys { Key }
@@ -58,7 +58,7 @@ test "a selection list's three keys are Essential just when each is answered and
 
   is_shut = given.all(((_, answer)) => answer is not none | some(:same | :also_scrolls))
   for finding in Report(control, grade(control, seen)).findings {
-    expect finding.need == if is_shut { :essential } else { :important }
+    expect finding.row.reported_need() == if is_shut { :essential } else { :important }
     expect finding.consequences.any(sentence => sentence.contains("all fail here")) == is_shut
   }
 }
@@ -79,6 +79,8 @@ test "they stay Important just when one of the three half opens it, with a worka
     check.goal == :opens and outcome == :half_opens and workaround != " " and not needs_mouse
 
   findings = Report(control, grade(control, seen)).findings
-  expect findings.filter(finding => finding.row.check.goal == :opens).map(finding => finding.need)
+  expect findings
+      .filter(finding => finding.row.check.goal == :opens)
+      .map(finding => finding.row.reported_need())
     == List<Need>.filled(3, if is_way_in { :important } else { :essential })
 }
