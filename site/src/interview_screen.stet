@@ -57,7 +57,7 @@ view Questions() {
 view PurposeQuestion() {
   fn answer(purpose: Purpose) { saved.set_answers(Answers { ..@answers, purpose }) }
 
-  <Question text="What does activating one of its items do?">
+  <InterviewQuestion text="What does activating one of its items do?">
     <Choice
       name="purpose"
       label="Goes to another page"
@@ -79,13 +79,13 @@ view PurposeQuestion() {
       checked={@answers.purpose == :sets_value}
       on.pick={answer(:sets_value)}
     />
-  </Question>
+  </InterviewQuestion>
 }
 
 view TypingQuestion() {
   fn answer(typing: Typing) { saved.set_answers(Answers { ..@answers, typing }) }
 
-  <Question text="Does it take typing?">
+  <InterviewQuestion text="Does it take typing?">
     <Choice
       name="typing"
       label="No text field"
@@ -100,13 +100,13 @@ view TypingQuestion() {
       checked={@answers.typing == :takes_typing}
       on.pick={answer(:takes_typing)}
     />
-  </Question>
+  </InterviewQuestion>
 }
 
 view AmountQuestion() {
   fn answer(amount: Amount) { saved.set_answers(Answers { ..@answers, amount }) }
 
-  <Question text="How many things can be chosen?">
+  <InterviewQuestion text="How many things can be chosen?">
     <Choice
       name="amount"
       label="None"
@@ -128,13 +128,13 @@ view AmountQuestion() {
       checked={@answers.amount == :several}
       on.pick={answer(:several)}
     />
-  </Question>
+  </InterviewQuestion>
 }
 
 view ShowingQuestion() {
   fn answer(showing: Showing) { saved.set_answers(Answers { ..@answers, showing }) }
 
-  <Question text="When can its list be seen?">
+  <InterviewQuestion text="When can its list be seen?">
     <Choice
       name="showing"
       label="Once it's opened"
@@ -149,10 +149,10 @@ view ShowingQuestion() {
       checked={@answers.showing == :always_shows}
       on.pick={answer(:always_shows)}
     />
-  </Question>
+  </InterviewQuestion>
 }
 
-view Question(text: Str, children: view()) {
+view InterviewQuestion(text: Str, children: view()) {
   <fieldset class="question">
     <legend>{text}</legend>
     <div class="choices">children()</div>

@@ -48,18 +48,18 @@ pub view Question(control: Control, row: Graded, number: Int, on.hold, on.next) 
     </button>
     <fieldset>
       <legend>"Or what does it do instead?"</legend>
-      for difference in wording.differences(control, row.check) {
+      for offered in wording.offered_outcomes(control, row.check) {
         <label class="tile">
           <input
             type="radio"
             name="difference"
-            checked={@outcome == difference}
+            checked={@outcome == offered}
             on.change={
               on.hold()
-              answer(difference)
+              answer(offered)
             }
           />
-          <span>{wording.actual(control, row.check, difference)}</span>
+          <span>{wording.actual(control, row.check, offered)}</span>
         </label>
       }
     </fieldset>

@@ -59,6 +59,7 @@ pub fn grade(control: Control, seen: Seen) -> List<Graded> {
   )
   is_shut = is_list_shut(openings, seen)
   rows = checks.map(check => grade_one(control, seen, check, passable, hopeful, is_shut))
+  proof rows_show_shut_list(checks, start, seen, rows, openings)
   proof untested_follows_failure(checks, start, seen, rows)
   proof waiting_follows_ready(checks, start, seen, rows)
   rows

@@ -1,4 +1,5 @@
-// The proofs that an untested check always follows a failure, and that an audit can be finished.
+// The proofs that an untested check always follows a failure, that an audit can be finished, and
+// that the rows show when a list is shut.
 part of grading
 
 import ./check { follow_on }
@@ -47,5 +48,29 @@ proof fn waiting_follows_ready(checks: [Check], start: State, seen: Seen, rows: 
         row.check.from,
       )
     }
+  }
+}
+
+// The answers to the opening keys that can be reached say the same as their rows do.
+proof fn rows_show_shut_list(
+  checks: [Check],
+  start: State,
+  seen: Seen,
+  rows: [Graded],
+  openings: [Check],
+) {
+  require are_graded(checks, start, seen, rows)
+  require openings == checks.filter(
+    check => check.goal == :opens and can_reach(passable_checks(checks, seen), start, check.from)
+  )
+
+  claim is_list_shut(openings, seen) == opens_by_no_key(rows)
+
+  prove every check in openings {
+    any row in rows { row.check == check and row.is_reached() }
+  }
+
+  prove every row in rows {
+    if row.check.goal == :opens and row.is_reached() { openings.has(row.check) }
   }
 }

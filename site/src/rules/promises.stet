@@ -6,7 +6,7 @@ import ./checklist { has_list_to_open }
 import ./control { Control }
 import ./graded { Graded, checks_on, is_failure }
 import ./grading { grade }
-import ./importance { fails_to_open }
+import ./importance { fails_to_open, opens_by_no_key }
 import ./observation { Seen, has_worked }
 import ./report { Report, Untested, aside_for, tells_of }
 import ./routes {
@@ -66,10 +66,15 @@ pub proof fn failed_steps_give_their_workaround(control: Control, seen: Seen) {
     }
   } by {
     reaches_each_step(checks_on(row.way), passable, control.start(), row.check.from)
+    prove checks_on(row.way).has(step.check)
+    prove passable.has(step.check) and can_reach(passable, control.start(), step.check.from)
+    prove checks_for(control).has(step.check)
+    prove any other in rows { other.check == step.check and other.is_reached() }
   }
 
-  prove every finding in findings {
-    every step in finding.row.way {
+  prove every finding in findings { rows.has(finding.row) }
+  prove every row in rows {
+    every step in row.way {
       has_worked(seen, step.check)
         or findings.any(failure => failure.row.check == step.check)
         or report.accepted.any(entry => entry.row.check == step.check)
@@ -125,6 +130,11 @@ pub proof fn untested_checks_name_a_cause(control: Control, seen: Seen) {
       } by {
         prove row.status() == :accepted
           or report.findings.any(finding => finding.row.check == row.check)
+        if row.status() == :accepted {
+          prove entry.accepted_causes.has(row.check)
+        } else {
+          prove not entry.causes.is_empty()
+        }
       }
     }
   }
@@ -215,6 +225,13 @@ pub proof fn nothing_else_is_raised(control: Control, seen: Seen) {
       row.check.key is :enter | :space or (row.check.key == :down and control.pattern == :select)
     }
   }
+
+  prove every row in rows {
+    is_finished_by_keyboard(row)
+      == (row.observation()?.outcome == :half_opens and row.own_workaround?.needs_mouse == false)
+  }
+
+  prove opens_by_no_key(rows) == is_shut
 }
 
 // The client is never told that something is acceptable unless the auditor ticked that answer, nor

@@ -55,40 +55,42 @@ pub data Report {
   untested: List<Untested>,
 }
 
+// promises.stet joins these claims to those of `grade`, to prove the rules that README.md gives.
 pub fn Report.new(control: Control, rows: [Graded]) -> Report {
+  claim result.control == control and result.rows == rows
+
+  // Nothing that the auditor saw go wrong is kept from the client.
+  claim every row in rows {
+    match row.status() {
+      :different => any finding in result.findings { finding.row == row }
+      :accepted => any entry in result.accepted { entry.row == row }
+      else => true
+    }
+  }
+
+  // Each list has just the checks of its own status. The differences are numbered from the most
+  // serious, and the rest keep the checks' order.
+  claim result.findings.map(finding => finding.row) == ranked_differences(rows)
+  claim every i, finding in result.findings { finding.number == i + 1 }
+  claim result.accepted.map(entry => entry.row) == with_status(rows, :accepted)
   claim result.untested.map(entry => entry.check)
     == with_status(rows, :untested).map(row => row.check)
-  claim result.findings.map(finding => finding.row) == differences(rows)
-  claim every finding in result.findings {
-    rows.has(finding.row) and finding.row.status() == :different
-  }
 
-  claim every row in rows {
-    if row.status() == :different {
-      any finding in result.findings { finding.row == row }
-    }
-  }
-
+  // The client is told the auditor's own result, note and workaround.
   claim every finding in result.findings { is_account_of(control, finding.row, finding.account) }
-  claim result.accepted.map(entry => entry.row) == with_status(rows, :accepted)
-  claim every entry in result.accepted {
-    rows.has(entry.row)
-      and entry.row.status() == :accepted
-      and is_account_of(control, entry.row, entry.account)
-  }
+  claim every entry in result.accepted { is_account_of(control, entry.row, entry.account) }
 
-  claim every row in rows {
-    if row.status() == :accepted {
-      any entry in result.accepted { entry.row == row }
-    }
-  }
-
-  claim result.control == control and result.rows == rows
-  claim every i, finding in result.findings { finding.number == i + 1 }
+  // An untested check blames just the failures that kept it out of reach.
   claim every entry in result.untested { names_its_causes(rows, result.findings, entry) }
 
-  var findings = List<Finding>()
-  for i, row in differences(rows) { findings.push(finding(control, rows, row, i + 1)) }
+  different = ranked_differences(rows)
+  findings = List.filled_by(different.size, i => Finding {
+    number: i + 1,
+    row: different[i],
+    account: account_of(control, different[i]),
+    consequences: consequences(rows, different[i]),
+  })
+
   accepted =
     with_status(rows, :accepted).map(row => Accepted { row, account: account_of(control, row) })
   untested = with_status(rows, :untested).map(row => untested_entry(rows, findings, row.check))
@@ -124,11 +126,16 @@ pub fn Report.leaves_out_jumping(self) -> Bool {
 }
 
 fn with_status(rows: [Graded], status: Status) -> List<Graded> {
+  claim every row in result { rows.has(row) and row.status() == status }
+  claim every row in rows {
+    if row.status() == status { result.has(row) }
+  }
+
   rows.filter(row => row.status() == status)
 }
 
 // Every difference, with the most serious first.
-pub fn differences(rows: [Graded]) -> List<Graded> {
+fn ranked_differences(rows: [Graded]) -> List<Graded> {
   claim is_permutation(result, with_status(rows, :different))
   claim every i in 1..result.size {
     Int(result[i - 1].reported_need()) <= Int(result[i].reported_need())
@@ -162,6 +169,7 @@ spec fn is_account_of(control: Control, row: Graded, account: Account) -> Bool {
 }
 
 fn account_of(control: Control, row: Graded) -> Account {
+  proved require row.standing is :answered(_)
   claim is_account_of(control, row, result)
 
   observation = row.observation() else panic("only an answered check has an account")
@@ -178,10 +186,6 @@ fn account_of(control: Control, row: Graded) -> Account {
     note: if is_told_by_note { "" } else { note },
     workaround: row.own_workaround,
   }
-}
-
-fn finding(control: Control, rows: [Graded], row: Graded, number: Int) -> Finding {
-  Finding { number, row, account: account_of(control, row), consequences: consequences(rows, row) }
 }
 
 // The line that goes under a step, if a workaround gets past it. A step that failed was reached, so

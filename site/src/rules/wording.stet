@@ -135,8 +135,8 @@ pub fn situation(control: Control, state: State) -> Text {
   text
 }
 
-// The ways that the client's version could differ on this check.
-pub fn differences(control: Control, check: Check) -> List<Outcome> {
+// The ways that the client's version could differ on this check, for the auditor to choose from.
+pub fn offered_outcomes(control: Control, check: Check) -> List<Outcome> {
   Outcome.all.filter(outcome => match outcome {
     :same => false
     :nothing => check.from != check.to

@@ -43,12 +43,12 @@ test "checks that begin in different states have different headings" {
 test "what's offered as a difference is never what was expected" {
   control = fruit(each(Pattern.all))
   for check in checks_for(control) {
-    for outcome in differences(control, check) {
+    for outcome in offered_outcomes(control, check) {
       expect not expected(control, check).has(actual(control, check, outcome))
     }
   }
 
-  expect not differences(fruit(:select), titled(:select, "Down Arrow stops at the last item"))
+  expect not offered_outcomes(fruit(:select), titled(:select, "Down Arrow stops at the last item"))
     .has(:nothing)
 }
 
@@ -69,7 +69,7 @@ test "a list can only half open where a key should open it at an item" {
     :disclosure | :listbox => []
   }
 
-  offering = checks_for(control).filter(check => differences(control, check).has(:half_opens))
+  offering = checks_for(control).filter(check => offered_outcomes(control, check).has(:half_opens))
   expect offering.map(check => check.title()) == titles
 }
 
