@@ -2,7 +2,8 @@
 import icons { Icon }
 import ./app { Layout, NotIdentified }
 import ./bench
-import ./parts { SampleNotice, StatusIcon }
+import ./notices { SampleNotice }
+import ./parts { StatusIcon }
 import ./question { Question }
 import ./rules/blame { blocked_by }
 import ./rules/check { CheckId }

@@ -3,7 +3,7 @@ import icons { Icon }
 import router
 import ./app { Layout }
 import ./lineup { Lineup }
-import ./parts { Caveat }
+import ./notices { Caveat }
 import ./rules/example { example_audit }
 import ./rules/interview { Amount, Answers, Purpose, Showing, Typing }
 import ./rules/pattern { Pattern, reason_for }

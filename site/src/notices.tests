@@ -1,11 +1,15 @@
 import json
 import test_tabs { BrowserTab, css, open_tab, role }
 import ./helpers {
-  answer_different, answer_same, choose, copied_markdown, open_example, open_saved, saved_text,
-  totals, use_chromium,
+  answer_different, answer_same, choose, copied_markdown, failing, fruit_items, open_audit,
+  open_example, open_saved, report_on, saved_text, totals, use_chromium,
 }
 import ./rules/audit { Audit }
 import ./rules/example { example_audit }
+import ./rules/interview { Amount, Answers, Purpose, Showing, Typing }
+import ./rules/pattern { Pattern, reason_for }
+import ./rules/reader { rendered }
+import ./titles { home_moves }
 
 with test_tabs
 
@@ -23,11 +27,15 @@ fn every_screen_says(tab: BrowserTab, sentence: Str) -> Bool {
   seen[0]
 }
 
+fn relabel(tab: BrowserTab, name: Str, item_lines: Str) {
+  tab.visit("/specimen?tab=labels")
+  tab.type("The control's name", name)
+  tab.type("Its items, one to a line", item_lines)
+}
+
 fn open_example_with_clients_labels() -> BrowserTab {
   tab = open_example()
-  tab.visit("/specimen?tab=labels")
-  tab.type("The control's name", "Country")
-  tab.type("Its items, one to a line", "France\nGermany\nItaly\nSpain")
+  relabel(tab, "Country", "France\nGermany\nItaly\nSpain")
   tab.type("Where to find it", "Sign-up form")
   tab.reload()
   tab
@@ -104,11 +112,11 @@ test "an older save has no notice, and its example is still left with no questio
   expect tab.is_visible("12 of 12 still possible")
 }
 
-type Purpose = links | menu | list
+type Kind = links | menu | list
 
 type Edit =
   | relabel(items: u8)
-  | reidentify(Purpose)
+  | reidentify(Kind)
   | answer
   | clear_an_answer
   | reload
@@ -117,8 +125,8 @@ type Edit =
 
 type Edits = List<Edit> where it.size <= 6
 
-fn identify_as(tab: BrowserTab, purpose: Purpose) {
-  tile = match purpose {
+fn identify_as(tab: BrowserTab, kind: Kind) {
+  tile = match kind {
     :links => "Goes to another page"
     :menu => "Does something at once"
     :list => "Sets a value"
@@ -138,12 +146,10 @@ test "whatever is done to the example, its answers are never reported without th
     expect tab.is_visible(imaginary) == is_example
     match change {
       :relabel(items) => {
-        tab.visit("/specimen?tab=labels")
-        tab.type("The control's name", "{items}")
-        tab.type("Its items, one to a line", "a\nb\nc\nd\ne"[..2 * Int(items % 5)])
+        relabel(tab, "{items}", "a\nb\nc\nd\ne"[..2 * Int(items % 5)])
         tab.type("Where to find it", "{items}")
       }
-      :reidentify(purpose) => identify_as(tab, purpose)
+      :reidentify(kind) => identify_as(tab, kind)
       :answer => {
         tab.click("Compare")
         if tab.count(css(".finished")) == 0 { answer_same(tab) }
@@ -222,4 +228,123 @@ test "the notice goes at the first change of any kind, even one that can't be sa
   }
 
   expect not every_screen_says(tab, unreadable)
+}
+
+const honorifics = "Mr\nMrs\nMs\nDr"
+
+// Compare and the report have this notice, and the Markdown has this “Labels” line.
+fn expect_sample_notice(tab: BrowserTab, notice: Str?, line: Str?) {
+  for screen in ["Compare", "Report"] {
+    tab.click(screen)
+    if notice is some(words) {
+      expect tab.texts(css(".sample-notice")) == ["{words} Use the client's labels"]
+      expect tab.attribute("Use the client's labels", "href") == "/specimen?tab=labels"
+    } else {
+      expect not tab.screen().contains("sample")
+    }
+  }
+
+  lines = copied_markdown(tab).lines().filter_map(fact => fact.strip_prefix("- **Labels:** "))
+  expect lines.size <= 1 and lines.first() == line
+}
+
+test "a report that's headed by a sample name says so, in print too" {
+  tab = report_on(:select, differences: failing([home_moves]), item_lines: honorifics)
+  expect tab.texts(css("h1")) == ["Delivery"]
+  expect totals(tab) == ["Same 20", "Different 1", "Untested 0", "Not answered 0"]
+  expect_sample_notice(
+    tab,
+    "These steps use a sample name.",
+    "The steps use a sample name, and not the client's.",
+  )
+  tab.set_printing(true)
+  expect tab.texts(css(".sample-notice")) == ["These steps use a sample name."]
+}
+
+test "the notice names just the labels that are samples" {
+  tab = report_on(:select, item_lines: honorifics)
+  relabel(tab, "   ", honorifics)
+  expect_sample_notice(
+    tab,
+    "These steps use a sample name.",
+    "The steps use a sample name, and not the client's.",
+  )
+  for name in ["Title", "Delivery"] {
+    relabel(tab, name, honorifics)
+    expect_sample_notice(tab, none, none)
+  }
+
+  relabel(tab, "Title", "")
+  expect_sample_notice(
+    tab,
+    "These steps name sample items.",
+    "The steps name sample items, and not the client's.",
+  )
+  relabel(tab, "", "")
+  expect_sample_notice(
+    tab,
+    "These steps use a sample name and sample items.",
+    "The steps use a sample name and sample items, and not the client's.",
+  )
+}
+
+test "the example's labels are its own" {
+  expect_sample_notice(open_audit(example_audit(), "/"), none, none)
+}
+
+test "the report repeats the interview's warning, after saying what the control is" {
+  warning = "A field that forgets what was chosen holds no value. This treats it as holding one, but look again at whether its items are really commands."
+  tab = open_tab("/")
+  choose(tab, ["Sets a value", "No text field", "None", "Once it's opened"])
+  tab.click("Report")
+  expect tab.texts(css(".identity > p"))[..2]
+    == ["This “dropdown” is really: Selection list. {reason_for(:select)}", warning]
+  expect copied_markdown(tab).contains("{reason_for(:select)}\n- **Warning:** {warning}\n")
+  tab.set_printing(true)
+  expect tab.is_visible(warning)
+  tab.set_printing(false)
+
+  tab.click("Interview")
+  choose(tab, ["One"])
+  tab.click("Report")
+  expect not tab.is_visible(warning) and not copied_markdown(tab).contains("Warning")
+}
+
+test "for any answers, the report has just the warning that the interview gives" {
+  answers = Answers {
+    purpose: each(Purpose.all),
+    typing: each(Typing.all),
+    amount: each(Amount.all.map(amount => some(amount)) + [none]),
+    showing: each(Showing.all),
+  }
+
+  if answers.pattern() is none { return }
+  tab = open_audit(Audit { answers }, "/")
+  warnings = tab.texts(css(".verdict .caveat"))
+  tab.click("Report")
+  expect tab.texts(css(".identity .caveat")) == warnings
+  expect copied_markdown(tab)
+      .lines()
+      .filter_map(line => line.strip_prefix("- **Warning:** "))
+      .map(line => rendered(line))
+    == warnings
+}
+
+const no_jump = "Jumping to an item by typing wasn't checked with these labels."
+
+test "the report says when the labels left out the check of jumping, and counts nothing for it" {
+  cities = "東京\n大阪\n京都"
+  (pattern, item_lines, checks, is_said): (Pattern, Str, Int, Bool) = each(
+    (:select, cities, 19, true),
+    (:listbox, cities, 10, true),
+    (:autocomplete, cities, 19, false),
+    (:links, cities, 14, false),
+    (:select, fruit_items, 21, false),
+  )
+
+  tab = report_on(pattern, item_lines: item_lines)
+  expect totals(tab) == ["Same {checks}", "Different 0", "Untested 0", "Not answered 0"]
+  expect tab.is_visible(no_jump) == is_said and copied_markdown(tab).contains(no_jump) == is_said
+  tab.set_printing(true)
+  expect tab.is_visible(no_jump) == is_said
 }

@@ -18,8 +18,3 @@
 .is-different { color: var(--destructive) }
 .is-accepted { color: var(--ring) }
 .is-untested { color: var(--warning) }
-
-.caveat { display: grid; grid-template-columns: auto 1fr; gap: 0.5rem; color: var(--warning) }
-.caveat :global(svg) { margin-top: 0.2rem }
-
-.sample-notice { margin-top: 0.4rem; font-size: 0.9rem }

@@ -5,7 +5,6 @@ import ./rules/control { Control }
 import ./rules/graded { Graded, Status }
 import ./rules/report { Finding, aside_for }
 import ./rules/wording
-import ./saved
 import ./stage { Keycap }
 
 // The steps that try a check. With `findings`, a workaround's line has its difference's number.
@@ -55,19 +54,4 @@ pub view StatusIcon(status: Status) {
       }}
     />
   </span>
-}
-
-pub view Caveat() {
-  if saved.audit.answers.caveat() is some(caveat) {
-    <p class="caveat"><Icon name={icons.triangle_alert}/>{caveat}</p>
-  }
-}
-
-pub view SampleNotice() {
-  if saved.audit.use_of_samples() is some(words) {
-    <p class="sample-notice muted">
-      "These steps {words}. "
-      <a class="on-screen" href="/specimen?tab=labels">"Use the client's labels"</a>
-    </p>
-  }
 }

@@ -4,7 +4,8 @@ import icons { Icon }
 import widgets/toasts
 import ./app { Layout, NotIdentified }
 import ./bench
-import ./parts { Caveat, Expected, NeedBadge, SampleNotice, StatusIcon, Steps }
+import ./notices { Caveat, NoJumpNotice, SampleNotice }
+import ./parts { Expected, NeedBadge, StatusIcon, Steps }
 import ./results_table { ResultsTable }
 import ./rules/markdown { markdown_of }
 import ./rules/pattern { reason_for }
@@ -84,7 +85,7 @@ view Summary(report: Report) {
       <Caveat/>
       if not @place.is_empty() { <p class="muted">"Where: {@place}"</p> }
       <SampleNotice/>
-      if report.leaves_out_jumping() { <p>{wording.no_jump_notice}</p> }
+      <NoJumpNotice report={report}/>
     </div>
     <div class="counts">
       <dl class="totals">

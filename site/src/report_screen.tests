@@ -1,16 +1,16 @@
 import json
-import test_tabs { BrowserTab, css, open_tab, wait }
+import test_tabs { BrowserTab, css, wait }
 import ./helpers {
-  answer_different, answer_same, choose, copied_markdown, expect_ranked, failing, fruit_items,
-  go_back_to, is_open, open_audit, open_pattern, open_saved, report_on, revisit, saved_text, totals,
+  answer_different, answer_same, copied_markdown, expect_ranked, failing, go_back_to, is_open,
+  open_audit, open_pattern, open_saved, report_on, revisit, saved_text, totals,
 }
 import ./rules/audit { Audit, sample }
 import ./rules/catalog { checks_for }
 import ./rules/fixtures { all_same_but }
-import ./rules/interview { Amount, Answers, Purpose, Showing, Typing }
+import ./rules/interview { Answers }
 import ./rules/observation { Observation, Outcome }
-import ./rules/pattern { Pattern, reason_for }
-import ./rules/reader { differences_in, rendered }
+import ./rules/pattern { Pattern }
+import ./rules/reader { differences_in }
 import ./sequences { expect_reproducible }
 import ./titles {
   down_opens, down_opens_at_first, end_opens, enter_chooses, enter_opens, enter_opens_at_first,
@@ -172,63 +172,6 @@ test "the three keys are Essential though End opens the list, until one's answer
     (enter_opens, "Important", false),
     (space_opens, "Important", false),
   ])
-}
-
-test "the report repeats the interview's warning, after saying what the control is" {
-  warning = "A field that forgets what was chosen holds no value. This treats it as holding one, but look again at whether its items are really commands."
-  tab = open_tab("/")
-  choose(tab, ["Sets a value", "No text field", "None", "Once it's opened"])
-  tab.click("Report")
-  expect tab.texts(css(".identity > p"))[..2]
-    == ["This “dropdown” is really: Selection list. {reason_for(:select)}", warning]
-  expect copied_markdown(tab).contains("{reason_for(:select)}\n- **Warning:** {warning}\n")
-  tab.set_printing(true)
-  expect tab.is_visible(warning)
-  tab.set_printing(false)
-
-  tab.click("Interview")
-  choose(tab, ["One"])
-  tab.click("Report")
-  expect not tab.is_visible(warning) and not copied_markdown(tab).contains("Warning")
-}
-
-test "for any answers, the report has just the warning that the interview gives" {
-  answers = Answers {
-    purpose: each(Purpose.all),
-    typing: each(Typing.all),
-    amount: each(Amount.all.map(amount => some(amount)) + [none]),
-    showing: each(Showing.all),
-  }
-
-  if answers.pattern() is none { return }
-  tab = open_audit(Audit { answers }, "/")
-  warnings = tab.texts(css(".verdict .caveat"))
-  tab.click("Report")
-  expect tab.texts(css(".identity .caveat")) == warnings
-  expect copied_markdown(tab)
-      .lines()
-      .filter_map(line => line.strip_prefix("- **Warning:** "))
-      .map(line => rendered(line))
-    == warnings
-}
-
-const no_jump = "Jumping to an item by typing wasn't checked with these labels."
-
-test "the report says when the labels left out the check of jumping, and counts nothing for it" {
-  cities = "東京\n大阪\n京都"
-  (pattern, item_lines, checks, is_said): (Pattern, Str, Int, Bool) = each(
-    (:select, cities, 19, true),
-    (:listbox, cities, 10, true),
-    (:autocomplete, cities, 19, false),
-    (:links, cities, 14, false),
-    (:select, fruit_items, 21, false),
-  )
-
-  tab = report_on(pattern, item_lines: item_lines)
-  expect totals(tab) == ["Same {checks}", "Different 0", "Untested 0", "Not answered 0"]
-  expect tab.is_visible(no_jump) == is_said and copied_markdown(tab).contains(no_jump) == is_said
-  tab.set_printing(true)
-  expect tab.is_visible(no_jump) == is_said
 }
 
 // Each difference has this Actual and Note, in its card and in the Markdown.

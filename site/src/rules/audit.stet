@@ -62,20 +62,22 @@ pub fn Audit.control(self) -> Control? {
   }
 }
 
-// The words that follow “These steps” in the notice about samples, if there has to be one.
-pub fn Audit.use_of_samples(self) -> Str? {
+// Which of the control's labels are samples.
+pub type Samples = name_only | items_only | name_and_items
+
+// This is none if the auditor gave both the name and the items.
+pub fn Audit.samples(self) -> Samples? {
   // It owns up to each label that the auditor didn't type, and to no other.
   claim if @control() is some(control) {
-    (result else "").contains("sample name") == (control.name != single_line(@name))
-      and (result else "").contains("sample items") == (control.items != @items())
-      and (result is none) == (control.name == single_line(@name) and control.items == @items())
+    (result is some(:name_only | :name_and_items)) == (control.name != single_line(@name))
+      and (result is some(:items_only | :name_and_items)) == (control.items != @items())
   }
 
   match (@has_own_name(), @has_own_items()) {
     (true, true) => none
-    (true, false) => "name sample items"
-    (false, true) => "use a sample name"
-    (false, false) => "use a sample name and sample items"
+    (true, false) => :items_only
+    (false, true) => :name_only
+    (false, false) => :name_and_items
   }
 }
 

@@ -3,6 +3,7 @@ import ./audit { Audit }
 import ./check { Check }
 import ./control { Control }
 import ./graded { Graded, Status, Step }
+import ./notices { example_notice, labels_notice, no_jump_notice }
 import ./pattern { reason_for }
 import ./report { Accepted, Account, Finding, Report, aside_for }
 import ./typed_text { single_line }
@@ -17,7 +18,7 @@ pub fn markdown_of(audit: Audit, report: Report) -> Text {
 fn blocks_of(audit: Audit, report: Report) -> List<Text> {
   claim every finding in report.findings { has_sequence(result, report, finding) }
   claim every entry in report.accepted { has_entry(result, entry) }
-  claim if audit.began_as_example { result.has(wording.example_notice) }
+  claim if audit.began_as_example { result.has(example_notice) }
   claim result.has(facts_of(audit, report).join("\n"))
 
   var blocks = introduction(audit, report)
@@ -71,15 +72,13 @@ spec fn has_account(blocks: [Text], at: Int, account: Account) -> Bool {
 
 fn introduction(audit: Audit, report: Report) -> List<Text> {
   var blocks: List<Text> = ["# Keyboard report: {escaped(report.control.name)}"]
-  if audit.began_as_example { blocks.push(wording.example_notice) }
+  if audit.began_as_example { blocks.push(example_notice) }
   blocks + [facts_of(audit, report).join("\n")]
 }
 
 // The lines of the list under the heading.
 fn facts_of(audit: Audit, report: Report) -> List<Text> {
-  claim if audit.use_of_samples() is some(words) {
-    result.has("- **Labels:** The steps {words}, and not the client's.")
-  }
+  claim if audit.samples() is some(samples) { result.has("- **Labels:** {labels_notice(samples)}") }
 
   pattern = report.control.pattern
   var facts: List<Text> = [
@@ -90,14 +89,12 @@ fn facts_of(audit: Audit, report: Report) -> List<Text> {
   if audit.answers.caveat() is some(caveat) { facts.push("- **Warning:** {caveat}") }
   place = single_line(audit.place)
   if not place.is_empty() { facts.push("- **Where:** {escaped(place)}") }
-  if audit.use_of_samples() is some(words) {
-    facts.push("- **Labels:** The steps {words}, and not the client's.")
-  }
+  if audit.samples() is some(samples) { facts.push("- **Labels:** {labels_notice(samples)}") }
 
   counts = report.statuses().map(status => "{report.count(status)} {status.label.lower_ascii()}")
   notice = report.workaround_notice().map(sentence => ". {sentence}") else ""
   facts.push("- **{report.rows.size} checks:** {counts.join(", ")}{notice}")
-  if report.leaves_out_jumping() { facts.push("- **Left out:** {wording.no_jump_notice}") }
+  if report.leaves_out_jumping() { facts.push("- **Left out:** {no_jump_notice}") }
   facts
 }
 

@@ -6,9 +6,6 @@ import ./graded { Graded }
 import ./observation { Outcome }
 import ./workarounds { Workaround }
 
-pub const example_notice = "This began as the example, so its answers may be imaginary."
-pub const no_jump_notice = "Jumping to an item by typing wasn't checked with these labels."
-
 // The first step of every sequence.
 pub fn setup(control: Control) -> Text {
   condition = match control.pattern.effect {
