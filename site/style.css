@@ -6,6 +6,7 @@
   --font-heading: "Iowan Old Style", "Palatino Linotype", Palatino, Georgia, "Liberation Serif", serif;
   --font-size: 16px;
   --radius: 10px;
+  --section-gap: 1.75rem;
   --paper: light-dark(#faf7f1, #171615);
   --marker: #ffd93b;
   --on-marker: #1c1917;
@@ -26,7 +27,7 @@ h3 { font-family: var(--font-sans) }
 .screen {
   display: grid;
   align-content: start;
-  gap: 1.75rem;
+  gap: var(--section-gap);
   width: 100%;
   max-width: 76rem;
   margin-inline: auto;
@@ -49,17 +50,17 @@ h3 { font-family: var(--font-sans) }
 
 .badge { font-size: 0.75rem; white-space: nowrap }
 
-.panel {
-  display: grid;
-  grid-template-columns: minmax(0, 1fr);
-  gap: 1rem;
+.panel { display: grid; grid-template-columns: minmax(0, 1fr); gap: 1rem }
+
+/* Something that's boxed has a panel's look, and lays out its own contents. */
+.panel, .boxed {
   padding: clamp(1rem, 2.5vw, 1.5rem);
   border: 1px solid var(--border);
   border-radius: 14px;
   background: var(--card);
 }
 
-.two-up { display: grid; gap: 1.75rem; align-items: start }
+.two-up { display: grid; gap: var(--section-gap); align-items: start }
 
 @media screen and (min-width: 60rem) {
   .two-up { grid-template-columns: 1fr 1fr; gap: 2.25rem }
@@ -90,11 +91,33 @@ h3 { font-family: var(--font-sans) }
   &:has(:checked) { border-color: var(--ring); background: var(--selected) }
 }
 
+/* All that's different on paper. */
 @media print {
   body, .shell { background: none }
   .shell > header, .on-screen { display: none }
 
-  /* It runs over several sheets, so it can't be a grid. report_screen.css says why. */
+  /* When a page break pushes something down inside a grid or a flex box, Chromium may not make room
+     for it, and prints what follows on top. So in a report, each of those either becomes a plain
+     block that can run on over the sheets, or is kept whole. */
   .screen { display: block; padding: 0 }
-  .screen > :not(:last-child) { margin-bottom: 1.75rem }
+  .screen .runs-on { display: block }
+  :is(.screen, .two-up.runs-on) > :not(:last-child) { margin-bottom: var(--section-gap) }
+
+  .counts, .identity .caveat, .sections :is(.alert, h3), .finding header, .untested li,
+  .results tr { break-inside: avoid }
+
+  /* An entry that fits on one sheet isn't split, and the table's heading stays with it. */
+  .finding, .accepted li { break-inside: avoid }
+  .results h2 { break-after: avoid }
+
+  /* A term such as “Expected” hangs in the margin of its text's first line, so no break can part
+     them. That margin is the box's usual inset, and room for “Workaround”. */
+  .screen .contrast {
+    --term-width: 6rem;
+    padding-left: calc(var(--inset) + var(--term-width));
+
+    & dt { display: inline-block; min-width: var(--term-width); margin-left: calc(-1 * var(--term-width)); padding-right: 0.5rem }
+    & dd, & p { display: inline }
+    & dd:not(:last-child)::after { content: ""; display: block; margin-bottom: var(--term-gap) }
+  }
 }

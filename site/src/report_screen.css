@@ -1,5 +1,16 @@
-.sections { display: grid; grid-template-columns: minmax(0, 1fr); gap: 2rem }
-.identity, .counts { display: grid; gap: 0.4rem }
+/* What runs down the report is spaced by margins and not gaps, so the same rules serve on paper,
+   where it has to be plain blocks. The end of style.css has all that's different there. */
+.sections > :not(:last-child) { margin-bottom: 2rem }
+.sections section > :not(:last-child) { margin-bottom: 1.25rem }
+:is(.results, .accepted) > :not(:last-child) { margin-bottom: 1rem }
+.finding > :global(:not(:last-child)) { margin-bottom: 0.8rem }
+.untested > :not(:last-child) { margin-bottom: 0.6rem }
+:is(.identity, .accepted li) > :global(:not(:last-child)) { margin-bottom: 0.4rem }
+
+/* In a grid, a notice's own margin adds to the one above it. */
+.identity { display: grid }
+.counts { display: grid; gap: 0.4rem }
+li { margin: 0 }
 .results :global(tr) { --row-background: var(--card) }
 
 .totals { display: grid; grid-template-columns: repeat(auto-fit, minmax(7.9rem, 1fr)); gap: 0.5rem }
@@ -10,7 +21,6 @@
 /* Five counts only fit on one line if each is as wide as its words. */
 .totals:has(> :nth-child(5)) { display: flex; flex-wrap: wrap }
 
-.finding { gap: 0.8rem; break-inside: avoid }
 .finding header, .finding footer { display: flex; justify-content: space-between; align-items: baseline; gap: 0.75rem }
 .finding footer :global(button) { flex: none }
 
@@ -29,11 +39,13 @@ h3 { display: flex; align-items: baseline; gap: 0.55rem; font-size: 1.05rem; lin
 }
 
 .contrast {
+  --term-gap: 0.4rem;
+  --inset: 0.9rem;
   display: grid;
   grid-template-columns: min-content minmax(0, 1fr);
   align-items: baseline;
-  gap: 0.4rem 1rem;
-  padding: 0.75rem 0.9rem;
+  gap: var(--term-gap) 1rem;
+  padding: 0.75rem var(--inset);
   border-radius: var(--radius);
   background: var(--muted);
 }
@@ -42,38 +54,11 @@ h3 { display: flex; align-items: baseline; gap: 0.55rem; font-size: 1.05rem; lin
 .finding .actual { font-weight: 600; color: var(--destructive) }
 .consequences { font-size: 0.9rem }
 
-.accepted { display: grid; gap: 1rem; padding: 0 }
-.accepted li { display: grid; gap: 0.4rem; margin: 0; break-inside: avoid }
+.accepted { padding: 0 }
+.accepted li { display: block }
 .accepted :global(.status-icon) { translate: 0 0.15rem }
 
-.untested { display: grid; gap: 0.6rem; padding: 0 }
-.untested li { display: flex; align-items: baseline; gap: 0.6rem; margin: 0 }
+.untested { padding: 0 }
+.untested li { display: flex; align-items: baseline; gap: 0.6rem }
 .untested :global(.status-icon) { translate: 0 0.15rem }
 .untested small { display: block }
-
-/* When a page break pushes something down inside a grid or a flex box, Chromium may not make room
-   for it, and prints what follows on top. So on paper, each box is a plain block or is kept whole. */
-@media print {
-  .screen-header, .two-up, .identity, .sections, .stack, .panel, .finding footer, .contrast,
-  .accepted, .accepted li, .untested { display: block }
-
-  .counts, .identity :global(.caveat), .alert, h3, .finding header, .untested li,
-  .results :global(tr) { break-inside: avoid }
-
-  .results h2 { break-after: avoid }
-
-  /* These stand in for the gaps. */
-  .sections > :not(:last-child) { margin-bottom: 2rem }
-  .summary > :not(:last-child) { margin-bottom: 1.75rem }
-  .stack > :not(:last-child) { margin-bottom: 1.25rem }
-  :is(.results, .accepted) > :not(:last-child) { margin-bottom: 1rem }
-  .finding > :global(:not(:last-child)) { margin-bottom: 0.8rem }
-  .untested > :not(:last-child) { margin-bottom: 0.6rem }
-  :is(.identity, .accepted li) > :global(:not(:last-child)) { margin-bottom: 0.4rem }
-
-  /* A term hangs in the margin of its text's first line, so no break can part them. */
-  .contrast { padding-left: 6.9rem }
-  .contrast dt { display: inline-block; min-width: 6rem; margin-left: -6rem; padding-right: 0.5rem }
-  .contrast dd, .contrast :global(p) { display: inline }
-  .contrast dd:not(:last-child)::after { content: ""; display: block; margin-bottom: 0.4rem }
-}

@@ -27,7 +27,7 @@ pub view ReportScreen() at "/report" in Layout {
 view WholeReport(report: Report) {
   task start_fresh { bench.reset() }
 
-  <header class="screen-header">
+  <header class="screen-header runs-on">
     <div>
       <p class="eyebrow">"Keyboard report"</p>
       <h1>{report.control.name}</h1>
@@ -35,7 +35,7 @@ view WholeReport(report: Report) {
     <Exports markdown={markdown_of(saved.audit, report)}/>
   </header>
   <Summary report={report}/>
-  <div class="two-up">
+  <div class="two-up runs-on">
     <div class="sections">
       <Differences report={report}/>
       if not report.accepted.is_empty() { <AcceptedChecks report={report}/> }
@@ -43,7 +43,7 @@ view WholeReport(report: Report) {
     </div>
     <div class="follows on-screen"><Stage/></div>
   </div>
-  <section class="panel results" aria-labelledby="results-title">
+  <section class="boxed results" aria-labelledby="results-title">
     <h2 id="results-title">"All the checks"</h2>
     <ResultsTable rows={report.rows}/>
   </section>
@@ -75,8 +75,8 @@ view Summary(report: Report) {
   live pattern = report.control.pattern
   live place = single_line(saved.audit.place)
 
-  <div class="two-up summary">
-    <div class="identity">
+  <div class="two-up runs-on">
+    <div class="identity runs-on">
       <p>
         "This “{saved.audit.clients_word()}” is really: "
         <strong>{@pattern.title}</strong>
@@ -104,7 +104,7 @@ view Summary(report: Report) {
 view Differences(report: Report) {
   live unanswered = report.count(:unanswered)
 
-  <section class="stack" aria-labelledby="differences-title">
+  <section aria-labelledby="differences-title">
     <h2 id="differences-title">"Differences"</h2>
     if @unanswered > 0 {
       <p class="alert warning unfinished">
@@ -131,18 +131,18 @@ view Differences(report: Report) {
 view FindingCard(report: Report, finding: Finding) {
   live title = wording.marked(finding.row.check.title(), finding.row)
 
-  <article id="difference-{finding.number}" class="panel finding">
+  <article id="difference-{finding.number}" class="boxed finding">
     <header>
       <h3><span class="count">"{finding.number}"</span>" Fails: {@title}"</h3>
       <NeedBadge need={finding.row.reported_need()}/>
     </header>
     <Steps control={report.control} row={finding.row} findings={report.findings}/>
-    <dl class="contrast">
+    <dl class="contrast runs-on">
       <dt>"Expected"</dt>
       <dd><Expected control={report.control} check={finding.row.check}/></dd>
       <AccountTerms account={finding.account}/>
     </dl>
-    <footer>
+    <footer class="runs-on">
       <p class="consequences muted">{finding.consequences.join(" ")}</p>
       <ReplayButton
         steps={finding.row.sequence()}
@@ -156,13 +156,13 @@ view FindingCard(report: Report, finding: Finding) {
 }
 
 view AcceptedChecks(report: Report) {
-  <section class="stack" aria-labelledby="accepted-title">
+  <section aria-labelledby="accepted-title">
     <h2 id="accepted-title">"Accepted"</h2>
     <ul class="accepted">
       for entry in report.accepted key entry.row.check.id() {
         <li>
           <h3><StatusIcon status={:accepted}/>{entry.title()}</h3>
-          <dl class="contrast"><AccountTerms account={entry.account}/></dl>
+          <dl class="contrast runs-on"><AccountTerms account={entry.account}/></dl>
         </li>
       }
     </ul>
@@ -183,7 +183,7 @@ view AccountTerms(account: Account) {
 }
 
 view UntestedChecks(report: Report) {
-  <section class="stack" aria-labelledby="untested-title">
+  <section aria-labelledby="untested-title">
     <h2 id="untested-title">"Untested"</h2>
     <p class="muted">
       "These neither passed nor failed."
