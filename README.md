@@ -141,6 +141,6 @@ Any one of Enter, Space and Down Arrow will do to open a selection list, so each
 
 site/src/rules/ has the rules, with no vars or views. Begin with behavior.stet (what each key does), catalog.stet (the checks), grading.stet (what was reached), routes.stet (by which steps), importance.stet (what's Essential, and what's accepted), access.stet (the way in and out) and promises.stet (the report's rules, from end to end). In site/src/, saved.stet and bench.stet have the state, and the other files are views.
 
-The scripts in test/ drive Chromium themselves, for what a page test can't do: printing onto sheets, forced colors, and the HTML tab's markup in a form. To run one alone, `stet build` and then, say, `SITE=site/tmp/site test/print.mjs`.
+The scripts in test/ drive Chromium themselves, for what a page test can't do: printing onto sheets, forced colors, and the HTML tab's markup in a form. To run one alone, `stet build` and then, say, `SITE=site/tmp/site test/print_known_reports.mjs`.
 
 The page uses Stet's look, icons, tabs, dialog, toasts, data table and code view. The specimen doesn't use widgets/menus or widgets/combobox, which keep their own state and so couldn't be replayed or proved against the checks. Nor does it use widgets/list_keys, whose typeahead depends on the time between keys, and whose arrows would be only a few lines of the function that's proved. extra/diff_view compares two versions of a text, which an expected and an actual result aren't.

@@ -1,6 +1,6 @@
 #!/usr/bin/env node
-// Every word of any printed report can be read, wherever its pages break.
-// To try more reports, give their number, as in `test/page_breaks.mjs 1000`.
+// Prints random reports to PDF, to test that every word can be read wherever the pages break.
+// To try more reports, give their number, as in `test/print_random_reports.mjs 1000`.
 import { test } from "node:test"
 import { auditOf, openReport, patterns } from "./lib/audits.mjs"
 import { openTab } from "./lib/browser.mjs"

@@ -1,5 +1,5 @@
 #!/usr/bin/env node
-// Prints reports to PDF, and reads them back.
+// Prints reports that were chosen by hand to PDF, and reads them back. Most of these once lost words.
 import assert from "node:assert/strict"
 import { test } from "node:test"
 import { auditOf, failing, openReport } from "./lib/audits.mjs"
